@@ -1,0 +1,47 @@
+// Four-dimensional space, and the solids in it. The fourth direction is called ana, and its
+// opposite is kata. Lengths are whole centimeters, unless their name says that they're fine.
+import ./angle { fine }
+
+// The whole numbers from `low` to `high`, including both. It's empty if `low` is the greater.
+pub data Span { low: Int, high: Int }
+
+pub fn Span.new(low: Int, high: Int) -> Span { Span { low, high } }
+pub fn Span.around(middle: Int, reach: Int) -> Span { Span(middle - reach, middle + reach) }
+
+pub fn Span.has(self, n: Int) -> Bool { @low <= n <= @high }
+pub fn Span.is_empty(self) -> Bool { @low > @high }
+pub fn Span.nearest(self, n: Int) -> Int { max(@low, min(n, @high)) }
+pub fn Span.in_fine_units(self) -> Span { Span(@low * fine, @high * fine) }
+
+pub fn Span.shared_with(self, other: Span) -> Span {
+  Span(max(@low, other.low), min(@high, other.high))
+}
+
+pub fn Span.meets(self, other: Span) -> Bool { max(@low, other.low) <= min(@high, other.high) }
+
+// East and ana are measured finely, so that a step along a turned slice lands exactly on a Point.
+pub spec data Point { fine_east: Int, north: Int, up: Int, fine_ana: Int }
+
+pub data Hyperbox { east: Span, north: Span, up: Span, ana: Span }
+pub data Hyperball { east: Int, north: Int, up: Int, ana: Int, radius: Int }
+
+// A wall is a thin box.
+pub type Solid = box(Hyperbox) | ball(Hyperball)
+
+// This is what it means to be in a solid. The claims about slices and walking all rest on it.
+pub spec fn Solid.has(self, point: Point) -> Bool {
+  match self {
+    :box(box) => box.east.low * fine <= point.fine_east <= box.east.high * fine
+      and box.north.low <= point.north <= box.north.high
+      and box.up.low <= point.up <= box.up.high
+      and box.ana.low * fine <= point.fine_ana <= box.ana.high * fine
+    :ball(ball) => {
+      east = point.fine_east - ball.east * fine
+      north = point.north - ball.north
+      up = point.up - ball.up
+      ana = point.fine_ana - ball.ana * fine
+      east * east + ana * ana + (north * north + up * up) * fine * fine
+        <= ball.radius * ball.radius * fine * fine
+    }
+  }
+}
