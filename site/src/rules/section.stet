@@ -18,7 +18,7 @@ pub fn Block.is_empty(self) -> Bool { @across.is_empty() or @north.is_empty() or
 pub data Orb { middle: Spot, fine_radius_squared: Int, stretch: Int, skew: Int }
   where -stretch <= skew <= stretch
 
-pub fn Orb.has(self, spot: Spot) -> Bool {
+pub spec fn Orb.has(self, spot: Spot) -> Bool {
   claim if result { @fine_radius_squared >= 0 }
 
   across = spot.across - @middle.across
@@ -33,9 +33,61 @@ pub fn Orb.radius(self) -> F64 { F64(@fine_radius_squared).sqrt() / F64(fine) }
 
 pub type Section = block(Block) | orb(Orb)
 
-pub fn Section.has(self, spot: Spot) -> Bool {
+pub spec fn Section.has(self, spot: Spot) -> Bool {
   match self {
     :block(block) => block.has(spot)
     :orb(orb) => orb.has(spot)
+  }
+}
+
+pub fn Section.touches(self, region: Block) -> Bool {
+  claim result == any spot: Spot { region.has(spot) and @has(spot) }
+
+  match self {
+    :block(block) => block.meets(region)
+    :orb(orb) => orb.meets(region)
+  }
+}
+
+pub fn Block.meets(self, other: Block) -> Bool {
+  claim result == any spot: Spot { other.has(spot) and @has(spot) }
+
+  spot = other.nearest(Spot { across: @across.low, north: @north.low, up: @up.low })
+  @has(spot) and other.has(spot)
+}
+
+fn Orb.meets(self, region: Block) -> Bool {
+  claim result == any spot: Spot { region.has(spot) and @has(spot) }
+
+  spot = region.nearest(@middle)
+  (across, north, up) =
+    (spot.across - @middle.across, spot.north - @middle.north, spot.up - @middle.up)
+  prove every other: Spot {
+    if region.has(other) and @has(other) { @has(spot) }
+  } by {
+    if region.has(other) {
+      grows_outward(@stretch, @skew, across, other.across - @middle.across)
+      grows_outward(1, 0, north, other.north - @middle.north)
+      grows_outward(1, 0, up, other.up - @middle.up)
+    }
+  }
+
+  distance_squared =
+    @stretch * across * across + @skew * across + (north * north + up * up) * fine * fine
+  region.has(spot) and distance_squared <= @fine_radius_squared
+}
+
+// Each term of an orb's equation grows with the distance from its middle.
+proof fn grows_outward(stretch: Int, skew: Int, near: Int, far: Int) {
+  require -stretch <= skew <= stretch
+  require 0 <= near <= far or far <= near <= 0
+  claim stretch * near * near + skew * near <= stretch * far * far + skew * far
+}
+
+pub fn Block.nearest(self, spot: Spot) -> Spot {
+  Spot {
+    across: @across.nearest(spot.across),
+    north: @north.nearest(spot.north),
+    up: @up.nearest(spot.up),
   }
 }

@@ -1,0 +1,152 @@
+// Walking within one slice. This file knows only the slice's sections, and nothing of the solids
+// that they were cut from, so nothing outside the slice can get in her way.
+import ./section { Block, Section, Spot }
+import ./space { Span }
+
+pub const body_height = 140
+
+// How far she keeps from things, on each side.
+pub const elbow_room = 25
+
+// Where she stands in a slice.
+pub data Footing { across: Int, north: Int }
+
+// The upright column of her height that reaches this far to each side. With no reach, it's her
+// spine.
+pub fn Footing.column(self, reach: Int) -> Block {
+  claim every spot: Spot { result.has(spot) == @is_near(spot, reach) }
+
+  Block {
+    across: Span.around(@across, reach),
+    north: Span.around(@north, reach),
+    up: Span(0, body_height),
+  }
+}
+
+pub spec fn Footing.is_near(self, spot: Spot, reach: Int) -> Bool {
+  @across - reach <= spot.across <= @across + reach
+    and @north - reach <= spot.north <= @north + reach
+    and 0 <= spot.up <= body_height
+}
+
+pub spec fn Footing.is_within(self, reach: Int, section: Section) -> Bool {
+  any spot: Spot { @is_near(spot, reach) and section.has(spot) }
+}
+
+pub spec fn Footing.is_clear_of(self, sections: [Section], reach: Int) -> Bool {
+  every section in sections { not @is_within(reach, section) }
+}
+
+pub fn Footing.touches(self, section: Section, reach: Int = elbow_room) -> Bool {
+  claim result == @is_within(reach, section)
+
+  section.touches(@column(reach))
+}
+
+// A section stops a step that would bring her body against it. A turn of the slice can leave one
+// already at her elbow, and then it stops only the steps that would bring it closer still.
+fn stops(section: Section, from: Footing, to: Footing) -> Bool {
+  claim if result { to.is_within(elbow_room, section) }
+  claim result == any reach in 0..=elbow_room {
+    to.is_within(reach, section) and not from.is_within(reach, section)
+  }
+
+  if not to.touches(section) { return false }
+  for reach in 0..=elbow_room {
+    if to.touches(section, reach: reach) and not from.touches(section, reach: reach) { return true }
+  }
+
+  false
+}
+
+fn Footing.step_to(self, next: Footing, sections: [Section]) -> Footing {
+  claim result == self or result == next
+  claim if next.is_clear_of(sections, elbow_room) { result == next }
+  claim every reach in 0..=elbow_room {
+    if @is_clear_of(sections, reach) { result.is_clear_of(sections, reach) }
+  }
+
+  if sections.any(section => stops(section, self, next)) { self } else { next }
+}
+
+// Walks in a straight line, a centimeter at a time so that no wall is thin enough to be jumped.
+// Dropping just the steps that are stopped makes her slide along whatever she meets.
+pub fn Footing.walk(self, sections: [Section], across: Int, north: Int) -> Footing {
+  // Only a section can hold her back.
+  spec is_open = @has_open_ground(sections, across, north)
+  claim if is_open {
+    result.across == @across + across and result.north == @north + north
+  }
+
+  // She doesn't end up in a section, and doesn't pass through a ring of them on the way.
+  claim every reach in 0..=elbow_room {
+    if @is_clear_of(sections, reach) { result.is_clear_of(sections, reach) }
+  }
+
+  claim every ring: Ring {
+    if @is_clear_of(sections, 0) and ring.is_walled_by(sections) {
+      ring.has(result) == ring.has(self)
+    }
+  }
+
+  var footing = self, across_left = across, north_left = north
+  while across_left != 0 or north_left != 0 {
+    invariant min(across, 0) <= across_left <= max(across, 0)
+    invariant min(north, 0) <= north_left <= max(north, 0)
+    invariant if is_open {
+      footing.across + across_left == @across + across
+        and footing.north + north_left == @north + north
+    }
+
+    invariant every reach in 0..=elbow_room {
+      if @is_clear_of(sections, reach) { footing.is_clear_of(sections, reach) }
+    }
+
+    invariant every ring: Ring {
+      if @is_clear_of(sections, 0) and ring.is_walled_by(sections) {
+        ring.has(footing) == ring.has(self)
+      }
+    }
+
+    var next = copy footing
+    if across_left != 0 and (across_left * north).abs() >= (north_left * across).abs() {
+      next.across += across_left.sign()
+      across_left -= across_left.sign()
+    } else {
+      next.north += north_left.sign()
+      north_left -= north_left.sign()
+    }
+
+    footing = footing.step_to(next, sections)
+  }
+
+  footing
+}
+
+// She would have room to stand anywhere in the rectangle that this walk crosses.
+spec fn Footing.has_open_ground(self, sections: [Section], across: Int, north: Int) -> Bool {
+  every other: Footing {
+    if min(across, 0) <= other.across - @across <= max(across, 0)
+        and min(north, 0) <= other.north - @north <= max(north, 0) {
+      other.is_clear_of(sections, elbow_room)
+    }
+  }
+}
+
+// A rectangle on the ground.
+pub data Ring { across: Span, north: Span }
+
+pub fn Ring.has(self, footing: Footing) -> Bool {
+  @across.has(footing.across) and @north.has(footing.north)
+}
+
+// There's nowhere to stand on its edge.
+pub spec fn Ring.is_walled_by(self, sections: [Section]) -> Bool {
+  every footing: Footing {
+    is_on_edge = footing.across == @across.low
+      or footing.across == @across.high
+      or footing.north == @north.low
+      or footing.north == @north.high
+    if @has(footing) and is_on_edge { not footing.is_clear_of(sections, 0) }
+  }
+}
