@@ -22,6 +22,24 @@ pub fn Slice.turned(self, amount: Int) -> Slice {
   Slice { ..self, turn: angle.turned(@turn, amount) }
 }
 
+// The same slice, measured from a new place along it.
+pub fn Slice.shifted(self, across: Int) -> Slice {
+  way = angle.direction(@turn)
+  Slice {
+    ..self,
+    fine_east: @fine_east + across * way.east,
+    fine_ana: @fine_ana + across * way.ana,
+  }
+}
+
+pub fn Slice.sections(self, solids: [Solid]) -> List<Section> {
+  claim every spot: Spot {
+    (any found in result { found.has(spot) }) == (any solid in solids { solid.has(@point(spot)) })
+  }
+
+  solids.filter_map(solid => @cut(solid))
+}
+
 // The part of a solid that lies in this slice, with nothing added and nothing left out.
 pub fn Slice.cut(self, solid: Solid) -> Section? {
   claim every spot: Spot {

@@ -1,0 +1,65 @@
+// Where the visitor is in four dimensions, and the two ways that can change.
+import ./angle { quarter_turn }
+import ./section { Spot }
+import ./slice { Slice }
+import ./space { Point, Solid }
+import ./walking { Footing, body_height, elbow_room }
+
+pub data Visitor { slice: Slice = Slice {}, north: Int = 0 }
+
+// She enters at the origin, in the unturned slice that the page calls home.
+pub const at_gate = Visitor {}
+
+pub fn Visitor.footing(self) -> Footing { Footing { across: 0, north: @north } }
+
+pub spec fn Visitor.is_in_any(self, solids: [Solid]) -> Bool {
+  any up in 0..=body_height {
+    any solid in solids {
+      solid.has(Point { fine_east: @slice.fine_east, north: @north, up, fine_ana: @slice.fine_ana })
+    }
+  }
+}
+
+// Nothing can stop a turn, and a turn can't put her in anything, since the slice pivots on her
+// spine.
+pub fn Visitor.turned(self, amount: Int) -> Visitor {
+  claim every solids: [Solid] { result.is_in_any(solids) == @is_in_any(solids) }
+
+  Visitor { ..self, slice: @slice.turned(amount) }
+}
+
+pub proof fn four_quarter_turns_restore(visitor: Visitor, quarter: Int) {
+  require quarter == quarter_turn or quarter == -quarter_turn
+  claim identical(visitor.turned(quarter).turned(quarter).turned(quarter).turned(quarter), visitor)
+}
+
+// So it makes no difference how an animation divides a turn among its frames.
+pub proof fn turns_add_up(visitor: Visitor, first: i32, second: i32) {
+  claim identical(visitor.turned(first).turned(second), visitor.turned(Int(first) + second))
+}
+
+pub fn Visitor.walked(self, solids: [Solid], across: Int, north: Int) -> Visitor {
+  claim if not @is_in_any(solids) { not result.is_in_any(solids) }
+
+  // She never leaves the slice that she sees.
+  claim any distance: Int { identical(result.slice, @slice.shifted(distance)) }
+
+  sections = @slice.sections(solids)
+  prove if not @is_in_any(solids) { @footing().is_clear_of(sections, 0) }
+  footing = @footing().walk(sections, across, north)
+  prove every up in 0..=body_height {
+    spot = Spot { across: footing.across, north: footing.north, up }
+    @is_in_any(solids) or not any found in sections { found.has(spot) }
+  }
+
+  Visitor { slice: @slice.shifted(footing.across), north: footing.north }
+}
+
+// Whether the part of a solid that's in her slice comes within `reach` of her spine.
+pub fn Visitor.touches(self, solid: Solid, reach: Int = elbow_room) -> Bool {
+  claim result == any spot: Spot {
+    @footing().is_near(spot, reach) and solid.has(@slice.point(spot))
+  }
+
+  @slice.cut(solid) is some(found) and @footing().touches(found, reach: reach)
+}
