@@ -17,6 +17,7 @@ pub fn Span.shared_with(self, other: Span) -> Span {
   Span(max(@low, other.low), min(@high, other.high))
 }
 
+pub fn Span.covers(self, other: Span) -> Bool { @low <= other.low and other.high <= @high }
 pub fn Span.meets(self, other: Span) -> Bool { max(@low, other.low) <= min(@high, other.high) }
 
 // East and ana are measured finely, so that a step along a turned slice lands exactly on a Point.

@@ -1,0 +1,31 @@
+// A route is a list of the same moves that the visitor makes by hand.
+import ./space { Solid }
+import ./visitor { Visitor }
+
+pub type Move = turn(Int) | across(Int) | north(Int)
+
+pub fn after_move(visitor: Visitor, solids: [Solid], move: Move) -> Visitor {
+  match move {
+    :turn(amount) => visitor.turned(amount)
+    :across(distance) => visitor.walked(solids, distance, 0)
+    :north(distance) => visitor.walked(solids, 0, distance)
+  }
+}
+
+pub spec fn end_of(start: Visitor, solids: [Solid], moves: [Move]) -> Visitor {
+  last = moves.last() else return start
+  after_move(end_of(start, solids, moves[..moves.size - 1]), solids, last)
+}
+
+pub fn follow(start: Visitor, solids: [Solid], moves: [Move]) -> Visitor {
+  claim result == end_of(start, solids, moves)
+
+  var visitor = start
+  for done, move in moves {
+    invariant visitor == end_of(start, solids, moves[..done])
+
+    visitor = after_move(visitor, solids, move)
+  }
+
+  visitor
+}
