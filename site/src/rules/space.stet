@@ -11,6 +11,7 @@ pub fn Span.around(middle: Int, reach: Int) -> Span { Span(middle - reach, middl
 pub fn Span.has(self, n: Int) -> Bool { @low <= n <= @high }
 pub fn Span.is_empty(self) -> Bool { @low > @high }
 pub fn Span.nearest(self, n: Int) -> Int { max(@low, min(n, @high)) }
+pub fn Span.shifted(self, by: Int) -> Span { Span(@low + by, @high + by) }
 pub fn Span.in_fine_units(self) -> Span { Span(@low * fine, @high * fine) }
 
 pub fn Span.shared_with(self, other: Span) -> Span {

@@ -1,6 +1,6 @@
 // The solids of a park, and the prizes that are sealed among them.
 import ./route { Move }
-import ./section { Section, Spot }
+import ./section { Section }
 import ./space { Hyperball, Solid, Span }
 import ./visitor { at_gate }
 import ./walking { Footing, Ring }
@@ -68,19 +68,12 @@ fn is_in_a_wall(side: Ring, sections: [Section]) -> Bool {
     if result and side.has(footing) { not footing.is_clear_of(sections, 0) }
   }
 
-  for found in sections {
-    :block(wall) = found else continue
-    if wall.across.covers(side.across) and wall.north.covers(side.north) and wall.up.has(0) {
-      prove every footing: Footing {
-        if side.has(footing) { footing.is_within(0, found) }
-      } by {
-        spot = Spot { across: footing.across, north: footing.north, up: 0 }
-        prove if side.has(footing) { footing.is_near(spot, 0) and found.has(spot) }
-      }
-
-      return true
+  for across in side.across.low..=side.across.high {
+    for north in side.north.low..=side.north.high {
+      footing = Footing { across, north }
+      if not sections.any(found => footing.touches(found, reach: 0)) { return false }
     }
   }
 
-  false
+  true
 }
