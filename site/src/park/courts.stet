@@ -38,7 +38,7 @@ fn thin_court() -> Court {
   way_in: List<Leg> = [
     Leg(:turn(quarter_turn), "A quarter turn swaps east for ana. The side walls leave your slice."),
     Leg(:across(220), "The front wall is short in this direction, so step past its end."),
-    Leg(:north(600), "You're beside the courtyard now, in a direction that it never guarded."),
+    Leg(:north(550), "You're beside the courtyard now, in a direction that it never guarded."),
     Leg(:across(-220), "Step back in."),
     Leg(:turn(-quarter_turn), "Turn home, and the four walls close around you."),
   ]
@@ -53,7 +53,7 @@ fn cup() -> Court {
   way_in: List<Leg> = [
     Leg(:turn(quarter_turn), "A quarter turn shows the fifth wall, on the ana side."),
     Leg(:across(-340), "So go the other way, toward kata."),
-    Leg(:north(600), "This side of the cup is wide open."),
+    Leg(:north(550), "This side of the cup is wide open."),
     Leg(:across(340), "Walk in."),
     Leg(:turn(-quarter_turn), "Turn home, and the opening is nowhere to be seen."),
   ]
@@ -74,7 +74,7 @@ fn keyhole() -> Court {
     Leg(:across(175), "First step east, to line up with the slot."),
     Leg(:turn(quarter_turn), "This slice passes through the slot, so it misses the ana wall."),
     Leg(:across(350), "Go out toward ana."),
-    Leg(:north(600), "The wall is on both sides of your slice, but it isn't in it."),
+    Leg(:north(550), "The wall is on both sides of your slice, but it isn't in it."),
     Leg(:across(-350), "What you can't see can't stop you."),
     Leg(:turn(-quarter_turn), "The prize isn't in this slice either. Turn home to find it."),
     Leg(:across(-175), "There it is."),
@@ -92,7 +92,7 @@ fn nest() -> Court {
   way_in: List<Leg> = [
     Leg(:turn(quarter_turn), "A quarter turn opens the two courts into a small maze."),
     Leg(:across(500), "The outer one opens toward ana."),
-    Leg(:north(290), "Go around the end of its wall."),
+    Leg(:north(240), "Go around the end of its wall."),
     Leg(:across(-790), "The inner one opens toward kata, so cross to the other side."),
     Leg(:north(310), "Go around once more."),
     Leg(:across(290), "Walk in."),
@@ -118,7 +118,7 @@ fn slant() -> Court {
       "Turn just halfway. The east wall has a door, three meters toward ana.",
     ),
     Leg(:across(520), "Each step now takes you east and ana at once."),
-    Leg(:north(600), "This slice runs through both the door and the prize."),
+    Leg(:north(550), "This slice runs through both the door and the prize."),
     Leg(:across(-520), "Walk straight in."),
     Leg(:turn(-45 * degree), "Turn home, and the door is gone."),
   ]

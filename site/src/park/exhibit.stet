@@ -10,10 +10,10 @@ pub data Plot { east: Int = 0, north: Int = 0 }
 
 pub data Exhibit { key name: Text, note: Text, plot: Plot, parts: List<Part> }
 
-pub const plot_size = 1300
+pub const plot_size = 1100
 
 // A path runs this far south of the middle of each plot.
-pub const doorstep_distance = 600
+pub const doorstep_distance = 550
 
 // Column 0 is straight ahead of the gate, and row 0 is the nearest to it.
 pub fn Plot.new(column: Int, row: Int) -> Plot {

@@ -5,11 +5,14 @@ import ../rules/visitor { Visitor, at_gate }
 import ../rules/world { World }
 import ./courts
 import ./exhibit { Exhibit, Part }
+import ./grounds
+import ./sculptures
 
-pub const exhibits: List<Exhibit> = courts.all.map(court => court.exhibit)
+pub const exhibits: List<Exhibit> = courts.all.map(court => court.exhibit) + sculptures.all
 
 // The picture is drawn from this list, and she's stopped by the solids of this same list.
-pub const parts: List<Part> = exhibits.flat_map(shown => shown.parts)
+pub const parts: List<Part> =
+  exhibits.flat_map(shown => shown.parts) + grounds.hedge() + grounds.plants(exhibits)
 
 // Its prizes are in the order of `courts.all`.
 pub const verified = sealed_world()

@@ -1,4 +1,6 @@
+import ../rules/angle { Angle, fine, quarter_turn }
 import ../rules/route { Move }
+import ../rules/slice { Slice }
 
 test "there's a prize in each of the five courts" { expect verified.prizes.size == 5 }
 
@@ -20,4 +22,31 @@ test "without its turns, no route reaches its prize" {
     flat = prize.route.filter(move => move is not :turn(_))
     expect not route.follow(at_gate, verified.solids, flat).touches(:ball(prize.jewel))
   }
+}
+
+fn count_in(name: Str, turn: Angle, ana: Int = 0) -> Int {
+  shown = exhibits.first_where(other => other.name == name) else panic("no such exhibit")
+  cutting = Slice { fine_east: shown.plot.east * fine, fine_ana: ana * fine, turn }
+  cutting.sections(shown.parts.map(part => part.solid)).size
+}
+
+test "the sculptures do what their notes say" {
+  expect count_in("The Tesseract", 0) == 8 + 12
+  expect count_in("The Tesseract", 0, ana: 150) == 8
+  expect count_in("The Tesseract", 0, ana: 300) == 8 + 12
+  expect count_in("Two Rings", 0) == 12 + 2 and count_in("Two Rings", quarter_turn) == 12 + 2
+  expect count_in("The Floating Stone", 0) == 1
+    and count_in("The Floating Stone", quarter_turn) == 3
+  expect count_in("The Stair", 0) == 1 and count_in("The Stair", quarter_turn) == 7
+  expect count_in("The Stray", 0) == 0 and count_in("The Stray", quarter_turn) == 11
+  expect count_in("The Pearl", 0) == 1 and count_in("The Pearl", 0, ana: 221) == 0
+}
+
+test "the hedge holds her in, whichever way her slice is turned" {
+  turn = each(0, 300, 900, 1350, 1800, 2700)
+  hedge = grounds.hedge().map(part => part.solid)
+  walker = at_gate.turned(turn).walked(hedge, 4000, each(-1000, 6000))
+  expect grounds.extent.east.in_fine_units().has(walker.slice.fine_east)
+  expect grounds.extent.ana.in_fine_units().has(walker.slice.fine_ana)
+  expect grounds.extent.north.has(walker.north)
 }

@@ -12,6 +12,7 @@ pub fn Span.has(self, n: Int) -> Bool { @low <= n <= @high }
 pub fn Span.is_empty(self) -> Bool { @low > @high }
 pub fn Span.nearest(self, n: Int) -> Int { max(@low, min(n, @high)) }
 pub fn Span.shifted(self, by: Int) -> Span { Span(@low + by, @high + by) }
+pub fn Span.widened(self, by: Int) -> Span { Span(@low - by, @high + by) }
 pub fn Span.in_fine_units(self) -> Span { Span(@low * fine, @high * fine) }
 
 pub fn Span.shared_with(self, other: Span) -> Span {
@@ -27,8 +28,27 @@ pub spec data Point { fine_east: Int, north: Int, up: Int, fine_ana: Int }
 pub data Hyperbox { east: Span, north: Span, up: Span, ana: Span }
 pub data Hyperball { east: Int, north: Int, up: Int, ana: Int, radius: Int }
 
+pub fn Hyperbox.meets(self, other: Hyperbox) -> Bool {
+  @east.meets(other.east)
+    and @north.meets(other.north)
+    and @up.meets(other.up)
+    and @ana.meets(other.ana)
+}
+
 // A wall is a thin box.
 pub type Solid = box(Hyperbox) | ball(Hyperball)
+
+pub fn Solid.bounds(self) -> Hyperbox {
+  match self {
+    :box(box) => box
+    :ball(ball) => Hyperbox {
+      east: Span.around(ball.east, ball.radius),
+      north: Span.around(ball.north, ball.radius),
+      up: Span.around(ball.up, ball.radius),
+      ana: Span.around(ball.ana, ball.radius),
+    }
+  }
+}
 
 // This is what it means to be in a solid. The claims about slices and walking all rest on it.
 pub spec fn Solid.has(self, point: Point) -> Bool {
