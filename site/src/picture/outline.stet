@@ -1,0 +1,56 @@
+// Convex polygons on the screen.
+
+pub data Pixel { x: F64, y: F64 }
+pub Pixel is vector
+
+pub data Frame { left: F64, top: F64, right: F64, bottom: F64 }
+
+// The frame around no pixels overlaps nothing.
+pub fn Frame.around(pixels: [Pixel]) -> Frame {
+  far = F64.infinity()
+  var frame = Frame { left: far, top: far, right: -far, bottom: -far }
+  for pixel in pixels {
+    frame.left = min(frame.left, pixel.x)
+    frame.top = min(frame.top, pixel.y)
+    frame.right = max(frame.right, pixel.x)
+    frame.bottom = max(frame.bottom, pixel.y)
+  }
+
+  frame
+}
+
+pub fn Frame.overlaps(self, other: Frame) -> Bool {
+  @left < other.right and other.left < @right and @top < other.bottom and other.top < @bottom
+}
+
+// The convex hull, by Andrew's monotone chain.
+pub fn hull(pixels: [Pixel]) -> List<Pixel> {
+  var sorted = pixels.list()
+  sorted.sort_with((a, b) => a.x < b.x or (a.x == b.x and a.y < b.y))
+  half_hull(sorted) + half_hull(sorted.reversed())
+}
+
+fn half_hull(sorted: [Pixel]) -> List<Pixel> {
+  var chain = List<Pixel>()
+  for pixel in sorted {
+    while chain.size >= 2 and bend(chain[chain.size - 2], chain[chain.size - 1], pixel) <= 0.0 {
+      _ = chain.pop()
+    }
+
+    chain.push(pixel)
+  }
+
+  _ = chain.pop()
+  chain
+}
+
+// Its sign says which side of the line from `a` to `b` has `c` on it.
+pub fn bend(a: Pixel, b: Pixel, c: Pixel) -> F64 {
+  (b.x - a.x) * (c.y - a.y) - (b.y - a.y) * (c.x - a.x)
+}
+
+test "a hull keeps the corners in order, and drops what's inside or repeated" {
+  corners = [(0.0, 0.0), (4.0, 0.0), (4.0, 4.0), (0.0, 4.0)].map(((x, y)) => Pixel { x, y })
+  expect hull(corners.reversed() + [Pixel { x: 1.0, y: 2.0 }, corners[2]]) == corners
+  expect hull([]).is_empty()
+}
