@@ -44,8 +44,27 @@ fn half_hull(sorted: [Pixel]) -> List<Pixel> {
   chain
 }
 
+// Either polygon may run clockwise or counterclockwise, and a single pixel counts as one.
+pub fn overlap(a: [Pixel], b: [Pixel]) -> Bool {
+  Frame.around(a).overlaps(Frame.around(b))
+    and not has_parting_edge(a, b)
+    and not has_parting_edge(b, a)
+}
+
+fn has_parting_edge(polygon: [Pixel], others: [Pixel]) -> Bool {
+  var area = 0.0
+  for index in 2..polygon.size { area += bend(polygon[0], polygon[index - 1], polygon[index]) }
+  inward = if area < 0.0 { -1.0 } else { 1.0 }
+  for index, corner in polygon {
+    next = polygon[(index + 1) % polygon.size]
+    if others.all(other => inward * bend(corner, next, other) < 0.0) { return true }
+  }
+
+  false
+}
+
 // Its sign says which side of the line from `a` to `b` has `c` on it.
-pub fn bend(a: Pixel, b: Pixel, c: Pixel) -> F64 {
+fn bend(a: Pixel, b: Pixel, c: Pixel) -> F64 {
   (b.x - a.x) * (c.y - a.y) - (b.y - a.y) * (c.x - a.x)
 }
 
