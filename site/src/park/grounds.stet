@@ -33,7 +33,9 @@ fn flat(east: Span, north: Span, ana_reach: Int) -> Hyperbox {
 
 // Whatever grows is tinted by how far it is from home.
 pub fn tinted(color: Color, ana: Int) -> Color {
-  color.mixed(if ana > 0 { ana_rose } else { kata_blue }, min(F64(ana.abs()) / 1000.0, 0.9))
+  (halfway, far) = if ana > 0 { (Color(0xf2b866), ana_rose) } else { (Color(0x54c2c4), kata_blue) }
+  distance = F64(ana.abs()) / 600.0
+  color.mixed(halfway, distance).mixed(far, distance - 1.0)
 }
 
 pub fn hedge() -> List<Part> {
@@ -57,9 +59,10 @@ pub fn plants(exhibits: [Exhibit]) -> List<Part> {
   for attempt in 0..400 {
     east = dice.below(4600) - 2300
     north = dice.below(5400) - 700
-    ana = if attempt < 70 { 0 } else { dice.below(2600) - 1300 }
+    ana = if attempt < 90 { 0 } else { dice.below(2600) - 1300 }
     ball = Hyperball { east, north, up: 0, ana, radius: 70 + dice.below(90) }
-    plant = if attempt % 4 == 0 and north > 600 { tree(ball) } else { bush(ball) }
+    is_by_hedge = east.abs() > 1700 or north > 4200
+    plant = if (attempt % 4 == 0 or is_by_hedge) and north > 300 { tree(ball) } else { bush(ball) }
     room = Hyperbox { ..plant[0].solid.bounds(), up: extent.up }
     if taken.any(other => other.meets(room)) { continue }
     taken.push(room)

@@ -85,7 +85,7 @@ pub fn Camera.ground_under(self, pixel: Pixel) -> Vector? {
   if ray.up >= 0.0 { none } else { @eye - ray * (@eye.up / ray.up) }
 }
 
-// The horizon's distance from the top of the screen.
-pub fn Camera.horizon(self) -> F64 {
-  @screen.height / 2.0 + @focal_length * @forward.up / @upward.up
+// How far down the screen the ground is drawn, at this distance straight ahead.
+pub fn Camera.row_of_ground(self, distance: F64) -> F64 {
+  @pixel_of(Vector { ..@eye, up: 0.0 } + Vector { ..@forward, up: 0.0 }.unit() * distance).y
 }

@@ -6,7 +6,7 @@ const level = Camera(Vector(0, 0, 100), 0.0, 0.0, screen, 500.0)
 test "facing north, across is to the right and up is toward the top" {
   expect level.project(Vector(200, 1000, 300)) == Pixel { x: 500.0, y: 200.0 }
   expect level.project(Vector(0, -10, 100)) is none
-  expect level.horizon() == 300.0
+  expect level.row_of_ground(1000.0) == 350.0
 }
 
 test "a floor that runs behind the camera is cut off there, and not turned upside down" {

@@ -8,7 +8,7 @@ import ./vector { Vector }
 
 pub type Paint =
   | flat(Color)
-  | ball(highlight: Pixel, radius: F64, lit: Color, shaded: Color)
+  | ball(highlight: Pixel, radius: F64, color: Color)
   | glow(middle: Pixel, radius: F64, color: Color)
   | fade(solid_y: F64, clear_y: F64, color: Color)
 
@@ -68,17 +68,21 @@ fn of_block(block: Block, color: Color, camera: Camera) -> List<Shape> {
 pub fn of_ball(center: Vector, radius: F64, color: Color, camera: Camera) -> Shape {
   highlight = center + (toward_sun + (camera.eye - center).unit()) * (radius * 0.55)
   paint: Paint = if camera.project(highlight) is some(pixel) {
-    :ball(
-      pixel,
-      1.55 * radius * camera.scale_at(center),
-      color.mixed(white, 0.4),
-      color.mixed(shade, 0.45),
-    )
+    :ball(pixel, 1.55 * radius * camera.scale_at(center), color)
   } else {
     :flat(color)
   }
 
   Shape { outline: ball_outline(center, radius, camera), paint }
+}
+
+// A glow around a ball.
+pub fn halo(section: Section, color: Color, camera: Camera) -> List<Shape> {
+  :orb(orb) = section else return []
+  (center, reach) = (Vector.at(orb.middle), orb.radius() * 1.9)
+  middle = camera.project(center) else return []
+  paint = Paint.glow(middle, reach * camera.scale_at(center), color.mixed(white, 0.4))
+  [Shape { outline: ball_outline(center, reach, camera), paint }]
 }
 
 // The edge of a ball is the circle where sight lines graze it, less whatever is underground.

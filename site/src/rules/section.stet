@@ -40,6 +40,21 @@ pub spec fn Section.has(self, spot: Spot) -> Bool {
   }
 }
 
+// The smallest block around it, to the nearest centimeter.
+pub fn Section.bounds(self) -> Block {
+  match self {
+    :block(block) => block
+    :orb(orb) => {
+      reach = orb.radius().round().to_int_clamped()
+      Block {
+        across: Span.around(orb.middle.across, reach),
+        north: Span.around(orb.middle.north, reach),
+        up: Span.around(orb.middle.up, reach),
+      }
+    }
+  }
+}
+
 pub fn Section.touches(self, region: Block) -> Bool {
   claim result == any spot: Spot { region.has(spot) and @has(spot) }
 

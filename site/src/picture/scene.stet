@@ -1,0 +1,81 @@
+// The whole picture. It depends on nothing but a Viewpoint, and not on the time, so the same
+// visitor always sees the same thing.
+import ../park/color { Color }
+import ../park/park
+import ../rules/section { Section }
+import ../rules/space { Hyperball }
+import ../rules/visitor { Visitor }
+import ./backdrop
+import ./camera { Camera, Screen }
+import ./figure { Pose }
+import ./order { Body }
+import ./outline { Pixel }
+import ./shape { Shape }
+import ./vector { Vector }
+
+// `bearing` is the way that the camera faces within the slice, in radians clockwise from north.
+pub data Viewpoint {
+  visitor: Visitor = Visitor {},
+  pose: Pose = Pose {},
+  bearing: F64 = 0.0,
+  is_through_eyes: Bool = false,
+}
+
+// The shadows are kept apart so that they can be painted as one, and don't darken each other.
+pub data Scene { ground: List<Shape>, shadows: List<List<Pixel>>, standing: List<Shape> }
+
+const gold = Color(0xffbf1f)
+const eye_height = 125
+
+pub fn Viewpoint.camera(self, screen: Screen) -> Camera {
+  focal_length = min(screen.height * 1.25, screen.width * 1.6)
+  if @is_through_eyes {
+    return Camera(Vector(0, @visitor.north, eye_height), @bearing, 0.0, screen, focal_length * 0.6)
+  }
+
+  ahead = Vector(0, @visitor.north, 0) + Vector.toward(@bearing) * 750.0
+  Camera(ahead, @bearing, 0.48, screen, focal_length).backed_off(2400.0)
+}
+
+// `jewels` are the prizes that she hasn't taken yet.
+pub fn compose(viewpoint: Viewpoint, jewels: [Hyperball], screen: Screen) -> Scene {
+  (lens, slice) = (viewpoint.camera(screen), viewpoint.visitor.slice)
+  var ground = backdrop.ground(slice, lens) + backdrop.hinge(lens)
+  var shadows = List<List<Pixel>>(), bodies = List<Body>(), ghost = List<Shape>()
+  for part in park.parts {
+    found = slice.cut(part.solid) else continue
+    shadows.push(shape.shadow_of(found, lens))
+    bodies.push(
+      Body(found, shape.of_section(found, in_haze(part.color, found, viewpoint.visitor), lens))
+    )
+  }
+
+  for jewel in jewels {
+    found = slice.cut(:ball(jewel)) else continue
+    shadows.push(shape.shadow_of(found, lens))
+    bodies.push(Body(found, shape.halo(found, gold, lens) + shape.of_section(found, gold, lens)))
+  }
+
+  if not viewpoint.is_through_eyes {
+    feet = Vector(0, viewpoint.visitor.north, 0)
+    shapes = figure.shapes(feet, viewpoint.pose, lens)
+    ground.push(figure.shadow(feet, lens))
+
+    // Her coat shows faintly through whatever hides her.
+    ghost = [Shape { ..figure.coat_shape(feet, lens), opacity: 0.3 }]
+    bodies.push(Body(:block(viewpoint.visitor.footing().column(0)), shapes))
+  }
+
+  bodies.retain(body => body.frame.overlaps(lens.frame()))
+  Scene {
+    ground,
+    shadows,
+    standing: backdrop.sky(slice, lens) + order.far_to_near(bodies, lens.eye) + ghost,
+  }
+}
+
+fn in_haze(color: Color, found: Section, visitor: Visitor) -> Color {
+  feet = section.Spot { across: 0, north: visitor.north, up: 0 }
+  distance = (Vector.at(found.bounds().nearest(feet)) - Vector.at(feet)).length()
+  color.mixed(backdrop.haze, min((distance - 1200.0) / 4200.0, 0.8))
+}
