@@ -1,0 +1,129 @@
+// Spreads the visitor's walks and turns over time.
+import math { tau }
+import ../park/park
+import ../picture/scene { Viewpoint }
+import ../picture/vector { Vector }
+import ../rules/angle { Angle, degree }
+import ../rules/visitor { Visitor }
+
+// The keys that are held. Each is -1, 0 or 1.
+pub data Controls { right: Int = 0, forward: Int = 0, turn: Int = 0, look: Int = 0 }
+
+// Each of these is for one second.
+const walking_centimeters = 400.0
+const held_turn_degrees = 40.0
+const fastest_turn_degrees = 90.0
+const look_radians = 1.6
+
+pub type Stroll {
+  pub readonly viewpoint: Viewpoint,
+
+  // What she has been asked to do, and hasn't done yet.
+  turn_left: Int = 0,
+  across_left: Int = 0,
+  north_left: Int = 0,
+
+  // The parts of a degree and of a centimeter that held keys carry over to the next frame.
+  spare_degrees: F64 = 0.0,
+  spare_walk: Vector = Vector {},
+}
+
+pub fn Stroll.new(visitor: Visitor, is_through_eyes: Bool = false) -> Stroll {
+  Stroll { viewpoint: Viewpoint { visitor, is_through_eyes } }
+}
+
+pub fn Stroll.is_moving(self) -> Bool {
+  @turn_left != 0 or @across_left != 0 or @north_left != 0 or @viewpoint.pose.walked != 0.0
+}
+
+// The angle at which the slice will come to rest.
+pub fn Stroll.goal(self) -> Angle { angle.turned(@viewpoint.visitor.slice.turn, @turn_left) }
+
+// This adds to any turn that's under way, so quick presses lose nothing. It ends a walk, whose
+// destination is about to leave the slice.
+pub fn Stroll.turn_by(edit self, amount: Int) {
+  claim @goal() == angle.turned(old @goal(), amount)
+
+  @turn_left += amount
+  @walk_by(0, 0)
+}
+
+pub fn Stroll.turn_to(edit self, goal: Angle) {
+  claim @goal() == goal
+
+  @turn_left = angle.shortest_turn(@viewpoint.visitor.slice.turn, goal)
+  @walk_by(0, 0)
+}
+
+pub fn Stroll.walk_by(edit self, across: Int, north: Int) {
+  (@across_left, @north_left) = (across, north)
+}
+
+pub fn Stroll.look_by(edit self, radians: F64) {
+  @viewpoint.bearing = (@viewpoint.bearing + radians).floor_mod(tau)
+}
+
+pub fn Stroll.switch_camera(edit self) {
+  @viewpoint.is_through_eyes = not @viewpoint.is_through_eyes
+}
+
+pub fn Stroll.advance(edit self, seconds: F64, controls: Controls) {
+  if controls.look != 0 { @look_by(F64(controls.look) * look_radians * seconds) }
+  if controls.turn != 0 { @hold_turn(F64(controls.turn) * held_turn_degrees * seconds) }
+  @keep_turning(seconds)
+
+  distance = walking_centimeters * seconds
+  if controls.right != 0 or controls.forward != 0 {
+    @steer(controls, distance)
+  } else {
+    @keep_walking(distance)
+  }
+}
+
+// A held key turns by whole degrees, so that it's easy to stop on a round number.
+fn Stroll.hold_turn(edit self, degrees: F64) {
+  wanted = @spare_degrees + degrees
+  @turn_by(whole(wanted) * degree)
+  @spare_degrees = wanted - F64(whole(wanted))
+}
+
+// A turn slows down as it ends, and speeds up if more than a quarter is waiting.
+fn Stroll.keep_turning(edit self, seconds: F64) {
+  claim @goal() == old @goal()
+
+  if @turn_left == 0 { return }
+  left = F64(@turn_left.abs())
+  speed = max(left, min(left * 9.0, fastest_turn_degrees * F64(degree)))
+  amount = @turn_left.sign() * whole(speed * seconds).clamp(1, @turn_left.abs())
+  @viewpoint.visitor = @viewpoint.visitor.turned(amount)
+  @turn_left -= amount
+}
+
+fn Stroll.steer(edit self, controls: Controls, distance: F64) {
+  bearing = @viewpoint.bearing + F64(controls.right).atan2(F64(controls.forward))
+  wanted = @spare_walk + Vector.toward(bearing) * distance
+  (across, north) = (whole(wanted.across), whole(wanted.north))
+  @spare_walk = wanted - Vector(across, north, 0)
+  @walk_by(0, 0)
+  @take_steps(across, north)
+}
+
+fn Stroll.keep_walking(edit self, distance: F64) {
+  share = min(max(distance, 1.0) / Vector(@across_left, @north_left, 0).length(), 1.0)
+  (across, north) = (whole(F64(@across_left) * share), whole(F64(@north_left) * share))
+  @walk_by(@across_left - across, @north_left - north)
+  @take_steps(across, north)
+}
+
+fn Stroll.take_steps(edit self, across: Int, north: Int) {
+  before = @viewpoint.visitor
+  @viewpoint.visitor = before.walked(park.verified.solids, across, north)
+  if @viewpoint.visitor == before {
+    @viewpoint.pose.walked = 0.0
+  } else {
+    @viewpoint.pose.facing = F64(across).atan2(F64(north))
+    @viewpoint.pose.walked += Vector(across, north, 0).length()
+  }
+}
+
+fn whole(amount: F64) -> Int { amount.round().to_int_clamped() }
