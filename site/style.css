@@ -5,8 +5,60 @@
 :root {
   --font-heading: "Iowan Old Style", Palatino, "Palatino Linotype", Georgia, serif;
   --radius: 10px;
+  --paper: #fffaf0;
+  --ink: #2c2657;
+  --ana: #c73e66;
+  --kata: #2f6cbd;
+  --gold: #ffbf1f;
 }
 
 .park { position: relative; height: 100dvh; overflow: hidden }
 
-#park { position: absolute; inset: 0; width: 100%; height: 100% }
+#park {
+  position: absolute;
+  inset: 0;
+  width: 100%;
+  height: 100%;
+  outline: none;
+  cursor: pointer;
+  touch-action: none;
+  -webkit-tap-highlight-color: transparent;
+}
+
+.panel {
+  position: absolute;
+  padding: 1rem;
+  border-radius: 16px;
+  background: var(--paper);
+  box-shadow: 0 1px 2px #2c265730, 0 8px 28px #2c265730;
+}
+
+.panel h2 { margin: 0; font-size: 1.2rem }
+.panel p { margin: 0 }
+
+/* The fourth turn */
+
+.turner { right: 1rem; bottom: 1rem; width: 17.5rem; display: grid; gap: 0.6rem }
+.turner header { display: flex; justify-content: space-between; align-items: baseline }
+.turner input { width: 100%; margin: 0 }
+.angle { font-size: 1.2rem; font-weight: 600; font-variant-numeric: tabular-nums }
+.turns { display: grid; grid-template-columns: 1fr auto 1fr; gap: 0.4rem }
+.turns button { white-space: nowrap; padding-inline: 0.7rem }
+.turns .ana, .turns .kata { color: white; border: none }
+.turns .ana { background: var(--ana) }
+.turns .kata { background: var(--kata) }
+.turns button:hover { filter: brightness(1.1) }
+
+.position {
+  display: flex;
+  justify-content: space-between;
+  margin: 0;
+  padding: 0;
+  list-style: none;
+  font-size: 0.75rem;
+  font-variant-numeric: tabular-nums;
+  white-space: nowrap;
+  color: var(--muted-foreground);
+}
+
+.position li { margin: 0 }

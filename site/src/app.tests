@@ -1,8 +1,79 @@
-import test_tabs { css, open_tab, wait }
+import test_tabs { css, wait }
+import ./helpers { angle, canvas, enter_park, hex_at, hold, position, quarter_turn, samples }
 
-test "the first screen shows the visitor in her red coat" with test_tabs {
-  tab = open_tab("/")
-  wait(100ms)
-  color = tab.color_at(css("#park"), 640.0, 565.0)
-  expect (color.r, color.g, color.b) == (0xd8, 0x38, 0x3a)
+with test_tabs
+
+const at_the_gate = "0.0 m east, 0.0 m north, 0.0 m ana"
+const coat_red = 0xd8383a
+
+test "the first screen shows the visitor at the gate, until it's seen through her eyes" {
+  tab = enter_park()
+  expect position(tab) == at_the_gate and angle(tab) == "0°"
+  expect hex_at(tab, 640.0, 565.0) == coat_red
+  tab.press("v")
+  expect hex_at(tab, 640.0, 565.0) != coat_red
+}
+
+test "the wall ahead stops her, and after a quarter turn she walks around it" {
+  tab = enter_park()
+  hold(tab, "right", 500ms)
+  hold(tab, "up", 1s)
+  expect position(tab) == "2.0 m east, 2.2 m north, 0.0 m ana"
+  quarter_turn(tab)
+  hold(tab, "a", 500ms)
+  hold(tab, "w", 1s)
+  expect position(tab) == "2.0 m east, 6.2 m north, 2.0 m kata"
+  tab.press("g")
+  expect position(tab) == at_the_gate and angle(tab) == "0°"
+}
+
+test "four quarter turns restore the picture, even from an odd angle and in a hurry" {
+  tab = enter_park()
+  hold(tab, "e", 300ms)
+  hold(tab, "d", 300ms)
+  before = samples(tab)
+  quarter_turn(tab)
+  expect angle(tab) == "102°" and samples(tab) != before
+  for _ in 0..3 { tab.press("t") }
+  wait(3s)
+  expect angle(tab) == "12°" and samples(tab) == before
+}
+
+test "the slider and the buttons turn the slice, and follow each other" {
+  tab = enter_park()
+  tab.type("Angle of the slice", "35")
+  wait(1s)
+  expect angle(tab) == "35°"
+  tab.click("Quarter turn toward kata")
+  wait(2s)
+  expect angle(tab) == "-55°" and tab.value("Angle of the slice") == "-55"
+  tab.press_in("Angle of the slice", "right")
+  wait(1s)
+  expect angle(tab) == "-54°" and position(tab) == at_the_gate
+  tab.click("Turn back to 0°")
+  wait(2s)
+  expect angle(tab) == "0°"
+}
+
+test "a click on the crossing of two paths walks her there" {
+  tab = enter_park()
+  tab.point_at(canvas(), 958.0, 600.0)
+  tab.pointer_down()
+  tab.pointer_up()
+  wait(2s)
+  expect position(tab) == "5.5 m east, 0.0 m north, 0.0 m ana"
+}
+
+test "a drag looks around without walking, and an interrupted touch does neither" {
+  tab = enter_park()
+  tab.finger_down(canvas(), 900.0, 300.0)
+  tab.cancel_touch()
+  tab.point_at(canvas(), 800.0, 300.0)
+  tab.pointer_down()
+  tab.point_at(canvas(), 486.0, 300.0)
+  tab.pointer_up()
+  wait(1s)
+  expect position(tab) == at_the_gate
+  hold(tab, "up", 500ms)
+  expect position(tab) == "2.0 m east, 0.0 m north, 0.0 m ana"
 }

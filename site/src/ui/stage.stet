@@ -1,9 +1,18 @@
-// The canvas that shows the slice.
+// The canvas that shows the slice. A tap on it walks there, and a drag looks around.
 import browser
+import extra/gestures
 import ../park/park
 import ../picture/camera { Screen }
+import ../picture/outline { Pixel }
 import ../picture/painter
-import ../picture/scene { Viewpoint }
+import ../picture/scene
+import ../picture/vector { Vector }
+import ./visit
+
+const radians_per_pixel = 0.005
+
+// A tap near the horizon would otherwise send her along the hedge for minutes.
+const longest_walk = 3000.0
 
 var screen = Screen { width: 0.0, height: 0.0 }
 var pixel_ratio = 1.0
@@ -13,24 +22,40 @@ fn measure(canvas: HTMLCanvasElement) {
   @pixel_ratio = min(window.device_pixel_ratio, 2.0)
 }
 
-pub view Stage(viewpoint: Viewpoint) {
-  task repaint {
-    run while @screen.width > 0.0 and @screen.height > 0.0
-    restart on viewpoint, @screen, @pixel_ratio
+task repaint {
+  run while @screen.width > 0.0 and @screen.height > 0.0
+  restart on visit.viewpoint, @screen, @pixel_ratio
 
-    await next_draw()
-    pen = document.element("canvas#park").get_context("2d") else return
-    pen.set_transform(@pixel_ratio, 0, 0, @pixel_ratio, 0, 0)
-    jewels = park.verified.prizes.map(prize => prize.jewel)
-    painter.paint(pen, scene.compose(viewpoint, jewels, @screen))
-  }
+  await next_draw()
+  pen = document.element("canvas#park").get_context("2d") else return
+  pen.set_transform(@pixel_ratio, 0, 0, @pixel_ratio, 0, 0)
+  jewels = park.verified.prizes.map(prize => prize.jewel)
+  painter.paint(pen, scene.compose(visit.viewpoint, jewels, @screen))
+}
+
+fn walk_toward(pixel: Pixel) {
+  ground = visit.viewpoint.camera(@screen).ground_under(pixel) else return
+  offset = ground - Vector(0, visit.walker.north, 0)
+  walk = offset * min(longest_walk / offset.length(), 1.0)
+  visit.walk_by(walk.across.round().to_int_clamped(), walk.north.round().to_int_clamped())
+}
+
+pub view Stage() {
+  var pointers = gestures.Pointers.new()
 
   <canvas
     id="park"
     role="img"
+    tabindex="-1"
     aria-label="Your slice of the park"
     width={(@screen.width * @pixel_ratio).to_int_clamped()}
     height={(@screen.height * @pixel_ratio).to_int_clamped()}
     on.mount={ResizeObserver(_ => measure(element)).observe(element)}
+    on.pointerdown={if event.button == 0 { @pointers.press(event) }}
+    on.pointermove={
+      if @pointers.move(event) is some(motion) { visit.look_by(-motion.dx * radians_per_pixel) }
+    }
+    on.pointerup={if @pointers.lift(event) { walk_toward(Pixel { x: event.x, y: event.y }) }}
+    on.pointercancel={@pointers.cancel(event)}
   ></canvas>
 }

@@ -1,0 +1,40 @@
+import test_tabs { BrowserTab, TestColor, css, open_tab, wait }
+
+pub fn canvas() -> Text { css("#park") }
+
+pub fn enter_park() -> BrowserTab {
+  tab = open_tab("/")
+  tab.set_frame_rate(10)
+  wait(200ms)
+  tab
+}
+
+pub fn hold(tab: BrowserTab, key: Str, time: Duration) {
+  tab.key_down(key)
+  wait(time)
+  tab.key_up(key)
+  wait(500ms)
+}
+
+pub fn quarter_turn(tab: BrowserTab) {
+  tab.click("Quarter turn toward ana")
+  wait(1500ms)
+}
+
+pub fn position(tab: BrowserTab) -> Text { tab.texts(css(".position li")).join(", ") }
+pub fn angle(tab: BrowserTab) -> Text { tab.texts(css(".angle")).join("") }
+
+pub fn hex_at(tab: BrowserTab, x: F64, y: F64) -> Int {
+  color = tab.color_at(canvas(), x, y)
+  color.r * 0x10000 + color.g * 0x100 + color.b
+}
+
+// The canvas's colors at a grid of points.
+pub fn samples(tab: BrowserTab) -> List<TestColor> {
+  var colors = List<TestColor>()
+  for cell in 0..80 {
+    colors.push(tab.color_at(canvas(), F64(cell % 10 * 125 + 60), F64(cell / 10 * 80 + 40)))
+  }
+
+  colors
+}

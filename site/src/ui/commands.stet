@@ -1,0 +1,33 @@
+// The things that one press of a key does.
+import widgets/shortcuts { Command }
+import ../rules/angle { quarter_turn }
+import ../rules/visitor { at_gate }
+import ./held_keys
+import ./visit
+
+pub type Action = toward_ana | toward_kata | unturn | switch_camera | gate
+
+pub const all: List<Command<Action>> = [
+  Command { id: :toward_ana, label: "Quarter turn toward ana", keys: "t" },
+  Command { id: :toward_kata, label: "Quarter turn toward kata", keys: "shift+t" },
+  Command { id: :unturn, label: "Turn back to 0°", keys: "r" },
+  Command { id: :switch_camera, label: "See through her eyes", keys: "v" },
+  Command { id: :gate, label: "Back to the gate", keys: "g" },
+]
+
+var listener = shortcuts.Listener()
+
+pub fn press(event: KeyEvent) {
+  if held_keys.press(event) or event.repeat { return }
+  if @listener.press(event, all) is some(chosen) { run(chosen) }
+}
+
+pub fn run(chosen: Action) {
+  match chosen {
+    :toward_ana => visit.turn_by(quarter_turn)
+    :toward_kata => visit.turn_by(-quarter_turn)
+    :unturn => visit.turn_to(0)
+    :switch_camera => visit.switch_camera()
+    :gate => visit.go_to(at_gate)
+  }
+}
