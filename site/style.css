@@ -62,3 +62,45 @@
 }
 
 .position li { margin: 0 }
+
+/* The title, the prizes and the tools */
+
+.title { top: 1rem; left: 1rem; padding-block: 0.7rem }
+.title h1 { margin: 0 0 0.4rem; font-size: 1.5rem; color: var(--ink) }
+.tools { top: 1rem; right: 1rem; display: flex; gap: 0.15rem; padding: 0.35rem }
+
+.prizes { display: flex; align-items: center; gap: 0.3rem }
+.prizes p { padding-left: 0.3rem; font-size: 0.8rem; color: var(--muted-foreground) }
+
+.prizes button {
+  display: grid;
+  place-items: center;
+  width: 1.8rem;
+  height: 1.8rem;
+  min-height: 0;
+  border: 1px dashed #b3a58c;
+  border-radius: 50%;
+  font-size: 0.75rem;
+  color: #7d705a;
+}
+
+.prizes button:hover { border-style: solid }
+
+.prizes .taken {
+  border: none;
+  color: #6b4300;
+  background: radial-gradient(circle at 35% 30%, #ffeaa8, var(--gold) 55%, #d98f00);
+  animation: arrive 0.8s ease-out;
+}
+
+@keyframes arrive {
+  from { scale: 1.8; box-shadow: 0 0 0 0 var(--gold) }
+  to { box-shadow: 0 0 0 1.2rem transparent }
+}
+
+/* The plaque */
+
+.plaque { left: 1rem; bottom: 1rem; width: 22rem; display: grid; gap: 0.5rem }
+.plaque footer { display: flex; flex-wrap: wrap; align-items: center; gap: 0.5rem; margin-top: 0.25rem }
+
+.toasts { --toasts-inset: 5rem 1rem auto auto }

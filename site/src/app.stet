@@ -1,14 +1,20 @@
 // A walk through a four-dimensional sculpture park, one slice at a time.
+import widgets/toasts
 import widgets/tooltips
+import ./ui/banner { Banner }
 import ./ui/commands
 import ./ui/held_keys
+import ./ui/plaque { Plaque }
 import ./ui/stage { Stage }
 import ./ui/turner { Turner }
 
 view Page() {
   <main class="park light" on.keydown={commands.press(event)} on.keyup={held_keys.release(event)}>
     <Stage/>
+    <Banner/>
     <Turner/>
+    <Plaque/>
+    <toasts.ToastList/>
     <tooltips.Tooltips/>
   </main>
 }

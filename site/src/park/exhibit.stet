@@ -1,6 +1,9 @@
 // The things on show, and the plots that they stand on.
+import ../rules/angle { fine }
 import ../rules/route { Move }
+import ../rules/slice { Slice }
 import ../rules/space { Hyperball, Hyperbox, Solid, Span }
+import ../rules/visitor { Visitor }
 import ./color { Color }
 
 pub data Part { solid: Solid, color: Color }
@@ -39,4 +42,8 @@ pub fn Plot.ball(self, ball: Hyperball, color: Color) -> Part {
 pub fn Plot.approach(self) -> List<Move> {
   avenue = if @east < 0 { -plot_size / 2 } else { plot_size / 2 }
   [:across(avenue), :north(@north - doorstep_distance), :across(@east - avenue)]
+}
+
+pub fn Plot.doorstep(self) -> Visitor {
+  Visitor { slice: Slice { fine_east: @east * fine }, north: @north - doorstep_distance }
 }

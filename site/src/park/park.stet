@@ -1,9 +1,10 @@
 // The whole park. It's worked out when the page is built, so a prize that can't be sealed stops
 // the build.
-import ../rules/route
-import ../rules/visitor { Visitor, at_gate }
+import ../rules/angle { fine }
+import ../rules/space { Hyperball }
+import ../rules/visitor { Visitor }
 import ../rules/world { World }
-import ./courts
+import ./courts { Court }
 import ./exhibit { Exhibit, Part }
 import ./grounds
 import ./sculptures
@@ -24,4 +25,17 @@ fn sealed_world() -> World {
   }
 
   sealed
+}
+
+pub fn jewel_of(court: Court) -> Hyperball {
+  index = courts.all.find_where(other => other.exhibit.name == court.exhibit.name)
+  verified.prizes[index else panic("every court is listed")].jewel
+}
+
+// Its position in `exhibits`. A doorstep is midway between two plots, so this leans north.
+pub fn nearest_exhibit(walker: Visitor) -> Int {
+  (east, north) = (walker.slice.fine_east / fine, walker.north + 100)
+  distances =
+    exhibits.map(shown => (shown.plot.east - east).abs() + (shown.plot.north - north).abs())
+  distances.find_where(distance => distances.min() == distance) else panic("there are exhibits")
 }

@@ -1,6 +1,7 @@
 import ../rules/angle { Angle, fine, quarter_turn }
 import ../rules/route { Move }
 import ../rules/slice { Slice }
+import ../rules/visitor { at_gate }
 
 test "there's a prize in each of the five courts" { expect verified.prizes.size == 5 }
 
@@ -49,4 +50,11 @@ test "the hedge holds her in, whichever way her slice is turned" {
   expect grounds.extent.east.in_fine_units().has(walker.slice.fine_east)
   expect grounds.extent.ana.in_fine_units().has(walker.slice.fine_ana)
   expect grounds.extent.north.has(walker.north)
+}
+
+test "every doorstep can be walked to from the gate, and is nearest to its own exhibit" {
+  for index, shown in exhibits {
+    expect route.follow(at_gate, verified.solids, shown.plot.approach()) == shown.plot.doorstep()
+    expect nearest_exhibit(shown.plot.doorstep()) == index
+  }
 }

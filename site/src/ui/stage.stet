@@ -1,12 +1,12 @@
 // The canvas that shows the slice. A tap on it walks there, and a drag looks around.
 import browser
 import extra/gestures
-import ../park/park
 import ../picture/camera { Screen }
 import ../picture/outline { Pixel }
 import ../picture/painter
 import ../picture/scene
 import ../picture/vector { Vector }
+import ./prizes
 import ./visit
 
 const radians_per_pixel = 0.005
@@ -24,13 +24,12 @@ fn measure(canvas: HTMLCanvasElement) {
 
 task repaint {
   run while @screen.width > 0.0 and @screen.height > 0.0
-  restart on visit.viewpoint, @screen, @pixel_ratio
+  restart on visit.viewpoint, prizes.jewels_left, @screen, @pixel_ratio
 
   await next_draw()
   pen = document.element("canvas#park").get_context("2d") else return
   pen.set_transform(@pixel_ratio, 0, 0, @pixel_ratio, 0, 0)
-  jewels = park.verified.prizes.map(prize => prize.jewel)
-  painter.paint(pen, scene.compose(visit.viewpoint, jewels, @screen))
+  painter.paint(pen, scene.compose(visit.viewpoint, prizes.jewels_left, @screen))
 }
 
 fn walk_toward(pixel: Pixel) {

@@ -1,13 +1,16 @@
 // The state of this visit, and the loop that moves it on.
+import ../park/park
 import ../play/stroll { Stroll }
 import ../rules/angle { Angle }
 import ../rules/visitor { Visitor, at_gate }
 import ./held_keys
+import ./prizes
 
 var strolling = Stroll(at_gate)
 
 pub live viewpoint = @strolling.viewpoint
 pub live walker = @viewpoint.visitor
+pub live nearest = park.nearest_exhibit(@walker)
 pub live goal = @strolling.goal()
 
 // Nothing in the park moves by itself, so there are no frames while she stands still.
@@ -20,6 +23,7 @@ task keep_moving {
 
     // A hidden tab gets no frames, so a long gap counts as a short one.
     @strolling.advance(min(now - last_frame, 100.0) / 1000.0, held_keys.controls)
+    prizes.take_any_touched_by(@walker)
     last_frame = now
   }
 }
