@@ -9,6 +9,8 @@ import ../rules/visitor { Visitor }
 // The keys that are held. Each is -1, 0 or 1.
 pub data Controls { right: Int = 0, forward: Int = 0, turn: Int = 0, look: Int = 0 }
 
+pub fn Controls.moves_her(self) -> Bool { @right != 0 or @forward != 0 or @turn != 0 }
+
 // Each of these is for one second.
 const walking_centimeters = 400.0
 const held_turn_degrees = 40.0

@@ -1,12 +1,17 @@
 // The state of this visit, and the loop that moves it on.
+import ../park/courts { Court }
 import ../park/park
 import ../play/stroll { Stroll }
+import ../play/tour { Tour }
 import ../rules/angle { Angle }
 import ../rules/visitor { Visitor, at_gate }
 import ./held_keys
 import ./prizes
 
 var strolling = Stroll(at_gate)
+
+// Any walk or turn of her own dismisses the guide. She can look around without doing so.
+pub var guide: Tour? = none
 
 pub live viewpoint = @strolling.viewpoint
 pub live walker = @viewpoint.visitor
@@ -15,25 +20,53 @@ pub live goal = @strolling.goal()
 
 // Nothing in the park moves by itself, so there are no frames while she stands still.
 task keep_moving {
-  run while @strolling.is_moving() or held_keys.is_any_held
+  run while @strolling.is_moving() or held_keys.is_any_held or @guide is not none
 
   var last_frame = await Window.next_frame()
   loop {
     now = await Window.next_frame()
 
     // A hidden tab gets no frames, so a long gap counts as a short one.
-    @strolling.advance(min(now - last_frame, 100.0) / 1000.0, held_keys.controls)
-    prizes.take_any_touched_by(@walker)
+    advance(min(now - last_frame, 100.0) / 1000.0)
     last_frame = now
   }
 }
 
-pub fn turn_by(amount: Int) { @strolling.turn_by(amount) }
-pub fn turn_to(turn: Angle) { @strolling.turn_to(turn) }
-pub fn walk_by(across: Int, north: Int) { @strolling.walk_by(across, north) }
-pub fn look_by(radians: F64) { @strolling.look_by(radians) }
-pub fn switch_camera() { @strolling.switch_camera() }
+fn advance(seconds: F64) {
+  controls = held_keys.controls
+  if controls.moves_her() { @guide = none }
+  if edit @guide is some(leading) and not leading.advance(edit @strolling, seconds) {
+    @guide = none
+  }
+
+  @strolling.advance(seconds, controls)
+  prizes.take_any_touched_by(@walker)
+}
+
+pub fn turn_by(amount: Int) {
+  @guide = none
+  @strolling.turn_by(amount)
+}
+
+pub fn turn_to(turn: Angle) {
+  @guide = none
+  @strolling.turn_to(turn)
+}
+
+pub fn walk_by(across: Int, north: Int) {
+  @guide = none
+  @strolling.walk_by(across, north)
+}
 
 pub fn go_to(place: Visitor) {
+  @guide = none
   @strolling = Stroll(place, is_through_eyes: @viewpoint.is_through_eyes)
 }
+
+pub fn show_the_way(court: Court) {
+  go_to(court.exhibit.plot.doorstep())
+  @guide = tour.start(court, edit @strolling)
+}
+
+pub fn look_by(radians: F64) { @strolling.look_by(radians) }
+pub fn switch_camera() { @strolling.switch_camera() }
