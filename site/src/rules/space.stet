@@ -10,6 +10,7 @@ pub fn Span.around(middle: Int, reach: Int) -> Span { Span(middle - reach, middl
 
 pub fn Span.has(self, n: Int) -> Bool { @low <= n <= @high }
 pub fn Span.is_empty(self) -> Bool { @low > @high }
+pub fn Span.length(self) -> Int { @high - @low }
 pub fn Span.middle(self) -> Int { (@low + @high) / 2 }
 pub fn Span.nearest(self, n: Int) -> Int { max(@low, min(n, @high)) }
 pub fn Span.shifted(self, by: Int) -> Span { Span(@low + by, @high + by) }

@@ -2,6 +2,7 @@
 import icons { Icon }
 import ../play/words
 import ../rules/angle { degree, quarter_turn }
+import ./dial { Dial }
 import ./visit
 
 pub view Turner() {
@@ -10,6 +11,7 @@ pub view Turner() {
       <h2>"Turn the slice"</h2>
       <p class="angle">"{words.degrees(visit.walker.slice.turn)}°"</p>
     </header>
+    <Dial/>
     // The arrow keys move the slider for someone who has tabbed to it. After a drag, they walk.
     <input
       type="range"
