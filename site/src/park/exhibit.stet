@@ -47,3 +47,5 @@ pub fn Plot.approach(self) -> List<Move> {
 pub fn Plot.doorstep(self) -> Visitor {
   Visitor { slice: Slice { fine_east: @east * fine }, north: @north - doorstep_distance }
 }
+
+pub fn Exhibit.solids(self) -> List<Solid> { @parts.map(part => part.solid) }

@@ -28,7 +28,7 @@ test "without its turns, no route reaches its prize" {
 fn count_in(name: Str, turn: Angle, ana: Int = 0) -> Int {
   shown = exhibits.first_where(other => other.name == name) else panic("no such exhibit")
   cutting = Slice { fine_east: shown.plot.east * fine, fine_ana: ana * fine, turn }
-  cutting.sections(shown.parts.map(part => part.solid)).size
+  cutting.sections(shown.solids()).size
 }
 
 test "the sculptures do what their notes say" {

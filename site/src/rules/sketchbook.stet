@@ -1,0 +1,82 @@
+// The different cross sections that she has seen of each exhibit.
+import json { Json }
+import ./angle { Angle }
+import ./form { Form }
+import ./slice { Slice }
+import ./visitor { Visitor }
+
+// A sketch is drawn again from where she stood. These come back from the browser's storage, so the
+// numbers are kept to sizes that can't overflow, which are still far beyond the hedge.
+pub data Sketch {
+  exhibit: Text,
+  form: Form,
+  fine_east: Fine,
+  fine_ana: Fine,
+  north: i16,
+  turn: Angle,
+}
+
+pub Sketch is Json
+
+pub type Fine = Int where -30_000_000 <= it <= 30_000_000
+
+pub fn Sketch.new(exhibit: Str, seen: Form, from: Visitor) -> Sketch {
+  claim result.place() == from
+
+  (fine_east, fine_ana) = (from.slice.fine_east, from.slice.fine_ana)
+  Sketch { exhibit, form: seen, fine_east, fine_ana, north: i16(from.north), turn: from.slice.turn }
+}
+
+pub fn Sketch.place(self) -> Visitor {
+  Visitor {
+    slice: Slice { fine_east: @fine_east, fine_ana: @fine_ana, turn: @turn },
+    north: @north,
+  }
+}
+
+fn Sketch.is_like(self, other: Sketch) -> Bool { @exhibit == other.exhibit and @form == other.form }
+
+pub type Sketchbook { pub readonly sketches: List<Sketch> }
+  claim every later in 0..@sketches.size {
+    every earlier in 0..later { not @sketches[earlier].is_like(@sketches[later]) }
+  }
+
+pub Sketchbook is Json
+
+pub fn Sketchbook.new() -> Sketchbook { Sketchbook { sketches: [] } }
+
+pub fn Sketchbook.has_one_like(self, sketch: Sketch) -> Bool {
+  @sketches.any(kept => kept.is_like(sketch))
+}
+
+pub fn Sketchbook.add(edit self, take sketch: Sketch) {
+  claim if old @has_one_like(sketch) {
+    @sketches == old @sketches
+  } else {
+    @sketches == old @sketches + [sketch]
+  }
+
+  if not @has_one_like(sketch) { @sketches.push(sketch) }
+}
+
+// An exhibit's sketches, in the order that she saw them.
+pub fn Sketchbook.page(self, exhibit: Str) -> List<Sketch> {
+  @sketches.filter(sketch => sketch.exhibit == exhibit)
+}
+
+test "a form is kept once for each exhibit, from where it was first seen" {
+  cube = Form { pieces: 1, boxes: 1, balls: 0, width: 1, height: 1 }
+  (first, wider) =
+    (Sketch("A", cube, Visitor {}), Sketch("A", Form { ..cube, width: 2 }, Visitor {}))
+  var book = Sketchbook()
+  for sketch in [
+    first,
+    Sketch("B", cube, Visitor {}),
+    Sketch("A", cube, Visitor { north: 9 }),
+    wider,
+  ] {
+    book.add(sketch)
+  }
+
+  expect book.page("A") == [first, wider] and book.page("B").size == 1
+}
