@@ -6,7 +6,8 @@ import ../rules/space { Hyperball, Hyperbox, Solid, Span }
 import ../rules/visitor { Visitor }
 import ./color { Color }
 
-pub data Part { solid: Solid, color: Color }
+// `exhibit` is filled in when the park is put together, and stays none for scenery.
+pub data Part { solid: Solid, color: Color, exhibit: Text? = none }
 
 // The middle of an exhibit's ground, in the home slice.
 pub data Plot { east: Int = 0, north: Int = 0 }

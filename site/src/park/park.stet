@@ -12,8 +12,12 @@ import ./sculptures
 pub const exhibits: List<Exhibit> = courts.all.map(court => court.exhibit) + sculptures.all
 
 // The picture is drawn from this list, and she's stopped by the solids of this same list.
-pub const parts: List<Part> =
-  exhibits.flat_map(shown => shown.parts) + grounds.hedge() + grounds.plants(exhibits)
+pub const parts: List<Part> = exhibits.flat_map(shown => shown.parts.map(part => Part {
+  ..part,
+  exhibit: shown.name,
+}))
+  + grounds.hedge()
+  + grounds.plants(exhibits)
 
 // Its prizes are in the order of `courts.all`.
 pub const verified = sealed_world()

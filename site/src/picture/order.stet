@@ -8,19 +8,20 @@ import ./vector { Vector }
 
 pub type Body {
   section: Section,
-  shapes: List<Shape>,
+  pub readonly shapes: List<Shape>,
+  exhibit: Text?,
   silhouette: List<Pixel>,
   pub readonly frame: Frame,
 }
 
-pub fn Body.new(section: Section, take shapes: List<Shape>) -> Body {
+pub fn Body.new(section: Section, take shapes: List<Shape>, take exhibit: Text? = none) -> Body {
   silhouette = if shapes is [only] {
     only.outline
   } else {
     hull(shapes.flat_map(drawn => drawn.outline))
   }
 
-  Body { section, shapes, frame: Frame.around(silhouette), silhouette }
+  Body { section, shapes, exhibit, frame: Frame.around(silhouette), silhouette }
 }
 
 // Only bodies that really overlap on the screen are compared, since the order of any others is
@@ -29,19 +30,19 @@ fn Body.overlaps(self, other: Body) -> Bool {
   @frame.overlaps(other.frame) and outline.overlap(@silhouette, other.silhouette)
 }
 
-pub fn far_to_near(bodies: [Body], eye: Vector) -> List<Shape> {
-  var is_taken = List.filled(bodies.size, false), shapes = List<Shape>()
-  for index in 0..bodies.size { add_body(index, bodies, eye, edit is_taken, edit shapes) }
-  shapes
+pub fn far_to_near(bodies: [Body], eye: Vector) -> List<Body> {
+  var is_taken = List.filled(bodies.size, false), ordered = List<Body>()
+  for index in 0..bodies.size { add_body(index, bodies, eye, edit is_taken, edit ordered) }
+  ordered
 }
 
-// Adds a body's shapes, after those of all that it hides.
+// Adds a body, after all that it hides.
 fn add_body(
   index: Int,
   bodies: [Body],
   eye: Vector,
   edit is_taken: List<Bool>,
-  edit shapes: List<Shape>,
+  edit ordered: List<Body>,
 ) {
   if is_taken[index] { return }
   is_taken[index] = true
@@ -50,12 +51,34 @@ fn add_body(
     if not is_taken[behind]
         and body.overlaps(other)
         and may_hide(body.section, other.section, eye) {
-      add_body(behind, bodies, eye, edit is_taken, edit shapes)
+      add_body(behind, bodies, eye, edit is_taken, edit ordered)
     }
   }
 
-  shapes.extend(body.shapes)
+  ordered.push(body)
 }
+
+// The names of the exhibits that show somewhere on the screen, given bodies from far to near.
+pub fn exhibits_in_sight(ordered: [Body], screen: Frame) -> List<Text> {
+  var names = List<Text>()
+  for index, body in ordered {
+    name = body.exhibit else continue
+    if not names.has(name) and body.shows_past(ordered[index + 1..], screen) { names.push(name) }
+  }
+
+  names
+}
+
+// This tries points between its middle and each corner, moved onto the screen if they're off it.
+fn Body.shows_past(self, nearer: [Body], screen: Frame) -> Bool {
+  middle = @frame.middle()
+  @silhouette.any(corner => [0.98, 0.5].any(share => {
+    pixel = screen.nearest(middle + (corner - middle) * share)
+    @covers(pixel) and not nearer.any(other => other.covers(pixel))
+  }))
+}
+
+fn Body.covers(self, pixel: Pixel) -> Bool { outline.overlap(@silhouette, [pixel]) }
 
 fn may_hide(near: Section, far: Section, eye: Vector) -> Bool {
   match (near, far) {

@@ -56,7 +56,7 @@ fn labeled_shapes(cutting: Slice, lens: Camera) -> List<Shape> {
     bodies.push(Body(found, shapes.map(drawn => Shape { ..drawn, paint: label(index) })))
   }
 
-  far_to_near(bodies, lens.eye)
+  far_to_near(bodies, lens.eye).flat_map(body => body.shapes)
 }
 
 test "each pixel shows the solid that a ray through it meets first" {

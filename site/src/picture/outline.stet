@@ -19,6 +19,12 @@ pub fn Frame.around(pixels: [Pixel]) -> Frame {
   frame
 }
 
+pub fn Frame.middle(self) -> Pixel { Pixel { x: @left + @right, y: @top + @bottom } / 2.0 }
+
+pub fn Frame.nearest(self, pixel: Pixel) -> Pixel {
+  Pixel { x: pixel.x.clamp(@left, @right), y: pixel.y.clamp(@top, @bottom) }
+}
+
 pub fn Frame.overlaps(self, other: Frame) -> Bool {
   @left < other.right and other.left < @right and @top < other.bottom and other.top < @bottom
 }

@@ -22,7 +22,12 @@ pub data Viewpoint {
 }
 
 // The shadows are kept apart so that they can be painted as one, and don't darken each other.
-pub data Scene { ground: List<Shape>, shadows: List<List<Pixel>>, standing: List<Shape> }
+pub data Scene {
+  ground: List<Shape>,
+  shadows: List<List<Pixel>>,
+  standing: List<Shape>,
+  exhibits_in_sight: List<Text>,
+}
 
 const gold = Color(0xffbf1f)
 const eye_height = 125
@@ -45,9 +50,8 @@ pub fn compose(viewpoint: Viewpoint, jewels: [Hyperball], screen: Screen) -> Sce
   for part in park.parts {
     found = slice.cut(part.solid) else continue
     shadows.push(shape.shadow_of(found, lens))
-    bodies.push(
-      Body(found, shape.of_section(found, in_haze(part.color, found, viewpoint.visitor), lens))
-    )
+    shapes = shape.of_section(found, in_haze(part.color, found, viewpoint.visitor), lens)
+    bodies.push(Body(found, shapes, exhibit: part.exhibit))
   }
 
   for jewel in jewels {
@@ -67,15 +71,21 @@ pub fn compose(viewpoint: Viewpoint, jewels: [Hyperball], screen: Screen) -> Sce
   }
 
   bodies.retain(body => body.frame.overlaps(lens.frame()))
+  ordered = order.far_to_near(bodies, lens.eye)
   Scene {
     ground,
     shadows,
-    standing: backdrop.sky(slice, lens) + order.far_to_near(bodies, lens.eye) + ghost,
+    standing: backdrop.sky(slice, lens) + ordered.flat_map(body => body.shapes) + ghost,
+    exhibits_in_sight: order.exhibits_in_sight(ordered, lens.frame()),
   }
 }
 
 fn in_haze(color: Color, found: Section, visitor: Visitor) -> Color {
+  color.mixed(backdrop.haze, min((distance_to(found, visitor) - 1200.0) / 4200.0, 0.8))
+}
+
+// From her feet to the block around a section.
+pub fn distance_to(found: Section, visitor: Visitor) -> F64 {
   feet = section.Spot { across: 0, north: visitor.north, up: 0 }
-  distance = (Vector.at(found.bounds().nearest(feet)) - Vector.at(feet)).length()
-  color.mixed(backdrop.haze, min((distance - 1200.0) / 4200.0, 0.8))
+  (Vector.at(found.bounds().nearest(feet)) - Vector.at(feet)).length()
 }

@@ -6,7 +6,9 @@ import ../picture/outline { Pixel }
 import ../picture/painter
 import ../picture/scene
 import ../picture/vector { Vector }
+import ../play/sketching
 import ./prizes
+import ./sketches
 import ./visit
 
 const radians_per_pixel = 0.005
@@ -29,7 +31,9 @@ task repaint {
   await next_draw()
   pen = document.element("canvas#park").get_context("2d") else return
   pen.set_transform(@pixel_ratio, 0, 0, @pixel_ratio, 0, 0)
-  painter.paint(pen, scene.compose(visit.viewpoint, prizes.jewels_left, @screen))
+  composed = scene.compose(visit.viewpoint, prizes.jewels_left, @screen)
+  painter.paint(pen, composed)
+  sketches.keep(sketching.of_all(composed.exhibits_in_sight, visit.walker))
 }
 
 fn walk_toward(pixel: Pixel) {
