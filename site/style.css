@@ -104,3 +104,64 @@
 .plaque footer { display: flex; flex-wrap: wrap; align-items: center; gap: 0.5rem; margin-top: 0.25rem }
 
 .toasts { --toasts-inset: 5rem 1rem auto auto }
+
+/* The sketchbook */
+
+.tools .badge { animation: pop 0.4s ease-out }
+
+@keyframes pop {
+  from { scale: 1.4 }
+}
+
+dialog { background: var(--paper) }
+dialog header { display: flex; justify-content: space-between; align-items: center; gap: 1rem }
+dialog header :is(h2, h3) { margin: 0; font-size: 1.4rem }
+h1, h2, h3 { font-family: var(--font-heading); color: var(--ink) }
+
+dialog.sketchbook {
+  display: grid;
+  grid-template: auto minmax(0, 1fr) / 13rem minmax(0, 1fr);
+  gap: 0.75rem 1.25rem;
+  width: min(66rem, 100vw - 1.5rem);
+  max-width: none;
+  height: min(44rem, 100dvh - 1.5rem);
+}
+
+.sketchbook > * { margin: 0 }
+.sketchbook > header { grid-column: 1 / -1 }
+.sketchbook [role=tablist] { overflow: auto }
+.sketchbook [role=tab] { flex: none; justify-content: space-between }
+
+.sketchbook [role=tabpanel] {
+  padding: 1.25rem;
+  overflow: auto;
+  border: 1px solid #e6dbc4;
+  border-radius: var(--radius);
+  background: radial-gradient(#e6dbc4 1px, transparent 1px) 0 0 / 18px 18px, #fffdf8;
+}
+
+.studies {
+  display: grid;
+  grid-template-columns: repeat(auto-fill, minmax(min(9.5rem, 45%), 1fr));
+  gap: 0.5rem;
+  margin: 1rem 0;
+  padding: 0;
+  list-style: none;
+}
+
+.studies li { margin: 0 }
+
+.studies button {
+  display: grid;
+  grid-template-columns: 1fr;
+  gap: 0;
+  width: 100%;
+  padding: 0.4rem;
+  border-radius: var(--radius);
+  font-family: var(--font-heading);
+  font-style: italic;
+  text-align: center;
+}
+
+.studies button:hover { background: #f3e9d480 }
+.drawing { width: 100%; height: auto; overflow: visible; stroke: var(--ink); stroke-width: 0.6; stroke-linejoin: round }

@@ -5,6 +5,7 @@ import ./ui/banner { Banner }
 import ./ui/commands
 import ./ui/held_keys
 import ./ui/plaque { Plaque }
+import ./ui/sketchbook_dialog { SketchbookDialog }
 import ./ui/stage { Stage }
 import ./ui/turner { Turner }
 
@@ -14,6 +15,9 @@ view Page() {
     <Banner/>
     <Turner/>
     <Plaque/>
+    if commands.overlay is some(:sketchbook) {
+      <SketchbookDialog on.close={commands.close_overlay()}/>
+    }
     <toasts.ToastList/>
     <tooltips.Tooltips/>
   </main>

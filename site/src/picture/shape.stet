@@ -12,6 +12,12 @@ pub type Paint =
   | glow(middle: Pixel, radius: F64, color: Color)
   | fade(solid_y: F64, clear_y: F64, color: Color)
 
+pub fn Paint.color(self) -> Color {
+  match self {
+    :flat(color) | :ball(_, _, color) | :glow(_, _, color) | :fade(_, _, color) => color
+  }
+}
+
 pub data Shape { outline: List<Pixel>, paint: Paint, opacity: F64 = 1.0, edge: Color? = none }
 
 pub const shade = Color(0x2c2657)

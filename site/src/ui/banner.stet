@@ -2,6 +2,7 @@
 import icons { Icon }
 import ./commands
 import ./prizes { Prizes }
+import ./sketches
 import ./visit
 
 pub view Banner() {
@@ -10,6 +11,19 @@ pub view Banner() {
     <Prizes/>
   </header>
   <div class="tools panel">
+    <button
+      class="ghost"
+      data-tip="Open the sketchbook"
+      data-tip-keys="B"
+      on.click={commands.run(:sketchbook)}
+    >
+      <Icon name={icons.notebook_pen}/>
+      <span class="word">"Sketchbook"</span>
+      // A new key plays the badge's animation again.
+      <span class="badge primary" key={sketches.book.sketches.size}>
+        "{sketches.book.sketches.size}"
+      </span>
+    </button>
     <button
       class="ghost icon"
       aria-label="See through her eyes"

@@ -5,7 +5,8 @@ import ../rules/visitor { at_gate }
 import ./held_keys
 import ./visit
 
-pub type Action = toward_ana | toward_kata | unturn | switch_camera | gate
+pub type Action = toward_ana | toward_kata | unturn | switch_camera | gate | sketchbook
+pub type Overlay = sketchbook
 
 pub const all: List<Command<Action>> = [
   Command { id: :toward_ana, label: "Quarter turn toward ana", keys: "t" },
@@ -13,9 +14,11 @@ pub const all: List<Command<Action>> = [
   Command { id: :unturn, label: "Turn back to 0°", keys: "r" },
   Command { id: :switch_camera, label: "See through her eyes", keys: "v" },
   Command { id: :gate, label: "Back to the gate", keys: "g" },
+  Command { id: :sketchbook, label: "Open the sketchbook", keys: "b" },
 ]
 
 var listener = shortcuts.Listener()
+pub var overlay: Overlay? = none
 
 pub fn press(event: KeyEvent) {
   if held_keys.press(event) or event.repeat { return }
@@ -29,5 +32,13 @@ pub fn run(chosen: Action) {
     :unturn => visit.turn_to(0)
     :switch_camera => visit.switch_camera()
     :gate => visit.go_to(at_gate)
+    :sketchbook => open(:sketchbook)
   }
 }
+
+fn open(chosen: Overlay) {
+  held_keys.release_all()
+  @overlay = chosen
+}
+
+pub fn close_overlay() { @overlay = none }

@@ -1,0 +1,72 @@
+import test_tabs { BrowserTab, css, role, wait }
+import ../helpers { angle, enter_park, hold, position, quarter_turn }
+
+with test_tabs
+
+fn captions(tab: BrowserTab) -> List<Text> { tab.texts(css(".studies span")) }
+
+fn open_page(tab: BrowserTab, name: Str) {
+  tab.press("b")
+  tab.click(css("[role=tab]", showing: name))
+}
+
+test "the pearl is sketched at each size that she sees, to one scale, and only once" {
+  tab = enter_park()
+  open_page(tab, "The Pearl")
+  expect tab.has_text(role(:tabpanel), "This page is blank.")
+  tab.click("Go there")
+
+  // Two meters from the center, a ball of radius 2.2 has a radius of 0.92.
+  quarter_turn(tab)
+  hold(tab, "right", 500ms)
+  tab.press("r")
+  wait(2s)
+  open_page(tab, "The Pearl")
+  expect captions(tab).size == 3 and captions(tab)[0] == "1 piece, 4.4 m wide"
+  widths = tab.bounding_boxes(css(".studies polygon")).map(box => box.width)
+  expect widths.map(width => (4.4 * width / widths[0]).round()) == [4.0, 3.0, 2.0]
+
+  before = captions(tab)
+  tab.click("Close")
+  quarter_turn(tab)
+  tab.reload()
+  open_page(tab, "The Pearl")
+  expect captions(tab) == before and tab.is_visible(css("[role=tab]", text: "The Pearl 3"))
+}
+
+test "choosing a sketch takes her back to where she drew it" {
+  tab = enter_park()
+  expect tab.texts(css(".tools .badge")) == ["1"]
+  quarter_turn(tab)
+  hold(tab, "right", 500ms)
+  tab.press("b")
+  expect captions(tab)[0] == "1 piece, 6.0 m wide"
+  expect captions(tab).last()?.starts_with("2 pieces") == true
+  tab.click(css(".studies li:first-child button"))
+  expect not tab.is_visible(role(:dialog))
+  expect angle(tab) == "0°" and position(tab) == "0.0 m east, 0.0 m north, 0.0 m ana"
+}
+
+test "she stops walking when the sketchbook opens" {
+  tab = enter_park()
+  tab.key_down("d")
+  tab.press("b")
+  before = position(tab)
+  wait(1s)
+  tab.key_up("d")
+  tab.press("escape")
+  wait(1s)
+  expect position(tab) == before and not tab.is_visible(role(:dialog))
+}
+
+test "a damaged sketchbook is replaced, and one that can't be saved says so" {
+  tab = enter_park()
+  tab.store(:local, "sketchbook", `{"sketches":[{"exhibit":7}]}`)
+  tab.reload()
+  wait(300ms)
+  tab.set_storage_full(true)
+  quarter_turn(tab)
+  tab.press("b")
+  expect captions(tab)[0] == "1 piece, 6.0 m wide" and captions(tab).size > 1
+  expect tab.is_visible("This browser couldn't save your latest sketches.")
+}
