@@ -165,3 +165,34 @@ dialog.sketchbook {
 
 .studies button:hover { background: #f3e9d480 }
 .drawing { width: 100%; height: auto; overflow: visible; stroke: var(--ink); stroke-width: 0.6; stroke-linejoin: round }
+
+/* Help */
+
+.hints {
+  position: absolute;
+  inset: auto 19rem 1rem 23.5rem;
+  display: flex;
+  flex-wrap: wrap;
+  justify-content: center;
+  gap: 0.25rem 1rem;
+  width: fit-content;
+  margin: 0 auto;
+  padding: 0.4rem 0.9rem;
+  border-radius: 16px;
+  background: #fffaf0d0;
+  font-size: 0.8rem;
+  pointer-events: none;
+}
+
+.hints kbd { margin-right: 2px }
+.for-touch { display: none }
+
+@media (pointer: coarse) {
+  .for-keys { display: none }
+  .for-touch { display: inline }
+}
+
+dialog.help { width: min(42rem, 100vw - 1.5rem); max-width: none }
+.help .columns { --column-width: 15rem; align-items: start }
+strong.ana { color: var(--ana) }
+strong.kata { color: var(--kata) }

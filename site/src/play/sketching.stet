@@ -16,6 +16,6 @@ pub fn of_all(names_in_sight: [Text], walker: Visitor) -> List<Sketch> {
       return none
     }
 
-    Sketch(shown.name, try form.of(sections), walker)
+    Sketch(shown.name, try form.of(shown.solids(), walker.slice), walker)
   })
 }

@@ -1,20 +1,27 @@
 // What makes one cross section of an exhibit different from another.
 import json { Json }
 import ./section { Block, Section }
-import ./space { Span }
+import ./slice { Slice }
+import ./space { Solid, Span }
 
-// A piece is a group of boxes and balls that touch. Sizes are rounded to whole meters, so that a
-// smooth turn gives a handful of forms and not one for each frame.
-pub data Form { pieces: Int, boxes: Int, balls: Int, width: Int, height: Int }
+// `parts` has the positions of the solids that the slice cuts, and a piece is a group of them that
+// touch. Sizes are rounded to whole meters, so that a smooth turn gives a handful of forms and not
+// one for each frame.
+pub data Form { parts: List<Int>, pieces: Int, width: Int, height: Int }
 pub Form is Json
 
-// It's none if the slice misses the exhibit.
-pub fn of(sections: [Section]) -> Form? {
+// It's none if the slice misses all the solids.
+pub fn of(solids: [Solid], cutting: Slice) -> Form? {
+  var parts = List<Int>(), sections = List<Section>()
+  for index, solid in solids {
+    sections.push(cutting.cut(solid) else continue)
+    parts.push(index)
+  }
+
   whole = try bounds_of(sections)
   Form {
+    parts,
     pieces: count_pieces(sections),
-    boxes: sections.count(found => found is :block(_)),
-    balls: sections.count(found => found is :orb(_)),
     width: (whole.across.length() + 50) / 100,
     height: (whole.up.length() + 50) / 100,
   }

@@ -65,7 +65,7 @@ pub fn Sketchbook.page(self, exhibit: Str) -> List<Sketch> {
 }
 
 test "a form is kept once for each exhibit, from where it was first seen" {
-  cube = Form { pieces: 1, boxes: 1, balls: 0, width: 1, height: 1 }
+  cube = Form { parts: [0], pieces: 1, width: 1, height: 1 }
   (first, wider) =
     (Sketch("A", cube, Visitor {}), Sketch("A", Form { ..cube, width: 2 }, Visitor {}))
   var book = Sketchbook()

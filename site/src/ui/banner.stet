@@ -43,5 +43,14 @@ pub view Banner() {
     >
       <Icon name={icons.house}/>
     </button>
+    <button
+      class="ghost icon"
+      aria-label="How it works"
+      data-tip="How it works"
+      data-tip-keys="?"
+      on.click={commands.run(:help)}
+    >
+      <Icon name={icons.circle_question_mark}/>
+    </button>
   </div>
 }

@@ -5,8 +5,8 @@ import ../rules/visitor { at_gate }
 import ./held_keys
 import ./visit
 
-pub type Action = toward_ana | toward_kata | unturn | switch_camera | gate | sketchbook
-pub type Overlay = sketchbook
+pub type Action = toward_ana | toward_kata | unturn | switch_camera | gate | sketchbook | help
+pub type Overlay = sketchbook | help
 
 pub const all: List<Command<Action>> = [
   Command { id: :toward_ana, label: "Quarter turn toward ana", keys: "t" },
@@ -15,6 +15,7 @@ pub const all: List<Command<Action>> = [
   Command { id: :switch_camera, label: "See through her eyes", keys: "v" },
   Command { id: :gate, label: "Back to the gate", keys: "g" },
   Command { id: :sketchbook, label: "Open the sketchbook", keys: "b" },
+  Command { id: :help, label: "How it works", keys: "?" },
 ]
 
 var listener = shortcuts.Listener()
@@ -33,6 +34,7 @@ pub fn run(chosen: Action) {
     :switch_camera => visit.switch_camera()
     :gate => visit.go_to(at_gate)
     :sketchbook => open(:sketchbook)
+    :help => open(:help)
   }
 }
 

@@ -22,6 +22,8 @@ pub fn take_any_touched_by(walker: Visitor) {
   toasts.show("You took the prize from {name}.", kind: :success)
 }
 
+pub fn put_back() { @taken.set([]) }
+
 pub view Prizes() {
   <nav class="prizes" aria-label="Courtyards">
     for court in courts.all key court.exhibit.name {

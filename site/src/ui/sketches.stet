@@ -8,6 +8,8 @@ live saved = storage.slot("sketchbook", Sketchbook(), shows_notice: false)
 pub live book = @saved.value
 pub live is_unsaved = @saved.has_failed
 
+pub fn clear() { @saved.set(Sketchbook()) }
+
 pub fn keep(seen: [Sketch]) {
   for sketch in seen {
     if not @book.has_one_like(sketch) { @saved.change(kept => kept.add(sketch)) }

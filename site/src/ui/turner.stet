@@ -12,6 +12,9 @@ pub view Turner() {
       <p class="angle">"{words.degrees(visit.walker.slice.turn)}°"</p>
     </header>
     <Dial/>
+    <small class="legend">
+      "The needle is your slice. Ana and kata are the two ways along the fourth direction."
+    </small>
     // The arrow keys move the slider for someone who has tabbed to it. After a drag, they walk.
     <input
       type="range"

@@ -1,0 +1,87 @@
+// How to get around, and what the fourth direction is.
+import icons { Icon }
+import widgets/dialog
+import widgets/shortcuts
+import ../rules/visitor { at_gate }
+import ./commands
+import ./prizes
+import ./sketches
+import ./visit
+
+pub view KeyHints() {
+  <p class="hints">
+    <span class="for-keys">
+      <kbd>"W"</kbd><kbd>"A"</kbd><kbd>"S"</kbd><kbd>"D"</kbd>" or click to walk"
+    </span>
+    <span class="for-keys"><kbd>"Q"</kbd><kbd>"E"</kbd>" to turn the slice"</span>
+    <span class="for-touch">"Tap the ground to walk"</span>
+    <span>"Drag to look"</span>
+  </p>
+}
+
+pub view HelpDialog(on.close) {
+  <dialog.Dialog class="help" aria-label="How it works" on.close={on.close()}>
+    <header>
+      <h2>"How it works"</h2>
+      <button class="ghost icon" aria-label="Close" on.click={on.close()}>
+        <Icon name={icons.x}/>
+      </button>
+    </header>
+    <p>
+      "Draw a square around a coin, and a creature who lives in the paper can never reach it. "
+      "You just lift your finger over the line. Here you're that creature, with one dimension more."
+    </p>
+    <p>
+      "Besides east, north and up, this park has a fourth direction, "
+      <strong class="ana">"ana"</strong>
+      ", and its opposite, " <strong class="kata">"kata"</strong> ". You see only the "
+      "three-dimensional slice that passes through you. The one that you start in is home, where "
+      "the lawn is green. It blushes toward ana, and turns blue toward kata."
+    </p>
+    <p>
+      "Your slice turns about the dashed line, trading east for ana. The park itself never moves. "
+      "Only what's in your slice can stop you, and four quarter turns bring back the same view."
+    </p>
+    <div class="columns">
+      <dl class="shortcuts">
+        <Held label="Walk" keys={["W", "A", "S", "D"]}/>
+        <Held label="Also walk" keys={["↑", "←", "↓", "→"]}/>
+        <Held label="Turn slowly toward ana" keys={["E"]}/>
+        <Held label="Turn slowly toward kata" keys={["Q"]}/>
+        <Held label="Look left or right" keys={["J", "L"]}/>
+      </dl>
+      <shortcuts.Sheet commands={commands.all}/>
+    </div>
+    <footer><button on.click={start_over()}>"Start over…"</button></footer>
+  </dialog.Dialog>
+}
+
+view Held(label: Str, keys: [Str]) {
+  <div>
+    <dt>{label}</dt>
+    <dd>
+      <kbd class="shortcut">
+        for cap in keys { <kbd>{cap}</kbd> }
+      </kbd>
+    </dd>
+  </div>
+}
+
+action start_over() {
+  skip if running
+
+  detail = "This empties your sketchbook, and puts the prizes back."
+  if not await dialog.confirm(
+    "Start over?",
+    detail: detail,
+    accept: "Start over",
+    is_destructive: true,
+  ) {
+    return
+  }
+
+  prizes.put_back()
+  sketches.clear()
+  visit.go_to(at_gate)
+  commands.close_overlay()
+}

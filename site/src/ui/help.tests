@@ -1,0 +1,22 @@
+import test_tabs { css, role, wait }
+import ../helpers { angle, enter_park, quarter_turn }
+
+with test_tabs
+
+test "starting over asks first, and then leaves only the sketch from the gate" {
+  tab = enter_park()
+  tab.store(:local, "prizes", `["The Cup"]`)
+  quarter_turn(tab)
+  tab.click("How it works")
+  tab.click("Start over…")
+  tab.click("Cancel")
+  tab.click("Close")
+  expect tab.is_visible("1 of 5 prizes") and tab.texts(css(".tools .badge")) != ["1"]
+
+  tab.press("?")
+  tab.click("Start over…")
+  tab.click("Start over")
+  wait(300ms)
+  expect tab.is_visible("0 of 5 prizes") and tab.texts(css(".tools .badge")) == ["1"]
+  expect angle(tab) == "0°" and not tab.is_visible(role(:dialog))
+}
