@@ -129,8 +129,19 @@ dialog.sketchbook {
 
 .sketchbook > * { margin: 0 }
 .sketchbook > header { grid-column: 1 / -1 }
-.sketchbook [role=tablist] { overflow: auto }
-.sketchbook [role=tab] { flex: none; justify-content: space-between }
+.sketchbook [role=tablist] { gap: 2px; overflow: auto; border: none; box-shadow: none }
+
+.sketchbook [role=tab] {
+  flex: none;
+  justify-content: space-between;
+  padding-inline: 0.7rem;
+  border: none;
+  border-radius: var(--radius);
+  box-shadow: none;
+}
+
+.sketchbook [role=tab][aria-selected=true] { background: #f0e5cd }
+.sketchbook [role=tabpanel] p { margin-top: 0.5rem }
 
 .sketchbook [role=tabpanel] {
   padding: 1.25rem;
@@ -184,7 +195,7 @@ dialog.sketchbook {
   pointer-events: none;
 }
 
-.hints kbd { margin-right: 2px }
+.hints kbd { margin-right: 2px; background: white; color: var(--ink) }
 .for-touch { display: none }
 
 @media (pointer: coarse) {
@@ -196,3 +207,63 @@ dialog.help { width: min(42rem, 100vw - 1.5rem); max-width: none }
 .help .columns { --column-width: 15rem; align-items: start }
 strong.ana { color: var(--ana) }
 strong.kata { color: var(--kata) }
+
+/* On a small screen, the panels go beside the picture and not over it. Their rows have fixed
+   heights, so that the picture doesn't jump when the plaque's words change. */
+
+@media (width < 900px), (height < 560px) {
+  .park {
+    display: grid;
+    grid-template:
+      "title tools" auto
+      "stage stage" minmax(14rem, 1fr)
+      "turner turner" auto
+      "plaque plaque" 9.75rem / minmax(0, 1fr) auto;
+    overflow-y: auto;
+    background: var(--paper);
+  }
+
+  .panel { position: static; width: auto; padding: 0.5rem 0.75rem; border-radius: 0; box-shadow: none }
+  .panel h2, .angle { font-size: 1.05rem }
+  #park { grid-area: stage }
+  .hints { grid-area: stage; inset: auto 0.5rem 0.5rem; font-size: 0.7rem; padding-block: 0.2rem }
+
+  .title { grid-area: title; padding-right: 0 }
+  .title h1 { margin-bottom: 0.2rem; font-size: 1.1rem; white-space: nowrap }
+  .tools { grid-area: tools; align-items: center; gap: 0; padding-inline: 0 0.25rem }
+  .tools button { width: auto; min-width: 0; padding-inline: 0.5rem }
+  .tools .word, .prizes p, .legend { position: absolute; width: 1px; height: 1px; overflow: hidden; opacity: 0 }
+
+  .turner { grid-area: turner; grid-template-columns: 7.5rem minmax(0, 1fr); gap: 0.2rem 0.6rem }
+  .turner .dial { grid-area: 1 / 1 / 4; align-self: center; --label-size: 150px }
+  .turns button { padding-inline: 0.45rem; font-size: 0.85rem; gap: 0.2rem }
+  .position { grid-column: 1 / -1 }
+
+  .plaque {
+    grid-area: plaque;
+    align-content: start;
+    gap: 0.2rem;
+    overflow-y: auto;
+    border-top: 1px solid #e6dbc4;
+    font-size: 0.85rem;
+  }
+}
+
+@media (height < 560px) and (orientation: landscape) {
+  .park {
+    grid-template:
+      "stage title tools" auto
+      "stage turner turner" auto
+      "stage plaque plaque" minmax(0, 1fr) / minmax(0, 1fr) 12rem 11rem;
+  }
+}
+
+@media (width < 640px) {
+  dialog.sketchbook { grid-template: auto auto minmax(0, 1fr) / minmax(0, 1fr); padding: 1rem }
+  .sketchbook [role=tablist] { flex-direction: row }
+  .sketchbook [role=tabpanel] { padding: 0.75rem }
+}
+
+@media (prefers-reduced-motion: reduce) {
+  .prizes .taken, .tools .badge { animation: none }
+}

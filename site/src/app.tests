@@ -77,3 +77,18 @@ test "a drag looks around without walking, and an interrupted touch does neither
   hold(tab, "up", 500ms)
   expect position(tab) == "2.0 m east, 0.0 m north, 0.0 m ana"
 }
+
+test "on a phone, everything fits and nothing covers the picture" {
+  (width, height) = each((360, 740), (800, 380))
+  tab = enter_park()
+  tab.resize(width, height)
+  expect not tab.overflows_horizontally(css("html, .park, .turner"))
+  for box in tab.bounding_boxes(css(".panel")) {
+    expect not box.overlaps(tab.bounding_box(canvas())) and box.y + box.height <= F64(height)
+  }
+}
+
+test "nothing that a stranger does at random breaks the page" {
+  set_time_limit(180s)
+  enter_park().run_random_steps(40)
+}

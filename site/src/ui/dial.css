@@ -12,4 +12,4 @@
 .level { fill-opacity: 0.9 }
 .needle { fill: white; stroke: var(--ink); stroke-width: 16 }
 .her { fill: #d8383a; stroke: white; stroke-width: 12 }
-text { font-size: 84px; fill: var(--ink) }
+text { font-size: var(--label-size, 84px); fill: var(--ink) }

@@ -34,7 +34,7 @@ pub view Dial() {
       <circle cx="440" r="48"/>
     </g>
     <circle class="her" r="40"/>
-    <text x="40" y="-530">"ana"</text>
+    <text x="40" y="-505">"ana"</text>
     <text x="40" y="585">"kata"</text>
     <text x="-870" y="-40">"west"</text>
     <text x="870" y="-40" text-anchor="end">"east"</text>

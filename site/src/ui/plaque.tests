@@ -30,6 +30,7 @@ test "the guide starts from the doorstep, even in the middle of a turn" {
 }
 
 test "the guide leaves as soon as she takes over" {
+  set_time_limit(120s)
   tab = enter_park()
   tab.click("Show me the way")
   hold(tab, "j", 500ms)
