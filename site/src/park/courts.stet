@@ -36,7 +36,10 @@ fn thin_court() -> Court {
     + " Give your slice a quarter turn, and walk around them to the golden prize."
   parts = four_walls(plot, 300, Span(-130, 130), Color(0xf3dcb4))
   way_in: List<Leg> = [
-    Leg(:turn(quarter_turn), "A quarter turn swaps east for ana. The side walls leave your slice."),
+    Leg(
+      :turn(quarter_turn),
+      "A quarter turn swaps east for ana, the fourth direction. The side walls leave your slice.",
+    ),
     Leg(:across(220), "The front wall is short in this direction, so step past its end."),
     Leg(:north(550), "You're beside the courtyard now, in a direction that it never guarded."),
     Leg(:across(-220), "Step back in."),

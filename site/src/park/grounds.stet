@@ -8,7 +8,7 @@ import ./exhibit { Exhibit, Part, Plot, doorstep_distance, plot_size }
 // All that's inside the hedge.
 pub const extent = Hyperbox {
   east: Span(-2500, 2500),
-  north: Span(-900, 4900),
+  north: Span(-900, 6100),
   up: Span(0, 700),
   ana: Span(-1500, 1500),
 }
@@ -56,13 +56,18 @@ fn ends(span: Span) -> [Span; 2] {
 pub fn plants(exhibits: [Exhibit]) -> List<Part> {
   var taken = paths + exhibits.flat_map(shown => ground_of(shown))
   var dice = random.new(4), parts = List<Part>()
-  for attempt in 0..400 {
+  for attempt in 0..1000 {
     east = dice.below(4600) - 2300
-    north = dice.below(5400) - 700
-    ana = if attempt < 90 { 0 } else { dice.below(2600) - 1300 }
+    north = dice.below(6600) - 700
+    ana = if attempt < 60 { 0 } else { dice.below(2600) - 1300 }
     ball = Hyperball { east, north, up: 0, ana, radius: 70 + dice.below(90) }
     is_by_hedge = east.abs() > 1700 or north > 4200
-    plant = if (attempt % 4 == 0 or is_by_hedge) and north > 300 { tree(ball) } else { bush(ball) }
+    plant = if (attempt % 5 == 0 or (is_by_hedge and ana == 0)) and north > 300 {
+      tree(ball)
+    } else {
+      bush(ball)
+    }
+
     room = Hyperbox { ..plant[0].solid.bounds(), up: extent.up }
     if taken.any(other => other.meets(room)) { continue }
     taken.push(room)
@@ -87,6 +92,6 @@ fn tree(ball: Hyperball) -> List<Part> {
   (plot, slim, trunk) = (Plot { east: ball.east, north: ball.north }, Span(-18, 18), Span(0, 170))
   [
     origin.ball(Hyperball { ..ball, up: trunk.high + ball.radius }, tinted(leaf_green, ball.ana)),
-    plot.box(slim, slim, trunk, Span.around(ball.ana, 30), Color(0x7a5240)),
+    plot.box(slim, slim, trunk, Span.around(ball.ana, 18), Color(0x7a5240)),
   ]
 }

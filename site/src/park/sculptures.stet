@@ -76,7 +76,7 @@ fn floating_stone() -> Exhibit {
 }
 
 fn spiral() -> Exhibit {
-  plot = Plot(1, 2)
+  plot = Plot(-1, 3)
   note = "Two strands wind around a mast, through east, ana, west and kata."
     + " Keep turning, and the beads seem to climb."
   slim = Span(-12, 12)
@@ -93,7 +93,7 @@ fn spiral() -> Exhibit {
 }
 
 fn stair() -> Exhibit {
-  plot = Plot(-1, 3)
+  plot = Plot(1, 2)
   note = "A plain block, you might think. It's the fourth step of seven."
   parts = List.filled_by(
     7,
