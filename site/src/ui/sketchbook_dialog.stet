@@ -75,7 +75,7 @@ view Leaf(shown: Exhibit, on.travel: Visitor) {
           <button class="plain" on.click={on.travel(drawn.sketch.place())}>
             <Drawing drawn={drawn}/>
             <span aria-hidden="true">{caption(drawn)}</span>
-            <small>"turned {words.degrees(drawn.sketch.turn)}°"</small>
+            <small>"turned {words.exact_angle(drawn.sketch.turn)}"</small>
           </button>
         </li>
       }

@@ -6,10 +6,14 @@ import ./dial { Dial }
 import ./visit
 
 pub view Turner() {
+  live turn = visit.walker.slice.turn
+
   <section class="turner panel" aria-label="The fourth turn">
     <header>
       <h2>"Turn the slice"</h2>
-      <p class="angle">"{words.degrees(visit.walker.slice.turn)}°"</p>
+      <p class="angle">
+        if @turn == visit.goal { {words.exact_angle(@turn)} } else { "{words.degrees(@turn)}°" }
+      </p>
     </header>
     <Dial/>
     <small class="legend">
