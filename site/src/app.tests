@@ -92,3 +92,25 @@ test "nothing that a stranger does at random breaks the page" {
   set_time_limit(180s)
   enter_park().run_random_steps(40)
 }
+
+test "a quarter turn shortens the front wall, and shows rose lawn to the right and blue to the left" {
+  tab = enter_park()
+  wall = hex_at(tab, 640.0, 490.0)
+
+  // These are 2 and 1 meters east of the middle, and the wall reaches 1.3 meters toward ana.
+  expect hex_at(tab, 743.0, 490.0) == wall
+  quarter_turn(tab)
+  expect hex_at(tab, 743.0, 490.0) != wall and hex_at(tab, 691.0, 490.0) == wall
+  (left, right) = (tab.color_at(canvas(), 40.0, 590.0), tab.color_at(canvas(), 1240.0, 590.0))
+  expect left.b > left.r + 50 and right.r > right.b + 50
+}
+
+test "a key that's held when she leaves for another window doesn't keep her walking" {
+  tab = enter_park()
+  tab.key_down("d")
+  tab.hide()
+  tab.show()
+  before = position(tab)
+  wait(1s)
+  expect position(tab) == before
+}

@@ -70,3 +70,16 @@ test "a damaged sketchbook is replaced, and one that can't be saved says so" {
   expect captions(tab)[0] == "1 piece, 6.0 m wide" and captions(tab).size > 1
   expect tab.is_visible("This browser couldn't save your latest sketches.")
 }
+
+test "two tabs that sketch at once both keep their sketches" {
+  (first, second) = (enter_park(), enter_park())
+  second.click("Go to The Slant")
+  first.press("t")
+  second.press("t")
+  wait(2s)
+  for name in ["The Thin Court", "The Slant"] {
+    open_page(first, name)
+    expect captions(first)[0] == "1 piece, 6.0 m wide" and captions(first).size > 2
+    first.click("Close")
+  }
+}
