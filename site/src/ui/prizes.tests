@@ -40,3 +40,22 @@ test "a prize that's taken in another tab counts once, and an unknown name doesn
   tab.click("Go to The Nest (prize taken)")
   expect tab.is_visible("On to The Thin Court")
 }
+
+test "four quarter turns restore the picture even if they sweep a prize past her elbow" {
+  tab = enter_park()
+  quarter_turn(tab)
+  hold(tab, "right", 500ms)
+  hold(tab, "up", 1200ms)
+  for (turn, way) in [("r", "right"), ("t", "left"), ("r", "left")] {
+    tab.press(turn)
+    wait(1500ms)
+    hold(tab, way, 400ms)
+  }
+
+  expect position(tab) == "0.0 m east, 4.8 m north, 0.4 m ana"
+  before = hex_at(tab, 652.0, 535.0)
+  for _ in 0..4 { quarter_turn(tab) }
+  expect score(tab) == ["0 of 5 prizes"] and hex_at(tab, 652.0, 535.0) == before
+  hold(tab, "up", 100ms)
+  expect score(tab) == ["1 of 5 prizes"]
+}

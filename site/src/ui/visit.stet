@@ -40,7 +40,9 @@ fn advance(seconds: F64) {
   }
 
   @strolling.advance(seconds, controls)
-  prizes.take_any_touched_by(@walker)
+
+  // Only a step takes a prize. If a turn could, four quarter turns might change the view.
+  if @viewpoint.pose.walked > 0.0 { prizes.take_any_touched_by(@walker) }
 }
 
 pub fn turn_by(amount: Int) {
