@@ -37,6 +37,7 @@ pub fn Sketch.place(self) -> Visitor {
 fn Sketch.is_like(self, other: Sketch) -> Bool { @exhibit == other.exhibit and @form == other.form }
 
 pub type Sketchbook { pub readonly sketches: List<Sketch> }
+  // allow(slow-guard): Hundreds of turns beside the exhibits find fewer than a thousand forms.
   claim every later in 0..@sketches.size {
     every earlier in 0..later { not @sketches[earlier].is_like(@sketches[later]) }
   }

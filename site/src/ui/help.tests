@@ -5,7 +5,7 @@ with test_tabs
 
 test "starting over asks first, and then leaves only the sketch from the gate" {
   tab = enter_park()
-  tab.store(:local, "prizes", `["The Cup"]`)
+  tab.store(:local, "prizes", `{"courts":["The Cup"]}`)
   quarter_turn(tab)
   tab.click("How it works")
   tab.click("Start over…")

@@ -1,5 +1,6 @@
 // The prizes that she has taken, which are kept in the browser under their courts' names.
 import icons { Icon }
+import json { Json }
 import storage
 import widgets/toasts
 import ../park/courts { Court }
@@ -7,22 +8,25 @@ import ../park/park
 import ../rules/visitor { Visitor }
 import ./visit
 
-live taken = storage.slot("prizes", List<Text>())
+data Taken { courts: List<Text> = [] }
+Taken is Json
+
+live taken = storage.slot("prizes", Taken {})
 
 pub live courts_left = courts.all.filter(court => not is_taken(court))
 pub live count = courts.all.size - @courts_left.size
 pub live jewels_left = @courts_left.map(court => park.jewel_of(court))
 
-pub fn is_taken(court: Court) -> Bool { @taken.value.has(court.exhibit.name) }
+pub fn is_taken(court: Court) -> Bool { @taken.value.courts.has(court.exhibit.name) }
 
 pub fn take_any_touched_by(walker: Visitor) {
   court = @courts_left.first_where(left => walker.touches(:ball(park.jewel_of(left)))) else return
   name = court.exhibit.name
-  @taken.change(names => names.push(name))
+  @taken.change(saved => saved.courts.push(name))
   toasts.show("You took the prize from {name}.", kind: :success)
 }
 
-pub fn put_back() { @taken.set([]) }
+pub fn put_back() { @taken.set(Taken {}) }
 
 pub view Prizes() {
   <nav class="prizes" aria-label="Courtyards">

@@ -34,7 +34,7 @@ test "she can't take a prize through its wall, but can by going around, and it s
 
 test "a prize that's taken in another tab counts once, and an unknown name doesn't count" {
   tab = enter_park()
-  tab.store(:local, "prizes", `["The Nest","The Nest","The Moon"]`)
+  tab.store(:local, "prizes", `{"courts":["The Nest","The Nest","The Moon"]}`)
   wait(100ms)
   expect score(tab) == ["1 of 5 prizes"]
   tab.click("Go to The Nest (prize taken)")
