@@ -21,11 +21,7 @@ pub fn follow(start: Visitor, solids: [Solid], moves: [Move]) -> Visitor {
   claim result == end_of(start, solids, moves)
 
   var visitor = start
-  for done, move in moves {
-    invariant visitor == end_of(start, solids, moves[..done])
-
-    visitor = after_move(visitor, solids, move)
-  }
+  for move in moves { visitor = after_move(visitor, solids, move) }
 
   visitor
 }

@@ -77,6 +77,8 @@ fn Orb.meets(self, region: Block) -> Bool {
   spot = region.nearest(@middle)
   (across, north, up) =
     (spot.across - @middle.across, spot.north - @middle.north, spot.up - @middle.up)
+
+  // No other spot of the region is nearer to the middle, along any of the three directions.
   prove every other: Spot {
     if region.has(other) and @has(other) { @has(spot) }
   } by {

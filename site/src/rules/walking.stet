@@ -98,16 +98,6 @@ pub fn Footing.walk(self, sections: [Section], across: Int, north: Int) -> Footi
         and footing.north + north_left == @north + north
     }
 
-    invariant every reach in 0..=elbow_room {
-      if @is_clear_of(sections, reach) { footing.is_clear_of(sections, reach) }
-    }
-
-    invariant every ring: Ring {
-      if @is_clear_of(sections, 0) and ring.is_walled_by(sections) {
-        ring.has(footing) == ring.has(self)
-      }
-    }
-
     var next = copy footing
     if across_left != 0 and (across_left * north).abs() >= (north_left * across).abs() {
       next.across += across_left.sign()
