@@ -114,3 +114,17 @@ test "a key that's held when she leaves for another window doesn't keep her walk
   wait(1s)
   expect position(tab) == before
 }
+
+test "Shift+T and Q turn toward kata, and J and L look left and right" {
+  tab = enter_park()
+  tab.press("shift+t")
+  hold(tab, "q", 500ms)
+  wait(1s)
+  expect angle(tab) == "-110°"
+  for (key, place) in [("j", "2.0 m west"), ("l", "2.0 m east")] {
+    tab.click("Back to the gate")
+    hold(tab, key, 1s)
+    hold(tab, "up", 500ms)
+    expect position(tab).starts_with(place)
+  }
+}

@@ -83,3 +83,17 @@ test "two tabs that sketch at once both keep their sketches" {
     first.click("Close")
   }
 }
+
+test "a sketch from a turned slice has that slice's width, and leads back to its angle" {
+  tab = enter_park()
+  quarter_turn(tab)
+  tab.press("b")
+  label = tab.texts(css(".studies li:last-child small"))[0].replace("turned ", "")
+  degrees = label.replace("°", "").to_float() else panic("it's a number")
+
+  // The front and back walls are 2.6 meters deep toward ana, and are cut at a slant.
+  width = 2.6 / degrees.to_radians().sin()
+  expect captions(tab).last() == "2 pieces, {width.to_fixed(1)} m wide"
+  tab.click(css(".studies li:last-child button"))
+  expect angle(tab) == label and 45.0 < degrees < 90.0
+}
