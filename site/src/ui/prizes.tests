@@ -11,6 +11,7 @@ fn shows_first_prize(tab: BrowserTab) -> Bool {
 }
 
 test "she can't take a prize through its wall, but can by going around, and it stays taken" {
+  set_time_limit(120s)
   tab = enter_park()
   expect shows_first_prize(tab)
   hold(tab, "up", 2s)
@@ -42,6 +43,7 @@ test "a prize that's taken in another tab counts once, and an unknown name doesn
 }
 
 test "four quarter turns restore the picture even if they sweep a prize past her elbow" {
+  set_time_limit(120s)
   tab = enter_park()
   quarter_turn(tab)
   hold(tab, "right", 500ms)

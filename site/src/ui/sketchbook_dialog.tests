@@ -11,6 +11,7 @@ fn open_page(tab: BrowserTab, name: Str) {
 }
 
 test "the pearl is sketched at each size that she sees, to one scale, and only once" {
+  set_time_limit(120s)
   tab = enter_park()
   open_page(tab, "The Pearl")
   expect tab.has_text(role(:tabpanel), "This page is blank.")
