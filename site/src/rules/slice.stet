@@ -24,6 +24,10 @@ pub fn Slice.turned(self, amount: Int) -> Slice {
 
 // The same slice, measured from a new place along it.
 pub fn Slice.shifted(self, across: Int) -> Slice {
+  claim result.turn == @turn
+  spec there = @point(Spot { across, north: 0, up: 0 })
+  claim result.fine_east == there.fine_east and result.fine_ana == there.fine_ana
+
   way = angle.direction(@turn)
   Slice {
     ..self,

@@ -3,7 +3,7 @@ import ./angle { quarter_turn }
 import ./section { Spot }
 import ./slice { Slice }
 import ./space { Point, Solid }
-import ./walking { Footing, body_height, elbow_room }
+import ./walking { Footing, Ring, body_height, elbow_room }
 
 pub data Visitor { slice: Slice = Slice {}, north: Int = 0 }
 
@@ -11,6 +11,11 @@ pub data Visitor { slice: Slice = Slice {}, north: Int = 0 }
 pub const at_gate = Visitor {}
 
 pub fn Visitor.footing(self) -> Footing { Footing { across: 0, north: @north } }
+
+// The visitor who stands at another footing of this one's slice.
+pub spec fn Visitor.moved_to(self, footing: Footing) -> Visitor {
+  Visitor { slice: @slice.shifted(footing.across), north: footing.north }
+}
 
 pub spec fn Visitor.is_in_any(self, solids: [Solid]) -> Bool {
   any up in 0..=body_height {
@@ -20,10 +25,19 @@ pub spec fn Visitor.is_in_any(self, solids: [Solid]) -> Bool {
   }
 }
 
+// They're at the same point of the park, however their slices are turned.
+pub spec fn Visitor.stands_with(self, other: Visitor) -> Bool {
+  @slice.fine_east == other.slice.fine_east
+    and @slice.fine_ana == other.slice.fine_ana
+    and @north == other.north
+}
+
 // Nothing can stop a turn, and a turn can't put her in anything, since the slice pivots on her
 // spine.
 pub fn Visitor.turned(self, amount: Int) -> Visitor {
   claim every solids: [Solid] { result.is_in_any(solids) == @is_in_any(solids) }
+  claim result.stands_with(self)
+  claim result.slice.turn == (@slice.turn + amount).floor_mod(4 * quarter_turn)
 
   Visitor { ..self, slice: @slice.turned(amount) }
 }
@@ -41,8 +55,21 @@ pub proof fn turns_add_up(visitor: Visitor, first: i32, second: i32) {
 pub fn Visitor.walked(self, solids: [Solid], across: Int, north: Int) -> Visitor {
   claim if not @is_in_any(solids) { not result.is_in_any(solids) }
 
-  // She never leaves the slice that she sees.
-  claim any distance: Int { identical(result.slice, @slice.shifted(distance)) }
+  // She ends just where a walk among the sections that she sees does, in the same slice. So all
+  // that's claimed of `Footing.walk` holds for her.
+  spec seen = @slice.sections(solids)
+  spec end = @footing().walk(seen, across, north)
+  claim result == @moved_to(end)
+
+  // There are no unseen walls.
+  claim if @footing().has_open_ground(seen, across, north) {
+    result.slice == @slice.shifted(across) and result.north == @north + north
+  }
+
+  // She doesn't cross a ring of walls.
+  claim every ring: Ring {
+    if not @is_in_any(solids) and ring.is_walled_by(seen) { ring.has(end) == ring.has(@footing()) }
+  }
 
   sections = @slice.sections(solids)
   prove if not @is_in_any(solids) { @footing().is_clear_of(sections, 0) }

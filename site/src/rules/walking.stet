@@ -60,7 +60,7 @@ fn stops(section: Section, from: Footing, to: Footing) -> Bool {
 }
 
 fn Footing.step_to(self, next: Footing, sections: [Section]) -> Footing {
-  claim result == self or result == next
+  claim result == if any section in sections { stops(section, self, next) } { self } else { next }
   claim if next.is_clear_of(sections, elbow_room) { result == next }
   claim every reach in 0..=elbow_room {
     if @is_clear_of(sections, reach) { result.is_clear_of(sections, reach) }
@@ -76,6 +76,14 @@ pub fn Footing.walk(self, sections: [Section], across: Int, north: Int) -> Footi
   spec is_open = @has_open_ground(sections, across, north)
   claim if is_open {
     result.across == @across + across and result.north == @north + north
+  }
+
+  // She never goes backward or too far, and a straight walk ends early only at a section.
+  claim min(across, 0) <= result.across - @across <= max(across, 0)
+  claim min(north, 0) <= result.north - @north <= max(north, 0)
+  claim if (across == 0 or north == 0)
+      and (result.across != @across + across or result.north != @north + north) {
+    result.faces_any(sections, across, north)
   }
 
   // She doesn't end up in a section, and doesn't pass through a ring of them on the way.
@@ -98,6 +106,16 @@ pub fn Footing.walk(self, sections: [Section], across: Int, north: Int) -> Footi
         and footing.north + north_left == @north + north
     }
 
+    invariant min(across, 0) <= footing.across - @across <= max(across, 0)
+    invariant (footing.across - @across).abs() <= (across - across_left).abs()
+    invariant min(north, 0) <= footing.north - @north <= max(north, 0)
+    invariant (footing.north - @north).abs() <= (north - north_left).abs()
+    invariant if (across == 0 or north == 0)
+        and (footing.across + across_left != @across + across
+          or footing.north + north_left != @north + north) {
+      footing.faces_any(sections, across, north)
+    }
+
     var next = copy footing
     if across_left != 0 and (across_left * north).abs() >= (north_left * across).abs() {
       next.across += across_left.sign()
@@ -113,8 +131,17 @@ pub fn Footing.walk(self, sections: [Section], across: Int, north: Int) -> Footi
   footing
 }
 
+// A section stops her from going one more centimeter this way.
+spec fn Footing.faces_any(self, sections: [Section], across: Int, north: Int) -> Bool {
+  every next: Footing {
+    if next.across == @across + across.sign() and next.north == @north + north.sign() {
+      any section in sections { stops(section, self, next) }
+    }
+  }
+}
+
 // She would have room to stand anywhere in the rectangle that this walk crosses.
-spec fn Footing.has_open_ground(self, sections: [Section], across: Int, north: Int) -> Bool {
+pub spec fn Footing.has_open_ground(self, sections: [Section], across: Int, north: Int) -> Bool {
   every other: Footing {
     if min(across, 0) <= other.across - @across <= max(across, 0)
         and min(north, 0) <= other.north - @north <= max(north, 0) {
