@@ -17,8 +17,17 @@ pub spec fn end_of(start: Visitor, solids: [Solid], moves: [Move]) -> Visitor {
   after_move(end_of(start, solids, moves[..moves.size - 1]), solids, last)
 }
 
+// No move overflows.
+pub spec fn can_be_followed(start: Visitor, solids: [Solid], moves: [Move]) -> Bool {
+  last = moves.last() else return true
+  earlier = moves[..moves.size - 1]
+  can_be_followed(start, solids, earlier)
+    and after_move(end_of(start, solids, earlier), solids, last) returns _
+}
+
 pub fn follow(start: Visitor, solids: [Solid], moves: [Move]) -> Visitor {
   claim result == end_of(start, solids, moves)
+  claim can_be_followed(start, solids, moves)
 
   var visitor = start
   for move in moves { visitor = after_move(visitor, solids, move) }

@@ -37,6 +37,13 @@ pub fn Hyperbox.meets(self, other: Hyperbox) -> Bool {
     and @ana.meets(other.ana)
 }
 
+pub fn Hyperbox.covers(self, other: Hyperbox) -> Bool {
+  @east.covers(other.east)
+    and @north.covers(other.north)
+    and @up.covers(other.up)
+    and @ana.covers(other.ana)
+}
+
 // A wall is a thin box.
 pub type Solid = box(Hyperbox) | ball(Hyperball)
 
@@ -68,4 +75,26 @@ pub spec fn Solid.has(self, point: Point) -> Bool {
         <= ball.radius * ball.radius * fine * fine
     }
   }
+}
+
+pub proof fn ball_is_within_radius(ball: Hyperball, point: Point) {
+  require ball.radius >= 0
+  claim if Solid.ball(ball).has(point) {
+    (point.fine_east - ball.east * fine).abs() <= ball.radius * fine
+      and (point.north - ball.north).abs() <= ball.radius
+      and (point.fine_ana - ball.ana * fine).abs() <= ball.radius * fine
+  }
+
+  if Solid.ball(ball).has(point) {
+    is_within_root(point.fine_east - ball.east * fine, ball.radius * fine)
+    is_within_root(point.north - ball.north, ball.radius)
+    is_within_root(point.fine_ana - ball.ana * fine, ball.radius * fine)
+    is_within_root(point.up - ball.up, ball.radius)
+  }
+}
+
+proof fn is_within_root(n: Int, root: Int) {
+  require root >= 0
+  claim n * n >= 0
+  claim if n * n <= root * root { n.abs() <= root }
 }

@@ -1,5 +1,5 @@
 // Where the visitor is in four dimensions, and the two ways that can change.
-import ./angle { quarter_turn }
+import ./angle { fine, quarter_turn }
 import ./section { Spot }
 import ./slice { Slice }
 import ./space { Point, Solid }
@@ -11,6 +11,11 @@ pub data Visitor { slice: Slice = Slice {}, north: Int = 0 }
 pub const at_gate = Visitor {}
 
 pub fn Visitor.footing(self) -> Footing { Footing { across: 0, north: @north } }
+
+// Her east and north as a footing of the gate's slice, rounded down to a centimeter.
+pub fn Visitor.home_footing(self) -> Footing {
+  Footing { across: @slice.fine_east.floor_div(fine), north: @north }
+}
 
 // The visitor who stands at another footing of this one's slice.
 pub spec fn Visitor.moved_to(self, footing: Footing) -> Visitor {
@@ -89,4 +94,17 @@ pub fn Visitor.touches(self, solid: Solid, reach: Int = elbow_room) -> Bool {
   }
 
   @slice.cut(solid) is some(found) and @footing().touches(found, reach: reach)
+}
+
+pub fn Visitor.can_stand_among(self, solids: [Solid]) -> Bool {
+  claim result == not @is_in_any(solids)
+
+  prove every up in 0..=body_height {
+    spot = Spot { across: 0, north: @north, up }
+    @footing().is_near(spot, 0)
+      and @slice.point(spot)
+        == Point { fine_east: @slice.fine_east, north: @north, up, fine_ana: @slice.fine_ana }
+  }
+
+  not solids.any(solid => @touches(solid, reach: 0))
 }

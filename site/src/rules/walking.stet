@@ -157,13 +157,17 @@ pub fn Ring.has(self, footing: Footing) -> Bool {
   @across.has(footing.across) and @north.has(footing.north)
 }
 
+pub spec fn Ring.has_on_edge(self, footing: Footing) -> Bool {
+  @has(footing)
+    and (footing.across == @across.low
+      or footing.across == @across.high
+      or footing.north == @north.low
+      or footing.north == @north.high)
+}
+
 // There's nowhere to stand on its edge.
 pub spec fn Ring.is_walled_by(self, sections: [Section]) -> Bool {
   every footing: Footing {
-    is_on_edge = footing.across == @across.low
-      or footing.across == @across.high
-      or footing.north == @north.low
-      or footing.north == @north.high
-    if @has(footing) and is_on_edge { not footing.is_clear_of(sections, 0) }
+    if @has_on_edge(footing) { not footing.is_clear_of(sections, 0) }
   }
 }

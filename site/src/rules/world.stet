@@ -1,12 +1,19 @@
 // The solids of a park, and the prizes that are sealed among them.
+import ./angle { fine }
 import ./route { Move }
-import ./section { Section }
-import ./space { Hyperball, Solid, Span }
-import ./visitor { at_gate }
+import ./section { Spot }
+import ./space { Hyperball, Hyperbox, Solid, Span }
+import ./visitor { Visitor, at_gate }
 import ./walking { Footing, Ring }
+
+part proofs/world
 
 // `room` runs through the middle of its walls in the home slice, and `route` starts at the gate.
 pub data Prize { jewel: Hyperball, room: Ring, route: List<Move> }
+  where -farthest <= room.across.low and room.across.high <= farthest
+
+// This only keeps a room's place from overflowing when it's measured in fine units.
+const farthest = 1_000_000_000_000
 
 pub type Refusal = not_sealed | not_reached
 
@@ -23,7 +30,9 @@ pub fn World.seal(edit self, take prize: Prize) {
   claim @solids == old @solids
   claim if fails { @prizes == old @prizes } else { @prizes == old @prizes + [prize] }
 
-  if not prize.is_apart_from_gate() or not has_four_walls(prize.room, @solids) {
+  if not prize.is_apart_from_gate()
+      or not at_gate.can_stand_among(@solids)
+      or not prize.has_four_walls(@solids) {
     fail Refusal.not_sealed
   }
 
@@ -35,7 +44,27 @@ pub fn World.seal(edit self, take prize: Prize) {
 }
 
 spec fn Prize.is_sealed_by(self, solids: [Solid]) -> Bool {
-  @is_apart_from_gate() and @room.is_walled_by(at_gate.slice.sections(solids))
+  @is_apart_from_gate() and not at_gate.is_in_any(solids) and @is_walled_by(solids)
+}
+
+// There's nowhere to stand on the room's edge, for as far toward ana and kata as the jewel reaches.
+spec fn Prize.is_walled_by(self, solids: [Solid]) -> Bool {
+  every walker: Visitor {
+    if @is_level_with(walker) and @room.has_on_edge(walker.home_footing()) {
+      walker.is_in_any(solids)
+    }
+  }
+}
+
+spec fn Prize.is_level_with(self, walker: Visitor) -> Bool {
+  (@jewel.ana - @jewel.radius) * fine
+    <= walker.slice.fine_ana
+    <= (@jewel.ana + @jewel.radius) * fine
+}
+
+// Her slice is unturned, and either misses the jewel or has the room's walls between them.
+pub spec fn Prize.shuts_out(self, walker: Visitor) -> Bool {
+  walker.slice.turn == 0 and not (@is_level_with(walker) and @room.has(walker.home_footing()))
 }
 
 spec fn Prize.is_reached_among(self, solids: [Solid]) -> Bool {
@@ -47,33 +76,53 @@ spec fn Prize.is_reached_among(self, solids: [Solid]) -> Bool {
 fn Prize.is_apart_from_gate(self) -> Bool {
   reach = @jewel.radius + walking.elbow_room
   @jewel.ana == 0
+    and @jewel.radius >= 0
     and @room.across.covers(Span.around(@jewel.east, reach))
     and @room.north.covers(Span.around(@jewel.north, reach))
     and not @room.has(at_gate.footing())
 }
 
-fn has_four_walls(room: Ring, solids: [Solid]) -> Bool {
-  claim if result { room.is_walled_by(at_gate.slice.sections(solids)) }
+fn Prize.has_four_walls(self, solids: [Solid]) -> Bool {
+  claim if result { @is_walled_by(solids) }
 
-  sections = at_gate.slice.sections(solids)
-  (across, north) = (room.across, room.north)
-  is_in_a_wall(Ring { across, north: Span(north.low, north.low) }, sections)
-    and is_in_a_wall(Ring { across, north: Span(north.high, north.high) }, sections)
-    and is_in_a_wall(Ring { across: Span(across.low, across.low), north }, sections)
-    and is_in_a_wall(Ring { across: Span(across.high, across.high), north }, sections)
+  (across, north) = (@room.across, @room.north)
+  @is_in_a_wall(Ring { across, north: Span(north.low, north.low) }, solids)
+    and @is_in_a_wall(Ring { across, north: Span(north.high, north.high) }, solids)
+    and @is_in_a_wall(Ring { across: Span(across.low, across.low), north }, solids)
+    and @is_in_a_wall(Ring { across: Span(across.high, across.high), north }, solids)
 }
 
-fn is_in_a_wall(side: Ring, sections: [Section]) -> Bool {
-  claim every footing: Footing {
-    if result and side.has(footing) { not footing.is_clear_of(sections, 0) }
+fn Prize.is_in_a_wall(self, side: Ring, solids: [Solid]) -> Bool {
+  claim every walker: Visitor {
+    if result and @is_level_with(walker) and side.has(walker.home_footing()) {
+      walker.is_in_any(solids)
+    }
   }
 
-  for across in side.across.low..=side.across.high {
+  ana = Span.around(@jewel.ana, @jewel.radius)
+  for east in side.across.low..=side.across.high {
     for north in side.north.low..=side.north.high {
-      footing = Footing { across, north }
-      if not sections.any(found => footing.touches(found, reach: 0)) { return false }
+      ground = Hyperbox {
+        east: Span(east, east + 1),
+        north: Span(north, north),
+        up: Span(0, 0),
+        ana,
+      }
+
+      if not solids.any(solid => solid is :box(wall) and wall.covers(ground)) { return false }
     }
   }
 
   true
+}
+
+// Every way to a prize uses the fourth direction.
+pub proof fn no_prize_without_a_turn(park: World, prize: Prize, moves: [Move]) {
+  require park.prizes.has(prize)
+  require every move in moves { move is not :turn(_) }
+  require route.can_be_followed(at_gate, park.solids, moves)
+  claim not route.end_of(at_gate, park.solids, moves).touches(:ball(prize.jewel))
+
+  flat_route_stays_out(park, prize, moves)
+  is_out_of_reach(park, prize, route.end_of(at_gate, park.solids, moves))
 }

@@ -54,3 +54,14 @@ test "a jewel outside its room isn't sealed" {
   outside = Prize { ..prize, jewel: Hyperball { ..prize.jewel, north: 0 }, route: [] }
   expect refusal(walls, outside) == :not_sealed
 }
+
+test "a jewel that reaches past its walls toward ana or kata isn't sealed" {
+  front = walls[0].bounds()
+  shallow = Solid.box(Hyperbox { ..front, ana: each(Span(-50, 19), Span(-19, 50)) })
+  expect refusal(walls[1..] + [shallow], prize) == :not_sealed
+  expect refusal(walls[1..] + [Solid.box(Hyperbox { ..front, ana: Span(-20, 20) })], prize) is none
+}
+
+test "a room isn't sealed if the gate is in its wall, since she could walk on through it" {
+  expect refusal(walls[1..] + [wall(Span(-210, 210), Span(0, 110))], prize) == :not_sealed
+}
