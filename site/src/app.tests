@@ -129,3 +129,18 @@ test "Shift+T and Q turn toward kata, and J and L look left and right" {
     expect position(tab).starts_with(place)
   }
 }
+
+// At the height of her head, the pearl bulges 2.05 meters from its middle, which is 5.5 meters
+// north.
+test "the pearl stops her, until she steps out of its reach toward ana" {
+  tab = enter_park()
+  tab.press("b")
+  tab.click(css("[role=tab]", showing: "The Pearl"))
+  tab.click("Go there")
+  hold(tab, "up", 2s)
+  expect position(tab) == "11.0 m west, 3.2 m north, 0.0 m ana"
+  quarter_turn(tab)
+  hold(tab, "right", 600ms)
+  hold(tab, "up", 500ms)
+  expect position(tab) == "11.0 m west, 5.2 m north, 2.4 m ana"
+}

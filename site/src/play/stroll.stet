@@ -1,6 +1,7 @@
 // Spreads the visitor's walks and turns over time.
 import math { tau }
 import ../park/park
+import ../picture/figure { Pose }
 import ../picture/scene { Viewpoint }
 import ../picture/vector { Vector }
 import ../rules/angle { Angle, degree }
@@ -29,6 +30,10 @@ pub type Stroll {
   spare_degrees: F64 = 0.0,
   spare_walk: Vector = Vector {},
 }
+  // Only her steps move her.
+  claim every method except [advance, take_steps] {
+    @viewpoint.visitor.stands_with(old @viewpoint.visitor)
+  }
 
 pub fn Stroll.new(visitor: Visitor, is_through_eyes: Bool = false) -> Stroll {
   Stroll { viewpoint: Viewpoint { visitor, is_through_eyes } }
@@ -45,6 +50,7 @@ pub fn Stroll.goal(self) -> Angle { angle.turned(@viewpoint.visitor.slice.turn, 
 // destination is about to leave the slice.
 pub fn Stroll.turn_by(edit self, amount: Int) {
   claim @goal() == angle.turned(old @goal(), amount)
+  claim identical(@viewpoint, old @viewpoint) and @across_left == 0 and @north_left == 0
 
   @turn_left += amount
   @walk_by(0, 0)
@@ -70,16 +76,35 @@ pub fn Stroll.switch_camera(edit self) {
 }
 
 pub fn Stroll.advance(edit self, seconds: F64, controls: Controls) {
+  // A frame is a turn, and then one walk among all of the park's solids.
+  spec start = old @viewpoint
+  claim any Stroll.take_steps(across: across, north: north) returned _ {
+    after_turn = start.visitor.at_angle_of(@viewpoint.visitor)
+    @viewpoint.visitor == after_turn.walked(park.verified.solids, across, north)
+  }
+
+  // Left alone, a turn comes nearer to its end, and nothing in the view changes but the angle.
+  claim if controls == Controls {} and old @across_left == 0 and old @north_left == 0 {
+    visitor = start.visitor.at_angle_of(@viewpoint.visitor)
+    identical(@viewpoint, Viewpoint { ..start, visitor, pose: Pose { ..start.pose, walked: 0.0 } })
+      and @goal() == old @goal()
+      and @turn_left.abs() <= max((old @turn_left).abs() - 1, 0)
+      and @across_left == 0
+      and @north_left == 0
+  }
+
   if controls.look != 0 { @look_by(F64(controls.look) * look_radians * seconds) }
   if controls.turn != 0 { @hold_turn(F64(controls.turn) * held_turn_degrees * seconds) }
   @keep_turning(seconds)
 
   distance = walking_centimeters * seconds
-  if controls.right != 0 or controls.forward != 0 {
+  (across, north) = if controls.right != 0 or controls.forward != 0 {
     @steer(controls, distance)
   } else {
     @keep_walking(distance)
   }
+
+  @take_steps(across, north)
 }
 
 // A held key turns by whole degrees, so that it's easy to stop on a round number.
@@ -101,23 +126,27 @@ fn Stroll.keep_turning(edit self, seconds: F64) {
   @turn_left -= amount
 }
 
-fn Stroll.steer(edit self, controls: Controls, distance: F64) {
+// These two return the steps across and north that she tries in this frame.
+fn Stroll.steer(edit self, controls: Controls, distance: F64) -> (Int, Int) {
   bearing = @viewpoint.bearing + F64(controls.right).atan2(F64(controls.forward))
   wanted = @spare_walk + Vector.toward(bearing) * distance
   (across, north) = (whole(wanted.across), whole(wanted.north))
   @spare_walk = wanted - Vector(across, north, 0)
   @walk_by(0, 0)
-  @take_steps(across, north)
+  (across, north)
 }
 
-fn Stroll.keep_walking(edit self, distance: F64) {
+fn Stroll.keep_walking(edit self, distance: F64) -> (Int, Int) {
+  if @across_left == 0 and @north_left == 0 { return (0, 0) }
   share = min(max(distance, 1.0) / Vector(@across_left, @north_left, 0).length(), 1.0)
   (across, north) = (whole(F64(@across_left) * share), whole(F64(@north_left) * share))
   @walk_by(@across_left - across, @north_left - north)
-  @take_steps(across, north)
+  (across, north)
 }
 
 fn Stroll.take_steps(edit self, across: Int, north: Int) {
+  claim @viewpoint.visitor == (old @viewpoint.visitor).walked(park.verified.solids, across, north)
+
   before = @viewpoint.visitor
   @viewpoint.visitor = before.walked(park.verified.solids, across, north)
   if @viewpoint.visitor == before {

@@ -1,5 +1,7 @@
 import math { pi }
+import ../park/grounds
 import ../rules/angle { fine, quarter_turn }
+import ../rules/slice { Slice }
 import ../rules/visitor { at_gate }
 
 fn run(edit strolling: Stroll, seconds: Int, rate: Int, controls: Controls = Controls {}) {
@@ -51,4 +53,33 @@ test "a turn interrupts a walk" {
   strolling.turn_by(quarter_turn)
   run(edit strolling, 3, 10)
   expect strolling.viewpoint.visitor == at_gate.walked([], 400, 0).turned(quarter_turn)
+}
+
+test "all over the park, a key or a click walks her up to each solid and no farther" {
+  is_by_key = each(false, true)
+  var balls_met = 0
+  for index, solid in park.verified.solids {
+    box = solid.bounds()
+    (fine_east, fine_ana) = (box.east.middle() * fine, box.ana.middle() * fine)
+    start =
+      Visitor { slice: Slice { fine_east, fine_ana }, north: box.north.low - 40 }.turned(index * 70)
+    if not grounds.extent.north.has(start.north)
+        or not start.can_stand_among(park.verified.solids) {
+      continue
+    }
+
+    var strolling = Stroll(start)
+    if not is_by_key { strolling.walk_by(0, 120) }
+    for _ in 0..3 {
+      strolling.advance(0.1, Controls { forward: if is_by_key { 1 } else { 0 } })
+    }
+
+    ahead = List.filled_by(121, steps => Visitor { ..start, north: start.north + steps })
+    bump = ahead.find_where(walker => walker.touches(solid)) else 121
+    expect strolling.viewpoint.visitor == start.walked(park.verified.solids, 0, 120)
+    expect strolling.viewpoint.visitor.north < start.north + bump
+    if solid is :ball(_) and bump < 121 { balls_met += 1 }
+  }
+
+  expect balls_met > 300
 }

@@ -37,6 +37,10 @@ pub spec fn Visitor.stands_with(self, other: Visitor) -> Bool {
     and @north == other.north
 }
 
+pub spec fn Visitor.at_angle_of(self, other: Visitor) -> Visitor {
+  Visitor { ..self, slice: Slice { ..@slice, turn: other.slice.turn } }
+}
+
 // Nothing can stop a turn, and a turn can't put her in anything, since the slice pivots on her
 // spine.
 pub fn Visitor.turned(self, amount: Int) -> Visitor {
