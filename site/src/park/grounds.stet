@@ -2,6 +2,7 @@
 // to stop her.
 import random
 import ../rules/space { Hyperball, Hyperbox, Span }
+import ../rules/visitor { Visitor }
 import ./color { Color, ana_rose, kata_blue }
 import ./exhibit { Exhibit, Part, Plot, doorstep_distance, plot_size }
 
@@ -22,6 +23,12 @@ pub const paths: List<Hyperbox> = List.filled_by(
 const origin = Plot {}
 const hedge_thickness = 80
 const leaf_green = Color(0x3f9468)
+
+pub fn surround(walker: Visitor) -> Bool {
+  extent.east.in_fine_units().has(walker.slice.fine_east)
+    and extent.north.has(walker.north)
+    and extent.ana.in_fine_units().has(walker.slice.fine_ana)
+}
 
 pub fn plinth(plot: Plot) -> Hyperbox {
   flat(Span.around(plot.east, 290), Span.around(plot.north, 290), 130)

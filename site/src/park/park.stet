@@ -1,9 +1,8 @@
 // The whole park. It's worked out when the page is built, so a prize that can't be sealed stops
 // the build.
 import ../rules/angle { fine }
-import ../rules/space { Hyperball }
 import ../rules/visitor { Visitor }
-import ../rules/world { World }
+import ../rules/world { Prize, World }
 import ./courts { Court }
 import ./exhibit { Exhibit, Part }
 import ./grounds
@@ -31,9 +30,9 @@ fn sealed_world() -> World {
   sealed
 }
 
-pub fn jewel_of(court: Court) -> Hyperball {
+pub fn prize_of(court: Court) -> Prize {
   index = courts.all.find_where(other => other.exhibit.name == court.exhibit.name)
-  verified.prizes[index else panic("every court is listed")].jewel
+  verified.prizes[index else panic("every court is listed")]
 }
 
 // Its position in `exhibits`. A doorstep is midway between two plots, so this leans north.

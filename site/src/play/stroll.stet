@@ -1,11 +1,13 @@
 // Spreads the visitor's walks and turns over time.
 import math { tau }
+import ../park/grounds
 import ../park/park
 import ../picture/figure { Pose }
 import ../picture/scene { Viewpoint }
 import ../picture/vector { Vector }
 import ../rules/angle { Angle, degree }
-import ../rules/visitor { Visitor }
+import ../rules/visitor { Visitor, at_gate }
+import ../rules/world { Prize }
 
 // The keys that are held. Each is -1, 0 or 1.
 pub data Controls { right: Int = 0, forward: Int = 0, turn: Int = 0, look: Int = 0 }
@@ -30,13 +32,46 @@ pub type Stroll {
   spare_degrees: F64 = 0.0,
   spare_walk: Vector = Vector {},
 }
-  // Only her steps move her.
-  claim every method except [advance, take_steps] {
+  // However she got where she is, she isn't inside anything.
+  claim not @viewpoint.visitor.is_in_any(park.verified.solids)
+
+  // Only steps and jumps move her.
+  claim every method except [advance, take_steps, go_to] {
     @viewpoint.visitor.stands_with(old @viewpoint.visitor)
   }
 
-pub fn Stroll.new(visitor: Visitor, is_through_eyes: Bool = false) -> Stroll {
-  Stroll { viewpoint: Viewpoint { visitor, is_through_eyes } }
+  // A prize that shuts her out goes on doing so until her slice is turned.
+  claim every method except [go_to] {
+    every prize in park.verified.prizes {
+      if prize.shuts_out(old @viewpoint.visitor) and @viewpoint.visitor.slice.turn == 0 {
+        prize.shuts_out(@viewpoint.visitor)
+      }
+    }
+  }
+
+pub type Refusal = nowhere_to_stand | sealed_room
+
+pub fn Stroll.new() -> Stroll {
+  claim every prize in park.verified.prizes { prize.shuts_out(result.viewpoint.visitor) }
+
+  if not at_gate.can_stand_among(park.verified.solids) { panic("the gate is blocked") }
+  Stroll { viewpoint: Viewpoint { visitor: at_gate } }
+}
+
+// Jumps to a place, which may have come from the browser's storage and so isn't trusted.
+pub fn Stroll.go_to(edit self, place: Visitor, prizes_left: [Prize]) {
+  spec has_room = grounds.surround(place) and not place.is_in_any(park.verified.solids)
+  spec keeps_seals = place.slice.turn != 0 or every prize in prizes_left { prize.shuts_out(place) }
+  claim succeeds == (has_room and keeps_seals)
+  claim if fails { identical(self, old self) } else { @viewpoint.visitor == place }
+
+  if not grounds.surround(place) or not place.can_stand_among(park.verified.solids) {
+    fail Refusal.nowhere_to_stand
+  }
+
+  if prizes_left.any(prize => prize.shuts_in(place)) { fail Refusal.sealed_room }
+  is_through_eyes = @viewpoint.is_through_eyes
+  self = Stroll { viewpoint: Viewpoint { visitor: place, is_through_eyes } }
 }
 
 pub fn Stroll.is_moving(self) -> Bool {
@@ -149,6 +184,12 @@ fn Stroll.take_steps(edit self, across: Int, north: Int) {
 
   before = @viewpoint.visitor
   @viewpoint.visitor = before.walked(park.verified.solids, across, north)
+  prove every prize in park.verified.prizes {
+    if prize.shuts_out(before) { prize.shuts_out(@viewpoint.visitor) }
+  } by {
+    world.walk_stays_out(park.verified, prize, before, across, north)
+  }
+
   if @viewpoint.visitor == before {
     @viewpoint.pose.walked = 0.0
   } else {

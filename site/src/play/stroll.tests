@@ -1,8 +1,13 @@
 import math { pi }
-import ../park/grounds
 import ../rules/angle { fine, quarter_turn }
+import ../rules/route
 import ../rules/slice { Slice }
-import ../rules/visitor { at_gate }
+
+fn stroll_at(place: Visitor) -> Stroll {
+  var strolling = Stroll()
+  strolling.go_to(place, [])
+  strolling
+}
 
 fn run(edit strolling: Stroll, seconds: Int, rate: Int, controls: Controls = Controls {}) {
   for _ in 0..seconds * rate { strolling.advance(1.0 / F64(rate), controls) }
@@ -11,7 +16,7 @@ fn run(edit strolling: Stroll, seconds: Int, rate: Int, controls: Controls = Con
 test "four quarter turns restore the viewpoint, however the presses and frames fall" (
   gaps: [u8; 4],
 ) {
-  var strolling = Stroll(at_gate.turned(137).walked([], 90, 20))
+  var strolling = stroll_at(at_gate.turned(137).walked([], 90, 20))
   before = strolling.viewpoint
   for gap in gaps {
     strolling.turn_by(quarter_turn)
@@ -25,7 +30,7 @@ test "four quarter turns restore the viewpoint, however the presses and frames f
 
 test "held keys walk four meters or turn forty degrees in a second, at any frame rate" {
   rate = each(10, 60, 144, 500)
-  var strolling = Stroll(at_gate)
+  var strolling = Stroll()
   run(edit strolling, 1, rate, controls: Controls { right: 1 })
   run(edit strolling, 1, rate, controls: Controls { turn: -1 })
   run(edit strolling, 1, rate)
@@ -33,21 +38,21 @@ test "held keys walk four meters or turn forty degrees in a second, at any frame
 }
 
 test "forward is the way that the camera faces" {
-  var strolling = Stroll(at_gate)
+  var strolling = Stroll()
   strolling.look_by(-pi / 2.0)
   run(edit strolling, 1, 10, controls: Controls { forward: 1 })
   expect strolling.viewpoint.visitor == at_gate.walked([], -400, 0)
 }
 
 test "a walk ends exactly where it was sent" {
-  var strolling = Stroll(at_gate)
+  var strolling = Stroll()
   strolling.walk_by(-333, 71)
   run(edit strolling, 2, each(10, 60, 500))
   expect strolling.viewpoint.visitor == at_gate.walked([], -333, 71) and not strolling.is_moving()
 }
 
 test "a turn interrupts a walk" {
-  var strolling = Stroll(at_gate)
+  var strolling = Stroll()
   strolling.walk_by(1000, 0)
   run(edit strolling, 1, 10)
   strolling.turn_by(quarter_turn)
@@ -63,12 +68,9 @@ test "all over the park, a key or a click walks her up to each solid and no fart
     (fine_east, fine_ana) = (box.east.middle() * fine, box.ana.middle() * fine)
     start =
       Visitor { slice: Slice { fine_east, fine_ana }, north: box.north.low - 40 }.turned(index * 70)
-    if not grounds.extent.north.has(start.north)
-        or not start.can_stand_among(park.verified.solids) {
-      continue
-    }
+    if not grounds.surround(start) or not start.can_stand_among(park.verified.solids) { continue }
 
-    var strolling = Stroll(start)
+    var strolling = stroll_at(start)
     if not is_by_key { strolling.walk_by(0, 120) }
     for _ in 0..3 {
       strolling.advance(0.1, Controls { forward: if is_by_key { 1 } else { 0 } })
@@ -82,4 +84,41 @@ test "all over the park, a key or a click walks her up to each solid and no fart
   }
 
   expect balls_met > 300
+}
+
+fn refusal_at(place: Visitor) -> Refusal? {
+  var strolling = Stroll()
+  strolling.go_to(place, park.verified.prizes) catch reason { return reason }
+  none
+}
+
+test "she can jump to every doorstep, and to any turned place on the way to a prize" {
+  for shown in park.exhibits { expect refusal_at(shown.plot.doorstep()) is none }
+  for prize in park.verified.prizes {
+    var walker = at_gate
+    for move in prize.route {
+      walker = route.after_move(walker, [], move)
+      if walker.slice.turn != 0 { expect refusal_at(walker) is none }
+    }
+
+    expect refusal_at(walker) == :sealed_room
+  }
+}
+
+test "she can jump to just inside each side of the hedge, but not into it or past it" {
+  (turn, across, north) =
+    each((0, 2500, 0), (0, -2500, 0), (900, 1500, 0), (900, -1500, 0), (0, 0, 6100), (0, 0, -900))
+  past = each(-1, 0, 200)
+  place =
+    at_gate.turned(turn).walked([], across + across.sign() * past, north + north.sign() * past)
+  expect refusal_at(place) == if past < 0 { none } else { :nowhere_to_stand }
+}
+
+test "a jump ends any walk or turn, and keeps the choice of view" {
+  var strolling = Stroll()
+  strolling.switch_camera()
+  strolling.turn_by(quarter_turn)
+  strolling.walk_by(100, 100)
+  strolling.go_to(at_gate, [])
+  expect strolling.viewpoint.is_through_eyes and not strolling.is_moving()
 }

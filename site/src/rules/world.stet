@@ -67,6 +67,15 @@ pub spec fn Prize.shuts_out(self, walker: Visitor) -> Bool {
   walker.slice.turn == 0 and not (@is_level_with(walker) and @room.has(walker.home_footing()))
 }
 
+// She's in the room with the jewel, in an unturned slice.
+pub fn Prize.shuts_in(self, walker: Visitor) -> Bool {
+  claim result == (walker.slice.turn == 0 and not @shuts_out(walker))
+
+  walker.slice.turn == 0
+    and Span.around(@jewel.ana, @jewel.radius).in_fine_units().has(walker.slice.fine_ana)
+    and @room.has(walker.home_footing())
+}
+
 spec fn Prize.is_reached_among(self, solids: [Solid]) -> Bool {
   route.end_of(at_gate, solids, @route).touches(:ball(@jewel))
 }

@@ -15,12 +15,14 @@ live taken = storage.slot("prizes", Taken {})
 
 pub live courts_left = courts.all.filter(court => not is_taken(court))
 pub live count = courts.all.size - @courts_left.size
-pub live jewels_left = @courts_left.map(court => park.jewel_of(court))
+pub live untaken = @courts_left.map(court => park.prize_of(court))
+pub live jewels_left = @untaken.map(prize => prize.jewel)
 
 pub fn is_taken(court: Court) -> Bool { @taken.value.courts.has(court.exhibit.name) }
 
 pub fn take_any_touched_by(walker: Visitor) {
-  court = @courts_left.first_where(left => walker.touches(:ball(park.jewel_of(left)))) else return
+  court =
+    @courts_left.first_where(left => walker.touches(:ball(park.prize_of(left).jewel))) else return
   name = court.exhibit.name
   @taken.change(saved => saved.courts.push(name))
   toasts.show("You took the prize from {name}.", kind: :success)

@@ -98,3 +98,35 @@ test "a sketch from a turned slice has that slice's width, and leads back to its
   tab.click(css(".studies li:last-child button"))
   expect angle(tab) == label and 45.0 < degrees < 90.0
 }
+
+// Stores one unturned sketch of The Thin Court, as if it were drawn this far north, and chooses it.
+fn choose_stored_sketch(tab: BrowserTab, north: Int) {
+  sketch = `"exhibit":"The Thin Court","form":{"parts":[0,1,2,3],"pieces":1,"width":6,"height":2}`
+  place = `"fine_east":0,"fine_ana":0,"turn":0,"north":` + "{north}"
+  tab.store(:local, "sketchbook", `{"sketches":[{` + "{sketch},{place}" + `}]}`)
+  wait(100ms)
+  open_page(tab, "The Thin Court")
+  tab.click(css(".studies li:first-child button"))
+}
+
+test "an altered sketch can't put her in a wall, past the hedge, or in with a prize" {
+  set_time_limit(120s)
+  (north, words) = each(
+    (260, "There's nowhere to stand"),
+    (-2000, "There's nowhere to stand"),
+    (400, "still has its prize"),
+  )
+  tab = enter_park()
+  choose_stored_sketch(tab, north)
+  expect position(tab) == "0.0 m east, 0.0 m north, 0.0 m ana"
+  expect tab.has_text(css(".toast"), words)
+  hold(tab, "up", 1s)
+  expect tab.is_visible("0 of 5 prizes")
+}
+
+test "a sketch leads back into a courtyard whose prize she has taken" {
+  tab = enter_park()
+  tab.store(:local, "prizes", `{"courts":["The Thin Court"]}`)
+  choose_stored_sketch(tab, 400)
+  expect position(tab) == "0.0 m east, 4.0 m north, 0.0 m ana" and tab.count(css(".toast")) == 0
+}

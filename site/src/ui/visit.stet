@@ -1,14 +1,15 @@
 // The state of this visit, and the loop that moves it on.
+import widgets/toasts
 import ../park/courts { Court }
 import ../park/park
-import ../play/stroll { Stroll }
+import ../play/stroll { Refusal, Stroll }
 import ../play/tour { Tour }
 import ../rules/angle { Angle }
-import ../rules/visitor { Visitor, at_gate }
+import ../rules/visitor { Visitor }
 import ./held_keys
 import ./prizes
 
-var strolling = Stroll(at_gate)
+var strolling = Stroll()
 
 // Any walk or turn of her own dismisses the guide. She can look around without doing so.
 pub var guide: Tour? = none
@@ -62,7 +63,12 @@ pub fn walk_by(across: Int, north: Int) {
 
 pub fn go_to(place: Visitor) {
   @guide = none
-  @strolling = Stroll(place, is_through_eyes: @viewpoint.is_through_eyes)
+  @strolling.go_to(place, prizes.untaken) catch reason { toasts.show(explain(reason)) }
+}
+
+table explain(reason: Refusal) -> Str {
+  :nowhere_to_stand => "There's nowhere to stand there."
+  :sealed_room      => "That courtyard still has its prize. Turn your slice to get in."
 }
 
 pub fn show_the_way(court: Court) {
