@@ -1,4 +1,9 @@
-import ../rules/angle { degree }
+import math { tau }
+import random
+import ../rules/angle { degree, fine }
+import ../rules/slice { Slice }
+import ../rules/space { Solid }
+import ./rays { first_hit }
 
 const screen = Screen { width: 1280.0, height: 800.0 }
 
@@ -8,14 +13,78 @@ fn on_screen(shapes: [Shape], lens: Camera) -> List<List<Pixel>> {
     .filter(pixels => outline.Frame.around(pixels).overlaps(lens.frame()))
 }
 
-test "the scene has the sections of the solids that stop her, and nothing else but the sky" {
-  visitor = park.exhibits[each(0..12)].plot.doorstep().turned(each(0, 33, 90) * degree)
-  viewpoint = Viewpoint { visitor, bearing: each(0.0, 2.5), is_through_eyes: true }
-  lens = viewpoint.camera(screen)
-  obstacles = visitor.slice.sections(park.verified.solids)
-  shapes = obstacles.flat_map(found => shape.of_section(found, gold, lens))
+// What has to be drawn standing, in no particular order.
+fn shapes_owed(viewpoint: Viewpoint, jewels: [Hyperball], lens: Camera) -> List<Shape> {
+  (cutting, feet) = (viewpoint.visitor.slice, Vector(0, viewpoint.visitor.north, 0))
+  prizes = cutting.sections(jewels.map(jewel => Solid.ball(jewel)))
+  sections = cutting.sections(park.verified.solids) + prizes
+  around_her = backdrop.sky(cutting, lens)
+    + sections.flat_map(found => shape.of_section(found, gold, lens))
+    + prizes.flat_map(found => shape.halo(found, gold, lens))
+  if viewpoint.is_through_eyes { return around_her }
+  around_her + figure.shapes(feet, viewpoint.pose, lens) + [figure.coat_shape(feet, lens)]
+}
 
-  expected = on_screen(backdrop.sky(visitor.slice, lens) + shapes, lens)
-  painted = on_screen(compose(viewpoint, [], screen).standing, lens)
+fn expect_all_that_is_owed(viewpoint: Viewpoint, jewels: [Hyperball], size: Screen) {
+  lens = viewpoint.camera(size)
+  expected = on_screen(shapes_owed(viewpoint, jewels, lens), lens)
+  painted = on_screen(compose(viewpoint, jewels, size).standing, lens)
   expect painted.size == expected.size and expected.all(pixels => painted.has(pixels))
+}
+
+test "the scene has the sections that stop her, and nothing else but the sky and herself" {
+  visitor = park.exhibits[each(0..12)].plot.doorstep().turned(each(0, 33, 90) * degree)
+  viewpoint = Viewpoint { visitor, bearing: each(0.0, 2.5), is_through_eyes: each(false, true) }
+  expect_all_that_is_owed(viewpoint, [], screen)
+}
+
+// Generated numbers lean toward zero, so a seed is used to spread these evenly over the park.
+fn anywhere(seed: u32, is_through_eyes: Bool) -> Viewpoint {
+  var dice = random.new(seed)
+  loop {
+    (east, ana) = (dice.below(5000) - 2500, dice.below(3000) - 1500)
+    cutting = Slice { fine_east: east * fine, fine_ana: ana * fine }.turned(dice.below(3600))
+    visitor = Visitor { slice: cutting, north: dice.below(7000) - 900 }
+    if visitor.can_stand_among(park.verified.solids) {
+      return Viewpoint { visitor, bearing: dice.float() * tau, is_through_eyes }
+    }
+  }
+}
+
+test "anywhere and on any screen, it has just those and the prizes that are left" (seed: u32) {
+  jewels = park.verified.prizes[Int(seed) % 6..].map(prize => prize.jewel)
+  for size in [screen, Screen { width: 360.0, height: 420.0 }] {
+    for is_through_eyes in [false, true] {
+      expect_all_that_is_owed(anywhere(seed, is_through_eyes), jewels, size)
+    }
+  }
+}
+
+test "in both views, the top shape at a pixel is opaque, and is the solid that a ray meets first" {
+  set_time_limit(120s)
+  var solid_pixels = 0
+  for seed in 0..60 {
+    viewpoint = anywhere(u32(seed), seed % 2 == 0)
+    (lens, cutting) = (viewpoint.camera(screen), viewpoint.visitor.slice)
+    her = figure.shapes(Vector(0, viewpoint.visitor.north, 0), viewpoint.pose, lens)
+    shapes = compose(viewpoint, [], screen).standing.filter(
+      drawn => drawn.opacity == 1.0 and drawn.paint is not :fade(_, _, _) and not her.has(drawn)
+    )
+    for cell in 0..640 {
+      pixel = Pixel { x: F64(cell % 32) * 40.0 + 19.3, y: F64(cell / 32) * 40.0 + 19.3 }
+      top = shapes.last_where(drawn => outline.overlap(drawn.outline, [pixel]))
+      if top is not none { solid_pixels += 1 }
+      expect rays.near(pixel)
+        .any(nearby => is_of(top, first_hit(cutting, lens, nearby), cutting, lens))
+    }
+  }
+
+  expect solid_pixels > 3000
+}
+
+// The shape is one of this solid's, or else there's neither.
+fn is_of(drawn: Shape?, solid: Int?, cutting: Slice, lens: Camera) -> Bool {
+  index = solid else return drawn is none
+  found = cutting.cut(park.verified.solids[index]) else return false
+  shape.of_section(found, gold, lens).any(own => drawn?.outline == own.outline)
 }
