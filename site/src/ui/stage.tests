@@ -1,0 +1,100 @@
+// These read the page's own canvas, and compare it with a slow model of painting a scene.
+import test_tabs { BrowserTab, wait }
+import ../helpers { canvas, enter_park }
+import ../park/color { Color, white }
+import ../park/courts
+import ../park/park
+import ../picture/camera { Screen }
+import ../picture/outline { Frame, Pixel }
+import ../picture/scene { Scene, Viewpoint }
+import ../picture/shape { Paint, Shape, shade }
+
+with test_tabs
+
+const full_size = Screen { width: 1280.0, height: 800.0 }
+
+fn distance(a: Pixel, b: Pixel) -> F64 { (a.x - b.x).hypot(a.y - b.y) }
+
+// A paint's color and opacity at one pixel.
+fn paint_at(paint: Paint, pixel: Pixel) -> (Color, F64) {
+  match paint {
+    :flat(color) => (color, 1.0)
+    :ball(highlight, radius, color) => {
+      share = 2.0 * distance(highlight, pixel) / radius
+      (
+        color.mixed(white, 0.55).mixed(color, share).mixed(color.mixed(shade, 0.45), share - 1.0),
+        1.0,
+      )
+    }
+    :glow(middle, radius, color) => (color, 1.0 - distance(middle, pixel) / radius)
+    :fade(solid_y, clear_y, color) => (color, (clear_y - pixel.y) / (clear_y - solid_y))
+  }
+}
+
+fn painted_over(under: Color, shapes: [Shape], pixel: Pixel) -> Color {
+  var color = under
+  for drawn in shapes {
+    if not outline.overlap(drawn.outline, [pixel]) { continue }
+    (own, opacity) = paint_at(drawn.paint, pixel)
+    color = color.mixed(own, opacity * drawn.opacity)
+  }
+
+  color
+}
+
+fn color_in(composed: Scene, pixel: Pixel) -> Color {
+  is_shaded = composed.shadows.any(shadow => outline.overlap(shadow, [pixel]))
+  ground =
+    painted_over(white, composed.ground, pixel).mixed(shade, if is_shaded { 0.2 } else { 0.0 })
+  painted_over(ground, composed.standing, pixel)
+}
+
+// The browser smooths and strokes edges, and the model doesn't.
+fn is_by_edge(corners: [Pixel], pixel: Pixel) -> Bool {
+  for index, corner in corners {
+    (edge, offset) = (corners[(index + 1) % corners.size] - corner, pixel - corner)
+    share = (offset.x * edge.x + offset.y * edge.y) / max(edge.x * edge.x + edge.y * edge.y, 1e-9)
+    if distance(corner + edge * share.clamp(0.0, 1.0), pixel) < 1.5 { return true }
+  }
+
+  false
+}
+
+// Reads the middle of every shape, and a grid of other pixels.
+fn expect_to_show(tab: BrowserTab, viewpoint: Viewpoint) {
+  composed = scene.compose(viewpoint, park.verified.prizes.map(prize => prize.jewel), full_size)
+  outlines = (composed.ground + composed.standing).map(drawn => drawn.outline) + composed.shadows
+  grid =
+    List.filled_by(640, cell => Pixel { x: F64(cell % 32 * 40 + 20), y: F64(cell / 32 * 40 + 20) })
+  var count = 0
+  for place in grid + outlines.map(corners => Frame.around(corners).middle()) {
+    if not (0.0 <= place.x < full_size.width and 0.0 <= place.y < full_size.height) { continue }
+    pixel = Pixel { x: place.x.floor() + 0.5, y: place.y.floor() + 0.5 }
+    if outlines.any(corners => is_by_edge(corners, pixel)) { continue }
+    shown = tab.color_at(canvas(), pixel.x, pixel.y)
+    error = color_in(composed, pixel)
+      - Color { red: F64(shown.r), green: F64(shown.g), blue: F64(shown.b) }
+
+    // The browser rounds to whole numbers after each layer.
+    expect max(error.red.abs(), max(error.green.abs(), error.blue.abs())) <= 4.0
+    count += 1
+  }
+
+  expect count > 400
+}
+
+test "the canvas has the colors of the scene, at home and turned, in both views" {
+  set_time_limit(180s)
+  tab = enter_park()
+  is_through_eyes = each(false, true)
+  if is_through_eyes { tab.press("v") }
+  for court in courts.all {
+    tab.click("Go to {court.exhibit.name}")
+    for degrees in [0, 57] {
+      tab.type("Angle of the slice", "{degrees}")
+      wait(2s)
+      visitor = court.exhibit.plot.doorstep().turned(degrees * 10)
+      expect_to_show(tab, Viewpoint { visitor, is_through_eyes })
+    }
+  }
+}
