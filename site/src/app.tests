@@ -30,6 +30,7 @@ test "the wall ahead stops her, and after a quarter turn she walks around it" {
 test "four quarter turns restore the picture, even from an odd angle and in a hurry" {
   set_time_limit(120s)
   tab = enter_park()
+  if each(false, true) { tab.press("v") }
   hold(tab, "e", 300ms)
   hold(tab, "d", 300ms)
   before = samples(tab)

@@ -1,4 +1,5 @@
 import math { pi }
+import ../picture/camera { Screen }
 import ../rules/angle { fine, quarter_turn }
 import ../rules/route
 import ../rules/slice { Slice }
@@ -121,4 +122,19 @@ test "a jump ends any walk or turn, and keeps the choice of view" {
   strolling.walk_by(100, 100)
   strolling.go_to(at_gate, [])
   expect strolling.viewpoint.is_through_eyes and not strolling.is_moving()
+}
+
+test "four quarter turns either way restore the whole scene, in both views" (turn: Angle) {
+  (quarter, screen) = (each(quarter_turn, -quarter_turn), Screen { width: 1280.0, height: 800.0 })
+  jewels = park.verified.prizes.map(prize => prize.jewel)
+  var strolling = stroll_at(at_gate.turned(turn))
+  if each(false, true) { strolling.switch_camera() }
+  strolling.advance(0.1, Controls { right: 1, look: 1 })
+  strolling.advance(0.1, Controls {})
+  before = scene.compose(strolling.viewpoint, jewels, screen)
+  for count in 1..=4 {
+    strolling.turn_by(quarter)
+    run(edit strolling, 2, 10)
+    expect (scene.compose(strolling.viewpoint, jewels, screen) == before) == (count == 4)
+  }
 }

@@ -1,6 +1,6 @@
-// These read the page's own canvas, and compare it with a slow model of painting a scene.
-import test_tabs { BrowserTab, wait }
-import ../helpers { canvas, enter_park }
+// These read the page's own canvas. The first compares it with a slow model of painting a scene.
+import test_tabs { BrowserTab, TestColor, wait }
+import ../helpers { angle, canvas, enter_park, hold }
 import ../park/color { Color, white }
 import ../park/courts
 import ../park/park
@@ -97,4 +97,37 @@ test "the canvas has the colors of the scene, at home and turned, in both views"
       expect_to_show(tab, Viewpoint { visitor, is_through_eyes })
     }
   }
+}
+
+fn every_pixel(tab: BrowserTab) -> List<TestColor> {
+  box = tab.bounding_box(canvas())
+  (width, height) = (box.width.to_int_clamped(), box.height.to_int_clamped())
+
+  // `color_at` refuses (0.5, 0.5), so the first pixel is read at its corner and not its middle.
+  var colors: List<TestColor> = [tab.color_at(canvas(), 0.0, 0.0)]
+  for cell in 1..width * height {
+    colors.push(tab.color_at(canvas(), F64(cell % width) + 0.5, F64(cell / width) + 0.5))
+  }
+
+  colors
+}
+
+// Pixels can only be read one at a time, so the window is made small.
+test "four quarter turns restore every pixel, in both views" {
+  set_time_limit(240s)
+  (is_through_eyes, turn_key) = each((false, "shift+t"), (true, "t"))
+  tab = enter_park()
+  tab.resize(432, 200)
+  if is_through_eyes { tab.press("v") }
+  for key in ["e", "d", "j"] { hold(tab, key, 300ms) }
+  before = every_pixel(tab)
+  expect before.size == 64 * 200 and Set.of(before).size > 100
+
+  for quarter in 1..=4 {
+    tab.press(turn_key)
+    wait(1500ms)
+    expect (angle(tab) == "12°") == (quarter == 4)
+  }
+
+  expect every_pixel(tab) == before
 }
