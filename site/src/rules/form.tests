@@ -1,4 +1,5 @@
 import ../park/park
+import ./space { Hyperball, Hyperbox }
 
 fn form_of(name: Str, ana: Int, degrees: Int) -> Form? {
   shown = park.exhibits.first_where(other => other.name == name) else panic("no such exhibit")
@@ -26,4 +27,31 @@ test "beads are separate pieces, and the stair is one piece at every angle" {
 
 test "the two rings are different forms, though they have the same size and number of beads" {
   expect form_of("Two Rings", 0, 0) != form_of("Two Rings", 0, 90)
+}
+
+fn slab(east: Span, up: Span = Span(0, 100)) -> Solid {
+  :box(Hyperbox { east, north: Span(0, 900), up, ana: Span(-9, 9) })
+}
+
+test "width and height are each taken to the nearest meter" {
+  expect of([slab(Span(10, 159), up: Span(40, 290))], Slice {})
+    is some(Form { width: 1, height: 3, .. })
+  expect of([slab(Span(10, 160), up: Span(40, 289))], Slice {})
+    is some(Form { width: 2, height: 2, .. })
+}
+
+test "in a row of boxes and balls, each run of neighbors is one piece" (places: List<(u8, Bool)>) {
+  cells = places.map(((place, _)) => Int(place) % 12)
+  solids = places.map(((place, is_ball)) => {
+    east = Int(place) % 12 * 100
+    if is_ball {
+      Solid.ball(Hyperball { east, north: 50, up: 50, ana: 0, radius: 50 })
+    } else {
+      slab(Span.around(east, 50))
+    }
+  })
+
+  runs =
+    List.filled_by(12, cell => cells.has(cell) and not cells.has(cell - 1)).count(starts => starts)
+  expect (of(solids, Slice {})?.pieces else 0) == runs
 }

@@ -21,7 +21,7 @@ pub Sketch is Json
 pub type Fine = Int where -30_000_000 <= it <= 30_000_000
 
 pub fn Sketch.new(exhibit: Str, seen: Form, from: Visitor) -> Sketch {
-  claim result.place() == from
+  claim result.place() == from and result.exhibit == exhibit and result.form == seen
 
   (fine_east, fine_ana) = (from.slice.fine_east, from.slice.fine_ana)
   Sketch { exhibit, form: seen, fine_east, fine_ana, north: i16(from.north), turn: from.slice.turn }
@@ -51,17 +51,19 @@ pub fn Sketchbook.has_one_like(self, sketch: Sketch) -> Bool {
 }
 
 pub fn Sketchbook.add(edit self, take sketch: Sketch) {
-  claim if old @has_one_like(sketch) {
-    @sketches == old @sketches
-  } else {
-    @sketches == old @sketches + [sketch]
+  spec is_known = any kept in old @sketches {
+    kept.exhibit == old sketch.exhibit and kept.form == old sketch.form
   }
+
+  claim if is_known { @sketches == old @sketches } else { @sketches == old @sketches + [sketch] }
 
   if not @has_one_like(sketch) { @sketches.push(sketch) }
 }
 
 // An exhibit's sketches, in the order that she saw them.
 pub fn Sketchbook.page(self, exhibit: Str) -> List<Sketch> {
+  claim every sketch in @sketches { result.has(sketch) == (sketch.exhibit == exhibit) }
+
   @sketches.filter(sketch => sketch.exhibit == exhibit)
 }
 
