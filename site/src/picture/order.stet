@@ -69,11 +69,12 @@ pub fn exhibits_in_sight(ordered: [Body], screen: Frame) -> List<Text> {
   names
 }
 
-// This tries points between its middle and each corner, moved onto the screen if they're off it.
+// This tries points between the middle and each corner of the part that's on the screen.
 fn Body.shows_past(self, nearer: [Body], screen: Frame) -> Bool {
-  middle = @frame.middle()
-  @silhouette.any(corner => [0.98, 0.5].any(share => {
-    pixel = screen.nearest(middle + (corner - middle) * share)
+  on_screen = screen.clip(@silhouette)
+  middle = outline.middle_of(on_screen) else return false
+  on_screen.any(corner => [0.98, 0.5].any(share => {
+    pixel = middle + (corner - middle) * share
     @covers(pixel) and not nearer.any(other => other.covers(pixel))
   }))
 }

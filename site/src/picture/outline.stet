@@ -19,10 +19,32 @@ pub fn Frame.around(pixels: [Pixel]) -> Frame {
   frame
 }
 
-pub fn Frame.middle(self) -> Pixel { Pixel { x: @left + @right, y: @top + @bottom } / 2.0 }
+// The mean of a polygon's corners, which is always inside it.
+pub fn middle_of(polygon: [Pixel]) -> Pixel? {
+  var total = try polygon.first()
+  for corner in polygon[1..] { total = total + corner }
+  total / F64(polygon.size)
+}
 
-pub fn Frame.nearest(self, pixel: Pixel) -> Pixel {
-  Pixel { x: pixel.x.clamp(@left, @right), y: pixel.y.clamp(@top, @bottom) }
+// The part of a polygon that's in this frame.
+pub fn Frame.clip(self, polygon: [Pixel]) -> List<Pixel> {
+  upright = trimmed(trimmed(polygon, pixel => pixel.x - @left), pixel => @right - pixel.x)
+  trimmed(trimmed(upright, pixel => pixel.y - @top), pixel => @bottom - pixel.y)
+}
+
+// Cuts a polygon along the line where `margin` is zero, and drops the side where it's negative.
+fn trimmed(polygon: [Pixel], margin: fn(Pixel) -> F64) -> List<Pixel> {
+  var kept = List<Pixel>()
+  for index, corner in polygon {
+    next = polygon[(index + 1) % polygon.size]
+    (here, there) = (margin(corner), margin(next))
+    if here >= 0.0 { kept.push(corner) }
+    if (here >= 0.0) != (there >= 0.0) {
+      kept.push(corner + (next - corner) * (here / (here - there)))
+    }
+  }
+
+  kept
 }
 
 pub fn Frame.overlaps(self, other: Frame) -> Bool {

@@ -7,6 +7,11 @@ import ./rays { first_hit }
 
 const screen = Screen { width: 1280.0, height: 800.0 }
 
+const grid: List<Pixel> = List.filled_by(640, cell => Pixel {
+  x: F64(cell % 32) * 40.0 + 19.3,
+  y: F64(cell / 32) * 40.0 + 19.3,
+})
+
 fn on_screen(shapes: [Shape], lens: Camera) -> List<List<Pixel>> {
   shapes
     .map(drawn => drawn.outline)
@@ -70,8 +75,7 @@ test "in both views, the top shape at a pixel is opaque, and is the solid that a
     shapes = compose(viewpoint, [], screen).standing.filter(
       drawn => drawn.opacity == 1.0 and drawn.paint is not :fade(_, _, _) and not her.has(drawn)
     )
-    for cell in 0..640 {
-      pixel = Pixel { x: F64(cell % 32) * 40.0 + 19.3, y: F64(cell / 32) * 40.0 + 19.3 }
+    for pixel in grid {
       top = shapes.last_where(drawn => outline.overlap(drawn.outline, [pixel]))
       if top is not none { solid_pixels += 1 }
       expect rays.near(pixel)
@@ -87,4 +91,35 @@ fn is_of(drawn: Shape?, solid: Int?, cutting: Slice, lens: Camera) -> Bool {
   index = solid else return drawn is none
   found = cutting.cut(park.verified.solids[index]) else return false
   shape.of_section(found, gold, lens).any(own => drawn?.outline == own.outline)
+}
+
+// How many of the grid's rays meet each exhibit first.
+fn rays_on_exhibits(viewpoint: Viewpoint) -> Map<Text, Int> {
+  var counts = Map<Text, Int>()
+  for pixel in grid {
+    hit = first_hit(viewpoint.visitor.slice, viewpoint.camera(screen), pixel) else continue
+    counts.get_or_insert(park.parts[hit].exhibit else continue, 0) += 1
+  }
+
+  counts
+}
+
+test "an exhibit that fills a fiftieth of the screen is in sight" {
+  set_time_limit(120s)
+  for seed in 0..1500 {
+    viewpoint = anywhere(u32(seed), seed % 4 > 0)
+    names = compose(viewpoint, [], screen).exhibits_in_sight
+    expect rays_on_exhibits(viewpoint)
+      .all((name, count) => names.has(name) or count * 50 < grid.size)
+  }
+}
+
+test "a wall that runs far off the screen is in sight" {
+  visitor = Visitor {
+    slice: Slice { fine_east: -129_000, fine_ana: 29_000, turn: 1902 },
+    north: -91,
+  }
+
+  viewpoint = Viewpoint { visitor, bearing: 0.7794, is_through_eyes: true }
+  expect compose(viewpoint, [], screen).exhibits_in_sight.has("The Thin Court")
 }

@@ -5,7 +5,7 @@ import ../park/color { Color, white }
 import ../park/courts
 import ../park/park
 import ../picture/camera { Screen }
-import ../picture/outline { Frame, Pixel }
+import ../picture/outline { Pixel }
 import ../picture/scene { Scene, Viewpoint }
 import ../picture/shape { Paint, Shape, shade }
 
@@ -67,7 +67,7 @@ fn expect_to_show(tab: BrowserTab, viewpoint: Viewpoint) {
   grid =
     List.filled_by(640, cell => Pixel { x: F64(cell % 32 * 40 + 20), y: F64(cell / 32 * 40 + 20) })
   var count = 0
-  for place in grid + outlines.map(corners => Frame.around(corners).middle()) {
+  for place in grid + outlines.filter_map(corners => outline.middle_of(corners)) {
     if not (0.0 <= place.x < full_size.width and 0.0 <= place.y < full_size.height) { continue }
     pixel = Pixel { x: place.x.floor() + 0.5, y: place.y.floor() + 0.5 }
     if outlines.any(corners => is_by_edge(corners, pixel)) { continue }
