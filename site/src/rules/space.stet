@@ -85,6 +85,7 @@ pub proof fn ball_is_within_radius(ball: Hyperball, point: Point) {
       and (point.fine_ana - ball.ana * fine).abs() <= ball.radius * fine
   }
 
+  // None of the four squares is negative, so none is more than their sum.
   if Solid.ball(ball).has(point) {
     is_within_root(point.fine_east - ball.east * fine, ball.radius * fine)
     is_within_root(point.north - ball.north, ball.radius)

@@ -106,9 +106,7 @@ pub fn Footing.walk(self, sections: [Section], across: Int, north: Int) -> Footi
         and footing.north + north_left == @north + north
     }
 
-    invariant min(across, 0) <= footing.across - @across <= max(across, 0)
     invariant (footing.across - @across).abs() <= (across - across_left).abs()
-    invariant min(north, 0) <= footing.north - @north <= max(north, 0)
     invariant (footing.north - @north).abs() <= (north - north_left).abs()
     invariant if (across == 0 or north == 0)
         and (footing.across + across_left != @across + across

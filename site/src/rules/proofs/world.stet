@@ -14,6 +14,8 @@ proof fn flat_route_stays_out(park: World, prize: Prize, moves: [Move]) {
   if moves.last() is some(last) {
     flat_route_stays_out(park, prize, moves[..moves.size - 1])
     before = route.end_of(at_gate, park.solids, moves[..moves.size - 1])
+
+    // The last move is a walk of one kind or the other.
     if last is :across(distance) { walk_stays_out(park, prize, before, distance, 0) }
     if last is :north(distance) { walk_stays_out(park, prize, before, 0, distance) }
   }
@@ -48,6 +50,7 @@ pub proof fn walk_stays_out(park: World, prize: Prize, walker: Visitor, across: 
       edge_shows_as_section(prize, park.solids, walker, footing)
     }
 
+    // So the room is a ring of walls in her slice, which no walk crosses.
     prove ring.is_walled_by(walker.slice.sections(park.solids))
   }
 }
