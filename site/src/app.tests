@@ -1,5 +1,8 @@
 import test_tabs { css, wait }
 import ./helpers { angle, canvas, enter_park, hex_at, hold, position, quarter_turn, samples }
+import ./park/park
+import ./play/words
+import ./rules/visitor { at_gate }
 
 with test_tabs
 
@@ -144,4 +147,22 @@ test "the pearl stops her, until she steps out of its reach toward ana" {
   hold(tab, "right", 600ms)
   hold(tab, "up", 500ms)
   expect position(tab) == "11.0 m west, 5.2 m north, 2.4 m ana"
+}
+
+test "on a long walk far from home, the page stops her just where the solids do" {
+  set_time_limit(180s)
+  tab = enter_park()
+  quarter_turn(tab)
+  var walker = at_gate.turned(900), ana_meters = List<Int>()
+  for (key, seconds, across, north) in [
+    ("d", 3, 1, 0), ("w", 4, 0, 1), ("s", 6, 0, -1), ("w", 1, 0, 1), ("a", 7, -1, 0),
+    ("w", 4, 0, 1), ("s", 2, 0, -1),
+  ] {
+    hold(tab, key, 1s * seconds)
+    walker = walker.walked(park.verified.solids, across * seconds * 400, north * seconds * 400)
+    expect position(tab) == words.position(walker).join(", ")
+    ana_meters.push(walker.slice.fine_ana / 100_000)
+  }
+
+  expect ana_meters.any(meters => meters >= 10) and ana_meters.any(meters => meters <= -10)
 }

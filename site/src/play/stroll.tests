@@ -1,4 +1,5 @@
 import math { pi }
+import random
 import ../picture/camera { Screen }
 import ../rules/angle { fine, quarter_turn }
 import ../rules/route
@@ -85,6 +86,27 @@ test "all over the park, a key or a click walks her up to each solid and no fart
   }
 
   expect balls_met > 300
+}
+
+test "anywhere in the park, keys and clicks ask for the same steps in all eight directions" {
+  set_time_limit(120s)
+  var dice = random.new(1)
+  for _ in 0..1000 {
+    (east, ana) = (dice.below(5000) - 2500, dice.below(3000) - 1500)
+    slice = Slice { fine_east: east * fine, fine_ana: ana * fine }.turned(dice.below(24) * 150)
+    start = Visitor { slice, north: dice.below(7000) - 900 }
+    if not start.can_stand_among(park.verified.solids) { continue }
+    for way in 0..9 {
+      (right, forward) = (way % 3 - 1, way / 3 - 1)
+      steps = if right != 0 and forward != 0 { 28 } else { 40 }
+      var by_key = stroll_at(start), by_click = stroll_at(start)
+      by_key.advance(0.1, Controls { right, forward })
+      by_click.walk_by(right * steps, forward * steps)
+      by_click.advance(0.1, Controls {})
+      end = start.walked(park.verified.solids, right * steps, forward * steps)
+      expect by_key.viewpoint.visitor == end and by_click.viewpoint.visitor == end
+    }
+  }
 }
 
 fn refusal_at(place: Visitor) -> Refusal? {
