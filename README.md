@@ -16,34 +16,42 @@ It's written in Stet, whose pages are experimental. It has been tried only in Ch
 | Open the sketchbook | B. It can take you to any exhibit, or back to where a sketch was drawn |
 | Go back to the gate | G |
 
-The visitor sketches each exhibit that shows on the screen and is within 8 meters. Two cross sections count as different if they cut different parts, fall into a different number of pieces, or differ in width or height to the nearest meter. Sketches and prizes are kept in the browser, and each visit starts at the gate.
+The visitor sketches each exhibit that shows on the screen and is within 8 meters, measured from her feet to the box around its nearest section. Two cross sections count as different if they cut different parts, fall into a different number of pieces, or differ in width or height to the nearest meter. Sketches and prizes are kept in the browser, and each visit starts at the gate.
+
+A stored sketch may have been altered, so every jump is checked when it's made. She stays put and is told why if it would land her in a solid, outside the hedge, or at 0° inside a courtyard with its prize still there in her slice. That last goes for a true sketch too.
 
 ## The rules that it keeps
 
-The rules use whole numbers: centimeters along the slice, and tenths of a degree. The proofs are about calls that return, so they don't rule out an overflow or a loop that never ends.
+The rules use whole numbers: centimeters along the slice, and tenths of a degree. So a sliver that falls between two centimeters neither shows nor blocks her. The proofs are about calls that return, so they don't rule out an overflow or a loop that never ends. They take the direction of each turned slice as given, and a test checks all 3,600. No proof covers picture/ or ui/.
 
-**What blocks her is exactly the geometry that she sees in the current slice.** She is 140 cm tall, keeps 25 cm from things, and has no thickness outside her slice. A turn can leave something nearer than that, and then she can't step any closer to it. A prize is the one thing that's drawn standing and doesn't block her, since she takes it as she steps up to it.
+**What blocks her is exactly the geometry that she sees in the current slice.** She is 140 cm tall, keeps 25 cm from things, and has no thickness outside her slice. A turn or a jump can leave something nearer than that, and then she can't step any closer to it. A prize is the one thing that's drawn standing and doesn't block her, since she takes it as she steps up to it.
 
 - Proved: a spot is in one of the slice's sections exactly when it's in one of the four-dimensional solids.
-- Proved: a step is never refused if no section is within her elbow room at its end, and a walk over open ground goes the whole way.
-- Proved: a walk that starts clear of the sections ends clear of them, stays in its slice, and doesn't cross a rectangle of walls. No walk or turn puts her spine inside a solid.
-- Only tested: that the picture shows those sections. Its shapes are compared with the sections that stop her, and with rays cast through the four-dimensional solids, to a pixel and a half.
+- Proved: a step is never refused if no section is within her elbow room at its end. A walk over open ground goes the whole way, and one that's straight across or north ends early only at a section.
+- Proved: a walk that starts clear of the sections ends clear of them, stays in its slice, and doesn't cross a rectangle of walls.
+- Proved: each frame of a visit is a turn and then one such walk, among all of the park's solids. Nothing else moves her but a jump, and her spine is never inside a solid, however she got there.
+- Only tested: which steps the keys, a click and the guide ask for, and that the hedge holds her in.
+- Only tested: that the picture shows those sections, from above and through her eyes. At sample places all over the park, its shapes are compared with the sections that stop her, and with rays cast through the four-dimensional solids, to a pixel and a half. The page's canvas is compared with those shapes in twenty views, at the middle of each shape and on a grid, away from edges.
 
 **Four quarter turns restore the view exactly.** Nothing can block a turn, a turn never moves her or takes a prize, and the picture doesn't depend on the time.
 
-- Proved: four quarter turns, either way, give back the identical position and slice from any start. A turn comes to the same however it's divided, and one that's asked for during another is added to it in full.
-- Only tested: that the buttons ask for those turns, that they finish, and that the canvas then has the same colors.
+- Proved: four quarter turns, either way, give back the identical position and slice from any start. A turn comes to the same however it's divided, and a quarter turn that's asked for during another is added to it in full.
+- Proved: while she does nothing else, each frame brings a turn nearer to its end, and changes nothing about her or the camera but the angle of the slice.
+- Only tested: that the buttons ask for those turns, that frames keep coming, and that a turn takes no prize. In both views, the whole scene is compared before and after, and so is every pixel of a small canvas, and 80 of a full-sized one.
 
 **A prize is sealed in a room only when a route through the fourth direction has been verified.**
 
-- Checked for every prize when the page is built: walls surround it in the home slice, the gate is outside them, and its route reaches it from the gate by the same turning and walking that she uses. A prize that fails stops the build.
-- Proved: no prize gets into the park without passing those checks, and a room that passes has nowhere to stand along its edge.
-- Only tested: that each route fails without its turns, that the guide ends where the verified route does, and that the page shows and awards those prizes.
+- Checked for every prize when the page is built: walls surround it in every unturned slice that cuts it, the gate is outside them and in nothing, and its route reaches it from the gate by the same turning and walking that she uses. A prize that fails stops the build.
+- Proved: no prize gets into the park without passing those checks, and no route from the gate that has no turn can touch one that passes.
+- Proved: in a visit, she can't touch a prize until her slice has left 0°, however she walks or jumps. For a jump, that covers the prizes that the page says are left, and that list is only tested.
+- Only tested: that the guide ends where the verified route does, and that the page shows those prizes and awards one when she touches it.
+- Not prevented: someone who edits the browser's storage can mark a prize as taken, or make up a sketch from a turned slice inside a courtyard, which looks just like a true one.
 
 **The sketchbook keeps the different cross sections that she has seen.**
 
-- Proved: adding a sketch keeps it if its form is new for that exhibit, loses no other, and never leaves two alike.
-- Only tested: working out a form, deciding what's in sight, and saving. A form that lasts for less than a frame is never drawn or sketched, and an exhibit of which only a sliver shows may be missed.
+- Proved: adding a sketch keeps it if its form is new for that exhibit, loses no other, and never leaves two alike. A sketch records just where she stood, and is listed under its own exhibit and no other.
+- Checked when the page reads it: a stored sketchbook that's damaged, or has two sketches alike, is replaced by an empty one.
+- Only tested: working out a form, the 8 meters, deciding what's in sight, drawing the sketches, and saving. A form that lasts for less than a frame is never drawn or sketched, and an exhibit of which only a sliver shows may be missed. In 1,500 sample views, none is missed that fills a fiftieth of the screen.
 
 ## The code
 
@@ -53,7 +61,7 @@ In site/src, only ui/ and app.stet have vars or views.
 |-|-|
 | rules/ | Solids, slices, walking, routes, prizes and the sketchbook, with their claims |
 | park/ | The courtyards, the sculptures and the grounds |
-| play/ | Movement over time, the guide, and what gets sketched |
+| play/ | Movement over time and jumps, with their claims, the guide, and what gets sketched |
 | picture/ | The camera, and the way from sections to polygons on a 2D canvas |
 | ui/ | The state of the visit, and its controls |
 
