@@ -22,7 +22,7 @@ A stored sketch may have been altered, so every jump is checked when it's made. 
 
 ## The rules that it keeps
 
-The rules use whole numbers: centimeters along the slice, and tenths of a degree. So a sliver that falls between two centimeters neither shows nor blocks her. The proofs are about calls that return, so they don't rule out an overflow or a loop that never ends. They take the direction of each turned slice as given, and a test checks all 3,600. No proof covers picture/ or ui/.
+The rules use whole numbers: centimeters along the slice, and tenths of a degree. So a sliver that falls between two centimeters neither shows nor blocks her. The proofs are about calls that return, so they don't rule out an overflow or a loop that never ends. They take the direction of each turned slice as given, and a test checks all 3,600. The one about what a frame does supposes that the page's runtime keeps to it too. No proof covers picture/ or ui/.
 
 **What blocks her is exactly the geometry that she sees in the current slice.** She is 140 cm tall, keeps 25 cm from things, and has no thickness outside her slice. A turn or a jump can leave something nearer than that, and then she can't step any closer to it. A prize is the one thing that's drawn standing and doesn't block her, since she takes it as she steps up to it.
 
