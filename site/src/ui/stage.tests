@@ -1,6 +1,6 @@
 // These read the page's own canvas. The first compares it with a slow model of painting a scene.
 import test_tabs { BrowserTab, TestColor, wait }
-import ../helpers { angle, canvas, enter_park, hold }
+import ../helpers { angle, canvas, enter_park, hold, position, quarter_turn }
 import ../park/color { Color, white }
 import ../park/courts
 import ../park/park
@@ -8,6 +8,7 @@ import ../picture/camera { Screen }
 import ../picture/outline { Pixel }
 import ../picture/scene { Scene, Viewpoint }
 import ../picture/shape { Paint, Shape, shade }
+import ../picture/vector { Vector }
 
 with test_tabs
 
@@ -130,4 +131,19 @@ test "four quarter turns restore every pixel, in both views" {
   }
 
   expect every_pixel(tab) == before
+}
+
+// This slice meets a bush in a single point, 8.29 meters toward ana and 4.61 north.
+test "a bush that her slice only grazes shows on the lawn, since it stops her" {
+  tab = enter_park()
+  hold(tab, "left", 100ms)
+  quarter_turn(tab)
+  hold(tab, "right", 2100ms)
+  bush = Viewpoint {}.camera(full_size).project(Vector(-11, 461, 0)) else panic("it's ahead")
+  (on_it, beside_it) =
+    (tab.color_at(canvas(), bush.x, bush.y), tab.color_at(canvas(), bush.x - 8.0, bush.y))
+  expect beside_it.r - on_it.r > 50
+
+  hold(tab, "up", 2s)
+  expect position(tab) == "0.4 m west, 4.4 m north, 8.4 m ana"
 }
