@@ -1,7 +1,7 @@
 // A picture is a list of shapes, to be painted in order. This file turns a section into shapes.
 import math { tau }
 import ../park/color { Color, white }
-import ../rules/section { Block, Section }
+import ../rules/section { Block, Orb, Section }
 import ./camera { Camera }
 import ./outline { Pixel, hull }
 import ./vector { Vector }
@@ -24,12 +24,23 @@ pub const shade = Color(0x2c2657)
 
 const toward_sun = Vector { across: -0.5, north: -0.3, up: 0.81 }
 const circle_corners = 64
+const speck_radius_pixels = 2.0
 
 pub fn of_section(section: Section, color: Color, camera: Camera) -> List<Shape> {
   match section {
     :block(block) => of_block(block, color, camera)
-    :orb(orb) => [of_ball(Vector.at(orb.middle), orb.radius(), color, camera)]
+    :orb(orb) => [of_orb(orb, color, camera)]
   }
+}
+
+// Even a single point stops her, so no orb is drawn smaller than a speck. A small one is darkened
+// and outlined too, since a bush can be the color of its lawn.
+fn of_orb(orb: Orb, color: Color, camera: Camera) -> Shape {
+  center = Vector.at(orb.middle)
+  speck = speck_radius_pixels / camera.scale_at(center)
+  ball = of_ball(center, max(orb.radius(), speck), color, camera)
+  if orb.radius() >= 2.0 * speck { return ball }
+  Shape { ..ball, paint: :flat(color.mixed(shade, 0.3)), edge: shade }
 }
 
 data Face { normal: Vector, corners: [Int; 4] }
