@@ -58,3 +58,9 @@ test "every doorstep can be walked to from the gate, and is nearest to its own e
     expect nearest_exhibit(shown.plot.doorstep()) == index
   }
 }
+
+test "with a court at her elbow, she can walk along its side and past either corner" {
+  beside = at_gate.walked([], -320, 400)
+  north = each(600, -400)
+  expect beside.walked(verified.solids, 0, north) == beside.walked([], 0, north)
+}
