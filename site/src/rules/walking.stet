@@ -37,6 +37,14 @@ pub spec fn Footing.is_clear_of(self, sections: [Section], reach: Int) -> Bool {
   every section in sections { not @is_within(reach, section) }
 }
 
+// Something is within her elbow room at `next`, and is nearer than anything is here. This depends
+// on the shape that the sections make together, and not on how it's divided among them.
+spec fn Footing.loses_room_at(self, next: Footing, sections: [Section]) -> Bool {
+  any reach in 0..=elbow_room {
+    @is_clear_of(sections, reach) and not next.is_clear_of(sections, reach)
+  }
+}
+
 pub fn Footing.touches(self, section: Section, reach: Int = elbow_room) -> Bool {
   claim result == @is_within(reach, section)
 
@@ -61,6 +69,7 @@ fn stops(section: Section, from: Footing, to: Footing) -> Bool {
 
 fn Footing.step_to(self, next: Footing, sections: [Section]) -> Footing {
   claim result == if any section in sections { stops(section, self, next) } { self } else { next }
+  claim result == if @loses_room_at(next, sections) { self } else { next }
   claim if next.is_clear_of(sections, elbow_room) { result == next }
   claim every reach in 0..=elbow_room {
     if @is_clear_of(sections, reach) { result.is_clear_of(sections, reach) }
