@@ -51,31 +51,27 @@ pub fn Footing.touches(self, section: Section, reach: Int = elbow_room) -> Bool 
   section.touches(@column(reach))
 }
 
-// A section stops a step that would bring her body against it. A turn of the slice can leave one
-// already at her elbow, and then it stops only the steps that would bring it closer still.
-fn stops(section: Section, from: Footing, to: Footing) -> Bool {
-  claim if result { to.is_within(elbow_room, section) }
-  claim result == any reach in 0..=elbow_room {
-    to.is_within(reach, section) and not from.is_within(reach, section)
-  }
+fn Footing.fits_among(self, sections: [Section], reach: Int) -> Bool {
+  claim result == @is_clear_of(sections, reach)
 
-  if not to.touches(section) { return false }
-  for reach in 0..=elbow_room {
-    if to.touches(section, reach: reach) and not from.touches(section, reach: reach) { return true }
-  }
-
-  false
+  not sections.any(section => @touches(section, reach: reach))
 }
 
+// A step is refused if it would bring her body against a section. A turn of the slice can leave one
+// already at her elbow, and then she keeps whatever room she has.
 fn Footing.step_to(self, next: Footing, sections: [Section]) -> Footing {
-  claim result == if any section in sections { stops(section, self, next) } { self } else { next }
   claim result == if @loses_room_at(next, sections) { self } else { next }
   claim if next.is_clear_of(sections, elbow_room) { result == next }
   claim every reach in 0..=elbow_room {
     if @is_clear_of(sections, reach) { result.is_clear_of(sections, reach) }
   }
 
-  if sections.any(section => stops(section, self, next)) { self } else { next }
+  for reach in reverse 0..=elbow_room {
+    if next.fits_among(sections, reach) { return next }
+    if @fits_among(sections, reach) { return self }
+  }
+
+  next
 }
 
 // Walks in a straight line, a centimeter at a time so that no wall is thin enough to be jumped.
@@ -142,7 +138,7 @@ pub fn Footing.walk(self, sections: [Section], across: Int, north: Int) -> Footi
 spec fn Footing.faces_any(self, sections: [Section], across: Int, north: Int) -> Bool {
   every next: Footing {
     if next.across == @across + across.sign() and next.north == @north + north.sign() {
-      any section in sections { stops(section, self, next) }
+      @loses_room_at(next, sections)
     }
   }
 }

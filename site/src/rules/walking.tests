@@ -37,3 +37,9 @@ test "with a wall at her elbow, she can walk along it or away, but no closer" {
   expect start.walk(close, 0, 100) == Footing { across: 0, north: 100 }
   expect start.walk(close, -100, 0) == Footing { across: -100, north: 0 }
 }
+
+test "with a wall at her elbow, she comes no closer to another than she is to that one" {
+  corner = [wall(Span(5, 35), Span(-500, 500)), wall(Span(-500, 35), Span(100, 130))]
+  expect start.walk(corner, 0, 300) == Footing { across: 0, north: 95 }
+  expect start.walk(corner, 0, 300).walk(corner, -50, -50) == Footing { across: -50, north: 45 }
+}
