@@ -46,3 +46,11 @@ test "every exhibit is sketched as her slice cuts it, but only when it's in sigh
   expect of_all(names.filter(name => name != shown.name), walker)
     .all(sketch => sketch.exhibit != shown.name)
 }
+
+test "she sketches a court through the glow of its prize" {
+  viewpoint = Viewpoint { visitor: Visitor { north: 440 }.turned(900), is_through_eyes: true }
+  jewels = park.verified.prizes.map(prize => prize.jewel)
+  composed = scene.compose(viewpoint, jewels, Screen { width: 1280.0, height: 800.0 })
+  expect of_all(composed.exhibits_in_sight, viewpoint.visitor).map(sketch => sketch.exhibit)
+    == ["The Thin Court"]
+}
