@@ -114,6 +114,51 @@ test "an exhibit that fills a fiftieth of the screen is in sight" {
   }
 }
 
+// The exhibits whose shapes are the top opaque ones at some pixels of the grid, with how many.
+fn painted_exhibits(viewpoint: Viewpoint, composed: Scene) -> Map<Text, Int> {
+  (lens, cutting) = (viewpoint.camera(screen), viewpoint.visitor.slice)
+  opaque = composed.standing.filter(
+    drawn => drawn.opacity == 1.0 and drawn.paint is :flat(_) | :ball(_, _, _)
+  )
+  var counts = Map<Text, Int>()
+  for pixel in grid {
+    hit = first_hit(cutting, lens, pixel) else continue
+    name = park.parts[hit].exhibit else continue
+    top = opaque.last_where(drawn => outline.overlap(drawn.outline, [pixel]))
+    if is_of(top, hit, cutting, lens) { counts.get_or_insert(name, 0) += 1 }
+  }
+
+  counts
+}
+
+test "around the prizes, only opaque paint keeps an exhibit out of sight" {
+  set_time_limit(120s)
+  jewels = park.verified.prizes.map(prize => prize.jewel)
+  var dice = random.new(1), large_views = 0
+  for number in 0..200 {
+    jewel = jewels[number % jewels.size]
+    visitor = Visitor {
+      slice: Slice { fine_east: jewel.east * fine },
+      north: jewel.north - 76 - dice.below(90),
+    }.turned(dice.below(3600))
+
+    viewpoint = Viewpoint {
+      visitor,
+      bearing: dice.float() * 2.0 - 1.0,
+      is_through_eyes: number % 4 > 0,
+    }
+
+    composed = compose(viewpoint, jewels, screen)
+    for name, count in painted_exhibits(viewpoint, composed) {
+      if count * 50 < grid.size { continue }
+      expect composed.exhibits_in_sight.has(name)
+      large_views += 1
+    }
+  }
+
+  expect large_views > 150
+}
+
 test "a wall that runs far off the screen is in sight" {
   visitor = Visitor {
     slice: Slice { fine_east: -129_000, fine_ana: 29_000, turn: 1902 },
