@@ -75,11 +75,19 @@ fn Body.shows_past(self, nearer: [Body], screen: Frame) -> Bool {
   middle = outline.middle_of(on_screen) else return false
   on_screen.any(corner => [0.98, 0.5].any(share => {
     pixel = middle + (corner - middle) * share
-    @covers(pixel) and not nearer.any(other => other.covers(pixel))
+    @covers(pixel) and not nearer.any(other => other.hides(pixel))
   }))
 }
 
 fn Body.covers(self, pixel: Pixel) -> Bool { outline.overlap(@silhouette, [pixel]) }
+
+// What's behind a prize's glow still shows.
+fn Body.hides(self, pixel: Pixel) -> Bool {
+  @covers(pixel)
+    and @shapes.any(
+      drawn => drawn.paint is not :glow(_, _, _) and outline.overlap(drawn.outline, [pixel])
+    )
+}
 
 fn may_hide(near: Section, far: Section, eye: Vector) -> Bool {
   match (near, far) {
