@@ -33,3 +33,17 @@ test "after starting over at the gate, she sketches the court in front of her" {
   start_again(tab)
   expect tab.texts(css(".tools .badge")) == ["1"]
 }
+
+test "whatever came before, starting over leaves the sketchbook of a first visit" {
+  set_time_limit(120s)
+  tab = enter_park()
+  first = tab.stored(:local, "sketchbook") else panic("she sketches from the gate")
+  if each(false, true) { tab.store(:local, "prizes", `{"courts":["The Cup"]}`) }
+  tab.click(
+    each("Quarter turn toward ana", "Go to The Nest", "Show me the way", "See through her eyes")
+  )
+  wait(500ms)
+  if each(false, true) { tab.press("g") }
+  start_again(tab)
+  expect tab.stored(:local, "sketchbook") == first
+}
