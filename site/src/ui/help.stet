@@ -6,6 +6,7 @@ import ../rules/visitor { at_gate }
 import ./commands
 import ./prizes
 import ./sketches
+import ./stage
 import ./visit
 
 pub view KeyHints() {
@@ -84,4 +85,7 @@ action start_over() {
   sketches.clear()
   visit.go_to(at_gate)
   commands.close_overlay()
+
+  // If she was at the gate already, nothing else would have her sketch what she sees from it.
+  stage.paint_and_sketch()
 }

@@ -25,10 +25,14 @@ fn measure(canvas: HTMLCanvasElement) {
 }
 
 task repaint {
-  run while @screen.width > 0.0 and @screen.height > 0.0
   restart on visit.viewpoint, prizes.jewels_left, @screen, @pixel_ratio
 
   await next_draw()
+  paint_and_sketch()
+}
+
+pub fn paint_and_sketch() {
+  if @screen.width == 0.0 or @screen.height == 0.0 { return }
   pen = document.element("canvas#park").get_context("2d") else return
   pen.set_transform(@pixel_ratio, 0, 0, @pixel_ratio, 0, 0)
   composed = scene.compose(visit.viewpoint, prizes.jewels_left, @screen)
