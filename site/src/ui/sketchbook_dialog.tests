@@ -141,3 +141,16 @@ test "a stored sketchbook that has two sketches alike is replaced" {
   open_page(tab, "The Pearl")
   expect captions(tab).size == if copies == 1 { 1 } else { 0 }
 }
+
+test "one damaged sketch doesn't cost her the others" {
+  tab = enter_park()
+  quarter_turn(tab)
+  tab.press("b")
+  before = captions(tab)
+  text = tab.stored(:local, "sketchbook") else panic("she has sketched")
+  damaged = text.replace(`"sketches":[`, `"sketches":[{"exhibit":7},`)
+  tab.store(:local, "sketchbook", damaged)
+  tab.reload()
+  tab.press("b")
+  expect before.size > 2 and captions(tab) == before
+}
