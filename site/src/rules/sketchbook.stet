@@ -46,6 +46,8 @@ pub Sketchbook is Json
 
 pub fn Sketchbook.new() -> Sketchbook { Sketchbook { sketches: [] } }
 
+pub fn read_saved(text: Str) -> Sketchbook? { json.try_decode<Sketchbook>(text) }
+
 pub fn Sketchbook.has_one_like(self, sketch: Sketch) -> Bool {
   @sketches.any(kept => kept.is_like(sketch))
 }
@@ -82,4 +84,26 @@ test "a form is kept once for each exhibit, from where it was first seen" {
   }
 
   expect book.page("A") == [first, wider] and book.page("B").size == 1
+}
+
+test "every sound sketch is read back, whatever is saved beside it" (
+  first: Sketch,
+  others: List<(Sketch, u8)>,
+) {
+  var sound = Sketchbook(), items: List<Text> = []
+  for (sketch, damage) in [(first, u8(0))] + others {
+    text = json.encode(sketch)
+    spoiled = [
+      text,
+      "null",
+      "[]",
+      text.replace(`"turn":`, `"turn":9999`),
+      text.replace(`"form":`, `"from":`),
+    ]
+    items.append([spoiled[damage % 5], text])
+    sound.add(sketch)
+  }
+
+  expect read_saved(json.encode(sound)) == sound
+  expect read_saved(`{"sketches":[` + items.join(",") + "]}") == sound
 }
