@@ -37,7 +37,7 @@ pub fn Sketch.place(self) -> Visitor {
 fn Sketch.is_like(self, other: Sketch) -> Bool { @exhibit == other.exhibit and @form == other.form }
 
 pub type Sketchbook { pub readonly sketches: List<Sketch> }
-  // allow(slow-guard): Hundreds of turns beside the exhibits find fewer than a thousand forms.
+  // allow(slow-guard): 60,000 slices through each exhibit find about 2,000 forms in all.
   claim every later in 0..@sketches.size {
     every earlier in 0..later { not @sketches[earlier].is_like(@sketches[later]) }
   }
@@ -46,7 +46,22 @@ pub Sketchbook is Json
 
 pub fn Sketchbook.new() -> Sketchbook { Sketchbook { sketches: [] } }
 
-pub fn read_saved(text: Str) -> Sketchbook? { json.try_decode<Sketchbook>(text) }
+pub fn read_saved(text: Str) -> Sketchbook? {
+  json.decode_saved<Sketchbook>(text) catch _ { return salvage(text) }
+}
+
+// Reads one sketch at a time, so that a damaged one costs no others. If none can be read, neither
+// can the book, and then the page's storage keeps a copy of the text.
+fn salvage(text: Str) -> Sketchbook? {
+  saved = json.parse(text) catch _ { return none }
+  items = (try saved.at("sketches").as_list()).list()
+  var book = Sketchbook()
+  for item in items {
+    book.add(item.decode<Sketch>() catch _ { continue })
+  }
+
+  if book.sketches.is_empty() and not items.is_empty() { none } else { book }
+}
 
 pub fn Sketchbook.has_one_like(self, sketch: Sketch) -> Bool {
   @sketches.any(kept => kept.is_like(sketch))
@@ -107,3 +122,5 @@ test "every sound sketch is read back, whatever is saved beside it" (
   expect read_saved(json.encode(sound)) == sound
   expect read_saved(`{"sketches":[` + items.join(",") + "]}") == sound
 }
+
+expect read_saved(each("", "7", `{"sketches":7}`, `{"sketches":[7]}`, `{"sketches":[`)) is none

@@ -131,7 +131,7 @@ test "a sketch leads back into a courtyard whose prize she has taken" {
   expect position(tab) == "0.0 m east, 4.0 m north, 0.0 m ana" and tab.count(css(".toast")) == 0
 }
 
-test "a stored sketchbook that has two sketches alike is replaced" {
+test "a stored sketchbook that has two sketches alike keeps one of them" {
   copies = each(1, 2)
   sketch = `{"exhibit":"The Pearl","form":{"parts":[0],"pieces":1,"width":4,"height":4},`
     + `"fine_east":0,"fine_ana":0,"turn":0,"north":0}`
@@ -139,7 +139,7 @@ test "a stored sketchbook that has two sketches alike is replaced" {
   tab.store(:local, "sketchbook", `{"sketches":[` + List.filled(copies, sketch).join(",") + `]}`)
   tab.reload()
   open_page(tab, "The Pearl")
-  expect captions(tab).size == if copies == 1 { 1 } else { 0 }
+  expect captions(tab).size == 1
 }
 
 test "one damaged sketch doesn't cost her the others" {
