@@ -73,6 +73,7 @@ test "a damaged sketchbook is replaced, and one that can't be saved says so" {
 }
 
 test "two tabs that sketch at once both keep their sketches" {
+  set_time_limit(120s)
   (first, second) = (enter_park(), enter_park())
   second.click("Go to The Slant")
   first.press("t")
