@@ -1,4 +1,4 @@
-import test_tabs { becomes_true, css, wait }
+import test_tabs { BrowserTab, becomes_true, css, wait }
 import ../helpers { angle, enter_park, hold, position }
 
 with test_tabs
@@ -45,4 +45,25 @@ test "the guide leaves as soon as she takes over" {
   expect not tab.is_visible("Let me try")
   wait(5s)
   expect position(tab) == "0.0 m east, 0.0 m north, 0.0 m ana"
+}
+
+// This is a laptop's window at 250% zoom.
+test "a plaque that doesn't fit can be read to its end with the keyboard" {
+  tab = enter_park()
+  tab.resize(512, 260)
+  tab.press("b")
+  tab.click(css("[role=tab]", showing: "The Tesseract"))
+  tab.click("Go there")
+  expect is_cut_off(tab)
+  for _ in 0..20 {
+    tab.press("tab")
+    if tab.is_focused(css(".plaque")) { tab.press("end") }
+  }
+
+  expect becomes_true(2s, () => not is_cut_off(tab))
+}
+
+fn is_cut_off(tab: BrowserTab) -> Bool {
+  (words, plaque) = (tab.bounding_box(css(".plaque p")), tab.bounding_box(css(".plaque")))
+  words.y + words.height > plaque.y + plaque.height
 }
