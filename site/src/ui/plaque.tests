@@ -1,5 +1,6 @@
 import test_tabs { BrowserTab, becomes_true, css, wait }
 import ../helpers { angle, enter_park, hold, position }
+import ../park/park
 
 with test_tabs
 
@@ -48,19 +49,27 @@ test "the guide leaves as soon as she takes over" {
 }
 
 // This is a laptop's window at 250% zoom.
-test "a plaque that doesn't fit can be read to its end with the keyboard" {
+test "every plaque that doesn't fit can be read to its end with the keyboard" {
+  set_time_limit(180s)
   tab = enter_park()
   tab.resize(512, 260)
-  tab.press("b")
-  tab.click(css("[role=tab]", showing: "The Tesseract"))
-  tab.click("Go there")
-  expect is_cut_off(tab)
-  for _ in 0..20 {
-    tab.press("tab")
-    if tab.is_focused(css(".plaque")) { tab.press("end") }
+  var cut_off = 0
+  for shown in park.exhibits {
+    tab.reload()
+    tab.press("b")
+    tab.click(css("[role=tab]", showing: shown.name))
+    tab.click("Go there")
+    if not is_cut_off(tab) { continue }
+    cut_off += 1
+    for _ in 0..20 {
+      if not tab.is_focused(css(".plaque")) { tab.press("shift+tab") }
+    }
+
+    tab.press("end")
+    expect becomes_true(2s, () => not is_cut_off(tab))
   }
 
-  expect becomes_true(2s, () => not is_cut_off(tab))
+  expect cut_off > 0
 }
 
 fn is_cut_off(tab: BrowserTab) -> Bool {
