@@ -10,7 +10,8 @@ pub view Plaque() {
   live shown = park.exhibits[visit.nearest]
   live court = courts.all.first_where(other => other.exhibit.name == @shown.name)
 
-  <section class="plaque panel" aria-label="Plaque" aria-live="polite" tabindex="-1">
+  // It scrolls in a small window, so the keyboard has to be able to reach it.
+  <section class="plaque panel" aria-label="Plaque" aria-live="polite" tabindex="0">
     <h2>{@shown.name}</h2>
     if visit.guide is some(leading) {
       <Guidance leading={leading}/>
