@@ -160,3 +160,7 @@ test "four quarter turns either way restore the whole scene, in both views" (tur
     expect (scene.compose(strolling.viewpoint, jewels, screen) == before) == (count == 4)
   }
 }
+
+test "a half turn is the same slice, so she can't jump in with a prize at 180° either" {
+  expect refusal_at(Visitor { north: 400 }.turned(angle.half_turn)) == :sealed_room
+}
