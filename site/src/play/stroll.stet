@@ -40,10 +40,10 @@ pub type Stroll {
     @viewpoint.visitor.stands_with(old @viewpoint.visitor)
   }
 
-  // A prize that shuts her out goes on doing so until her slice is turned.
+  // A prize that shuts her out goes on doing so for as long as her slice is flat.
   claim every method except [go_to] {
     every prize in park.verified.prizes {
-      if prize.shuts_out(old @viewpoint.visitor) and @viewpoint.visitor.slice.turn == 0 {
+      if prize.shuts_out(old @viewpoint.visitor) and @viewpoint.visitor.slice.is_flat() {
         prize.shuts_out(@viewpoint.visitor)
       }
     }
@@ -61,7 +61,8 @@ pub fn Stroll.new() -> Stroll {
 // Jumps to a place, which may have come from the browser's storage and so isn't trusted.
 pub fn Stroll.go_to(edit self, place: Visitor, prizes_left: [Prize]) {
   spec has_room = grounds.surround(place) and not place.is_in_any(park.verified.solids)
-  spec keeps_seals = place.slice.turn != 0 or every prize in prizes_left { prize.shuts_out(place) }
+  spec keeps_seals = not place.slice.is_flat()
+    or every prize in prizes_left { prize.shuts_out(place) }
   claim succeeds == (has_room and keeps_seals)
   claim if fails { identical(self, old self) } else { @viewpoint.visitor == place }
 

@@ -30,8 +30,10 @@ pub fn radians(angle: Int) -> F64 { (F64(angle) / F64(degree)).to_radians() }
 pub fn direction(angle: Angle) -> Direction {
   claim result.east != 0 or result.ana != 0
   claim if angle == 0 { result == Direction { east: fine, ana: 0 } }
+  claim if angle == half_turn { result == Direction { east: -fine, ana: 0 } }
 
   if angle == 0 { return Direction { east: fine, ana: 0 } }
+  if angle == half_turn { return Direction { east: -fine, ana: 0 } }
   rest = radians(angle % quarter_turn)
   cosine = (rest.cos() * F64(fine)).round().to_int_clamped(1, fine)
   sine = (rest.sin() * F64(fine)).round().to_int_clamped(0, fine)

@@ -1,8 +1,12 @@
 // A route is a list of the same moves that the visitor makes by hand.
+import ./angle { half_turn }
 import ./space { Solid }
 import ./visitor { Visitor }
 
 pub type Move = turn(Int) | across(Int) | north(Int)
+
+// A half turn doesn't count, since it only mirrors the slice.
+pub spec fn Move.tilts(self) -> Bool { self is :turn(amount) and amount.floor_mod(half_turn) != 0 }
 
 pub fn after_move(visitor: Visitor, solids: [Solid], move: Move) -> Visitor {
   match move {

@@ -1,5 +1,5 @@
 // The three-dimensional slice of the park that passes through the visitor.
-import ./angle { Angle, fine, quarter_turn }
+import ./angle { Angle, fine, half_turn }
 import ./section { Block, Orb, Section, Spot }
 import ./space { Hyperball, Hyperbox, Point, Solid, Span }
 
@@ -17,6 +17,9 @@ pub spec fn Slice.point(self, spot: Spot) -> Point {
     fine_ana: @fine_ana + spot.across * way.ana,
   }
 }
+
+// It runs east and west, so no step along it goes toward ana or kata.
+pub fn Slice.is_flat(self) -> Bool { @turn == 0 or @turn == half_turn }
 
 pub fn Slice.turned(self, amount: Int) -> Slice {
   Slice { ..self, turn: angle.turned(@turn, amount) }

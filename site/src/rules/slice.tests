@@ -1,4 +1,4 @@
-import ./angle { degree }
+import ./angle { degree, quarter_turn }
 
 const ball = Solid.ball(Hyperball { east: 1000, north: 0, up: 0, ana: 0, radius: 500 })
 

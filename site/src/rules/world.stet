@@ -62,14 +62,14 @@ spec fn Prize.is_level_with(self, walker: Visitor) -> Bool {
     <= (@jewel.ana + @jewel.radius) * fine
 }
 
-// Her slice is unturned, and either misses the jewel or has the room's walls between them.
+// Her slice is flat, and either misses the jewel or has the room's walls between them.
 pub spec fn Prize.shuts_out(self, walker: Visitor) -> Bool {
-  walker.slice.turn == 0 and not (@is_level_with(walker) and @room.has(walker.home_footing()))
+  walker.slice.is_flat() and not (@is_level_with(walker) and @room.has(walker.home_footing()))
 }
 
-// She's in the room with the jewel, in an unturned slice.
+// She's in the room with the jewel, in a flat slice.
 pub fn Prize.shuts_in(self, walker: Visitor) -> Bool {
-  claim result == (walker.slice.turn == 0 and not @shuts_out(walker))
+  claim result == (walker.slice.is_flat() and not @shuts_out(walker))
 
   walker.slice.turn == 0
     and Span.around(@jewel.ana, @jewel.radius).in_fine_units().has(walker.slice.fine_ana)
@@ -128,7 +128,7 @@ fn Prize.is_in_a_wall(self, side: Ring, solids: [Solid]) -> Bool {
 // Every way to a prize uses the fourth direction.
 pub proof fn no_prize_without_a_turn(park: World, prize: Prize, moves: [Move]) {
   require park.prizes.has(prize)
-  require every move in moves { move is not :turn(_) }
+  require every move in moves { not move.tilts() }
   require route.can_be_followed(at_gate, park.solids, moves)
   claim not route.end_of(at_gate, park.solids, moves).touches(:ball(prize.jewel))
 

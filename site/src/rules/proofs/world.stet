@@ -5,7 +5,7 @@ import ../slice
 
 proof fn flat_route_stays_out(park: World, prize: Prize, moves: [Move]) {
   require park.prizes.has(prize)
-  require every move in moves { move is not :turn(_) }
+  require every move in moves { not move.tilts() }
   require route.can_be_followed(at_gate, park.solids, moves)
 
   spec end = route.end_of(at_gate, park.solids, moves)
@@ -15,7 +15,7 @@ proof fn flat_route_stays_out(park: World, prize: Prize, moves: [Move]) {
     flat_route_stays_out(park, prize, moves[..moves.size - 1])
     before = route.end_of(at_gate, park.solids, moves[..moves.size - 1])
 
-    // The last move is a walk of one kind or the other.
+    // The last move is a walk of one kind or the other, or a turn that leaves the slice flat.
     if last is :across(distance) { walk_stays_out(park, prize, before, distance, 0) }
     if last is :north(distance) { walk_stays_out(park, prize, before, 0, distance) }
   }
@@ -41,7 +41,12 @@ pub proof fn walk_stays_out(park: World, prize: Prize, walker: Visitor, across: 
   claim prize.shuts_out(walker.walked(park.solids, across, north))
 
   if prize.is_level_with(walker) {
-    ring = Ring { ..prize.room, across: prize.room.across.shifted(-walker.home_footing().across) }
+    east = prize.room.across.shifted(-walker.home_footing().across)
+    ring = Ring {
+      ..prize.room,
+      across: if walker.slice.turn == 0 { east } else { Span(-east.high, -east.low) },
+    }
+
     prove every footing: Footing {
       if ring.has_on_edge(footing) {
         not footing.is_clear_of(walker.slice.sections(park.solids), 0)
@@ -56,16 +61,17 @@ pub proof fn walk_stays_out(park: World, prize: Prize, walker: Visitor, across: 
 }
 
 proof fn edge_shows_as_section(prize: Prize, solids: [Solid], walker: Visitor, footing: Footing) {
-  require prize.is_walled_by(solids) and prize.is_level_with(walker) and walker.slice.turn == 0
+  require prize.is_walled_by(solids) and prize.is_level_with(walker) and walker.slice.is_flat()
 
-  spec east = walker.home_footing().across + footing.across
+  spec eastward = if walker.slice.turn == 0 { footing.across } else { -footing.across }
+  spec east = walker.home_footing().across + eastward
 
   require prize.room.across.low <= east <= prize.room.across.high
   require prize.room.has_on_edge(Footing { across: east, north: footing.north })
 
   claim not footing.is_clear_of(walker.slice.sections(solids), 0)
 
-  (fine_east, north) = (walker.slice.fine_east + footing.across * fine, footing.north)
+  (fine_east, north) = (walker.slice.fine_east + eastward * fine, footing.north)
   prove Visitor { slice: slice.Slice { ..walker.slice, fine_east }, north }.is_in_any(solids)
   prove every up in 0..=walking.body_height {
     spot = Spot { across: footing.across, north, up }
