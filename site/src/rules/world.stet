@@ -71,7 +71,7 @@ pub spec fn Prize.shuts_out(self, walker: Visitor) -> Bool {
 pub fn Prize.shuts_in(self, walker: Visitor) -> Bool {
   claim result == (walker.slice.is_flat() and not @shuts_out(walker))
 
-  walker.slice.turn == 0
+  walker.slice.is_flat()
     and Span.around(@jewel.ana, @jewel.radius).in_fine_units().has(walker.slice.fine_ana)
     and @room.has(walker.home_footing())
 }
