@@ -18,20 +18,30 @@ It's written in Stet, whose pages are experimental. It has been tried only in Ch
 
 The visitor sketches each exhibit that shows on the screen and is within 8 meters, measured from her feet to the box around its nearest section. Two cross sections count as different if they cut different parts, fall into a different number of pieces, or differ in width or height to the nearest meter. Sketches and prizes are kept in the browser, and each visit starts at the gate.
 
-A stored sketch may have been altered, so every jump is checked when it's made. She stays put and is told why if it would land her in a solid, outside the hedge, or at 0° inside a courtyard with its prize still there in her slice. That last goes for a true sketch too.
+A stored sketch may have been altered, so every jump is checked when it's made. She stays put and is told why if it would land her in a solid, outside the hedge, or at 0° or 180° inside a courtyard with its prize still there in her slice. That last goes for a true sketch too.
+
+## Open questions
+
+The spec doesn't settle these. Each says what the page does now, and then the alternative.
+
+1. **Should a sketch lead into a courtyard that still has its prize?** One from a tilted slice does, even a forged one at 0.1°, while a true one at 0° is refused. Refusing them all would close the way in, and allowing them all would let every true sketch work.
+2. **Should starting over reset other tabs too?** A tab that's inside a courtyard stays there, beside the prize that was put back, and can add a sketch that leads there. Every tab could be sent to the gate.
+3. **How much of what she sees should be sketched?** Nothing past 8 meters is, and no plant or hedge. Sections that differ only in arrangement, or by less than the rounding, count as one. An exhibit counts as seen even behind a panel or a dialog. Finer rules would fill the book faster, and it can already reach about 2,000 sketches.
+4. **Should she be able to look down?** Through her eyes, a bush that's cut to about half a meter high or less has passed below the screen by the time that it stops her. The view could tilt, or the page could point out what stopped her.
+5. **Should the hints follow the keyboard's layout?** Held keys go by position, but are named as on a QWERTY keyboard. So on an AZERTY one, the key marked Q walks left.
 
 ## The rules that it keeps
 
 The rules use whole numbers: centimeters along the slice, and tenths of a degree. So a sliver that falls between two centimeters neither shows nor blocks her. The proofs are about calls that return, so they don't rule out an overflow or a loop that never ends. They take the direction of each turned slice as given, and a test checks all 3,600. The one about what a frame does supposes that the page's runtime keeps to it too. No proof covers picture/ or ui/.
 
-**What blocks her is exactly the geometry that she sees in the current slice.** She is 140 cm tall, keeps 25 cm from things, and has no thickness outside her slice. A turn or a jump can leave something nearer than that, and then she can't step any closer to it. A prize is the one thing that's drawn standing and doesn't block her, since she takes it as she steps up to it.
+**What blocks her is exactly the geometry that she sees in the current slice.** She is 140 cm tall, keeps 25 cm from things, and has no thickness outside her slice. A turn or a jump can leave something nearer than that, and then she can't step closer to anything than she is to it. Even a single point of a ball blocks her, so a ball is never drawn less than 4 pixels wide. A prize is the one thing that's drawn standing and doesn't block her, since she takes it as she steps up to it.
 
 - Proved: a spot is in one of the slice's sections exactly when it's in one of the four-dimensional solids.
-- Proved: a step is never refused if no section is within her elbow room at its end. A walk over open ground goes the whole way, and one that's straight across or north ends early only at a section.
+- Proved: a step is refused exactly when it would end with a section within her elbow room, and nearer than any was before. A walk over open ground goes the whole way, and one that's straight across or north ends early only at a section.
 - Proved: a walk that starts clear of the sections ends clear of them, stays in its slice, and doesn't cross a rectangle of walls.
 - Proved: each frame of a visit is a turn and then one such walk, among all of the park's solids. Nothing else moves her but a jump, and her spine is never inside a solid, however she got there.
-- Only tested: which steps the keys, a click and the guide ask for, and that the hedge holds her in.
-- Only tested: that the picture shows those sections, from above and through her eyes. At sample places all over the park, its shapes are compared with the sections that stop her, and with rays cast through the four-dimensional solids, to a pixel and a half. The page's canvas is compared with those shapes in twenty views, at the middle of each shape and on a grid, away from edges.
+- Only tested: which steps the keys, a click and the guide ask for, that a slanted walk slides along what it meets, and that the hedge holds her in.
+- Only tested: that the picture shows those sections, from above and through her eyes. At sample places all over the park, its shapes are compared with the sections that stop her, and with rays cast through the four-dimensional solids, to a pixel and a half. Every solid is checked to leave a mark when a slice only grazes it. The page's canvas is compared with those shapes in twenty views, at the middle of each shape and on a grid, away from edges.
 
 **Four quarter turns restore the view exactly.** Nothing can block a turn, a turn never moves her or takes a prize, and the picture doesn't depend on the time.
 
@@ -41,17 +51,18 @@ The rules use whole numbers: centimeters along the slice, and tenths of a degree
 
 **A prize is sealed in a room only when a route through the fourth direction has been verified.**
 
-- Checked for every prize when the page is built: walls surround it in every unturned slice that cuts it, the gate is outside them and in nothing, and its route reaches it from the gate by the same turning and walking that she uses. A prize that fails stops the build.
-- Proved: no prize gets into the park without passing those checks, and no route from the gate that has no turn can touch one that passes.
-- Proved: in a visit, she can't touch a prize until her slice has left 0°, however she walks or jumps. For a jump, that covers the prizes that the page says are left, and that list is only tested.
+- Checked for every prize when the page is built: walls surround it in every slice at 0° or 180° that cuts it, the gate is outside them and in nothing, and its route reaches it from the gate by the same turning and walking that she uses. A prize that fails stops the build.
+- Proved: no prize gets into the park without passing those checks, and no route from the gate that has no turns, or only half turns, can touch one that passes.
+- Proved: in a visit, she can't touch a prize until her slice has been at some angle other than 0° and 180°, which a jump can give it too. For a jump, that covers the prizes that the page says are left at that moment, and that list is only tested.
 - Only tested: that the guide ends where the verified route does, and that the page shows those prizes and awards one when she touches it.
-- Not prevented: someone who edits the browser's storage can mark a prize as taken, or make up a sketch from a turned slice inside a courtyard, which looks just like a true one.
+- Not prevented: someone who edits the browser's storage can mark a prize as taken, or make up a sketch from a tilted slice inside a courtyard, which looks just like a true one.
 
 **The sketchbook keeps the different cross sections that she has seen.**
 
 - Proved: adding a sketch keeps it if its form is new for that exhibit, loses no other, and never leaves two alike. A sketch records just where she stood, and is listed under its own exhibit and no other.
-- Checked when the page reads it: a stored sketchbook that's damaged, or has two sketches alike, is replaced by an empty one.
-- Only tested: working out a form, the 8 meters, deciding what's in sight, drawing the sketches, and saving. A form that lasts for less than a frame is never drawn or sketched, and an exhibit of which only a sliver shows may be missed. In 1,500 sample views, none is missed that fills a fiftieth of the screen.
+- Checked when the page reads it: a stored sketch that's damaged, or like an earlier one, is left out. A sketchbook with nothing that can be read is replaced by an empty one.
+- Only tested: working out a form, the 8 meters, deciding what's in sight, drawing the sketches, and saving. A form that lasts for less than a frame is never drawn or sketched, and an exhibit of which only a sliver shows may be missed. In 1,700 sample views, none is missed that fills a fiftieth of the screen.
+- Not prevented: if two tabs save within a few milliseconds of each other, one's new sketch or prize may be lost.
 
 ## The code
 
