@@ -16,19 +16,11 @@ It's written in Stet, whose pages are experimental. It has been tried only in Ch
 | Open the sketchbook | B. It can take you to any exhibit, or back to where a sketch was drawn |
 | Go back to the gate | G |
 
-The visitor sketches each exhibit that shows on the screen and is within 8 meters, measured from her feet to the box around its nearest section. Two cross sections count as different if they cut different parts, fall into a different number of pieces, or differ in width or height to the nearest meter. Sketches and prizes are kept in the browser, and each visit starts at the gate.
+The keys that are held, for walking, turning and looking, go by position. Their letters are places on a QWERTY keyboard, so on an AZERTY one, the key marked Q walks left.
 
-A stored sketch may have been altered, so every jump is checked when it's made. She stays put and is told why if it would land her in a solid, outside the hedge, or at 0° or 180° inside a courtyard with its prize still there in her slice. That last goes for a true sketch too.
+The visitor sketches each exhibit that shows on the screen and is within 8 meters, measured from her feet to the box around its nearest section. One that's behind a panel or a dialog counts too, and plants and the hedge never do. Two cross sections count as different if they cut different parts, fall into a different number of pieces, or differ in width or height to the nearest meter. Sketches and prizes are kept in the browser, and each visit starts at the gate.
 
-## Open questions
-
-The spec doesn't settle these. Each says what the page does now, and then the alternative.
-
-1. **Should a sketch lead into a courtyard that still has its prize?** One from a tilted slice does, even a forged one at 0.1°, while a true one at 0° is refused. Refusing them all would close the way in, and allowing them all would let every true sketch work.
-2. **Should starting over reset other tabs too?** A tab that's inside a courtyard stays there, beside the prize that was put back, and can add a sketch that leads there. Every tab could be sent to the gate.
-3. **How much of what she sees should be sketched?** Nothing past 8 meters is, and no plant or hedge. Sections that differ only in arrangement, or by less than the rounding, count as one. An exhibit counts as seen even behind a panel or a dialog. Finer rules would fill the book faster, and it can already reach about 2,000 sketches.
-4. **Should she be able to look down?** Through her eyes, a bush that's cut to about half a meter high or less has passed below the screen by the time that it stops her. The view could tilt, or the page could point out what stopped her.
-5. **Should the hints follow the keyboard's layout?** Held keys go by position, but are named as on a QWERTY keyboard. So on an AZERTY one, the key marked Q walks left.
+A stored sketch may have been altered, so every jump is checked when it's made. She stays put and is told why if it would land her in a solid, outside the hedge, or at 0° or 180° inside a courtyard with its prize still there in her slice. That last goes for a true sketch too. A sketch from a tilted slice does lead in, and nothing is meant to stop someone from forging one in their own storage.
 
 ## The rules that it keeps
 

@@ -53,6 +53,9 @@ pub view HelpDialog(on.close) {
       </dl>
       <shortcuts.Sheet commands={commands.all}/>
     </div>
+    <p class="muted">
+      "The keys that you hold go by position. Their letters are places on a QWERTY keyboard."
+    </p>
     <footer><button on.click={start_over()}>"Start over…"</button></footer>
   </dialog.Dialog>
 }

@@ -47,3 +47,9 @@ test "whatever came before, starting over leaves the sketchbook of a first visit
   start_again(tab)
   expect tab.stored(:local, "sketchbook") == first
 }
+
+test "the help says where the held keys are" {
+  tab = enter_park()
+  tab.click("How it works")
+  expect tab.has_text(role(:dialog), "Their letters are places on a QWERTY keyboard.")
+}
