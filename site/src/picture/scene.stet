@@ -1,6 +1,7 @@
 // The whole picture. It depends on nothing but a Viewpoint, and not on the time, so the same
 // visitor always sees the same thing.
 import ../park/color { Color }
+import ../park/exhibit { Part }
 import ../park/park
 import ../rules/section { Section }
 import ../rules/space { Hyperball }
@@ -43,11 +44,16 @@ pub fn Viewpoint.camera(self, screen: Screen) -> Camera {
 }
 
 // `jewels` are the prizes that she hasn't taken yet.
-pub fn compose(viewpoint: Viewpoint, jewels: [Hyperball], screen: Screen) -> Scene {
+pub fn compose(
+  viewpoint: Viewpoint,
+  jewels: [Hyperball],
+  screen: Screen,
+  parts: [Part] = park.parts,
+) -> Scene {
   (lens, slice) = (viewpoint.camera(screen), viewpoint.visitor.slice)
   var ground = backdrop.ground(slice, lens) + backdrop.hinge(lens)
   var shadows = List<List<Pixel>>(), bodies = List<Body>(), ghost = List<Shape>()
-  for part in park.parts {
+  for part in parts {
     found = slice.cut(part.solid) else continue
     shadows.push(shape.shadow_of(found, lens))
     shapes = shape.of_section(found, in_haze(part.color, found, viewpoint.visitor), lens)

@@ -4,8 +4,8 @@ import ../rules/slice { Slice }
 import ../rules/space { Solid }
 import ../rules/visitor { Visitor }
 import ./camera { Screen }
-import ./outline { Frame }
 import ./scene { Viewpoint }
+import ./spotting { can_be_seen }
 
 // A slice that goes this many fine units into the side of a ball, or the corner of a box.
 fn grazing(solid: Solid, depth: Int) -> Slice {
@@ -15,13 +15,6 @@ fn grazing(solid: Solid, depth: Int) -> Slice {
     :ball(ball) => Slice { fine_east: ball.east * fine, fine_ana }
     :box(_) => Slice { fine_east: box.east.low * fine, fine_ana, turn: 45 * degree }
   }
-}
-
-// It's over three pixels each way, or else that long and drawn with a line.
-fn can_be_seen(drawn: Shape) -> Bool {
-  frame = Frame.around(drawn.outline)
-  (width, height) = (frame.right - frame.left, frame.bottom - frame.top)
-  min(width, height) > 3.0 or (max(width, height) > 3.0 and drawn.edge is not none)
 }
 
 test "every solid can be seen, however little of it is in her slice" {

@@ -1,14 +1,16 @@
 // These read the page's own canvas. The first compares it with a slow model of painting a scene.
-import test_tabs { BrowserTab, TestColor, wait }
+import test_tabs { BoundingBox, BrowserTab, TestColor, css, wait }
 import ../helpers { angle, canvas, enter_park, hold, position, quarter_turn }
 import ../park/color { Color, white }
 import ../park/courts
 import ../park/park
 import ../picture/camera { Screen }
-import ../picture/outline { Pixel }
+import ../picture/outline { Frame, Pixel }
 import ../picture/scene { Scene, Viewpoint }
 import ../picture/shape { Paint, Shape, shade }
+import ../picture/spotting
 import ../picture/vector { Vector }
+import ../rules/visitor { Visitor, at_gate }
 
 with test_tabs
 
@@ -61,6 +63,15 @@ fn is_by_edge(corners: [Pixel], pixel: Pixel) -> Bool {
   false
 }
 
+fn agrees_at(tab: BrowserTab, composed: Scene, pixel: Pixel) -> Bool {
+  shown = tab.color_at(canvas(), pixel.x, pixel.y)
+  error = color_in(composed, pixel)
+    - Color { red: F64(shown.r), green: F64(shown.g), blue: F64(shown.b) }
+
+  // The browser rounds to whole numbers after each layer.
+  max(error.red.abs(), max(error.green.abs(), error.blue.abs())) <= 4.0
+}
+
 // Reads the middle of every shape, and a grid of other pixels.
 fn expect_to_show(tab: BrowserTab, viewpoint: Viewpoint) {
   composed = scene.compose(viewpoint, park.verified.prizes.map(prize => prize.jewel), full_size)
@@ -72,12 +83,7 @@ fn expect_to_show(tab: BrowserTab, viewpoint: Viewpoint) {
     if not (0.0 <= place.x < full_size.width and 0.0 <= place.y < full_size.height) { continue }
     pixel = Pixel { x: place.x.floor() + 0.5, y: place.y.floor() + 0.5 }
     if outlines.any(corners => is_by_edge(corners, pixel)) { continue }
-    shown = tab.color_at(canvas(), pixel.x, pixel.y)
-    error = color_in(composed, pixel)
-      - Color { red: F64(shown.r), green: F64(shown.g), blue: F64(shown.b) }
-
-    // The browser rounds to whole numbers after each layer.
-    expect max(error.red.abs(), max(error.green.abs(), error.blue.abs())) <= 4.0
+    expect agrees_at(tab, composed, pixel)
     count += 1
   }
 
@@ -146,4 +152,46 @@ test "a bush that her slice only grazes shows on the lawn, since it stops her" {
 
   hold(tab, "up", 2s)
   expect position(tab) == "0.4 m west, 4.4 m north, 8.4 m ana"
+}
+
+// The pixels of the canvas that show what's in her way to the north, and are under no panel.
+fn obstacle_on_canvas(tab: BrowserTab, viewpoint: Viewpoint) -> List<Pixel> {
+  ahead = Visitor { ..viewpoint.visitor, north: viewpoint.visitor.north + 1 }
+  obstacle = park.parts.find_where(part => ahead.touches(part.solid)) else panic("she's stopped")
+  (box, panels) = (tab.bounding_box(canvas()), tab.bounding_boxes(css(".panel, .hints")))
+  size = Screen { width: box.width.round(), height: box.height.round() }
+  composed = scene.compose(viewpoint, park.verified.prizes.map(prize => prize.jewel), size)
+  spotting.pixels_of([obstacle], viewpoint, size, viewpoint.camera(size).frame())
+    .map(place => Pixel { x: place.x.floor() + 0.5, y: place.y.floor() + 0.5 })
+    .filter(pixel => {
+      spot = BoundingBox { x: box.x + pixel.x, y: box.y + pixel.y, width: 1.0, height: 1.0 }
+      not panels.any(panel => panel.overlaps(spot)) and agrees_at(tab, composed, pixel)
+    })
+}
+
+// The first bush is 55 cm high, and the second is cut in a single point on the ground.
+test "through her eyes, a low bush that stops her is drawn, and four quarter turns keep it there" {
+  set_time_limit(180s)
+  (width, height) = each((1280, 800), (390, 800))
+  (west, ana, north, words) = each(
+    (0, 1160, 1327, "0.0 m east, 13.3 m north, 11.6 m ana"),
+    (40, 840, 435, "0.4 m west, 4.4 m north, 8.4 m ana"),
+  )
+  tab = enter_park()
+  tab.resize(width, height)
+  if west > 0 { hold(tab, "left", 100ms) }
+  quarter_turn(tab)
+  hold(tab, "right", 100ms * (ana / 40))
+  tab.press("v")
+  hold(tab, "up", 4s)
+  visitor = at_gate.walked([], -west, 0)
+    .turned(900)
+    .walked([], ana, 0)
+    .walked(park.verified.solids, 0, 1600)
+  expect visitor.north == north and position(tab) == words
+
+  pixels = obstacle_on_canvas(tab, Viewpoint { visitor, is_through_eyes: true })
+  expect not pixels.is_empty()
+  for _ in 0..4 { quarter_turn(tab) }
+  expect obstacle_on_canvas(tab, Viewpoint { visitor, is_through_eyes: true }) == pixels
 }
