@@ -28,6 +28,8 @@ The rules use whole numbers: centimeters along the slice, and tenths of a degree
 
 **What blocks her is exactly the geometry that she sees in the current slice.** She is 140 cm tall, keeps 25 cm from things, and has no thickness outside her slice. A turn or a jump can leave something nearer than that, and then she can't step closer to anything than she is to it. Even a single point of a ball blocks her, so a ball is never drawn less than 4 pixels wide. A prize is the one thing that's drawn standing and doesn't block her, since she takes it as she steps up to it.
 
+Whatever stops her is drawn clear of the panels. Through her eyes it may be at her feet or her shoulder, so while anything is within 40 cm of her spine, a small plan opens at the top of the picture. It shows the ground around her with forward at the top, the room that she takes up, and each section at its widest between her feet and her head. A tiny one has a white dot behind it.
+
 - Proved: a spot is in one of the slice's sections exactly when it's in one of the four-dimensional solids.
 - Proved: a step is refused exactly when it would end with a section within her elbow room, and nearer than any was before. A walk over open ground goes the whole way, and one that's straight across or north ends early only at a section.
 - Proved: a walk that starts clear of the sections ends clear of them, stays in its slice, and doesn't cross a rectangle of walls.

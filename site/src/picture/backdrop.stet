@@ -90,7 +90,5 @@ fn patch(across: Span, north: Span, camera: Camera) -> List<Pixel> {
 }
 
 fn wash(camera: Camera, paint: Paint) -> Shape {
-  (right, bottom) = (camera.screen.width, camera.screen.height)
-  corners = [(0.0, 0.0), (right, 0.0), (right, bottom), (0.0, bottom)]
-  Shape { outline: corners.map(((x, y)) => Pixel { x, y }), paint }
+  Shape { outline: camera.frame().corners(), paint }
 }

@@ -19,6 +19,17 @@ pub fn Frame.around(pixels: [Pixel]) -> Frame {
   frame
 }
 
+pub fn Frame.corners(self) -> List<Pixel> {
+  [(@left, @top), (@right, @top), (@right, @bottom), (@left, @bottom)].map(((x, y)) => Pixel {
+    x,
+    y,
+  })
+}
+
+pub fn Frame.widened(self, by: F64) -> Frame {
+  Frame { left: @left - by, top: @top - by, right: @right + by, bottom: @bottom + by }
+}
+
 // The mean of a polygon's corners, which is always inside it.
 pub fn middle_of(polygon: [Pixel]) -> Pixel? {
   var total = try polygon.first()

@@ -16,6 +16,7 @@ pub fn paint(pen: CanvasRenderingContext2D, scene: Scene) {
   pen.fill()
 
   for drawn in scene.standing { paint_shape(pen, drawn) }
+  for drawn in scene.foremost { paint_shape(pen, drawn) }
 }
 
 fn paint_shape(pen: CanvasRenderingContext2D, drawn: Shape) {

@@ -8,10 +8,11 @@ import ../rules/space { Hyperball }
 import ../rules/visitor { Visitor }
 import ./backdrop
 import ./camera { Camera, Screen }
+import ./close_up
 import ./figure { Pose }
 import ./order { Body }
 import ./outline { Pixel }
-import ./shape { Shape }
+import ./shape { Cut, Shape }
 import ./vector { Vector }
 
 // `bearing` is the way that the camera faces within the slice, in radians clockwise from north.
@@ -23,10 +24,12 @@ pub data Viewpoint {
 }
 
 // The shadows are kept apart so that they can be painted as one, and don't darken each other.
+// `foremost` is painted last, to show what stops her where `standing` might not.
 pub data Scene {
   ground: List<Shape>,
   shadows: List<List<Pixel>>,
   standing: List<Shape>,
+  foremost: List<Shape>,
   exhibits_in_sight: List<Text>,
 }
 
@@ -53,8 +56,10 @@ pub fn compose(
   (lens, slice) = (viewpoint.camera(screen), viewpoint.visitor.slice)
   var ground = backdrop.ground(slice, lens) + backdrop.hinge(lens)
   var shadows = List<List<Pixel>>(), bodies = List<Body>(), ghost = List<Shape>()
+  var cuts = List<Cut>()
   for part in parts {
     found = slice.cut(part.solid) else continue
+    cuts.push(Cut { section: found, color: part.color })
     shadows.push(shape.shadow_of(found, lens))
     shapes = shape.of_section(found, in_haze(part.color, found, viewpoint.visitor), lens)
     bodies.push(Body(found, shapes, exhibit: part.exhibit))
@@ -78,10 +83,17 @@ pub fn compose(
 
   bodies.retain(body => body.frame.overlaps(lens.frame()))
   ordered = order.far_to_near(bodies, lens.eye)
+  foremost: List<Shape> = if viewpoint.is_through_eyes {
+    close_up.shapes(cuts, viewpoint.visitor, viewpoint.bearing, screen)
+  } else {
+    []
+  }
+
   Scene {
     ground,
     shadows,
     standing: backdrop.sky(slice, lens) + ordered.flat_map(body => body.shapes) + ghost,
+    foremost,
     exhibits_in_sight: order.exhibits_in_sight(ordered, lens.frame()),
   }
 }

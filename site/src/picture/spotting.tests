@@ -15,7 +15,7 @@ pub fn can_be_seen(drawn: Shape) -> Bool {
   min(width, height) > 3.0 or (max(width, height) > 3.0 and drawn.edge is not none)
 }
 
-fn painted(composed: Scene) -> List<Shape> { composed.standing }
+fn painted(composed: Scene) -> List<Shape> { composed.standing + composed.foremost }
 
 fn is_solid(drawn: Shape) -> Bool {
   drawn.opacity > 0.5 and drawn.paint is :flat(_) | :ball(_, _, _)

@@ -86,7 +86,7 @@ fn slice_through(solid: Solid, edit dice: random.Rng) -> Slice {
 
 // She walks until she meets the solid, head on or with a shoulder. Then she may turn her slice,
 // which can leave it inside her elbow room.
-fn bump_into(solid: Solid, bearing: F64, edit dice: random.Rng) -> Visitor? {
+pub fn bump_into(solid: Solid, bearing: F64, edit dice: random.Rng) -> Visitor? {
   cutting = slice_through(solid, edit dice)
   bounds = (try cutting.cut(solid)).bounds()
   (across, north) = (bounds.across.widened(elbow_room), bounds.north.widened(elbow_room))

@@ -164,3 +164,20 @@ test "four quarter turns either way restore the whole scene, in both views" (tur
 test "a half turn is the same slice, so she can't jump in with a prize at 180° either" {
   expect refusal_at(Visitor { north: 400 }.turned(angle.half_turn)) == :sealed_room
 }
+
+// She's stopped by a wall, a low bush, and a bush that's cut in a single point.
+test "four quarter turns restore the whole scene while she stands against something" {
+  (west, ana, north) = each((0, 0, 224), (0, 1160, 1327), (40, 840, 435))
+  (quarter, screen) = (each(quarter_turn, -quarter_turn), Screen { width: 390.0, height: 454.0 })
+  var strolling = stroll_at(at_gate.walked([], -west, 0).turned(quarter_turn).walked([], ana, 0))
+  if each(false, true) { strolling.switch_camera() }
+  run(edit strolling, 4, 10, controls: Controls { forward: 1 })
+  expect strolling.viewpoint.visitor.north == north
+  before = scene.compose(strolling.viewpoint, [], screen)
+  for _ in 0..4 {
+    strolling.turn_by(quarter)
+    run(edit strolling, 2, 10)
+  }
+
+  expect scene.compose(strolling.viewpoint, [], screen) == before
+}

@@ -43,6 +43,10 @@ pub view HelpDialog(on.close) {
       "Your slice turns about the dashed line, trading east for ana. The park itself never moves. "
       "Only what's in your slice can stop you, and four quarter turns bring back the same view."
     </p>
+    <p>
+      "Through her eyes, a small plan opens at the top when you're about to bump into something, "
+      "since it may be at your feet or your shoulder."
+    </p>
     <div class="columns">
       <dl class="shortcuts">
         <Held label="Walk" keys={["W", "A", "S", "D"]}/>

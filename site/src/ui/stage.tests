@@ -49,7 +49,7 @@ fn color_in(composed: Scene, pixel: Pixel) -> Color {
   is_shaded = composed.shadows.any(shadow => outline.overlap(shadow, [pixel]))
   ground =
     painted_over(white, composed.ground, pixel).mixed(shade, if is_shaded { 0.2 } else { 0.0 })
-  painted_over(ground, composed.standing, pixel)
+  painted_over(ground, composed.standing + composed.foremost, pixel)
 }
 
 // The browser smooths and strokes edges, and the model doesn't.
@@ -75,7 +75,8 @@ fn agrees_at(tab: BrowserTab, composed: Scene, pixel: Pixel) -> Bool {
 // Reads the middle of every shape, and a grid of other pixels.
 fn expect_to_show(tab: BrowserTab, viewpoint: Viewpoint) {
   composed = scene.compose(viewpoint, park.verified.prizes.map(prize => prize.jewel), full_size)
-  outlines = (composed.ground + composed.standing).map(drawn => drawn.outline) + composed.shadows
+  outlines = (composed.ground + composed.standing + composed.foremost).map(drawn => drawn.outline)
+    + composed.shadows
   grid =
     List.filled_by(640, cell => Pixel { x: F64(cell % 32 * 40 + 20), y: F64(cell / 32 * 40 + 20) })
   var count = 0
