@@ -196,3 +196,14 @@ test "through her eyes, a low bush that stops her is drawn, and four quarter tur
   for _ in 0..4 { quarter_turn(tab) }
   expect obstacle_on_canvas(tab, Viewpoint { visitor, is_through_eyes: true }) == pixels
 }
+
+test "from above, a bush that stops her is drawn even though her legs are in front of it" {
+  set_time_limit(120s)
+  tab = enter_park()
+  hold(tab, "left", 100ms)
+  quarter_turn(tab)
+  hold(tab, "right", 2100ms)
+  hold(tab, "up", 2s)
+  visitor = at_gate.walked([], -40, 0).turned(900).walked([], 840, 435)
+  expect not obstacle_on_canvas(tab, Viewpoint { visitor }).is_empty()
+}
