@@ -138,3 +138,8 @@ test "through her eyes, whatever stops her is drawn clear of the panels" {
   set_time_limit(180s)
   expect expect_obstacles_to_show(1, 3000, true) > 1500
 }
+
+test "from above, whatever stops her is drawn clear of the panels" {
+  set_time_limit(180s)
+  expect expect_obstacles_to_show(2, 3000, false) > 1500
+}
