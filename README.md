@@ -28,7 +28,7 @@ The rules use whole numbers: centimeters along the slice, and tenths of a degree
 
 **What blocks her is exactly the geometry that she sees in the current slice.** She is 140 cm tall, keeps 25 cm from things, and has no thickness outside her slice. A turn or a jump can leave something nearer than that, and then she can't step closer to anything than she is to it. Even a single point of a ball blocks her, so a ball is never drawn less than 4 pixels wide. A prize is the one thing that's drawn standing and doesn't block her, since she takes it as she steps up to it.
 
-Whatever stops her is drawn clear of the panels. Through her eyes it may be at her feet or her shoulder, so while anything is within 40 cm of her spine, a small plan opens at the top of the picture. It shows the ground around her with forward at the top, the room that she takes up, and each section at its widest between her feet and her head. A tiny one has a white dot behind it.
+Whatever stops her is drawn clear of the panels. Through her eyes it may be at her feet or her shoulder, so while anything is within 40 cm of her spine, a small plan opens at the top of the picture. It shows the ground around her with forward at the top, the room that she takes up, and each section at its widest between her feet and her head. A tiny one has a white dot behind it. From above there's no plan, but if what she's up against is hidden, by her own legs or anything else, it shows through.
 
 - Proved: a spot is in one of the slice's sections exactly when it's in one of the four-dimensional solids.
 - Proved: a step is refused exactly when it would end with a section within her elbow room, and nearer than any was before. A walk over open ground goes the whole way, and one that's straight across or north ends early only at a section.
@@ -36,6 +36,7 @@ Whatever stops her is drawn clear of the panels. Through her eyes it may be at h
 - Proved: each frame of a visit is a turn and then one such walk, among all of the park's solids. Nothing else moves her but a jump, and her spine is never inside a solid, however she got there.
 - Only tested: which steps the keys, a click and the guide ask for, that a slanted walk slides along what it meets, and that the hedge holds her in.
 - Only tested: that the picture shows those sections, from above and through her eyes. At sample places all over the park, its shapes are compared with the sections that stop her, and with rays cast through the four-dimensional solids, to a pixel and a half. Every solid is checked to leave a mark when a slice only grazes it. The page's canvas is compared with those shapes in twenty views, at the middle of each shape and on a grid, away from edges.
+- Only tested: that what stops her shows, clear of the panels. She's walked into solids about 2,000 times in each view, head on and with a shoulder, in five windows from 360 by 570 to 1280 by 800. The plan is compared with where she can stand. A notice or a dialog may cover it while that's open.
 
 **Four quarter turns restore the view exactly.** Nothing can block a turn, a turn never moves her or takes a prize, and the picture doesn't depend on the time.
 

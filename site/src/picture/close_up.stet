@@ -10,8 +10,9 @@ import ../rules/walking { body_height, elbow_room }
 import ./backdrop
 import ./camera { Camera, Screen }
 import ./figure { Pose }
+import ./obstacle { Obstacle }
 import ./outline { Frame }
-import ./shape { Cut, Shape, shade }
+import ./shape { Shape, shade }
 import ./vector { Vector }
 
 // It opens before she's stopped, so that it doesn't flicker as she slides around a ball.
@@ -23,9 +24,14 @@ const shown_reach = 90
 // From this far there's no perspective, so nothing leans over its neighbor.
 const viewing_distance = 1_000_000.0
 
-pub fn shapes(cuts: [Cut], visitor: Visitor, bearing: F64, screen: Screen) -> List<Shape> {
+pub fn shapes(
+  obstacles: [Obstacle],
+  visitor: Visitor,
+  bearing: F64,
+  screen: Screen,
+) -> List<Shape> {
   footing = visitor.footing()
-  if not cuts.any(cut => footing.touches(cut.section, reach: opening_reach)) { return [] }
+  if obstacle.within(opening_reach, obstacles, footing).is_empty() { return [] }
 
   (square, feet) = (square_on(screen), Vector(0, visitor.north, 0))
   overhead = camera_on(feet, bearing, pi / 2.0, shown_reach, screen)
@@ -39,10 +45,8 @@ pub fn shapes(cuts: [Cut], visitor: Visitor, bearing: F64, screen: Screen) -> Li
     + shape.of_section(room, white, overhead).map(drawn => Shape { ..drawn, opacity: 0.4 })
     + figure.shapes(feet, Pose { facing: bearing }, behind)
 
-  // What she's up against goes on top, in case it's a sliver beside another.
-  near = cuts.filter(cut => footing.touches(cut.section, reach: 2 * shown_reach))
-  for cut in near.sorted_by(other => footing.touches(other.section, reach: elbow_room + 1)) {
-    inside.append(shape.pointed_out(widest_at_her_height(cut.section), cut.color, overhead))
+  for near in obstacle.within(2 * shown_reach, obstacles, footing) {
+    inside.append(Obstacle { ..near, section: widest_at_her_height(near.section) }.shapes(overhead))
   }
 
   [Shape { outline: square.widened(4.0).corners(), paint: :flat(white), edge: shade }]

@@ -75,17 +75,28 @@ fn Body.shows_past(self, nearer: [Body], screen: Frame) -> Bool {
   middle = outline.middle_of(on_screen) else return false
   on_screen.any(corner => [0.98, 0.5].any(share => {
     pixel = middle + (corner - middle) * share
-    @covers(pixel) and not nearer.any(other => other.hides(pixel))
+    @covers([pixel]) and not nearer.any(other => other.hides([pixel]))
   }))
 }
 
-fn Body.covers(self, pixel: Pixel) -> Bool { outline.overlap(@silhouette, [pixel]) }
+// This is stricter, and asks for a patch that's well inside the section's outline.
+pub fn is_plain_to_see(section: Section, ordered: [Body], screen: Frame) -> Bool {
+  index = ordered.find_where(body => body.section == section) else return false
+  on_screen = screen.clip(ordered[index].silhouette)
+  middle = outline.middle_of(on_screen) else return false
+  on_screen.any(corner => [0.8, 0.4].any(share => {
+    patch = Frame.around([middle + (corner - middle) * share]).widened(2.0).corners()
+    not ordered[index + 1..].any(other => other.hides(patch))
+  }))
+}
+
+fn Body.covers(self, patch: [Pixel]) -> Bool { outline.overlap(@silhouette, patch) }
 
 // What's behind a prize's glow still shows.
-fn Body.hides(self, pixel: Pixel) -> Bool {
-  @covers(pixel)
+fn Body.hides(self, patch: [Pixel]) -> Bool {
+  @covers(patch)
     and @shapes.any(
-      drawn => drawn.paint is not :glow(_, _, _) and outline.overlap(drawn.outline, [pixel])
+      drawn => drawn.paint is not :glow(_, _, _) and outline.overlap(drawn.outline, patch)
     )
 }
 

@@ -10,9 +10,10 @@ import ./backdrop
 import ./camera { Camera, Screen }
 import ./close_up
 import ./figure { Pose }
+import ./obstacle { Obstacle }
 import ./order { Body }
 import ./outline { Pixel }
-import ./shape { Cut, Shape }
+import ./shape { Shape }
 import ./vector { Vector }
 
 // `bearing` is the way that the camera faces within the slice, in radians clockwise from north.
@@ -56,10 +57,10 @@ pub fn compose(
   (lens, slice) = (viewpoint.camera(screen), viewpoint.visitor.slice)
   var ground = backdrop.ground(slice, lens) + backdrop.hinge(lens)
   var shadows = List<List<Pixel>>(), bodies = List<Body>(), ghost = List<Shape>()
-  var cuts = List<Cut>()
+  var obstacles = List<Obstacle>()
   for part in parts {
     found = slice.cut(part.solid) else continue
-    cuts.push(Cut { section: found, color: part.color })
+    obstacles.push(Obstacle { section: found, color: part.color })
     shadows.push(shape.shadow_of(found, lens))
     shapes = shape.of_section(found, in_haze(part.color, found, viewpoint.visitor), lens)
     bodies.push(Body(found, shapes, exhibit: part.exhibit))
@@ -83,10 +84,10 @@ pub fn compose(
 
   bodies.retain(body => body.frame.overlaps(lens.frame()))
   ordered = order.far_to_near(bodies, lens.eye)
-  foremost: List<Shape> = if viewpoint.is_through_eyes {
-    close_up.shapes(cuts, viewpoint.visitor, viewpoint.bearing, screen)
+  foremost = if viewpoint.is_through_eyes {
+    close_up.shapes(obstacles, viewpoint.visitor, viewpoint.bearing, screen)
   } else {
-    []
+    shown_through(obstacles, viewpoint.visitor, ordered, lens)
   }
 
   Scene {
@@ -96,6 +97,18 @@ pub fn compose(
     foremost,
     exhibits_in_sight: order.exhibits_in_sight(ordered, lens.frame()),
   }
+}
+
+// From above, what she's up against shows through whatever hides it, which is most often herself.
+fn shown_through(
+  obstacles: [Obstacle],
+  visitor: Visitor,
+  ordered: [Body],
+  lens: Camera,
+) -> List<Shape> {
+  against = obstacle.within(obstacle.stopping_reach, obstacles, visitor.footing())
+  if against.all(near => order.is_plain_to_see(near.section, ordered, lens.frame())) { return [] }
+  against.flat_map(near => near.shapes(lens)).map(drawn => Shape { ..drawn, opacity: 0.8 })
 }
 
 fn in_haze(color: Color, found: Section, visitor: Visitor) -> Color {

@@ -20,15 +20,11 @@ pub fn Paint.color(self) -> Color {
 
 pub data Shape { outline: List<Pixel>, paint: Paint, opacity: F64 = 1.0, edge: Color? = none }
 
-// What the slice leaves of one of the park's parts.
-pub data Cut { section: Section, color: Color }
-
 pub const shade = Color(0x2c2657)
 
 const toward_sun = Vector { across: -0.5, north: -0.3, up: 0.81 }
 const circle_corners = 64
 const speck_radius_pixels = 2.0
-const dot_radius_pixels = 6.0
 
 pub fn of_section(section: Section, color: Color, camera: Camera) -> List<Shape> {
   match section {
@@ -45,16 +41,6 @@ fn of_orb(orb: Orb, color: Color, camera: Camera) -> Shape {
   ball = of_ball(center, max(orb.radius(), speck), color, camera)
   if orb.radius() >= 2.0 * speck { return ball }
   Shape { ..ball, paint: :flat(color.mixed(shade, 0.3)), edge: shade }
-}
-
-// For a section that has to be noticed. It's outlined, and backed by a white dot in case it's tiny.
-pub fn pointed_out(section: Section, color: Color, camera: Camera) -> List<Shape> {
-  bounds = section.bounds()
-  center = Vector(bounds.across.middle(), bounds.north.middle(), bounds.up.middle())
-  rim = circle(center, dot_radius_pixels / camera.scale_at(center), (camera.eye - center).unit())
-  shapes: List<Shape> = [Shape { outline: camera.outline_of(rim), paint: :flat(white) }]
-    + of_section(section, color, camera)
-  shapes.map(drawn => Shape { ..drawn, edge: shade })
 }
 
 data Face { normal: Vector, corners: [Int; 4] }
@@ -147,7 +133,7 @@ pub fn level_circle(center: Vector, radius: F64) -> List<Vector> {
 const compass: List<Vector> =
   List.filled_by(circle_corners, corner => Vector.toward(tau * F64(corner) / F64(circle_corners)))
 
-fn circle(center: Vector, radius: F64, axis: Vector) -> List<Vector> {
+pub fn circle(center: Vector, radius: F64, axis: Vector) -> List<Vector> {
   first = axis.cross(if axis.up.abs() < 0.9 { Vector(0, 0, 1) } else { Vector(0, 1, 0) }).unit()
   second = axis.cross(first)
   compass.map(way => center + (first * way.across + second * way.north) * radius)

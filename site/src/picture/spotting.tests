@@ -53,6 +53,7 @@ pub fn pixels_of(chosen: [Int], viewpoint: Viewpoint, screen: Screen, area: Fram
 
 fn spread_over(corners: [Pixel]) -> List<Pixel> {
   middle = outline.middle_of(corners) else return []
-  [middle]
-    + corners.flat_map(corner => [0.5, 0.98].map(share => middle + (corner - middle) * share))
+  [middle] + corners.flat_map(
+    corner => [0.2, 0.4, 0.6, 0.8, 0.98].map(share => middle + (corner - middle) * share)
+  )
 }

@@ -143,3 +143,30 @@ test "from above, whatever stops her is drawn clear of the panels" {
   set_time_limit(180s)
   expect expect_obstacles_to_show(2, 3000, false) > 1500
 }
+
+// A longer search found these.
+test "a sliver that stops her isn't painted over by the box beside it" {
+  (fine_east, fine_ana, turn, north, bearing) = each(
+    (1200073, 330843, 1662, 737, 5.47),
+    (-214140, 155859, 450, 2606, 3.08),
+    (1208032, 257032, 450, 349, 0.69),
+    (-1417675, 232324, 450, 1976, 3.14),
+  )
+  visitor = Visitor { slice: Slice { fine_east, fine_ana }.turned(turn), north }
+  viewpoint = Viewpoint { visitor, bearing, is_through_eyes: each(false, true) }
+  expect not obstacles(visitor, bearing).is_empty()
+  for chosen in layouts {
+    for parts in obstacles(visitor, bearing) {
+      expect not spotting.pixels_of(parts, viewpoint, chosen.screen, chosen.clear).is_empty()
+    }
+  }
+}
+
+// She's on open ground, at a wall, and at a bush that's 55 cm high.
+test "from above, nothing is added to the picture unless what she's up against is hidden" {
+  (ana, north) = each((0, 0), (0, 224), (1160, 1327))
+  visitor = Visitor { slice: Slice { fine_ana: ana * fine, turn: 900 }, north }
+  for chosen in layouts {
+    expect scene.compose(Viewpoint { visitor }, [], chosen.screen).foremost.is_empty()
+  }
+}
