@@ -21,6 +21,19 @@ pub fn quarter_turn(tab: BrowserTab) {
   wait(1500ms)
 }
 
+pub fn start_again(tab: BrowserTab) {
+  tab.press("?")
+  tab.click("Start over…")
+  tab.click("Start over")
+  wait(300ms)
+}
+
+// She ends inside the courtyard, at 0°.
+pub fn take_first_prize(tab: BrowserTab) {
+  tab.click("Show me the way")
+  wait(17s)
+}
+
 pub fn position(tab: BrowserTab) -> Text { tab.texts(css(".position li")).join(", ") }
 pub fn angle(tab: BrowserTab) -> Text { tab.texts(css(".angle")).join("") }
 

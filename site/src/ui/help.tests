@@ -1,5 +1,5 @@
-import test_tabs { BrowserTab, css, role, wait }
-import ../helpers { angle, enter_park, quarter_turn }
+import test_tabs { css, role, wait }
+import ../helpers { angle, enter_park, quarter_turn, start_again }
 
 with test_tabs
 
@@ -19,13 +19,6 @@ test "starting over asks first, and then leaves only the sketch from the gate" {
   wait(300ms)
   expect tab.is_visible("0 of 5 prizes") and tab.texts(css(".tools .badge")) == ["1"]
   expect angle(tab) == "0°" and not tab.is_visible(role(:dialog))
-}
-
-fn start_again(tab: BrowserTab) {
-  tab.press("?")
-  tab.click("Start over…")
-  tab.click("Start over")
-  wait(300ms)
 }
 
 test "after starting over at the gate, she sketches the court in front of her" {
