@@ -1,5 +1,6 @@
-import test_tabs { BrowserTab, css, wait }
+import test_tabs { BrowserTab, css, open_tab, wait }
 import ../helpers { angle, enter_park, hold, position, quarter_turn, start_again, take_first_prize }
+import ../rules/sketchbook
 
 with test_tabs
 
@@ -37,4 +38,70 @@ test "starting over dismisses another tab's guide, even though no prize was take
   wait(20s)
   expect_first_visit(first)
   expect first.stored(:local, "sketchbook") == book
+}
+
+type Pastime = holding_keys | walking | turning | guided | resting_in_court
+type Room = always | only_at_the_end | never_until_after
+
+fn begin(pastime: Pastime, tab: BrowserTab) {
+  if pastime == :resting_in_court { return take_first_prize(tab) }
+  tab.click("Go to The Nest")
+  match pastime {
+    :holding_keys => for key in ["d", "e"] { tab.key_down(key) }
+    :walking => {
+      tab.point_at(helpers.canvas(), 1200.0, 300.0)
+      tab.pointer_down()
+      tab.pointer_up()
+    }
+    :turning => for _ in 0..8 { tab.press("t") }
+    else => tab.click("Show me the way")
+  }
+
+  wait(300ms)
+}
+
+// The tab saves whatever it still holds, and none of that is from before.
+fn expect_nothing_to_come_back(tab: BrowserTab) {
+  quarter_turn(tab)
+  tab.reload()
+  wait(200ms)
+  book = sketchbook.read_saved(tab.stored(:local, "sketchbook") else "") else panic("she sketched")
+  expect book.sketches.size > 1 and tab.is_visible("0 of 5 prizes")
+  expect book.sketches.all(sketch => (sketch.fine_east, sketch.north, sketch.fine_ana) == (0, 0, 0))
+}
+
+test "whatever another tab is doing, and however full the storage is, it starts over too" {
+  set_time_limit(180s)
+  (pastime, room) = (Pastime.all[each(0..5)], Room.all[each(0..3)])
+  (first, second) = (enter_park(), enter_park())
+  first.set_storage_full(room != :always)
+  begin(pastime, first)
+  first.set_storage_full(room == :never_until_after)
+  start_again(second)
+  wait(4s)
+  for tab in [first, second] { expect_first_visit(tab) }
+
+  first.set_storage_full(false)
+  expect_nothing_to_come_back(first)
+}
+
+// A frozen tab isn't told of changes to the storage.
+fn start_over_unheard_by(tab: BrowserTab) {
+  other = open_tab("/", browser: "copy")
+  for key in tab.stored_keys(:local) { other.store(:local, key, tab.stored(:local, key)) }
+  start_again(other)
+  for key in tab.stored_keys(:local) + other.stored_keys(:local) {
+    tab.store(:local, key, other.stored(:local, key), is_heard: false)
+  }
+}
+
+test "a tab that slept through starting over does so before it can sketch or win anything" {
+  set_time_limit(180s)
+  tab = enter_park()
+  begin(:resting_in_court, tab)
+  start_over_unheard_by(tab)
+  tab.key_down(each("up", "e", "v"))
+  wait(1s)
+  expect_first_visit(tab)
+  expect_nothing_to_come_back(tab)
 }
