@@ -59,6 +59,12 @@ Whatever stops her is drawn clear of the panels. Through her eyes it may be at h
 - Only tested: working out a form, the 8 meters, deciding what's in sight, drawing the sketches, and saving. A form that lasts for less than a frame is never drawn or sketched, and an exhibit of which only a sliver shows may be missed. In 1,700 sample views, none is missed that fills a fiftieth of the screen.
 - Not prevented: if two tabs save within a few milliseconds of each other, one's new sketch or prize may be lost.
 
+**Starting over reaches every open tab.** It empties the sketchbook, puts the prizes back, and sends each tab to the gate at 0°. Any walk, turn or guide there ends, and whatever the tab hadn't saved is dropped. It works when the storage is full too.
+
+- Proved: a tab never sketches or takes a prize without first checking whether another has started over.
+- Only tested: that the check finds out, and what the tab then does. Two tabs are tried with each kind of movement and with the storage full or not, and so is a tab that slept through it.
+- Not prevented: a tab that saves within a few milliseconds of another's starting over may keep what it saved.
+
 ## The code
 
 In site/src, only ui/ and app.stet have vars or views.

@@ -7,9 +7,16 @@ import ./ui/commands
 import ./ui/held_keys
 import ./ui/help { HelpDialog, KeyHints }
 import ./ui/plaque { Plaque }
+import ./ui/prizes
+import ./ui/restart
 import ./ui/sketchbook_dialog { SketchbookDialog }
+import ./ui/sketches
 import ./ui/stage { Stage }
 import ./ui/turner { Turner }
+
+// A tab never sketches or takes a prize without first asking whether another has started over.
+claim before sketches.keep(_) { restart.catch_up called }
+claim before prizes.take_any_touched_by(_) { restart.catch_up called }
 
 view Page() {
   <main class="park light" on.keydown={commands.press(event)} on.keyup={held_keys.release(event)}>

@@ -2,12 +2,8 @@
 import icons { Icon }
 import widgets/dialog
 import widgets/shortcuts
-import ../rules/visitor { at_gate }
 import ./commands
-import ./prizes
-import ./sketches
-import ./stage
-import ./visit
+import ./restart
 
 pub view KeyHints() {
   <p class="hints">
@@ -88,11 +84,6 @@ action start_over() {
     return
   }
 
-  prizes.put_back()
-  sketches.clear()
-  visit.go_to(at_gate)
+  restart.start_over()
   commands.close_overlay()
-
-  // If she was at the gate already, nothing else would have her sketch what she sees from it.
-  stage.paint_and_sketch()
 }

@@ -11,7 +11,9 @@ import ./visit
 data Taken { courts: List<Text> = [] }
 Taken is Json
 
-live taken = storage.slot("prizes", Taken {})
+const storage_key = "prizes"
+
+live taken = storage.slot(storage_key, Taken {})
 
 pub live courts_left = courts.all.filter(court => not is_taken(court))
 pub live count = courts.all.size - @courts_left.size
@@ -28,7 +30,18 @@ pub fn take_any_touched_by(walker: Visitor) {
   toasts.show("You took the prize from {name}.", kind: :success)
 }
 
-pub fn put_back() { @taken.set(Taken {}) }
+// Removing a key takes no room, so it works when the storage is full.
+pub fn put_back() { _ = Storage.set(:local, storage_key, none) }
+
+// After a failed save, a slot holds on to its own value, and only `set` replaces that.
+pub fn forget_unsaved() {
+  if @taken.has_failed { @taken.set(stored()) } else { @taken.read_again() }
+}
+
+fn stored() -> Taken {
+  text = Storage.get(:local, storage_key) else return Taken {}
+  json.try_decode<Taken>(text) else Taken {}
+}
 
 pub view Prizes() {
   <nav class="prizes" aria-label="Courtyards">

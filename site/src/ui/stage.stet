@@ -7,7 +7,9 @@ import ../picture/painter
 import ../picture/scene
 import ../picture/vector { Vector }
 import ../play/sketching
+import ../rules/visitor { at_gate }
 import ./prizes
+import ./restart
 import ./sketches
 import ./visit
 
@@ -24,14 +26,18 @@ fn measure(canvas: HTMLCanvasElement) {
   @pixel_ratio = min(window.device_pixel_ratio, 2.0)
 }
 
+// Starting over can empty the book without moving her, and she then sketches from the gate again.
+live is_starting = visit.walker == at_gate and sketches.book.sketches.is_empty()
+
 task repaint {
-  restart on visit.viewpoint, prizes.jewels_left, @screen, @pixel_ratio
+  restart on visit.viewpoint, prizes.jewels_left, @screen, @pixel_ratio, @is_starting
 
   await next_draw()
   paint_and_sketch()
 }
 
-pub fn paint_and_sketch() {
+fn paint_and_sketch() {
+  restart.catch_up()
   if @screen.width == 0.0 or @screen.height == 0.0 { return }
   pen = document.element("canvas#park").get_context("2d") else return
   pen.set_transform(@pixel_ratio, 0, 0, @pixel_ratio, 0, 0)

@@ -8,6 +8,7 @@ import ../rules/angle { Angle }
 import ../rules/visitor { Visitor }
 import ./held_keys
 import ./prizes
+import ./restart
 
 var strolling = Stroll()
 
@@ -34,6 +35,7 @@ task keep_moving {
 }
 
 fn advance(seconds: F64) {
+  restart.catch_up()
   controls = held_keys.controls
   if controls.moves_her() { @guide = none }
   if edit @guide is some(leading) and not leading.advance(edit @strolling, seconds) {
