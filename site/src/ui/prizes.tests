@@ -1,5 +1,7 @@
 import test_tabs { BrowserTab, css, open_tab, wait }
-import ../helpers { enter_park, hex_at, hold, position, quarter_turn }
+import ../helpers {
+  enter_park, hex_at, hold, position, quarter_turn, start_again, take_first_prize,
+}
 
 with test_tabs
 
@@ -60,4 +62,18 @@ test "four quarter turns restore the picture even if they sweep a prize past her
   expect score(tab) == ["0 of 5 prizes"] and hex_at(tab, 652.0, 535.0) == before
   hold(tab, "up", 100ms)
   expect score(tab) == ["1 of 5 prizes"]
+}
+
+test "a prize that there was no room for is saved with the next sketch, unless it's put back" {
+  set_time_limit(180s)
+  is_put_back = each(false, true)
+  tab = enter_park()
+  tab.set_storage_full(true)
+  take_first_prize(tab)
+  expect score(tab) == ["1 of 5 prizes"]
+  tab.set_storage_full(false)
+  if is_put_back { start_again(enter_park()) } else { tab.click("On to The Cup") }
+  quarter_turn(tab)
+  tab.reload()
+  expect score(tab) == [if is_put_back { "0 of 5 prizes" } else { "1 of 5 prizes" }]
 }
