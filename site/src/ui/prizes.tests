@@ -1,7 +1,8 @@
-import test_tabs { BrowserTab, css, open_tab, wait }
+import test_tabs { BrowserTab, becomes_true, css, open_tab, wait }
 import ../helpers {
   enter_park, hex_at, hold, position, quarter_turn, start_again, take_first_prize,
 }
+import ../rules/sketchbook
 
 with test_tabs
 
@@ -76,4 +77,55 @@ test "a prize that there was no room for is saved with the next sketch, unless i
   quarter_turn(tab)
   tab.reload()
   expect score(tab) == [if is_put_back { "0 of 5 prizes" } else { "1 of 5 prizes" }]
+}
+
+// These are what a new tab would find.
+fn saved_prizes(tab: BrowserTab) -> List<Text> {
+  json.decode<Taken>(tab.stored(:local, "prizes") else "\{}").courts.sorted()
+}
+
+fn saved_pages(tab: BrowserTab) -> List<Text> {
+  book = sketchbook.read_saved(tab.stored(:local, "sketchbook") else "") else panic("it's saved")
+  book.sketches.map(sketch => sketch.exhibit)
+}
+
+type Save = own_sketch | own_prize | other_sketch | other_prize | unheard_prize
+
+test "whatever is saved next, by any tab, all that had been waiting for room is saved too" {
+  set_time_limit(240s)
+  next = Save.all[each(0..5)]
+  (tab, other) = (enter_park(), enter_park())
+  tab.store(:local, "prizes", `{"courts":["The Slant"]}`)
+  tab.set_storage_full(true)
+  take_first_prize(tab)
+  tab.click("Go to The Cup")
+  wait(200ms)
+  tab.set_storage_full(false)
+  expect saved_prizes(tab) == ["The Slant"] and not saved_pages(tab).has("The Cup")
+
+  var won: List<Text> = ["The Slant", "The Thin Court"]
+  match next {
+    :own_sketch => tab.click("Go to The Nest")
+    :other_sketch => other.click("Go to The Nest")
+    :own_prize => {
+      tab.click("Show me the way")
+      wait(17s)
+      won.push("The Cup")
+    }
+    :other_prize | :unheard_prize => {
+      text = `{"courts":["The Slant","The Nest"]}`
+      tab.store(:local, "prizes", text, is_heard: next == :other_prize)
+      if next == :unheard_prize { tab.click("Go to The Nest") }
+      won.push("The Nest")
+    }
+  }
+
+  expect becomes_true(1s, () => saved_prizes(tab) == won.sorted())
+
+  // Her own sketches go in with her next, and cost the other tab none of its own.
+  tab.click("Go to The Keyhole")
+  wait(200ms)
+  pages = saved_pages(tab)
+  expect pages.has("The Cup") and pages.has("The Keyhole")
+  expect pages.has("The Nest") == (next is not :own_prize | :other_prize)
 }
