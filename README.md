@@ -18,7 +18,9 @@ It's written in Stet, whose pages are experimental. It has been tried only in Ch
 
 The keys that are held, for walking, turning and looking, go by position. Their letters are places on a QWERTY keyboard, so on an AZERTY one, the key marked Q walks left.
 
-The visitor sketches each exhibit that shows on the screen and is within 8 meters, measured from her feet to the box around its nearest section. One that's behind a panel or a dialog counts too, and plants and the hedge never do. Two cross sections count as different if they cut different parts, fall into a different number of pieces, or differ in width or height to the nearest meter. Sketches and prizes are kept in the browser, and each visit starts at the gate.
+The visitor sketches each exhibit that shows on the screen and is within 8 meters, measured from her feet to the box around its nearest section. One that's behind a panel or a dialog counts too, and plants and the hedge never do. Two cross sections count as different if they cut different parts, fall into a different number of pieces, or differ in width or height to the nearest meter.
+
+Sketches and prizes are kept in the browser, and each visit starts at the gate. If the storage is full, the tab says so and holds on to them. An unsaved prize is saved no later than the next sketch or prize that any tab saves, and unsaved sketches go with that tab's own next one. Closing or reloading the tab before then loses them.
 
 A stored sketch may have been altered, so every jump is checked when it's made. She stays put and is told why if it would land her in a solid, outside the hedge, or at 0° or 180° inside a courtyard with its prize still there in her slice. That last goes for a true sketch too. A sketch from a tilted slice does lead in, and nothing is meant to stop someone from forging one in their own storage.
 

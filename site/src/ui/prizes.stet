@@ -6,6 +6,7 @@ import widgets/toasts
 import ../park/courts { Court }
 import ../park/park
 import ../rules/visitor { Visitor }
+import ./restart
 import ./visit
 
 data Taken { courts: List<Text> = [] }
@@ -14,6 +15,7 @@ Taken is Json
 const storage_key = "prizes"
 
 live taken = storage.slot(storage_key, Taken {})
+live other_tabs = storage.watch(storage_key, on.outside_change: save_unsaved())
 
 pub live courts_left = courts.all.filter(court => not is_taken(court))
 pub live count = courts.all.size - @courts_left.size
@@ -27,13 +29,22 @@ pub fn take_any_touched_by(walker: Visitor) {
     @courts_left.first_where(left => walker.touches(:ball(park.prize_of(left).jewel))) else return
   name = court.exhibit.name
   @taken.change(saved => saved.courts.push(name))
+  save_unsaved()
   toasts.show("You took the prize from {name}.", kind: :success)
 }
 
 // Removing a key takes no room, so it works when the storage is full.
 pub fn put_back() { _ = Storage.set(:local, storage_key, none) }
 
-// After a failed save, a slot holds on to its own value, and only `set` replaces that.
+// After a failed save, a slot holds on to its own value, and won't save it over another tab's. So
+// this joins the two, unless that tab has started over.
+pub fn save_unsaved() {
+  restart.catch_up()
+  if not @taken.has_failed { return }
+  saved = stored().courts
+  @taken.set(Taken { courts: saved + @taken.value.courts.filter(name => not saved.has(name)) })
+}
+
 pub fn forget_unsaved() {
   if @taken.has_failed { @taken.set(stored()) } else { @taken.read_again() }
 }
