@@ -12,6 +12,13 @@ fn distance_to(solid: Solid, from: [F64], way: [F64]) -> F64? {
   var enter = 0.0, leave = F64.infinity()
   match solid {
     :box(box) => for axis, span in [box.east, box.north, box.up, box.ana] {
+      // A ray that runs along a face, even exactly in it, is either always between the two or
+      // never.
+      if way[axis].abs() < 1e-12 {
+        if not (F64(span.low) - 1e-6 <= from[axis] <= F64(span.high) + 1e-6) { return none }
+        continue
+      }
+
       (a, b) = ((F64(span.low) - from[axis]) / way[axis], (F64(span.high) - from[axis]) / way[axis])
       (enter, leave) = (max(enter, min(a, b)), min(leave, max(a, b)))
     }

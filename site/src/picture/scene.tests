@@ -65,25 +65,74 @@ test "anywhere and on any screen, it has just those and the prizes that are left
   }
 }
 
+// Returns the solid that's met at each pixel of the grid where something is painted.
+fn expect_to_match_rays(viewpoint: Viewpoint) -> List<Int?> {
+  (lens, cutting) = (viewpoint.camera(screen), viewpoint.visitor.slice)
+  her = figure.shapes(Vector(0, viewpoint.visitor.north, 0), viewpoint.pose, lens)
+  shapes = compose(viewpoint, [], screen).standing.filter(
+    drawn => drawn.opacity == 1.0 and drawn.paint is not :fade(_, _, _) and not her.has(drawn)
+  )
+  var hits = List<Int?>()
+  for pixel in grid {
+    top = shapes.last_where(drawn => outline.overlap(drawn.outline, [pixel]))
+    if top is not none { hits.push(first_hit(cutting, lens, pixel)) }
+    expect rays.near(pixel)
+      .any(nearby => is_of(top, first_hit(cutting, lens, nearby), cutting, lens))
+  }
+
+  hits
+}
+
 test "in both views, the top shape at a pixel is opaque, and is the solid that a ray meets first" {
   set_time_limit(120s)
   var solid_pixels = 0
   for seed in 0..60 {
-    viewpoint = anywhere(u32(seed), seed % 2 == 0)
-    (lens, cutting) = (viewpoint.camera(screen), viewpoint.visitor.slice)
-    her = figure.shapes(Vector(0, viewpoint.visitor.north, 0), viewpoint.pose, lens)
-    shapes = compose(viewpoint, [], screen).standing.filter(
-      drawn => drawn.opacity == 1.0 and drawn.paint is not :fade(_, _, _) and not her.has(drawn)
-    )
-    for pixel in grid {
-      top = shapes.last_where(drawn => outline.overlap(drawn.outline, [pixel]))
-      if top is not none { solid_pixels += 1 }
-      expect rays.near(pixel)
-        .any(nearby => is_of(top, first_hit(cutting, lens, nearby), cutting, lens))
-    }
+    solid_pixels += expect_to_match_rays(anywhere(u32(seed), seed % 2 == 0)).size
   }
 
   expect solid_pixels > 3000
+}
+
+// The slices that lie in the four sides of a solid's bounds, each both ways round, and `outside`
+// them by that many fine units. For a ball, those touch it in one point.
+fn slices_along(solid: Solid, outside: Int) -> List<Slice> {
+  box = solid.bounds()
+  (east, ana) =
+    (box.east.in_fine_units().widened(outside), box.ana.in_fine_units().widened(outside))
+  (fine_east, fine_ana) = (box.east.middle() * fine, box.ana.middle() * fine)
+  [
+    Slice { fine_east, fine_ana: ana.low },
+    Slice { fine_east, fine_ana: ana.high },
+    Slice { fine_east: east.low, fine_ana, turn: 90 * degree },
+    Slice { fine_east: east.high, fine_ana, turn: 90 * degree },
+  ].flat_map(cutting => [cutting, cutting.turned(180 * degree)])
+}
+
+test "every solid is drawn when her slice lies exactly in its side, and not when it's just outside" {
+  set_time_limit(180s)
+  (outside, is_through_eyes) = (each(0, 1), each(false, true))
+  for part in park.parts {
+    for cutting in slices_along(part.solid, outside) {
+      visitor = Visitor { slice: cutting, north: part.solid.bounds().north.low - 1000 }
+      viewpoint = Viewpoint { visitor, is_through_eyes }
+      lens = viewpoint.camera(screen)
+      owed = cutting.sections([part.solid]).flat_map(found => shape.of_section(found, gold, lens))
+      painted = on_screen(compose(viewpoint, [], screen, parts: [part]).standing, lens)
+      nothing = on_screen(compose(viewpoint, [], screen, parts: []).standing, lens)
+      expect on_screen(owed, lens).is_empty() == (outside > 0)
+      expect on_screen(owed, lens).all(pixels => painted.has(pixels))
+      expect painted.size == nothing.size + on_screen(owed, lens).size
+    }
+  }
+}
+
+test "a ray meets a wall whose face her slice lies in, and the picture has it there" {
+  set_time_limit(120s)
+  wall = park.verified.solids[0]
+  (cutting, is_through_eyes) = (slices_along(wall, 0)[each(0..8)], each(false, true))
+  viewpoint = Viewpoint { visitor: Visitor { slice: cutting }, is_through_eyes }
+  expect expect_to_match_rays(viewpoint).has(0)
+  expect_all_that_is_owed(viewpoint, [], screen)
 }
 
 // The shape is one of this solid's, or else there's neither.

@@ -207,3 +207,30 @@ test "from above, a bush that stops her is drawn even though her legs are in fro
   visitor = at_gate.walked([], -40, 0).turned(900).walked([], 840, 435)
   expect not obstacle_on_canvas(tab, Viewpoint { visitor }).is_empty()
 }
+
+// The Thin Court's walls reach exactly 130 cm toward ana.
+test "in the very face of a courtyard its walls show and stop her, and 1 cm past it they do neither" {
+  set_time_limit(180s)
+  (ana, north, words) = each((130, 224, "2.2 m north"), (131, 600, "6.0 m north"))
+  tab = enter_park()
+  quarter_turn(tab)
+  hold(tab, "right", 300ms)
+
+  // At this rate, she goes a centimeter in each frame.
+  tab.set_frame_rate(400)
+  hold(tab, "right", Duration.from_ms((ana - 120) * 5 / 2 + 1))
+  tab.set_frame_rate(10)
+  tab.press("r")
+  wait(2s)
+  hold(tab, "up", 1500ms)
+  visitor = at_gate.turned(900).walked([], ana, 0).turned(-900).walked(park.verified.solids, 0, 600)
+  expect visitor.north == north and position(tab) == "0.0 m east, {words}, 1.3 m ana"
+
+  viewpoint = Viewpoint { visitor }
+  for wall in 0..4 {
+    pixels = spotting.pixels_of([wall], viewpoint, full_size, viewpoint.camera(full_size).frame())
+    expect pixels.is_empty() == (ana > 130)
+  }
+
+  expect_to_show(tab, viewpoint)
+}
