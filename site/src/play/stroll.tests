@@ -181,3 +181,29 @@ test "four quarter turns restore the whole scene while she stands against someth
 
   expect scene.compose(strolling.viewpoint, [], screen) == before
 }
+
+test "a slanted walk slides along the front wall, to the west as to the east" {
+  across = each(-200, 200)
+  var strolling = Stroll()
+  strolling.walk_by(across, 400)
+  run(edit strolling, 2, each(10, 60))
+  end = at_gate.walked([], across, 224)
+  expect at_gate.walked(park.verified.solids, across, 400) == end
+  expect strolling.viewpoint.visitor == end
+}
+
+// From the middle of The Thin Court, she can go 244 cm each way.
+test "a click or a key slides her along each wall of a court, either way along it" {
+  (right, forward) = (each(-1, 1), each(-1, 1))
+  (across, north, end_across, end_north) = each((200, 600, 200, 244), (600, 200, 244, 200))
+  middle = Visitor { north: 550 }.turned(each(0, angle.half_turn))
+  var by_click = stroll_at(middle), by_key = stroll_at(middle)
+  by_click.walk_by(right * across, forward * north)
+  run(edit by_click, 2, 60)
+  expect by_click.viewpoint.visitor == middle.walked([], right * end_across, forward * end_north)
+
+  // With the key held, she slides on into the corner.
+  by_key.look_by(F64(right * across).atan2(F64(forward * north)))
+  run(edit by_key, 3, 60, controls: Controls { forward: 1 })
+  expect by_key.viewpoint.visitor == middle.walked([], right * 244, forward * 244)
+}

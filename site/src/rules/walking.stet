@@ -91,6 +91,10 @@ pub fn Footing.walk(self, sections: [Section], across: Int, north: Int) -> Footi
     result.faces_any(sections, across, north)
   }
 
+  // She slides: she falls short across only if something stopped a step across, and likewise north.
+  claim result.across == @across + across or @is_stopped_before(result, sections, across, 0)
+  claim result.north == @north + north or @is_stopped_before(result, sections, 0, north)
+
   // She doesn't end up in a section, and doesn't pass through a ring of them on the way.
   claim every reach in 0..=elbow_room {
     if @is_clear_of(sections, reach) { result.is_clear_of(sections, reach) }
@@ -119,6 +123,11 @@ pub fn Footing.walk(self, sections: [Section], across: Int, north: Int) -> Footi
       footing.faces_any(sections, across, north)
     }
 
+    invariant footing.across + across_left == @across + across
+      or @is_stopped_before(footing, sections, across, 0)
+    invariant footing.north + north_left == @north + north
+      or @is_stopped_before(footing, sections, 0, north)
+
     var next = copy footing
     if across_left != 0 and (across_left * north).abs() >= (north_left * across).abs() {
       next.across += across_left.sign()
@@ -140,6 +149,21 @@ spec fn Footing.faces_any(self, sections: [Section], across: Int, north: Int) ->
     if next.across == @across + across.sign() and next.north == @north + north.sign() {
       @loses_room_at(next, sections)
     }
+  }
+}
+
+// A section stops a step this way, somewhere in the rectangle between here and `end`.
+spec fn Footing.is_stopped_before(
+  self,
+  end: Footing,
+  sections: [Section],
+  across: Int,
+  north: Int,
+) -> Bool {
+  any other: Footing {
+    min(@across, end.across) <= other.across <= max(@across, end.across)
+      and min(@north, end.north) <= other.north <= max(@north, end.north)
+      and other.faces_any(sections, across, north)
   }
 }
 
