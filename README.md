@@ -37,7 +37,7 @@ Whatever stops her is drawn clear of the panels. Through her eyes it may be at h
 - Proved: a slanted walk slides along what it meets, whichever way she goes. It falls short across only if a section stops a step across, somewhere in the rectangle between its start and its end, and likewise north.
 - Proved: a walk that starts clear of the sections ends clear of them, stays in its slice, and doesn't cross a rectangle of walls.
 - Proved: each frame of a visit is a turn and then one such walk, among all of the park's solids. Nothing else moves her but a jump, and her spine is never inside a solid, however she got there.
-- Only tested: which steps the keys, a click and the guide ask for, and that the hedge holds her in.
+- Only tested: which steps the keys, a click and the guide ask for, and that the hedge holds her in. For that, every point of the ground within a step outside the grounds is checked to be in the hedge, on all six sides.
 - Only tested: that the picture shows those sections, from above and through her eyes. At sample places all over the park, its shapes are compared with the sections that stop her, and with rays cast through the four-dimensional solids, to a pixel and a half. Every solid is checked to leave a mark when a slice only grazes it, or lies exactly in one of its sides. The page's canvas is compared with those shapes in twenty views, at the middle of each shape and on a grid, away from edges.
 - Only tested: that what stops her shows, clear of the panels. She's walked into solids about 2,000 times in each view, head on and with a shoulder, in five windows from 360 by 570 to 1280 by 800. The plan is compared with where she can stand. A notice or a dialog may cover it while that's open.
 

@@ -1,7 +1,9 @@
+import random
 import ../rules/angle { Angle, fine, quarter_turn }
 import ../rules/route { Move }
 import ../rules/slice { Slice }
-import ../rules/visitor { at_gate }
+import ../rules/space { Hyperbox, Span }
+import ../rules/visitor { Visitor, at_gate }
 
 test "there's a prize in each of the five courts" { expect verified.prizes.size == 5 }
 
@@ -50,6 +52,65 @@ test "the hedge holds her in, whichever way her slice is turned" {
   expect grounds.extent.east.in_fine_units().has(walker.slice.fine_east)
   expect grounds.extent.ana.in_fine_units().has(walker.slice.fine_ana)
   expect grounds.extent.north.has(walker.north)
+}
+
+test "the far hedge stops her a long way toward ana" {
+  beside = at_gate.turned(quarter_turn).walked(verified.solids, 1400, 0)
+  expect beside.slice.fine_ana == 1400 * fine
+  expect beside.walked(verified.solids, 0, 7000).north == 6074
+}
+
+fn halves(span: Span) -> [Span; 2] {
+  [Span(span.low, span.middle()), Span(span.middle(), span.high)]
+}
+
+// A piece of this ground that no box stands on, or none if they cover all of it.
+fn gap_in(ground: Hyperbox, boxes: [Hyperbox]) -> Hyperbox? {
+  if boxes.any(box => box.covers(ground)) { return none }
+  longest = max(ground.east.length(), max(ground.north.length(), ground.ana.length()))
+  if longest <= 1 { return ground }
+  pieces = if ground.east.length() == longest {
+    halves(ground.east).map(east => Hyperbox { ..ground, east })
+  } else if ground.north.length() == longest {
+    halves(ground.north).map(north => Hyperbox { ..ground, north })
+  } else {
+    halves(ground.ana).map(ana => Hyperbox { ..ground, ana })
+  }
+
+  near = boxes.filter(box => box.meets(ground))
+  if gap_in(pieces[0], near) is some(gap) { gap } else { gap_in(pieces[1], near) }
+}
+
+fn edges(span: Span) -> [Span; 2] {
+  [Span(span.low - 1, span.low), Span(span.high, span.high + 1)]
+}
+
+// No step is longer than a centimeter, and it's proved that none ends inside a solid.
+test "every point of the ground within a step outside the grounds is in the hedge" {
+  (east, north, ana) = (grounds.extent.east, grounds.extent.north, grounds.extent.ana)
+  whole = Hyperbox {
+    east: east.widened(1),
+    north: north.widened(1),
+    up: Span(0, 0),
+    ana: ana.widened(1),
+  }
+
+  sides = edges(east).map(edge => Hyperbox { ..whole, east: edge })
+    + edges(north).map(edge => Hyperbox { ..whole, north: edge })
+    + edges(ana).map(edge => Hyperbox { ..whole, ana: edge })
+  boxes = verified.solids.filter_map(solid => if solid is :box(box) { box } else { none })
+  for side in sides { expect gap_in(side, boxes) is none }
+}
+
+test "from anywhere, at any angle, a walk across the whole park ends inside the hedge" (seed: u32) {
+  var dice = random.new(seed)
+  (east, ana) = (dice.below(4999) - 2499, dice.below(2999) - 1499)
+  slice = Slice { fine_east: east * fine, fine_ana: ana * fine }.turned(dice.below(3600))
+  start = Visitor { slice, north: dice.below(6999) - 899 }
+  (across, north) = [(7000, 0), (0, 7100), (7000, 7100)][dice.below(3)]
+  (right, forward) = (dice.below(2) * 2 - 1, dice.below(2) * 2 - 1)
+  hedge = grounds.hedge().map(part => part.solid)
+  expect grounds.surround(start.walked(hedge, right * across, forward * north))
 }
 
 test "every doorstep can be walked to from the gate, and is nearest to its own exhibit" {
