@@ -155,3 +155,25 @@ test "one damaged sketch doesn't cost her the others" {
   tab.press("b")
   expect before.size > 2 and captions(tab) == before
 }
+
+test "unsaved sketches are saved beside another tab's, even if that one took the last of the room" {
+  set_time_limit(120s)
+  (first, second) = (enter_park(), enter_park())
+  for (tab, court, is_full) in [
+    (first, "The Cup", true),
+    (second, "The Nest", false),
+    (first, "The Keyhole", true),
+    (first, "The Slant", false),
+  ] {
+    tab.set_storage_full(is_full)
+    tab.click("Go to {court}")
+    wait(200ms)
+  }
+
+  first.reload()
+  for name in ["The Cup", "The Nest", "The Keyhole", "The Slant"] {
+    open_page(first, name)
+    expect not captions(first).is_empty()
+    first.click("Close")
+  }
+}

@@ -15,6 +15,9 @@ live other_tabs = storage.watch(
   on.outside_change: if Storage.get(:local, storage_key) is not none { prizes.save_unsaved() },
 )
 
+// The stored book that her unsaved sketches were last joined with, which is slow for a large one.
+var joined_text: Text? = none
+
 pub live book = @saved.value
 pub live is_unsaved = @saved.has_failed
 
@@ -42,6 +45,9 @@ pub fn keep(seen: [Sketch]) {
 
 // After a failed save, a slot won't save over another tab's sketches, so this joins the two.
 fn save_with_stored() {
+  text = Storage.get(:local, storage_key)
+  if text == @joined_text { return }
+  @joined_text = text
   var joined = stored()
   for sketch in @book.sketches { joined.add(sketch) }
   @saved.set(joined)
