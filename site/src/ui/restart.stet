@@ -17,7 +17,8 @@ live other_tabs = storage.watch(count_key, on.outside_change: catch_up())
 var channel: BroadcastChannel? = none
 
 task listen {
-  opened = BroadcastChannel(count_key)
+  // A browser that blocks storage may refuse this too.
+  opened = BroadcastChannel(count_key) catch _ { return }
   @channel = opened
   loop {
     _ = await opened.next_message()
