@@ -26,7 +26,7 @@ A stored sketch may have been altered, so every jump is checked when it's made. 
 
 ## The rules that it keeps
 
-The rules use whole numbers: centimeters along the slice, and tenths of a degree. So a sliver that falls between two centimeters neither shows nor blocks her. The proofs are about calls that return, so they don't rule out an overflow or a loop that never ends. They take the direction of each turned slice as given, and a test checks all 3,600. The one about what a frame does supposes that the page's runtime keeps to it too. No proof covers picture/ or ui/.
+The rules use whole numbers: centimeters along the slice, and tenths of a degree. So a sliver that falls between two centimeters neither shows nor blocks her. The proofs are about calls that return, so they don't rule out an overflow or a loop that never ends. They take the direction of each turned slice as given, and a test checks all 3,600. Those about what a frame does and about starting over suppose that the page's runtime keeps to them too. No proof covers picture/, and only the one about starting over covers ui/.
 
 **What blocks her is exactly the geometry that she sees in the current slice.** She is 140 cm tall, keeps 25 cm from things, and has no thickness outside her slice. A turn or a jump can leave something nearer than that, and then she can't step closer to anything than she is to it. Even a single point of a ball blocks her, so a ball is never drawn less than 4 pixels wide. A prize is the one thing that's drawn standing and doesn't block her, since she takes it as she steps up to it.
 
@@ -45,7 +45,7 @@ Whatever stops her is drawn clear of the panels. Through her eyes it may be at h
 
 - Proved: four quarter turns, either way, give back the identical position and slice from any start. A turn comes to the same however it's divided, and a quarter turn that's asked for during another is added to it in full.
 - Proved: while she does nothing else, each frame brings a turn nearer to its end, and changes nothing about her or the camera but the angle of the slice.
-- Only tested: that the buttons ask for those turns, that frames keep coming, and that a turn takes no prize. In both views, the whole scene is compared before and after, and so is every pixel of a small canvas, and 80 of a full-sized one.
+- Only tested: that the buttons ask for those turns, that frames keep coming, and that a turn takes no prize. In both views, the whole scene is compared before and after, in the open and against an obstacle, and so is every pixel of a small canvas, and 80 of a full-sized one.
 
 **A prize is sealed in a room only when a route through the fourth direction has been verified.**
 
@@ -59,13 +59,13 @@ Whatever stops her is drawn clear of the panels. Through her eyes it may be at h
 
 - Proved: adding a sketch keeps it if its form is new for that exhibit, loses no other, and never leaves two alike. A sketch records just where she stood, and is listed under its own exhibit and no other.
 - Checked when the page reads it: a stored sketch that's damaged, or like an earlier one, is left out. A sketchbook with nothing that can be read is replaced by an empty one.
-- Only tested: working out a form, the 8 meters, deciding what's in sight, drawing the sketches, and saving. A form that lasts for less than a frame is never drawn or sketched, and an exhibit of which only a sliver shows may be missed. In 1,700 sample views, none is missed that fills a fiftieth of the screen.
+- Only tested: working out a form, the 8 meters, deciding what's in sight, drawing the sketches, and saving, which includes what had to wait for room. A form that lasts for less than a frame is never drawn or sketched, and an exhibit of which only a sliver shows may be missed. In 1,700 sample views, none is missed that fills a fiftieth of the screen.
 - Not prevented: if two tabs save within a few milliseconds of each other, one's new sketch or prize may be lost.
 
 **Starting over reaches every open tab.** It empties the sketchbook, puts the prizes back, and sends each tab to the gate at 0°. Any walk, turn or guide there ends, and whatever the tab hadn't saved is dropped. It works when the storage is full too.
 
-- Proved: a tab never sketches or takes a prize without first checking whether another has started over.
-- Only tested: that the check finds out, and what the tab then does. Two tabs are tried with each kind of movement and with the storage full or not, and so is a tab that slept through it.
+- Proved: the code that sketches and the code that takes a prize run only after a check of whether another tab has started over.
+- Only tested: that the check is fresh, that it finds out, and what the tab then does. Two tabs are tried with each kind of movement and with the storage full or not, and so is a tab that slept through it.
 - Not prevented: a tab that saves within a few milliseconds of another's starting over may keep what it saved.
 
 ## The code

@@ -45,6 +45,7 @@ pub fn save_unsaved() {
   @taken.set(Taken { courts: saved + @taken.value.courts.filter(name => not saved.has(name)) })
 }
 
+// Only `set` makes a slot let go of what it couldn't save.
 pub fn forget_unsaved() {
   if @taken.has_failed { @taken.set(stored()) } else { @taken.read_again() }
 }
