@@ -24,6 +24,24 @@ Sketches and prizes are kept in the browser, and each visit starts at the gate. 
 
 A stored sketch may have been altered, so every jump is checked when it's made. She stays put and is told why if it would land her in a solid, outside the hedge, or at 0° or 180° inside a courtyard with its prize still there in her slice. That last goes for a true sketch too. A sketch from a tilted slice does lead in, and nothing is meant to stop someone from forging one in their own storage.
 
+## A courtyard of your own
+
+**The plot.** "Build a courtyard" takes her to the doorstep of a plot whose middle is 49.5 m north of the gate. It's empty until she builds on it. No plant has any part within 6 m of that middle in all three of east, north and ana.
+
+**Building.** She names her courtyard, with 1 to 40 characters (Unicode code points), and can start from a copy of any of the five. She adds, changes and removes walls by dragging on three plans or by typing. There may be 24 walls, each 150 cm tall, and they may overlap. Each runs from and to a multiple of 10 cm, between −500 and 500, in east, north and ana, and none may be nearer than 80 cm to the middle in all three at once. An edit that breaks a rule is refused with the reason, and changes nothing. Undo takes back this tab's edits, until it's reloaded or another tab changes the courtyard.
+
+**Sealing.** A draft has no prize. "Seal it" checks that the walls, singly or together, cover the four sides of some rectangle around the middle, from 50 cm kata to 50 cm ana. She then starts from the doorstep at 0°, and has to step up to a pale stand-in for the prize. A jump, an edit in any tab or "Give up" ends the attempt, and "Seal it" starts it again. Any change to the walls makes a sealed courtyard a draft, even an undo. A new name doesn't.
+
+**An attempt is limited to 1 km of walking and 50,000 moves.** Distance across and distance north are added, and a move is one turn or one stretch of walking. Standing still costs nothing. Two minutes of movement always fit, since an attempt takes at most 200 frames a second. She's told if she passes the limit, and the attempt ends.
+
+**Its prize** is like the others, but isn't one of the five, and a built courtyard isn't sketched. Each sealing has a fresh prize. "Show me the way" follows the route that sealed it. Where one closed rectangle stands clear inside another, the rule for jumps goes by the outer one, as in The Nest.
+
+**Sharing.** "Copy link" gives a link that holds the name, the walls and the route. Opening it puts that courtyard on the plot in that tab alone, with its prize untaken, until "Back to my courtyard" or "Build a courtyard" brings back her own. A link that's damaged, breaks a rule, passes the limit or has a route that doesn't end by stepping up to the prize is refused with the reason, and the visit starts at the gate. One that's been altered and still keeps every rule is just another courtyard.
+
+**Keeping.** Her courtyard is kept in the browser, and its route is verified again whenever it's read. If that fails it opens as a draft, without any wall that breaks a rule. If the storage is full, the tab says so and holds on to the courtyard, which she can still seal and share. It's saved with her next edit, sketch or prize once there's room, unless another tab has changed it first: the latest change wins. Starting over keeps it, ends any attempt and puts its prize back.
+
+**In every tab,** she goes to the doorstep at 0° if a wall appears where her spine is, or a prize appears while she's within 5 m of the middle in all three directions.
+
 ## The rules that it keeps
 
 The rules use whole numbers: centimeters along the slice, and tenths of a degree. So a sliver that falls between two centimeters neither shows nor blocks her. The proofs are about calls that return, so they don't rule out an overflow or a loop that never ends. They take the direction of each turned slice as given, and a test checks all 3,600. Those about what a frame does and about starting over suppose that the page's runtime keeps to them too. No proof covers picture/, and only the one about starting over covers ui/.
