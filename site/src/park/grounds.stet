@@ -20,6 +20,17 @@ pub const paths: List<Hyperbox> = List.filled_by(
   row => flat(Span(-1800, 1800), Span.around(row * plot_size, 70), 80),
 ) + [-1, 1].map(side => flat(Span.around(side * plot_size / 2, 70), Span(0, 3 * plot_size), 80))
 
+// Visitors build on this one.
+pub const building_plot = Plot(0, 4)
+
+// No plant reaches into this.
+const clearing = Hyperbox {
+  east: Span.around(building_plot.east, 600),
+  north: Span.around(building_plot.north, 600),
+  up: extent.up,
+  ana: Span.around(0, 600),
+}
+
 const origin = Plot {}
 const hedge_thickness = 80
 const leaf_green = Color(0x3f9468)
@@ -78,7 +89,9 @@ pub fn plants(exhibits: [Exhibit]) -> List<Part> {
     room = Hyperbox { ..plant[0].solid.bounds(), up: extent.up }
     if taken.any(other => other.meets(room)) { continue }
     taken.push(room)
-    parts.append(plant)
+
+    // One that's cleared away still takes up its room, so that no other grows in its place.
+    if not room.meets(clearing) { parts.append(plant) }
   }
 
   parts

@@ -125,3 +125,19 @@ test "with a court at her elbow, she can walk along its side and past either cor
   north = each(600, -400)
   expect beside.walked(verified.solids, 0, north) == beside.walked([], 0, north)
 }
+
+test "the building plot is clear for 6 meters each way, and can be walked to" {
+  plot = grounds.building_plot
+  expect plot.north == 4950 and plot.doorstep() == Visitor { north: 4400 }
+  (reach, up) = (Span(-600, 600), Span(0, 1000))
+  near = Hyperbox { east: reach, north: Span(4350, 5550), up, ana: reach }
+  expect not verified.solids.any(solid => solid.bounds().meets(near))
+  expect route.follow(at_gate, verified.solids, plot.approach()) == plot.doorstep()
+}
+
+// These figures are from the park before it had the plot, less the 14 bushes and 8 trees there.
+test "everything else stands where it always has" {
+  boxes = verified.solids.map(solid => solid.bounds())
+  expect boxes.size == 732
+  expect boxes.sum(box => box.east.low + 3 * box.north.high + 7 * box.ana.low) == 5_319_446
+}

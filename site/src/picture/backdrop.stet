@@ -28,8 +28,8 @@ const markings: List<Marking> = [Marking { ground: extent, color: lawn }]
   + stripes(extent.east, 2).map(east => mown(Hyperbox { ..extent, east }))
   + stripes(extent.north, 2).map(north => mown(Hyperbox { ..extent, north }))
   + grounds.paths.map(ground => Marking { ground, color: gravel })
-  + park.exhibits.map(shown => Marking {
-    ground: grounds.plinth(shown.plot),
+  + (park.exhibits.map(shown => shown.plot) + [grounds.building_plot]).map(plot => Marking {
+    ground: grounds.plinth(plot),
     color: Color(0xd9cdb8),
   })
 
