@@ -36,7 +36,7 @@ A stored sketch may have been altered, so every jump is checked when it's made. 
 
 **Its prize** is like the others, but isn't one of the five, and a built courtyard isn't sketched. Each sealing has a fresh prize. "Show me the way" follows the route that sealed it. Where one closed rectangle stands clear inside another, the rule for jumps goes by the outer one, as in The Nest.
 
-**Sharing.** "Copy link" gives a link that holds the name, the walls and the route. Opening it puts that courtyard on the plot in that tab alone, with its prize untaken, until "Back to my courtyard" or "Build a courtyard" brings back her own. A link that's damaged, breaks a rule, passes the limit or has a route that doesn't end by stepping up to the prize is refused with the reason, and the visit starts at the gate. One that's been altered and still keeps every rule is just another courtyard.
+**Sharing.** "Copy link" gives a link that holds the name, the walls and the route. Opening it puts that courtyard on the plot in that tab alone, with its prize untaken, until "Back to my courtyard" or "Build a courtyard" brings back her own. A link that's damaged, breaks a rule, passes the limit or has a route in which no walk ends at the prize is refused with the reason, and the visit starts at the gate. One that's been altered and still keeps every rule is just another courtyard.
 
 **Keeping.** Her courtyard is kept in the browser, and its route is verified again whenever it's read. If that fails it opens as a draft, without any wall that breaks a rule. If the storage is full, the tab says so and holds on to the courtyard, which she can still seal and share. It's saved with her next edit, sketch or prize once there's room, unless another tab has changed it first: the latest change wins. Starting over keeps it, ends any attempt and puts its prize back.
 

@@ -16,16 +16,20 @@ pub data Court { exhibit: Exhibit, reach: Int, way_in: List<Leg> }
 pub const all: List<Court> = [thin_court(), cup(), keyhole(), nest(), slant()]
 
 const thickness = 30
-const height = Span(0, 150)
+pub const height = Span(0, 150)
 
 pub fn Court.prize(self) -> Prize {
   plot = @exhibit.plot
   to_wall = @reach - thickness / 2
   Prize {
-    jewel: Hyperball { east: plot.east, north: plot.north, up: 95, ana: 0, radius: 50 },
+    jewel: jewel_on(plot),
     room: Ring { across: Span.around(plot.east, to_wall), north: Span.around(plot.north, to_wall) },
     route: plot.approach() + @way_in.map(leg => leg.move),
   }
+}
+
+pub fn jewel_on(plot: Plot) -> Hyperball {
+  Hyperball { east: plot.east, north: plot.north, up: 95, ana: 0, radius: 50 }
 }
 
 fn Leg.new(move: Move, words: Str) -> Leg { Leg { move, words } }

@@ -31,5 +31,6 @@ fn begin(leg: Leg, edit strolling: Stroll) {
     :turn(amount) => strolling.turn_by(amount)
     :across(distance) => strolling.walk_by(distance, 0)
     :north(distance) => strolling.walk_by(0, distance)
+    :slant(across, north) => strolling.walk_by(across, north)
   }
 }

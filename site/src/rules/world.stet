@@ -9,6 +9,7 @@ import ./walking { Footing, Ring }
 part proofs/world
 
 // `room` runs through the middle of its walls in the home slice, and `route` starts at the gate.
+// A built courtyard's room may follow its walls' faces, and its route starts at its doorstep.
 pub data Prize { jewel: Hyperball, room: Ring, route: List<Move> }
   where -farthest <= room.across.low and room.across.high <= farthest
 

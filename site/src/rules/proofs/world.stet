@@ -15,9 +15,8 @@ proof fn flat_route_stays_out(park: World, prize: Prize, moves: [Move]) {
     flat_route_stays_out(park, prize, moves[..moves.size - 1])
     before = route.end_of(at_gate, park.solids, moves[..moves.size - 1])
 
-    // The last move is a walk of one kind or the other, or a turn that leaves the slice flat.
-    if last is :across(distance) { walk_stays_out(park, prize, before, distance, 0) }
-    if last is :north(distance) { walk_stays_out(park, prize, before, 0, distance) }
+    // The last move is a walk of some kind, or a turn that leaves the slice flat.
+    if last is not :turn(_) { walk_stays_out(park, prize, before, last.steps().0, last.steps().1) }
   }
 }
 

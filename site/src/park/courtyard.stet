@@ -1,0 +1,125 @@
+// A courtyard that a visitor has built, standing on its plot in the park.
+import ../rules/closure
+import ../rules/design { Design, Edit, Extent, Wall }
+import ../rules/route { Move }
+import ../rules/space { Hyperball, Hyperbox, Solid, Span }
+import ../rules/visitor { Visitor }
+import ../rules/walking { Ring }
+import ../rules/world { Prize }
+import ./color { Color, ana_rose, kata_blue }
+import ./courts { Court }
+import ./exhibit { Part }
+import ./grounds { building_plot }
+import ./park
+
+pub const doorstep = building_plot.doorstep()
+pub const jewel = courts.jewel_on(building_plot)
+
+// `room` is measured from the middle of the plot, and `route` starts at the doorstep.
+pub data Seal { room: Ring, route: List<Move> }
+
+pub type Refusal = not_closed | too_long | not_reached
+
+// `solids` are all that there are in the park while it stands. A draft has no seal.
+pub type Courtyard {
+  pub readonly design: Design,
+  pub readonly solids: List<Solid>,
+  pub readonly seal: Seal? = none,
+}
+  claim @solids == park.verified.solids + @design.walls.map(solid_of)
+
+  // It's sealed only if the walls that stand now are closed, and the route gets in past them.
+  claim if @seal is some(seal) {
+    closure.is_closed_by(seal.room, @design.walls)
+      and closure.is_in_bounds(seal.room)
+      and route.end_of(doorstep, @solids, seal.route).touches(:ball(jewel))
+  }
+
+pub fn Courtyard.new(take plans: Design) -> Courtyard {
+  claim result.design == old plans and result.seal is none
+
+  Courtyard { solids: park.verified.solids + plans.walls.map(solid_of), design: plans }
+}
+
+pub fn solid_of(wall: Wall) -> Solid {
+  :box(Hyperbox {
+    east: wall.extent.east.shifted(building_plot.east),
+    north: wall.extent.north.shifted(building_plot.north),
+    up: courts.height,
+    ana: wall.extent.ana,
+  })
+}
+
+// Any change to the walls makes it a draft, and a new name doesn't.
+pub fn Courtyard.redesigned(self, take plans: Design) -> Courtyard {
+  claim result.design == old plans
+  claim result.seal == if result.design.walls == @design.walls { @seal } else { none }
+
+  if plans.walls == @design.walls { Courtyard { ..self, design: plans } } else { Courtyard(plans) }
+}
+
+pub fn Courtyard.is_closed(self) -> Bool { closure.room_among(@design.walls) is not none }
+
+// This is the only way for a built courtyard to get a prize. It walks the route first, and keeps as
+// much as it takes to get there.
+pub fn Courtyard.sealed_by(self, moves: [Move]) -> Courtyard {
+  claim if succeeds { result.design == @design and result.seal is not none }
+
+  room = closure.room_among(@design.walls) else fail Refusal.not_closed
+  if route.is_too_long(moves) { fail Refusal.too_long }
+
+  var walker = doorstep
+  for index, move in moves {
+    next = route.after_move(walker, @solids, move)
+
+    // Only a step takes a prize.
+    if move is not :turn(_) and next != walker and next.touches(:ball(jewel)) {
+      return Courtyard { ..self, seal: Seal { room, route: moves[..index + 1] } }
+    }
+
+    walker = next
+  }
+
+  fail Refusal.not_reached
+}
+
+// A prize's room is made of whole squares of ground, each known by its west side.
+pub fn Courtyard.prize(self) -> Prize? {
+  seal = try @seal
+  across = Span(seal.room.across.low, seal.room.across.high - 1).shifted(building_plot.east)
+  room = Ring { across, north: seal.room.north.shifted(building_plot.north) }
+  Prize { jewel, room, route: seal.route }
+}
+
+// They belong to no exhibit, and so aren't sketched.
+pub fn Courtyard.parts(self) -> List<Part> {
+  @design.walls.map(wall => Part { solid: solid_of(wall), color: color_of(wall.extent) })
+}
+
+// As in the five courtyards, a wall that faces ana or kata has that side's color.
+pub fn color_of(extent: Extent) -> Color {
+  if extent.ana.length() >= min(extent.east.length(), extent.north.length()) {
+    return Color(0xf3dcb4)
+  }
+
+  if extent.ana.middle() >= 0 { ana_rose } else { kata_blue }
+}
+
+pub fn copy_of(court: Court) -> Edit {
+  plot = court.exhibit.plot
+  :start_from(court.exhibit.solids().map(solid => {
+    box = solid.bounds()
+    Extent {
+      east: box.east.shifted(-plot.east),
+      north: box.north.shifted(-plot.north),
+      ana: box.ana,
+    }
+  }))
+}
+
+// She's within the plot's five meters in all three directions.
+pub fn has_on_plot(walker: Visitor) -> Bool {
+  Span.around(building_plot.east, design.plot_reach).in_fine_units().has(walker.slice.fine_east)
+    and Span.around(building_plot.north, design.plot_reach).has(walker.north)
+    and Span.around(0, design.plot_reach).in_fine_units().has(walker.slice.fine_ana)
+}
