@@ -32,7 +32,7 @@ A stored sketch may have been altered, so every jump is checked when it's made. 
 
 **Sealing.** A draft has no prize. "Seal it" checks that the walls, singly or together, cover the four sides of some rectangle around the middle, from 50 cm kata to 50 cm ana. She then starts from the doorstep at 0°, and has to step up to a pale stand-in for the prize. A jump, an edit in any tab or "Give up" ends the attempt, and "Seal it" starts it again. Any change to the walls makes a sealed courtyard a draft, even an undo. A new name doesn't.
 
-**An attempt is limited to 1 km of walking and 50,000 moves.** Distance across and distance north are added, and a move is one turn or one stretch of walking. Standing still costs nothing. Two minutes of movement always fit, since an attempt takes at most 200 frames a second. She's told if she passes the limit, and the attempt ends.
+**An attempt is limited to 1 km of walking and 25,000 moves.** Distance across and distance north are added, and a move is one turn or one stretch of walking. Standing still costs nothing. Two minutes of movement always fit, since an attempt takes at most 100 frames a second. She's told if she passes the limit, and the attempt ends.
 
 **Its prize** is like the others, but isn't one of the five, and a built courtyard isn't sketched. Each sealing has a fresh prize. "Show me the way" follows the route that sealed it. Where one closed rectangle stands clear inside another, the rule for jumps goes by the outer one, as in The Nest.
 

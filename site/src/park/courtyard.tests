@@ -75,12 +75,12 @@ test "a route is verified against the rest of the park too" {
   expect refusal(thin_court(), through + way_round) == :not_reached
 }
 
-test "a route may have 1 km of walking and 50,000 moves, and no more" {
+test "a route may have 1 km of walking and 25,000 moves, and no more" {
   set_time_limit(120s)
   extra = each(0, 1)
   pacing = List.filled_by(494, move => Move.north(if move % 2 == 0 { -200 } else { 200 }))
   far = pacing + [:slant(-40, -40), :slant(40, 40 + extra)] + way_round
-  many = List.filled(49_996 + extra, Move.turn(0)) + way_round
+  many = List.filled(24_996 + extra, Move.turn(0)) + way_round
   for moves in [far, many] {
     expect refusal(thin_court(), moves) == if extra == 0 { none } else { :too_long }
   }

@@ -141,3 +141,21 @@ test "everything else stands where it always has" {
   expect boxes.size == 732
   expect boxes.sum(box => box.east.low + 3 * box.north.high + 7 * box.ana.low) == 5_319_446
 }
+
+test "a walk that cuts only the solids near it ends where one among all the sections does" {
+  set_time_limit(120s)
+  var dice = random.new(1), stopped = 0
+  for solid in verified.solids {
+    box = solid.bounds()
+    (fine_east, fine_ana) = (box.east.low * fine - dice.below(30_000), box.ana.middle() * fine)
+    slice = Slice { fine_east, fine_ana }.turned(dice.below(3600))
+    start = Visitor { slice, north: box.north.low + dice.below(box.north.length()) }
+    (across, north) = (dice.below(161) - 80, dice.below(161) - 80)
+    end = start.footing().walk(slice.sections(verified.solids), across, north)
+    expect start.walked(verified.solids, across, north)
+      == Visitor { slice: slice.shifted(end.across), north: end.north }
+    if end.across != across { stopped += 1 }
+  }
+
+  expect stopped > 50
+}

@@ -6,7 +6,7 @@ import ./visitor { Visitor }
 pub type Move = turn(Int) | across(Int) | north(Int) | slant(across: Int, north: Int)
 
 // The limit on a route that a visitor makes, which keeps it quick to verify.
-pub const most_moves = 50_000
+pub const most_moves = 25_000
 pub const most_centimeters = 100_000
 
 pub fn Move.walk(across: Int, north: Int) -> Move {

@@ -59,6 +59,19 @@ pub fn Solid.bounds(self) -> Hyperbox {
   }
 }
 
+// It's false only if they have no point in common.
+pub fn Solid.may_meet(self, region: Hyperbox) -> Bool {
+  match self {
+    :box(box) => box.north.meets(region.north) and box.meets(region)
+    :ball(ball) => {
+      reach = ball.radius.abs()
+      region.north.low - reach <= ball.north <= region.north.high + reach
+        and region.east.low - reach <= ball.east <= region.east.high + reach
+        and region.ana.low - reach <= ball.ana <= region.ana.high + reach
+    }
+  }
+}
+
 // This is what it means to be in a solid. The claims about slices and walking all rest on it.
 pub spec fn Solid.has(self, point: Point) -> Bool {
   match self {

@@ -2,7 +2,7 @@
 import ./angle { fine, quarter_turn }
 import ./section { Spot }
 import ./slice { Slice }
-import ./space { Point, Solid }
+import ./space { Hyperbox, Point, Solid, Span }
 import ./walking { Footing, Ring, body_height, elbow_room }
 
 pub data Visitor { slice: Slice = Slice {}, north: Int = 0 }
@@ -80,15 +80,28 @@ pub fn Visitor.walked(self, solids: [Solid], across: Int, north: Int) -> Visitor
     if not @is_in_any(solids) and ring.is_walled_by(seen) { ring.has(end) == ring.has(@footing()) }
   }
 
-  sections = @slice.sections(solids)
-  prove if not @is_in_any(solids) { @footing().is_clear_of(sections, 0) }
+  // A route may have thousands of short walks, so each cuts only the solids that it could meet.
+  around = @surroundings(across, north)
+  sections = @slice.sections(solids.filter(solid => solid.may_meet(around)))
+  prove if not @is_in_any(solids) { @footing().is_clear_of(seen, 0) }
   footing = @footing().walk(sections, across, north)
   prove every up in 0..=body_height {
     spot = Spot { across: footing.across, north: footing.north, up }
-    @is_in_any(solids) or not any found in sections { found.has(spot) }
+    @is_in_any(solids) or not any found in seen { found.has(spot) }
   }
 
   Visitor { slice: @slice.shifted(footing.across), north: footing.north }
+}
+
+// A box that holds all that she could touch on this walk, whichever way her slice is turned.
+fn Visitor.surroundings(self, across: Int, north: Int) -> Hyperbox {
+  reach = across.abs() + elbow_room + 1
+  Hyperbox {
+    east: Span.around(@slice.fine_east.floor_div(fine), reach),
+    north: Span.around(@north, north.abs() + elbow_room),
+    up: Span(0, body_height),
+    ana: Span.around(@slice.fine_ana.floor_div(fine), reach),
+  }
 }
 
 // Whether the part of a solid that's in her slice comes within `reach` of her spine.

@@ -54,7 +54,8 @@ pub fn Footing.touches(self, section: Section, reach: Int = elbow_room) -> Bool 
 fn Footing.fits_among(self, sections: [Section], reach: Int) -> Bool {
   claim result == @is_clear_of(sections, reach)
 
-  not sections.any(section => @touches(section, reach: reach))
+  body = @column(reach)
+  not sections.any(section => section.touches(body))
 }
 
 // A step is refused if it would bring her body against a section. A turn of the slice can leave one
@@ -66,12 +67,16 @@ fn Footing.step_to(self, next: Footing, sections: [Section]) -> Footing {
     if @is_clear_of(sections, reach) { result.is_clear_of(sections, reach) }
   }
 
-  for reach in reverse 0..=elbow_room {
-    if next.fits_among(sections, reach) { return next }
-    if @fits_among(sections, reach) { return self }
+  if next.fits_among(sections, elbow_room) { return next }
+
+  // This finds the most room that she has here, which is -1 if she has none.
+  var room = -1, too_much = elbow_room + 1
+  while room + 1 < too_much {
+    reach = (room + too_much) / 2
+    if @fits_among(sections, reach) { room = reach } else { too_much = reach }
   }
 
-  next
+  if room < 0 or next.fits_among(sections, room) { next } else { self }
 }
 
 // Walks in a straight line, a centimeter at a time so that no wall is thin enough to be jumped.
