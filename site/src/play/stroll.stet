@@ -1,11 +1,13 @@
 // Spreads the visitor's walks and turns over time.
 import math { tau }
+import ../park/courtyard { Courtyard, doorstep }
 import ../park/grounds
 import ../park/park
 import ../picture/figure { Pose }
 import ../picture/scene { Viewpoint }
 import ../picture/vector { Vector }
 import ../rules/angle { Angle, degree }
+import ../rules/design
 import ../rules/visitor { Visitor, at_gate }
 import ../rules/world { Prize }
 
@@ -23,6 +25,9 @@ const look_radians = 1.6
 pub type Stroll {
   pub readonly viewpoint: Viewpoint,
 
+  // What stands on the building plot.
+  pub readonly built: Courtyard,
+
   // What she has been asked to do, and hasn't done yet.
   turn_left: Int = 0,
   across_left: Int = 0,
@@ -32,11 +37,11 @@ pub type Stroll {
   spare_degrees: F64 = 0.0,
   spare_walk: Vector = Vector {},
 }
-  // However she got where she is, she isn't inside anything.
-  claim not @viewpoint.visitor.is_in_any(park.verified.solids)
+  // However she got where she is, and whatever has been built since, she isn't inside anything.
+  claim not @viewpoint.visitor.is_in_any(@built.solids)
 
   // Only steps and jumps move her.
-  claim every method except [advance, take_steps, go_to] {
+  claim every method except [advance, take_steps, go_to, put_up] {
     @viewpoint.visitor.stands_with(old @viewpoint.visitor)
   }
 
@@ -54,25 +59,45 @@ pub type Refusal = nowhere_to_stand | sealed_room
 pub fn Stroll.new() -> Stroll {
   claim every prize in park.verified.prizes { prize.shuts_out(result.viewpoint.visitor) }
 
-  if not at_gate.can_stand_among(park.verified.solids) { panic("the gate is blocked") }
-  Stroll { viewpoint: Viewpoint { visitor: at_gate } }
+  built = Courtyard(design.blank)
+  if not at_gate.can_stand_among(built.solids) { panic("the gate is blocked") }
+  Stroll { viewpoint: Viewpoint { visitor: at_gate }, built }
 }
 
 // Jumps to a place, which may have come from the browser's storage and so isn't trusted.
 pub fn Stroll.go_to(edit self, place: Visitor, prizes_left: [Prize]) {
-  spec has_room = grounds.surround(place) and not place.is_in_any(park.verified.solids)
+  spec has_room = grounds.surround(place) and not place.is_in_any(old @built.solids)
   spec keeps_seals = not place.slice.is_flat()
     or every prize in prizes_left { prize.shuts_out(place) }
   claim succeeds == (has_room and keeps_seals)
   claim if fails { identical(self, old self) } else { @viewpoint.visitor == place }
 
-  if not grounds.surround(place) or not place.can_stand_among(park.verified.solids) {
+  if not grounds.surround(place) or not place.can_stand_among(@built.solids) {
     fail Refusal.nowhere_to_stand
   }
 
   if prizes_left.any(prize => prize.shuts_in(place)) { fail Refusal.sealed_room }
   is_through_eyes = @viewpoint.is_through_eyes
-  self = Stroll { viewpoint: Viewpoint { visitor: place, is_through_eyes } }
+  self = Stroll { viewpoint: Viewpoint { visitor: place, is_through_eyes }, built: @built }
+}
+
+// Puts a courtyard on the plot. Returns true if she had to go to the doorstep.
+pub fn Stroll.put_up(edit self, take next: Courtyard, has_new_prize: Bool) -> Bool {
+  spec start = old @viewpoint.visitor
+  claim @built == old next
+  claim result
+    == (start.is_in_any(@built.solids) or (has_new_prize and courtyard.has_on_plot(start)))
+  claim @viewpoint.visitor == if result { doorstep } else { start }
+
+  here = @viewpoint.visitor
+  must_move =
+    not here.can_stand_among(next.solids) or (has_new_prize and courtyard.has_on_plot(here))
+  if must_move {
+    @go_to(doorstep, park.verified.prizes) catch _ { panic("nothing can be built on the doorstep") }
+  }
+
+  @built = next
+  must_move
 }
 
 pub fn Stroll.is_moving(self) -> Bool {
@@ -116,7 +141,7 @@ pub fn Stroll.advance(edit self, seconds: F64, controls: Controls) {
   spec start = old @viewpoint
   claim any Stroll.take_steps(across: across, north: north) returned _ {
     after_turn = start.visitor.at_angle_of(@viewpoint.visitor)
-    @viewpoint.visitor == after_turn.walked(park.verified.solids, across, north)
+    @viewpoint.visitor == after_turn.walked(@built.solids, across, north)
   }
 
   // Left alone, a turn comes nearer to its end, and nothing in the view changes but the angle.
@@ -181,10 +206,10 @@ fn Stroll.keep_walking(edit self, distance: F64) -> (Int, Int) {
 }
 
 fn Stroll.take_steps(edit self, across: Int, north: Int) {
-  claim @viewpoint.visitor == (old @viewpoint.visitor).walked(park.verified.solids, across, north)
+  claim @viewpoint.visitor == (old @viewpoint.visitor).walked(@built.solids, across, north)
 
   before = @viewpoint.visitor
-  @viewpoint.visitor = before.walked(park.verified.solids, across, north)
+  @viewpoint.visitor = before.walked(@built.solids, across, north)
   prove every prize in park.verified.prizes {
     if prize.shuts_out(before) { prize.shuts_out(@viewpoint.visitor) }
   } by {

@@ -1,9 +1,12 @@
 import math { pi }
 import random
+import ../park/courtyard { thin_court, way_round }
 import ../picture/camera { Screen }
 import ../rules/angle { fine, quarter_turn }
+import ../rules/design { Extent }
 import ../rules/route
 import ../rules/slice { Slice }
+import ../rules/space { Span }
 
 fn stroll_at(place: Visitor) -> Stroll {
   var strolling = Stroll()
@@ -206,4 +209,55 @@ test "a click or a key slides her along each wall of a court, either way along i
   by_key.look_by(F64(right * across).atan2(F64(forward * north)))
   run(edit by_key, 3, 60, controls: Controls { forward: 1 })
   expect by_key.viewpoint.visitor == middle.walked([], right * 244, forward * 244)
+}
+
+fn on_doorstep_of(built: Courtyard) -> Stroll {
+  var strolling = stroll_at(doorstep)
+  _ = strolling.put_up(built, false)
+  strolling
+}
+
+test "a built wall stops her for as long as it stands" {
+  var strolling = on_doorstep_of(thin_court())
+  run(edit strolling, 1, 10, controls: Controls { forward: 1 })
+  expect strolling.viewpoint.visitor == Visitor { north: 4624 }
+  expect not strolling.put_up(thin_court(edits: [:remove(0)]), false)
+  run(edit strolling, 1, 10, controls: Controls { forward: 1 })
+  expect strolling.viewpoint.visitor == Visitor { north: 5024 }
+}
+
+test "a wall that appears where she stands, even with its very face, sends her to the doorstep" {
+  (north, is_in_it) = each((4499, false), (4500, true), (4520, true), (4550, true), (4551, false))
+  wall = Extent { east: Span(-100, 100), north: Span(-450, -400), ana: Span(-100, 100) }
+  place = Visitor { north }.turned(300)
+  var strolling = stroll_at(place)
+  expect strolling.put_up(thin_court(edits: [:add(wall)]), false) == is_in_it
+  expect strolling.viewpoint.visitor == if is_in_it { doorstep } else { place }
+}
+
+test "a prize that appears sends her to the doorstep from within 5 meters, and not from farther" {
+  (east, north, ana) = each((1, 0, 0), (0, 1, 0), (0, 0, 1), (1, 1, 1))
+  (sign, reach) = (each(-1, 1), each(500, 501))
+  slice = Slice { fine_east: sign * east * reach * fine, fine_ana: sign * ana * reach * fine }
+  place = Visitor { slice, north: 4950 + sign * north * reach }.turned(450)
+  var strolling = stroll_at(place)
+  sealed = thin_court().sealed_by(way_round)
+  expect not strolling.put_up(sealed, false)
+  expect strolling.put_up(sealed, true) == (reach == 500)
+  expect strolling.viewpoint.visitor == if reach == 500 { doorstep } else { place }
+}
+
+test "she can't jump into a built wall, or in with its prize in a flat slice" {
+  (north, turn, refusal): (Int, Int, Refusal?) = each(
+    (4660, 0, some(Refusal.nowhere_to_stand)),
+    (4800, 0, some(Refusal.sealed_room)),
+    (4800, 1800, some(Refusal.sealed_room)),
+    (4800, 900, none),
+    (4600, 0, none),
+  )
+  sealed = thin_court().sealed_by(way_round)
+  prize = sealed.prize() else panic("it's sealed")
+  var strolling = on_doorstep_of(sealed), found: Refusal? = none
+  strolling.go_to(Visitor { north }.turned(turn), [prize]) catch reason { found = reason }
+  expect found == refusal
 }
