@@ -1,3 +1,4 @@
+import random
 import ../rules/angle { fine, half_turn, quarter_turn }
 
 pub const way_round: List<Move> = [:turn(quarter_turn), :across(240), :north(560), :across(-240)]
@@ -14,6 +15,24 @@ pub fn thin_court(edits: [Edit] = []) -> Courtyard {
   var plans = design.blank.edited(copy_of(courts.all[0]))
   for chosen in edits { plans = plans.edited(chosen) }
   Courtyard(plans)
+}
+
+// It has 24 walls, each thin in one direction, which cross and share faces.
+pub fn jumble(edit dice: random.Rng) -> Courtyard {
+  var plans = design.blank
+  while plans.walls.size < 24 {
+    thin = dice.below(3)
+    (east, north) = (any_span(thin == 0, edit dice), any_span(thin == 1, edit dice))
+    extent = Extent { east, north, ana: any_span(thin == 2, edit dice) }
+    plans = plans.edited(:add(extent)) catch _ { continue }
+  }
+
+  Courtyard(plans)
+}
+
+fn any_span(is_thin: Bool, edit dice: random.Rng) -> Span {
+  low = dice.below(20) * 50 - 500
+  Span(low, low + if is_thin { [10, 30, 50][dice.below(3)] } else { 200 + dice.below(16) * 50 })
 }
 
 fn refusal(draft: Courtyard, moves: [Move]) -> Refusal? {

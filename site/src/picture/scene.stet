@@ -13,6 +13,7 @@ import ./figure { Pose }
 import ./obstacle { Obstacle }
 import ./order { Body }
 import ./outline { Pixel }
+import ./pieces
 import ./shape { Shape }
 import ./vector { Vector }
 
@@ -35,6 +36,7 @@ pub data Scene {
 }
 
 const gold = Color(0xffbf1f)
+const pale_gold = Color(0xfff6dc)
 const eye_height = 125
 
 pub fn Viewpoint.camera(self, screen: Screen) -> Camera {
@@ -47,19 +49,21 @@ pub fn Viewpoint.camera(self, screen: Screen) -> Camera {
   Camera(ahead, @bearing, 0.48, screen, focal_length).backed_off(2400.0)
 }
 
-// `jewels` are the prizes that she hasn't taken yet.
+// `jewels` are the prizes that she hasn't taken yet, and `built` are the walls on the building plot.
 pub fn compose(
   viewpoint: Viewpoint,
   jewels: [Hyperball],
   screen: Screen,
   parts: [Part] = park.parts,
+  built: [Part] = [],
+  stand_in: Hyperball? = none,
 ) -> Scene {
   (lens, slice) = (viewpoint.camera(screen), viewpoint.visitor.slice)
   var ground = backdrop.ground(slice, lens) + backdrop.hinge(lens)
   var shadows = List<List<Pixel>>(), bodies = List<Body>(), ghost = List<Shape>()
   var obstacles = List<Obstacle>()
-  for part in parts {
-    found = slice.cut(part.solid) else continue
+  cut_parts = parts.filter_map(part => (part, try slice.cut(part.solid)))
+  for (part, found) in cut_parts + pieces.of(built, slice) {
     obstacles.push(Obstacle { section: found, color: part.color })
     shadows.push(shape.shadow_of(found, lens))
     shapes = shape.of_section(found, in_haze(part.color, found, viewpoint.visitor), lens)
@@ -70,6 +74,11 @@ pub fn compose(
     found = slice.cut(:ball(jewel)) else continue
     shadows.push(shape.shadow_of(found, lens))
     bodies.push(Body(found, shape.halo(found, gold, lens) + shape.of_section(found, gold, lens)))
+  }
+
+  if stand_in is some(ball) and slice.cut(:ball(ball)) is some(found) {
+    shadows.push(shape.shadow_of(found, lens))
+    bodies.push(Body(found, shape.of_section(found, pale_gold, lens)))
   }
 
   if not viewpoint.is_through_eyes {

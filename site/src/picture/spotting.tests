@@ -1,6 +1,7 @@
 // Finds where the picture shows some of the park's parts, however it draws them, by seeing what
 // changes when they're given another color.
 import ../park/color { Color }
+import ../park/exhibit { Part }
 import ../park/park
 import ./camera { Screen }
 import ./outline { Frame, Pixel }
@@ -22,13 +23,14 @@ fn is_solid(drawn: Shape) -> Bool {
 }
 
 // Some pixels of `area` at which these parts are drawn, with nothing else over them or right beside
-// them. The parts are given by their positions in `park.parts`.
-pub fn pixels_of(chosen: [Int], viewpoint: Viewpoint, screen: Screen, area: Frame) -> List<Pixel> {
-  var marked_parts = park.parts
-  for index in chosen { marked_parts[index].color = Color(0xff00ff) }
+// them. The parts are given by their positions in `park.parts + built`.
+pub fn pixels_of(chosen: [Int], viewpoint: Viewpoint, screen: Screen, area: Frame, built: [Part] = []) -> List<Pixel> {
+  var all = park.parts + built
+  for index in chosen { all[index].color = Color(0xff00ff) }
   jewels = park.verified.prizes.map(prize => prize.jewel)
-  plain = painted(scene.compose(viewpoint, jewels, screen))
-  marked = painted(scene.compose(viewpoint, jewels, screen, parts: marked_parts))
+  plain = painted(scene.compose(viewpoint, jewels, screen, built: built))
+  (fixed, movable) = (all[..park.parts.size], all[park.parts.size..])
+  marked = painted(scene.compose(viewpoint, jewels, screen, parts: fixed, built: movable))
 
   var pixels = List<Pixel>(), nearer = List<Shape>()
   for index, drawn in reverse plain {

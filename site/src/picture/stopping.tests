@@ -3,6 +3,7 @@ import math { tau }
 import random
 import test_tabs { BoundingBox, css }
 import ../helpers { canvas, enter_park }
+import ../park/courtyard { jumble }
 import ../park/grounds
 import ../park/park
 import ../rules/angle { fine }
@@ -55,10 +56,13 @@ test "those are the page's layouts" with test_tabs {
 }
 
 // For each step forward that's refused, across or north, the parts that are in its way.
-fn obstacles(visitor: Visitor, bearing: F64) -> List<List<Int>> {
+fn obstacles(
+  visitor: Visitor,
+  bearing: F64,
+  solids: [Solid] = park.verified.solids,
+) -> List<List<Int>> {
   way = Vector.toward(bearing) * 100.0
   (across, north) = (way.across.to_int_clamped().sign(), way.north.to_int_clamped().sign())
-  solids = park.verified.solids
   numbers = List.filled_by(solids.size, index => index)
   near = numbers.filter(index => visitor.touches(solids[index], reach: elbow_room + 1))
   var room = elbow_room
@@ -142,6 +146,27 @@ test "through her eyes, whatever stops her is drawn clear of the panels" {
 test "from above, whatever stops her is drawn clear of the panels" {
   set_time_limit(180s)
   expect expect_obstacles_to_show(2, 3000, false) > 1500
+}
+
+test "in both views, a built wall that stops her is drawn clear of the panels" {
+  set_time_limit(180s)
+  var dice = random.new(4), stops = 0
+  for number in 0..1000 {
+    built = jumble(edit dice)
+    (wall, bearing) = (built.parts()[dice.below(24)].solid, dice.float() * tau)
+    visitor = bump_into(wall, bearing, edit dice) else continue
+    if not visitor.can_stand_among(built.solids) { continue }
+    viewpoint = Viewpoint { visitor, bearing, is_through_eyes: number % 3 == 0 }
+    chosen = layouts[dice.below(layouts.size)]
+    for parts in obstacles(visitor, bearing, solids: built.solids) {
+      shown =
+        spotting.pixels_of(parts, viewpoint, chosen.screen, chosen.clear, built: built.parts())
+      expect not shown.is_empty()
+      stops += 1
+    }
+  }
+
+  expect stops > 500
 }
 
 // A longer search found these.
