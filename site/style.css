@@ -67,6 +67,7 @@
 
 .title { top: 1rem; left: 1rem; padding-block: 0.7rem }
 .title h1 { margin: 0 0 0.4rem; font-size: 1.5rem; color: var(--ink) }
+.title .build { margin-top: 0.5rem }
 .tools { top: 1rem; right: 1rem; display: flex; gap: 0.15rem; padding: 0.35rem }
 
 .prizes { display: flex; align-items: center; gap: 0.3rem }
@@ -104,6 +105,45 @@
 .plaque footer { display: flex; flex-wrap: wrap; align-items: center; gap: 0.5rem; margin-top: 0.25rem }
 
 .toasts { --toasts-inset: 5rem 1rem auto auto }
+
+/* Building */
+
+.given-name { white-space: pre-wrap; overflow-wrap: anywhere }
+
+.workshop {
+  left: 1rem;
+  bottom: 1rem;
+  display: grid;
+  grid-template-columns: minmax(0, 1fr);
+  align-content: start;
+  gap: 0.6rem;
+  width: 22rem;
+  height: calc(100% - 11rem);
+  padding-top: 0;
+  overflow-y: auto;
+  font-size: 0.85rem;
+  outline: none;
+}
+
+.workshop header {
+  position: sticky;
+  top: 0;
+  z-index: 1;
+  display: flex;
+  align-items: center;
+  gap: 0.4rem;
+  padding-block: 0.6rem;
+  border-bottom: 1px solid #e6dbc4;
+  background: var(--paper);
+}
+
+.workshop h2 { flex: 1 }
+.workshop form { display: grid; gap: 0.5rem; margin: 0 }
+.workshop :is(input, select) { width: 100%; min-width: 0 }
+.workshop .name { display: flex; align-items: center; gap: 0.6rem }
+.copies, .wall-buttons { display: flex; flex-wrap: wrap; align-items: center; gap: 0.3rem }
+.wall-buttons button { flex: 1; padding-inline: 0.5rem; white-space: nowrap }
+.spans { display: grid; grid-template-columns: auto 1fr auto 1fr auto; align-items: center; gap: 0.3rem 0.5rem }
 
 /* The sketchbook */
 
@@ -228,11 +268,14 @@ strong.kata { color: var(--kata) }
   #park { grid-area: stage }
   .hints { grid-area: stage; inset: auto 0.5rem 0.5rem; font-size: 0.7rem; padding-block: 0.2rem }
 
-  .title { grid-area: title; padding-right: 0 }
-  .title h1 { margin-bottom: 0.2rem; font-size: 1.1rem; white-space: nowrap }
+  .title { grid-area: title; display: grid; grid-template-columns: minmax(0, 10.4rem) auto; justify-content: start; padding-right: 0 }
+  .prizes { gap: 0.15rem; padding-right: 0.15rem }
+  .prizes button { flex: 0 1 1.8rem; min-width: 0; height: auto; aspect-ratio: 1 }
+  .title .build { width: 1.8rem; height: 1.8rem; min-height: 0; margin: 0; padding: 0 }
+  .title h1 { grid-column: 1 / -1; min-width: 0; margin-bottom: 0.2rem; font-size: 1.1rem; white-space: nowrap }
   .tools { grid-area: tools; align-items: center; gap: 0; padding-inline: 0 0.25rem }
   .tools button { width: auto; min-width: 0; padding-inline: 0.5rem }
-  .tools .word, .prizes p, .legend { position: absolute; width: 1px; height: 1px; overflow: hidden; opacity: 0 }
+  .word, .prizes p, .legend { position: absolute; width: 1px; height: 1px; overflow: hidden; opacity: 0 }
 
   .turner { grid-area: turner; grid-template-columns: 7.5rem minmax(0, 1fr); gap: 0.2rem 0.6rem }
   .turner .dial { grid-area: 1 / 1 / 4; align-self: center; --label-size: 150px }
@@ -247,6 +290,10 @@ strong.kata { color: var(--kata) }
     border-top: 1px solid #e6dbc4;
     font-size: 0.85rem;
   }
+
+  /* The workshop needs the turner's room as well as the plaque's. */
+  .workshop { grid-area: turner / turner / plaque / plaque; height: 56dvh; padding-top: 0 }
+  .park:has(.workshop) .turner { display: none }
 }
 
 @media (height < 560px) and (orientation: landscape) {
@@ -256,6 +303,8 @@ strong.kata { color: var(--kata) }
       "stage turner turner" auto
       "stage plaque plaque" minmax(0, 1fr) / minmax(0, 1fr) 12rem 11rem;
   }
+
+  .workshop { height: 0; min-height: 100% }
 }
 
 @media (width < 640px) {

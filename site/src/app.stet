@@ -7,12 +7,15 @@ import ./ui/commands
 import ./ui/held_keys
 import ./ui/help { HelpDialog, KeyHints }
 import ./ui/plaque { Plaque }
+import ./ui/plot
 import ./ui/prizes
 import ./ui/restart
 import ./ui/sketchbook_dialog { SketchbookDialog }
 import ./ui/sketches
 import ./ui/stage { Stage }
 import ./ui/turner { Turner }
+import ./ui/visit
+import ./ui/workshop { Workshop }
 
 // A tab never sketches or takes a prize without first asking whether another has started over.
 claim before sketches.keep(_) { restart.catch_up called }
@@ -23,7 +26,7 @@ view Page() {
     <Stage/>
     <Banner/>
     <Turner/>
-    <Plaque/>
+    if plot.is_building and visit.is_at_plot { <Workshop/> } else { <Plaque/> }
     <KeyHints/>
     match commands.overlay {
       some(:sketchbook) => <SketchbookDialog on.close={commands.close_overlay()}/>

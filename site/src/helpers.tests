@@ -34,6 +34,38 @@ pub fn take_first_prize(tab: BrowserTab) {
   wait(17s)
 }
 
+// She's on the new doorstep, with the workshop open on a copy of The Thin Court.
+pub fn copy_thin_court(browser: Str = "tab") -> BrowserTab {
+  tab = open_tab("/", browser: browser)
+  tab.set_frame_rate(10)
+  tab.click("Build a courtyard")
+  tab.click("Start from The Thin Court")
+  wait(200ms)
+  tab
+}
+
+// These are the from and the to in east, north and ana.
+pub fn type_wall(tab: BrowserTab, ends: [Int], button: Str = "Add wall") {
+  for index, end in ends {
+    tab.type("{["East", "North", "Ana"][index / 2]} {["from", "to"][index % 2]}", "{end}")
+  }
+
+  tab.click(button)
+}
+
+pub fn rename(tab: BrowserTab, name: Str) {
+  tab.type("Name", name)
+  tab.press("enter")
+}
+
+pub fn listed_walls(tab: BrowserTab) -> List<Text> {
+  tab.texts(css(".workshop option:not(:first-child)"))
+}
+
+pub fn last_notice(tab: BrowserTab) -> Text { tab.texts(css(".toast")).first() else "" }
+
+pub const on_doorstep = "0.0 m east, 44.0 m north, 0.0 m ana"
+
 pub fn position(tab: BrowserTab) -> Text { tab.texts(css(".position li")).join(", ") }
 pub fn angle(tab: BrowserTab) -> Text { tab.texts(css(".angle")).join("") }
 

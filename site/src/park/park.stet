@@ -4,7 +4,7 @@ import ../rules/angle { fine }
 import ../rules/visitor { Visitor }
 import ../rules/world { Prize, World }
 import ./courts { Court }
-import ./exhibit { Exhibit, Part }
+import ./exhibit { Exhibit, Part, Plot }
 import ./grounds
 import ./sculptures
 
@@ -35,10 +35,18 @@ pub fn prize_of(court: Court) -> Prize {
   verified.prizes[index else panic("every court is listed")]
 }
 
-// Its position in `exhibits`. A doorstep is midway between two plots, so this leans north.
+// Its position in `exhibits`.
 pub fn nearest_exhibit(walker: Visitor) -> Int {
-  (east, north) = (walker.slice.fine_east / fine, walker.north + 100)
-  distances =
-    exhibits.map(shown => (shown.plot.east - east).abs() + (shown.plot.north - north).abs())
+  distances = exhibits.map(shown => distance_to(shown.plot, walker))
   distances.find_where(distance => distances.min() == distance) else panic("there are exhibits")
+}
+
+pub fn is_building_plot_nearest(walker: Visitor) -> Bool {
+  distance = distance_to(grounds.building_plot, walker)
+  exhibits.all(shown => distance < distance_to(shown.plot, walker))
+}
+
+// A doorstep is midway between two plots, so this leans north.
+fn distance_to(plot: Plot, walker: Visitor) -> Int {
+  (plot.east - walker.slice.fine_east / fine).abs() + (plot.north - walker.north - 100).abs()
 }

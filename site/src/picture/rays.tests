@@ -36,7 +36,12 @@ fn distance_to(solid: Solid, from: [F64], way: [F64]) -> F64? {
   if 0.0 < enter < leave { enter } else { none }
 }
 
-pub fn first_hit(cutting: Slice, lens: Camera, pixel: Pixel, solids: [Solid] = park.verified.solids) -> Int? {
+pub fn first_hit(
+  cutting: Slice,
+  lens: Camera,
+  pixel: Pixel,
+  solids: [Solid] = park.verified.solids,
+) -> Int? {
   (eye, ray, turn) = (lens.eye, lens.ray_through(pixel).unit(), angle.radians(cutting.turn))
   (east, ana) = (F64(cutting.fine_east / fine), F64(cutting.fine_ana / fine))
   from = [east + eye.across * turn.cos(), eye.north, eye.up, ana + eye.across * turn.sin()]

@@ -49,7 +49,8 @@ pub fn Viewpoint.camera(self, screen: Screen) -> Camera {
   Camera(ahead, @bearing, 0.48, screen, focal_length).backed_off(2400.0)
 }
 
-// `jewels` are the prizes that she hasn't taken yet, and `built` are the walls on the building plot.
+// `jewels` are the prizes that she hasn't taken yet, and `built` are the walls on the building
+// plot.
 pub fn compose(
   viewpoint: Viewpoint,
   jewels: [Hyperball],

@@ -24,7 +24,13 @@ fn is_solid(drawn: Shape) -> Bool {
 
 // Some pixels of `area` at which these parts are drawn, with nothing else over them or right beside
 // them. The parts are given by their positions in `park.parts + built`.
-pub fn pixels_of(chosen: [Int], viewpoint: Viewpoint, screen: Screen, area: Frame, built: [Part] = []) -> List<Pixel> {
+pub fn pixels_of(
+  chosen: [Int],
+  viewpoint: Viewpoint,
+  screen: Screen,
+  area: Frame,
+  built: [Part] = [],
+) -> List<Pixel> {
   var all = park.parts + built
   for index in chosen { all[index].color = Color(0xff00ff) }
   jewels = park.verified.prizes.map(prize => prize.jewel)

@@ -1,5 +1,7 @@
-// How places and angles are put to the visitor.
+// How places, angles and walls are put to the visitor.
 import ../rules/angle { Angle, degree, fine }
+import ../rules/design { Extent, Flaw }
+import ../rules/space { Span }
 import ../rules/visitor { Visitor }
 
 // From -179 to 180, where positive is toward ana.
@@ -23,6 +25,21 @@ pub fn position(visitor: Visitor) -> List<Text> {
 
 fn offset(centimeters: Int, ahead: Str, behind: Str) -> Text {
   "{meters(centimeters)} {if centimeters <= -5 { behind } else { ahead }}"
+}
+
+pub fn wall(extent: Extent) -> Text {
+  "east {from_to(extent.east)}, north {from_to(extent.north)}, ana {from_to(extent.ana)}"
+}
+
+fn from_to(span: Span) -> Text { "{span.low} to {span.high}".replace("-", "−") }
+
+pub table explain(flaw: Flaw) -> Str {
+  :bad_name       => "A name has to have 1 to 40 characters."
+  :too_many_walls => "A courtyard can't have more than 24 walls."
+  :off_plot       => "A wall has to stay between −500 and 500 cm."
+  :off_grid       => "A wall's from and to have to be multiples of 10 cm."
+  :backward       => "A wall's from has to be less than its to."
+  :near_middle    => "A wall can't be nearer than 80 cm to the middle in all three directions."
 }
 
 expect degrees(270 * degree) == -90 and degrees(180 * degree) == 180

@@ -1,4 +1,3 @@
-import ../park/courts
 import ../park/courtyard { Refusal, lid, short_east_wall, thin_court, way_round }
 import ../rules/design { Flaw }
 

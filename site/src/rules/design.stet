@@ -77,7 +77,7 @@ pub type Edit =
   | remove(Size)
 
 pub fn Design.edited(self, chosen: Edit) -> Design {
-  var walls = @walls
+  var walls = copy @walls
   match chosen {
     :rename(name) => return Design(name, walls)
     :start_from(extents) => walls = extents.map(extent => Wall(extent))

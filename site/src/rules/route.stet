@@ -10,7 +10,13 @@ pub const most_moves = 25_000
 pub const most_centimeters = 100_000
 
 pub fn Move.walk(across: Int, north: Int) -> Move {
-  if north == 0 { :across(across) } else if across == 0 { :north(north) } else { :slant(across, north) }
+  if north == 0 {
+    :across(across)
+  } else if across == 0 {
+    :north(north)
+  } else {
+    :slant(across, north)
+  }
 }
 
 // How far it goes across and north.

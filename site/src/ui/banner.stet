@@ -1,6 +1,7 @@
 // The title and the buttons along the top.
 import icons { Icon }
 import ./commands
+import ./plot
 import ./prizes { Prizes }
 import ./sketches
 import ./visit
@@ -9,6 +10,10 @@ pub view Banner() {
   <header class="title panel">
     <h1>"A Fourth Way to Turn"</h1>
     <Prizes/>
+    <button class="build small" data-tip="Build a courtyard" on.click={plot.go_and_build()}>
+      <Icon name={icons.hammer}/>
+      <span class="word">"Build a courtyard"</span>
+    </button>
   </header>
   <div class="tools panel">
     <button

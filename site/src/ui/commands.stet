@@ -22,7 +22,7 @@ var listener = shortcuts.Listener()
 pub var overlay: Overlay? = none
 
 pub fn press(event: KeyEvent) {
-  if held_keys.press(event) or event.repeat { return }
+  if event.in_text_field or held_keys.press(event) or event.repeat { return }
   if @listener.press(event, all) is some(chosen) { run(chosen) }
 }
 

@@ -10,7 +10,12 @@ pub view Dial() {
 
   live cutting = visit.walker.slice
   live north = visit.walker.north
-  live level_with_her = park.parts.filter(part => part.solid.bounds().north.has(@north))
+  live level_with_her = level_with(@north, park.parts) + level_with(@north, visit.built_parts)
+  live nearest = if visit.is_at_plot {
+    visit.built_parts
+  } else {
+    park.exhibits[visit.nearest].parts
+  }
 
   <svg
     class="dial"
@@ -26,7 +31,7 @@ pub view Dial() {
     on.pointercancel={@is_held = false}
   >
     <g transform="scale(1 -1) translate({-@cutting.fine_east / fine} {-@cutting.fine_ana / fine})">
-      <g class="nearest"><Outlines parts={park.exhibits[visit.nearest].parts}/></g>
+      <g class="nearest"><Outlines parts={@nearest}/></g>
       <g class="level"><Outlines parts={@level_with_her}/></g>
     </g>
     <g class="needle" transform="rotate({-F64(@cutting.turn) / F64(degree)})">
@@ -39,6 +44,10 @@ pub view Dial() {
     <text x="-870" y="-40">"west"</text>
     <text x="870" y="-40" text-anchor="end">"east"</text>
   </svg>
+}
+
+fn level_with(north: Int, parts: [Part]) -> List<Part> {
+  parts.filter(part => part.solid.bounds().north.has(north))
 }
 
 fn point_slice(event: PointerEvent) {

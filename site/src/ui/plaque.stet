@@ -3,6 +3,7 @@ import icons { Icon }
 import ../park/courts { Court }
 import ../park/park
 import ../play/tour { Tour }
+import ./plot_plaque { PlotPlaque }
 import ./prizes
 import ./visit
 
@@ -12,13 +13,17 @@ pub view Plaque() {
 
   // It scrolls in a small window, so the keyboard has to be able to reach it.
   <section class="plaque panel" aria-label="Plaque" aria-live="polite" tabindex="0">
-    <h2>{@shown.name}</h2>
-    if visit.guide is some(leading) {
-      <Guidance leading={leading}/>
-    } else if @court is some(court) {
-      <Puzzle court={court}/>
+    if visit.is_at_plot {
+      <PlotPlaque/>
     } else {
-      <p>{@shown.note}</p>
+      <h2>{@shown.name}</h2>
+      if visit.guide is some(leading) {
+        <Guidance leading={leading}/>
+      } else if @court is some(court) {
+        <Puzzle court={court}/>
+      } else {
+        <p>{@shown.note}</p>
+      }
     }
   </section>
 }

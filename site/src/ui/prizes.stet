@@ -6,6 +6,7 @@ import widgets/toasts
 import ../park/courts { Court }
 import ../park/park
 import ../rules/visitor { Visitor }
+import ./plot
 import ./restart
 import ./visit
 
@@ -40,6 +41,7 @@ pub fn put_back() { _ = Storage.set(:local, storage_key, none) }
 // this joins the two, unless that tab has started over.
 pub fn save_unsaved() {
   restart.catch_up()
+  plot.save_unsaved()
   if not @taken.has_failed { return }
   saved = stored().courts
   @taken.set(Taken { courts: saved + @taken.value.courts.filter(name => not saved.has(name)) })

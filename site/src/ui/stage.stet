@@ -30,7 +30,12 @@ fn measure(canvas: HTMLCanvasElement) {
 live is_starting = visit.walker == at_gate and sketches.book.sketches.is_empty()
 
 task repaint {
-  restart on visit.viewpoint, prizes.jewels_left, @screen, @pixel_ratio, @is_starting
+  restart on visit.viewpoint,
+    visit.built_parts,
+    prizes.jewels_left,
+    @screen,
+    @pixel_ratio,
+    @is_starting
 
   await next_draw()
   paint_and_sketch()
@@ -41,7 +46,7 @@ fn paint_and_sketch() {
   if @screen.width == 0.0 or @screen.height == 0.0 { return }
   pen = document.element("canvas#park").get_context("2d") else return
   pen.set_transform(@pixel_ratio, 0, 0, @pixel_ratio, 0, 0)
-  composed = scene.compose(visit.viewpoint, prizes.jewels_left, @screen)
+  composed = scene.compose(visit.viewpoint, prizes.jewels_left, @screen, built: visit.built_parts)
   painter.paint(pen, composed)
   sketches.keep(sketching.of_all(composed.exhibits_in_sight, visit.walker))
 }

@@ -1,12 +1,14 @@
 // The state of this visit, and the loop that moves it on.
 import widgets/toasts
 import ../park/courts { Court }
+import ../park/courtyard { Courtyard }
 import ../park/park
 import ../play/stroll { Refusal, Stroll }
 import ../play/tour { Tour }
 import ../rules/angle { Angle }
 import ../rules/visitor { Visitor }
 import ./held_keys
+import ./plot
 import ./prizes
 import ./restart
 
@@ -18,6 +20,9 @@ pub var guide: Tour? = none
 pub live viewpoint = @strolling.viewpoint
 pub live walker = @viewpoint.visitor
 pub live nearest = park.nearest_exhibit(@walker)
+pub live is_at_plot = park.is_building_plot_nearest(@walker)
+pub live built = @strolling.built
+pub live built_parts = @built.parts()
 pub live goal = @strolling.goal()
 
 // Nothing in the park moves by itself, so there are no frames while she stands still.
@@ -36,6 +41,7 @@ task keep_moving {
 
 fn advance(seconds: F64) {
   restart.catch_up()
+  _ = plot.catch_up()
   controls = held_keys.controls
   if controls.moves_her() { @guide = none }
   if edit @guide is some(leading) and not leading.advance(edit @strolling, seconds) {
@@ -66,6 +72,13 @@ pub fn walk_by(across: Int, north: Int) {
 pub fn go_to(place: Visitor) {
   @guide = none
   @strolling.go_to(place, prizes.untaken) catch reason { toasts.show(explain(reason)) }
+}
+
+pub fn put_up(take next: Courtyard, has_new_prize: Bool) {
+  if @strolling.put_up(next, has_new_prize) {
+    @guide = none
+    toasts.show("The courtyard changed around you, so you're back on its doorstep.")
+  }
 }
 
 table explain(reason: Refusal) -> Str {

@@ -16,7 +16,9 @@ proof fn flat_route_stays_out(park: World, prize: Prize, moves: [Move]) {
     before = route.end_of(at_gate, park.solids, moves[..moves.size - 1])
 
     // The last move is a walk of some kind, or a turn that leaves the slice flat.
-    if last is not :turn(_) { walk_stays_out(park, prize, before, last.steps().0, last.steps().1) }
+    if last is not :turn(_) {
+      walk_stays_out(park, prize, before, last.steps().0, last.steps().1)
+    }
   }
 }
 

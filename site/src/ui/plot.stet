@@ -1,0 +1,97 @@
+// Her own courtyard, which is kept in the browser, and the changes that she makes to it.
+import storage
+import extra/undo
+import widgets/toasts
+import ../park/courtyard { doorstep }
+import ../play/words
+import ../play/writing { Kept }
+import ../rules/design { Design, Edit }
+import ./visit
+
+const storage_key = "courtyard"
+
+var own = Kept {}
+var history = undo.History<Design>.new()
+
+// What the storage held when this tab last read it or saved to it.
+var known_text: Text? = none
+live other_tabs = storage.watch(storage_key, on.outside_change: _ = catch_up())
+
+pub var is_unsaved = false
+pub var is_building = false
+pub live can_undo = @history.can_undo()
+
+task open { _ = catch_up() }
+
+// Takes in another tab's change, even one that this tab slept through. Returns true if that changed
+// the name or the walls.
+pub fn catch_up() -> Bool {
+  text = Storage.get(:local, storage_key)
+  if text == @known_text { return false }
+  latest = writing.read_saved(text else "")
+  is_redesigned = latest.built.design != @own.built.design
+  if is_redesigned { @history.clear() }
+  (@own, @known_text, @is_unsaved) = (latest, text, false)
+  show()
+  is_redesigned
+}
+
+fn keep(take next: Kept) {
+  @own = next
+  save()
+  show()
+}
+
+fn save() {
+  text = @own.text()
+  @is_unsaved = not Storage.set(:local, storage_key, text)
+  if not @is_unsaved { @known_text = text }
+}
+
+pub fn save_unsaved() {
+  _ = catch_up()
+  if @is_unsaved { save() }
+}
+
+fn show() { visit.put_up(@own.built, false) }
+
+pub fn go_and_build() {
+  _ = catch_up()
+  visit.go_to(doorstep)
+  @is_building = true
+}
+
+pub fn start_building() { @is_building = true }
+pub fn stop_building() { @is_building = false }
+
+// Returns false if it's refused.
+pub fn make(chosen: Edit) -> Bool {
+  if not is_as_she_saw_it() { return false }
+  before = @own.built.design
+  after = before.edited(chosen) catch flaw {
+    toasts.show(words.explain(flaw), kind: :warning)
+    return false
+  }
+
+  if after != before {
+    @history.record(before)
+    redesign(after)
+  }
+
+  true
+}
+
+pub fn undo_edit() {
+  if not is_as_she_saw_it() { return }
+  var plans = @own.built.design
+  if @history.undo(edit plans) { redesign(plans) }
+}
+
+fn redesign(take plans: Design) { keep(Kept { ..@own, built: @own.built.redesigned(plans) }) }
+
+// What she asked for may mean something else among walls that she hasn't seen.
+fn is_as_she_saw_it() -> Bool {
+  if not catch_up() { return true }
+  toasts.show("Another tab has changed your courtyard. Have a look, and try again.", kind: :warning)
+  false
+}
