@@ -138,6 +138,7 @@
 }
 
 .workshop h2 { flex: 1 }
+.workshop [role=tabpanel] { margin: 0; padding: 0 }
 .workshop form { display: grid; gap: 0.5rem; margin: 0 }
 .workshop :is(input, select) { width: 100%; min-width: 0 }
 .workshop .name { display: flex; align-items: center; gap: 0.6rem }

@@ -1,11 +1,11 @@
-// Turns what she types into a wall.
-import ../rules/design { Extent }
+// Turns what she types, and what she drags on a plan, into walls.
+import ../rules/design { Edit, Extent, grid }
 import ../rules/space { Span }
 
-pub table Axis | label: Str {
-  east         | "East"
-  north        | "North"
-  ana          | "Ana"
+pub table Axis | label: Str | ahead: Str | behind: Str {
+  east | "East" | "east" | "west"
+  north | "North" | "north" | "south"
+  ana | "Ana" | "ana" | "kata"
 }
 
 // What the fields hold before she has chosen a wall.
@@ -29,6 +29,122 @@ pub fn read_typed(typed: [Text]) -> Extent? {
     typed.filter_map(text => text.trim().replace("−", "-").to_int()) else return none
   Extent { east: Span(west, east), north: Span(south, north), ana: Span(kata, ana) }
 }
+
+pub table Plan | label: Str | right: Axis | up: Axis {
+  east_north | "East–north" | :east | :north
+  ana_north | "Ana–north" | :ana | :north
+  east_ana | "East–ana" | :east | :ana
+}
+
+// A place on a plan, in centimeters from the middle.
+pub data Mark { right: Int, up: Int }
+
+// A wall that's dropped here is removed. It's below the plot, and clear of any handle.
+pub const bin_right = Span(-600, 600)
+pub const bin_up = Span(-740, -620)
+
+// Handles stand this far outside a wall, so that even a thin one can be held by its middle.
+const handle_distance = 50
+const handle_reach = 40
+const wall_reach = 25
+
+// A finger moves about this far in a tap.
+const least_drag = 20
+
+// Which ends of a span follow the pointer.
+pub type Grip = neither | low | high | both
+
+pub data Handle { at: Mark, right: Grip, up: Grip }
+
+pub fn Plan.handles(self, wall: Extent) -> List<Handle> {
+  (right, up) = (@right.span_of(wall).widened(handle_distance), @up.span_of(wall).widened(handle_distance))
+  [
+    Handle { at: Mark { right: right.low, up: up.middle() }, right: :low, up: :neither },
+    Handle { at: Mark { right: right.high, up: up.middle() }, right: :high, up: :neither },
+    Handle { at: Mark { right: right.middle(), up: up.low }, right: :neither, up: :low },
+    Handle { at: Mark { right: right.middle(), up: up.high }, right: :neither, up: :high },
+  ]
+}
+
+pub fn Plan.area(self, wall: Extent) -> Int {
+  @right.span_of(wall).length() * @up.span_of(wall).length()
+}
+
+// `index` is the wall that's held, and is none while a new one is drawn.
+pub type Drag {
+  pub readonly index: Size?,
+  plan: Plan,
+  wall: Extent,
+  held: Handle,
+  to: Mark,
+  has_moved: Bool = false,
+}
+
+// A new wall is two meters deep in the direction that the plan doesn't show.
+pub fn Plan.draw_from(self, at: Mark) -> Drag {
+  deep = Span(-100, 100)
+  held = Handle { at, right: :both, up: :both }
+  Drag { index: none, plan: self, wall: Extent { east: deep, north: deep, ana: deep }, held, to: at }
+}
+
+// It takes a handle of the chosen wall, or else the smallest wall that's there, or else draws one.
+pub fn Plan.press(self, at: Mark, walls: [Extent], chosen: Size?) -> Drag {
+  if chosen is some(index)
+      and @handles(walls[index]).first_where(near => distance(near.at, at) <= handle_reach) is some(held) {
+    return Drag { index, plan: self, wall: walls[index], held: Handle { ..held, at }, to: at }
+  }
+
+  under = List.filled_by(walls.size, index => Size(index)).filter(index => {
+    @right.span_of(walls[index]).widened(wall_reach).has(at.right)
+      and @up.span_of(walls[index]).widened(wall_reach).has(at.up)
+  })
+
+  index = under.min_by(other => (@area(walls[other]), other != chosen)) else return @draw_from(at)
+  Drag { index, plan: self, wall: walls[index], held: Handle { at, right: :both, up: :both }, to: at }
+}
+
+fn distance(a: Mark, b: Mark) -> Int { max((a.right - b.right).abs(), (a.up - b.up).abs()) }
+
+pub fn Drag.move_to(edit self, at: Mark) {
+  @to = at
+  if distance(@held.at, at) >= least_drag { @has_moved = true }
+}
+
+// What letting go would ask for, which may break a rule. It's none for a tap.
+pub fn Drag.wanted(self) -> Edit? {
+  if not @has_moved { return none }
+  (from, to) = (@held.at, @to)
+  index = @index else return :add(@with_spans(between(from.right, to.right), between(from.up, to.up)))
+  if bin_right.has(to.right) and bin_up.has(to.up) { return :remove(index) }
+  right = pulled(@plan.right.span_of(@wall), @held.right, to.right - from.right)
+  up = pulled(@plan.up.span_of(@wall), @held.up, to.up - from.up)
+  :change(index, @with_spans(right, up))
+}
+
+fn Drag.with_spans(self, right: Span, up: Span) -> Extent {
+  match @plan {
+    :east_north => Extent { ..@wall, east: right, north: up }
+    :ana_north => Extent { ..@wall, ana: right, north: up }
+    :east_ana => Extent { ..@wall, east: right, ana: up }
+  }
+}
+
+// A straight stroke draws the thinnest wall.
+fn between(a: Int, b: Int) -> Span {
+  low = on_grid(min(a, b))
+  Span(low, max(on_grid(max(a, b)), low + grid))
+}
+
+fn pulled(span: Span, grip: Grip, by: Int) -> Span {
+  match grip {
+    :neither => span
+    :low => Span(span.low + on_grid(by), span.high)
+    :high => Span(span.low, span.high + on_grid(by))
+    :both => span.shifted(on_grid(by))
+  }
+}
+
+fn on_grid(centimeters: Int) -> Int { (centimeters + grid / 2).floor_div(grid) * grid }
 
 expect read_typed(as_typed(first_wall)) == first_wall
 expect read_typed(["100", " 130 ", "−100", "+100", "-100", "100"]) == first_wall

@@ -6,12 +6,13 @@ import ../park/courtyard
 import ../play/drafting { Axis }
 import ../play/words
 import ../rules/design { Edit, Extent }
+import ./plans { Plans }
 import ./plot
 import ./plot_plaque { Status }
 import ./visit
 
 pub view Workshop() {
-  var chosen_index: Int? = none
+  var chosen_index: Size? = none
 
   live walls = visit.built.design.walls.map(wall => wall.extent)
   live chosen = if @chosen_index is some(index) and index < @walls.size { index } else { none }
@@ -51,6 +52,7 @@ pub view Workshop() {
         </button>
       }
     </div>
+    <Plans walls={@walls} chosen={@chosen} on.choose={@chosen_index = value} on.edit={make(value)}/>
     <select aria-label="Wall" value={@chosen else -1} on.change={@chosen_index = Size.of(value)}>
       <option value="-1">"A new wall ({@walls.size} of {design.most_walls} built)"</option>
       for index, wall in @walls key index {
@@ -61,7 +63,7 @@ pub view Workshop() {
   </section>
 }
 
-view WallForm(walls: [Extent], chosen: Int?, on.edit: Edit) {
+view WallForm(walls: [Extent], chosen: Size?, on.edit: Edit) {
   var typed = drafting.as_typed(drafting.first_wall)
 
   live shown = chosen.map(index => walls[index])
@@ -72,7 +74,7 @@ view WallForm(walls: [Extent], chosen: Int?, on.edit: Edit) {
     if @shown is some(wall) { @typed = drafting.as_typed(wall) }
   }
 
-  fn submit(index: Int?) {
+  fn submit(index: Size?) {
     extent = drafting.read_typed(@typed) else return toasts.show(
       "Give each from and to as a whole number of centimeters.",
       kind: :warning,

@@ -1,0 +1,91 @@
+import test_tabs { BrowserTab, css, wait }
+import ../helpers { copy_thin_court, last_notice, listed_walls, type_wall }
+
+with test_tabs
+
+// Both places are centimeters to the right and up.
+fn drag_on_plan(tab: BrowserTab, from: (Int, Int), to: (Int, Int), is_by_finger: Bool = false) {
+  if is_by_finger {
+    tab.finger_down(css(".plan"), F64(from.0), F64(-from.1))
+    tab.finger_move(css(".plan"), F64(to.0), F64(-to.1))
+    return tab.finger_up()
+  }
+
+  tab.point_at(css(".plan"), F64(from.0), F64(-from.1))
+  tab.pointer_down()
+  tab.point_at(css(".plan"), F64(to.0), F64(-to.1))
+  tab.pointer_up()
+}
+
+test "she adds, moves, stretches and removes a wall by dragging, with a mouse or on a phone" {
+  set_time_limit(180s)
+  is_by_finger = each(false, true)
+  tab = copy_thin_court()
+  if is_by_finger { tab.resize(390, 800) }
+  four = listed_walls(tab)
+  for (plan, from, to, wall) in [
+    ("East–north", (450, 200), (400, -100), "east 400 to 450, north −100 to 200, ana −100 to 100"),
+    ("East–north", (420, 100), (390, 300), "east 370 to 420, north 100 to 400, ana −100 to 100"),
+    ("Ana–north", (150, 250), (350, 230), "east 370 to 420, north 100 to 400, ana −100 to 300"),
+    ("Ana–north", (100, 50), (100, -250), "east 370 to 420, north −200 to 400, ana −100 to 300"),
+    ("East–ana", (395, 200), (-405, 100), "east −430 to −380, north −200 to 400, ana −200 to 200"),
+  ] {
+    tab.click(plan)
+    drag_on_plan(tab, from, to, is_by_finger: is_by_finger)
+    expect listed_walls(tab) == four + ["5: {wall}"]
+  }
+
+  expect tab.value("East from") == "-430"
+  drag_on_plan(tab, (-405, 100), (0, -680), is_by_finger: is_by_finger)
+  expect listed_walls(tab) == four
+  tab.click("Undo")
+  expect listed_walls(tab).size == 5
+}
+
+test "a drag that breaks a rule is refused with the reason, and a tap only chooses a wall" {
+  set_time_limit(120s)
+  tab = copy_thin_court()
+  four = listed_walls(tab)
+  drag_on_plan(tab, (285, 100), (295, 110))
+  expect tab.value("Wall") == "3" and tab.count(css(".plan .handle")) == 4
+  for (from, to, reason) in [
+    ((285, 100), (50, 100), "nearer than 80 cm"),
+    ((285, 100), (550, 100), "between −500 and 500"),
+    ((350, 0), (200, 0), "less than its to"),
+  ] {
+    drag_on_plan(tab, from, to)
+    expect last_notice(tab).contains(reason) and listed_walls(tab) == four
+  }
+}
+
+test "a press picks the smaller of two walls, and the pencil draws over both" {
+  set_time_limit(120s)
+  tab = copy_thin_court()
+  type_wall(tab, [-300, 300, -300, 300, 130, 160])
+  drag_on_plan(tab, (100, 285), (100, 285))
+  expect tab.value("Wall") == "1"
+  drag_on_plan(tab, (150, 150), (150, 150))
+  expect tab.value("Wall") == "4"
+  tab.click("Draw a wall")
+  drag_on_plan(tab, (100, 200), (200, 200))
+  expect listed_walls(tab).last() == "6: east 100 to 200, north 200 to 210, ana −100 to 100"
+}
+
+test "a drag changes nothing if it's interrupted, or if another tab changes the walls meanwhile" {
+  set_time_limit(120s)
+  (tab, other) = (copy_thin_court(), copy_thin_court())
+  tab.finger_down(css(".plan"), 285.0, 0.0)
+  tab.finger_move(css(".plan"), 405.0, 0.0)
+  expect tab.has_text(css(".readout"), "east 390 to 420")
+  if each(false, true) {
+    tab.cancel_touch()
+  } else {
+    other.type("Wall", "3")
+    other.click("Remove wall")
+    wait(100ms)
+    tab.finger_up()
+  }
+
+  expect listed_walls(tab) == listed_walls(other)
+  expect not listed_walls(tab).any(wall => wall.contains("to 4"))
+}
