@@ -8,8 +8,10 @@ import ../picture/scene { Viewpoint }
 import ../picture/vector { Vector }
 import ../rules/angle { Angle, degree }
 import ../rules/design
+import ../rules/route { Move }
 import ../rules/visitor { Visitor, at_gate }
 import ../rules/world { Prize }
+import ./attempt { Attempt }
 
 // The keys that are held. Each is -1, 0 or 1.
 pub data Controls { right: Int = 0, forward: Int = 0, turn: Int = 0, look: Int = 0 }
@@ -25,8 +27,9 @@ const look_radians = 1.6
 pub type Stroll {
   pub readonly viewpoint: Viewpoint,
 
-  // What stands on the building plot.
+  // What stands on the building plot, and her way so far if she's trying to seal it.
   pub readonly built: Courtyard,
+  pub readonly attempt: Attempt? = none,
 
   // What she has been asked to do, and hasn't done yet.
   turn_left: Int = 0,
@@ -41,7 +44,7 @@ pub type Stroll {
   claim not @viewpoint.visitor.is_in_any(@built.solids)
 
   // Only steps and jumps move her.
-  claim every method except [advance, take_steps, go_to, put_up] {
+  claim every method except [advance, take_steps, go_to, go_to_doorstep, put_up, start_attempt] {
     @viewpoint.visitor.stands_with(old @viewpoint.visitor)
   }
 
@@ -71,6 +74,7 @@ pub fn Stroll.go_to(edit self, place: Visitor, prizes_left: [Prize]) {
     or every prize in prizes_left { prize.shuts_out(place) }
   claim succeeds == (has_room and keeps_seals)
   claim if fails { identical(self, old self) } else { @viewpoint.visitor == place }
+  claim if succeeds { @attempt is none }
 
   if not grounds.surround(place) or not place.can_stand_among(@built.solids) {
     fail Refusal.nowhere_to_stand
@@ -88,16 +92,30 @@ pub fn Stroll.put_up(edit self, take next: Courtyard, has_new_prize: Bool) -> Bo
   claim result
     == (start.is_in_any(@built.solids) or (has_new_prize and courtyard.has_on_plot(start)))
   claim @viewpoint.visitor == if result { doorstep } else { start }
+  claim if @built != old @built { @attempt is none }
 
   here = @viewpoint.visitor
   must_move =
     not here.can_stand_among(next.solids) or (has_new_prize and courtyard.has_on_plot(here))
-  if must_move {
-    @go_to(doorstep, park.verified.prizes) catch _ { panic("nothing can be built on the doorstep") }
-  }
-
+  if must_move { @go_to_doorstep() }
+  if next != @built { @attempt = none }
   @built = next
   must_move
+}
+
+fn Stroll.go_to_doorstep(edit self) {
+  @go_to(doorstep, park.verified.prizes) catch _ { panic("nothing can be built on the doorstep") }
+}
+
+pub fn Stroll.start_attempt(edit self) {
+  @go_to_doorstep()
+  @attempt = Attempt()
+}
+
+pub fn Stroll.give_up(edit self) { @attempt = none }
+
+fn Stroll.note(edit self, move: Move) {
+  if edit @attempt is some(trying) { trying.add(move, @viewpoint.visitor, @built.solids) }
 }
 
 pub fn Stroll.is_moving(self) -> Bool {
@@ -185,6 +203,7 @@ fn Stroll.keep_turning(edit self, seconds: F64) {
   amount = @turn_left.sign() * whole(speed * seconds).clamp(1, @turn_left.abs())
   @viewpoint.visitor = @viewpoint.visitor.turned(amount)
   @turn_left -= amount
+  @note(:turn(amount))
 }
 
 // These two return the steps across and north that she tries in this frame.
@@ -216,6 +235,7 @@ fn Stroll.take_steps(edit self, across: Int, north: Int) {
     world.walk_stays_out(park.verified, prize, before, across, north)
   }
 
+  @note(Move.walk(across, north))
   if @viewpoint.visitor == before {
     @viewpoint.pose.walked = 0.0
   } else {
