@@ -142,7 +142,7 @@
 .workshop form { display: grid; gap: 0.5rem; margin: 0 }
 .workshop :is(input, select) { width: 100%; min-width: 0 }
 .workshop .name { display: flex; align-items: center; gap: 0.6rem }
-.copies, .wall-buttons { display: flex; flex-wrap: wrap; align-items: center; gap: 0.3rem }
+.actions, .copies, .wall-buttons { display: flex; flex-wrap: wrap; align-items: center; gap: 0.3rem }
 .wall-buttons button { flex: 1; padding-inline: 0.5rem; white-space: nowrap }
 .spans { display: grid; grid-template-columns: auto 1fr auto 1fr auto; align-items: center; gap: 0.3rem 0.5rem }
 

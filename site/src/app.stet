@@ -26,7 +26,7 @@ view Page() {
     <Stage/>
     <Banner/>
     <Turner/>
-    if plot.is_building and visit.is_at_plot { <Workshop/> } else { <Plaque/> }
+    if plot.is_building and visit.is_busy_with_plot { <Workshop/> } else { <Plaque/> }
     <KeyHints/>
     match commands.overlay {
       some(:sketchbook) => <SketchbookDialog on.close={commands.close_overlay()}/>

@@ -53,6 +53,29 @@ pub fn type_wall(tab: BrowserTab, ends: [Int], button: Str = "Add wall") {
   tab.click(button)
 }
 
+// With "left" it goes by kata instead.
+pub fn go_round(tab: BrowserTab, out: Str = "right") {
+  quarter_turn(tab)
+  hold(tab, out, 600ms)
+  hold(tab, "up", 1400ms)
+  hold(tab, if out == "right" { "left" } else { "right" }, 600ms)
+}
+
+pub fn seal(tab: BrowserTab) {
+  tab.click("Seal it")
+  go_round(tab)
+}
+
+// From the doorstep at 0°, this is the middle of the plot, over the front wall.
+pub fn shows_built_prize(tab: BrowserTab) -> Bool {
+  color = tab.color_at(canvas(), 640.0, 404.0)
+  color.r > 240 and color.b < 100
+}
+
+pub fn is_draft(tab: BrowserTab) -> Bool {
+  tab.has_text(css(".plaque, .workshop"), "This is a draft") and not tab.is_visible("Copy link")
+}
+
 pub fn rename(tab: BrowserTab, name: Str) {
   tab.type("Name", name)
   tab.press("enter")

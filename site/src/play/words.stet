@@ -1,4 +1,5 @@
 // How places, angles and walls are put to the visitor.
+import ../park/courtyard { Refusal }
 import ../rules/angle { Angle, degree, fine }
 import ../rules/design { Extent, Flaw }
 import ../rules/space { Span }
@@ -33,13 +34,21 @@ pub fn wall(extent: Extent) -> Text {
 
 fn from_to(span: Span) -> Text { "{span.low} to {span.high}".replace("-", "−") }
 
-pub table explain(flaw: Flaw) -> Str {
+pub table explain_flaw(flaw: Flaw) -> Str {
   :bad_name       => "A name has to have 1 to 40 characters."
   :too_many_walls => "A courtyard can't have more than 24 walls."
   :off_plot       => "A wall has to stay between −500 and 500 cm."
   :off_grid       => "A wall's from and to have to be multiples of 10 cm."
   :backward       => "A wall's from has to be less than its to."
   :near_middle    => "A wall can't be nearer than 80 cm to the middle in all three directions."
+}
+
+pub fn explain_refusal(reason: Refusal) -> Str {
+  match reason {
+    :not_closed => "It isn't closed. Walls have to surround the middle on all four sides, unbroken from 50 cm kata to 50 cm ana."
+    :too_long => "A route can't pass the limit of 1 km or 25,000 moves."
+    :not_reached => "Its route doesn't reach the prize."
+  }
 }
 
 expect degrees(270 * degree) == -90 and degrees(180 * degree) == 180

@@ -17,6 +17,9 @@ table control_of(code: Str) -> Control? {
 
 var codes = List<Text>()
 
+// These do nothing until they're pressed afresh.
+var ignored = List<Text>()
+
 pub live is_any_held = not @codes.is_empty()
 
 pub live controls = Controls {
@@ -36,12 +39,16 @@ pub fn press(event: KeyEvent) -> Bool {
   if event.meta { release_all() }
   if event.ctrl or event.alt or event.meta or control_of(event.code) is none { return false }
   event.prevent_default()
-  if not @codes.has(event.code) { @codes.push(event.code) }
+  if not event.repeat { @ignored.retain(code => code != event.code) }
+  if not @codes.has(event.code) and not @ignored.has(event.code) { @codes.push(event.code) }
   true
 }
 
 pub fn release(event: KeyEvent) { @codes.retain(code => code != event.code) }
 pub fn release_all() { @codes.clear() }
+
+// So that she isn't walked straight off a doorstep that she has been sent to.
+pub fn ignore_those_held() { @ignored.append(replace(edit @codes, [])) }
 
 // A key that's let go in another window is never reported.
 task release_on_blur {

@@ -13,7 +13,7 @@ pub view Plaque() {
 
   // It scrolls in a small window, so the keyboard has to be able to reach it.
   <section class="plaque panel" aria-label="Plaque" aria-live="polite" tabindex="0">
-    if visit.is_at_plot {
+    if visit.is_busy_with_plot {
       <PlotPlaque/>
     } else {
       <h2>{@shown.name}</h2>

@@ -1,4 +1,5 @@
 // Her own courtyard, which is kept in the browser, and the changes that she makes to it.
+import page
 import storage
 import extra/undo
 import widgets/toasts
@@ -6,6 +7,8 @@ import ../park/courtyard { doorstep }
 import ../play/words
 import ../play/writing { Kept }
 import ../rules/design { Design, Edit }
+import ../rules/route { Move }
+import ./prizes
 import ./visit
 
 const storage_key = "courtyard"
@@ -21,13 +24,29 @@ pub var is_unsaved = false
 pub var is_building = false
 pub live can_undo = @history.can_undo()
 
-task open { _ = catch_up() }
+// The prize that's on the plot, by the name that it will be kept under once it's taken.
+pub live waiting_prize: Text? = {
+  name = "built {@own.sealing}"
+  if @own.built.seal is none or prizes.has_taken(name) { none } else { name }
+}
+
+var shown_prize: Text? = none
+
+task follow_prize {
+  restart on @waiting_prize
+
+  _ = catch_up()
+}
 
 // Takes in another tab's change, even one that this tab slept through. Returns true if that changed
 // the name or the walls.
 pub fn catch_up() -> Bool {
   text = Storage.get(:local, storage_key)
-  if text == @known_text { return false }
+  if text == @known_text {
+    if @waiting_prize != @shown_prize { show() }
+    return false
+  }
+
   latest = writing.read_saved(text else "")
   is_redesigned = latest.built.design != @own.built.design
   if is_redesigned { @history.clear() }
@@ -53,12 +72,16 @@ pub fn save_unsaved() {
   if @is_unsaved { save() }
 }
 
-fn show() { visit.put_up(@own.built, false) }
+fn show() {
+  is_new = @waiting_prize != @shown_prize or @own.built.seal != visit.built.seal
+  @shown_prize = @waiting_prize
+  visit.put_up(@own.built, is_new and @waiting_prize is not none)
+}
 
 pub fn go_and_build() {
   _ = catch_up()
   visit.go_to(doorstep)
-  @is_building = true
+  @is_building = @own.built.seal is none
 }
 
 pub fn start_building() { @is_building = true }
@@ -69,7 +92,7 @@ pub fn make(chosen: Edit) -> Bool {
   if not is_as_she_saw_it() { return false }
   before = @own.built.design
   after = before.edited(chosen) catch flaw {
-    toasts.show(words.explain(flaw), kind: :warning)
+    toasts.show(words.explain_flaw(flaw), kind: :warning)
     return false
   }
 
@@ -88,6 +111,25 @@ pub fn undo_edit() {
 }
 
 fn redesign(take plans: Design) { keep(Kept { ..@own, built: @own.built.redesigned(plans) }) }
+
+pub fn try_to_seal() {
+  if not is_as_she_saw_it() or @own.built.seal is not none { return }
+  if not @own.built.is_closed() {
+    return toasts.show(words.explain_refusal(:not_closed), kind: :warning, duration: 10s)
+  }
+
+  @is_building = false
+  visit.start_attempt()
+}
+
+pub fn seal(moves: [Move]) {
+  sealed = @own.built.sealed_by(moves) catch reason {
+    return toasts.show(words.explain_refusal(reason), kind: :warning)
+  }
+
+  keep(Kept { built: sealed, sealing: page.uuid() })
+  toasts.show("Your route is verified, and the prize is sealed in.", kind: :success)
+}
 
 // What she asked for may mean something else among walls that she hasn't seen.
 fn is_as_she_saw_it() -> Bool {

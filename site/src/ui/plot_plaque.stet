@@ -7,16 +7,32 @@ pub view PlotPlaque() {
   <h2 class="given-name">{visit.built.design.name}</h2>
   <Status/>
   <footer>
+    <Actions/>
     <button on.click={plot.start_building()}><Icon name={icons.pencil_ruler}/>"Edit"</button>
   </footer>
+}
+
+pub view Actions() {
+  if visit.is_trying { <button on.click={visit.give_up()}>"Give up"</button> }
+  if visit.built.seal is none {
+    <button class.primary={not visit.is_trying} on.click={plot.try_to_seal()}>
+      <Icon name={icons.lock}/>"Seal it"
+    </button>
+  }
 }
 
 pub view Status() {
   <p>
     if visit.built.design.walls.is_empty() {
       "This plot is yours. Start from a copy of any of the five courtyards."
+    } else if visit.is_trying {
+      "Find a way to the pale stand-in, to show that it can be reached. A jump or an edit ends the attempt."
+    } else if visit.built.seal is none {
+      "This is a draft, with no prize. To seal one in, you have to show the way to it."
+    } else if plot.waiting_prize is none {
+      "The prize is yours, and every wall still stands."
     } else {
-      "This is a draft, with no prize yet."
+      "It's sealed, and there's a way to its prize through the fourth direction."
     }
   </p>
   if plot.is_unsaved {

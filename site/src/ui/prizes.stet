@@ -1,9 +1,11 @@
-// The prizes that she has taken, which are kept in the browser under their courts' names.
+// The prizes that she has taken, which are kept in the browser under their courts' names. A built
+// courtyard's is kept there too, under a name that's new each time that it's sealed.
 import icons { Icon }
 import json { Json }
 import storage
 import widgets/toasts
 import ../park/courts { Court }
+import ../park/courtyard
 import ../park/park
 import ../rules/visitor { Visitor }
 import ./plot
@@ -20,19 +22,32 @@ live other_tabs = storage.watch(storage_key, on.outside_change: save_unsaved())
 
 pub live courts_left = courts.all.filter(court => not is_taken(court))
 pub live count = courts.all.size - @courts_left.size
+live built_prize = if plot.waiting_prize is none { none } else { visit.built.prize() }
 pub live untaken = @courts_left.map(court => park.prize_of(court))
+  + if @built_prize is some(prize) { [prize] } else { [] }
 pub live jewels_left = @untaken.map(prize => prize.jewel)
 
-pub fn is_taken(court: Court) -> Bool { @taken.value.courts.has(court.exhibit.name) }
+pub fn is_taken(court: Court) -> Bool { has_taken(court.exhibit.name) }
+pub fn has_taken(name: Str) -> Bool { @taken.value.courts.has(name) }
 
 pub fn take_any_touched_by(walker: Visitor) {
+  if plot.waiting_prize is some(name) and walker.touches(:ball(courtyard.jewel)) {
+    keep(name)
+    announce(visit.built.design.name)
+  }
+
   court =
     @courts_left.first_where(left => walker.touches(:ball(park.prize_of(left).jewel))) else return
-  name = court.exhibit.name
+  keep(court.exhibit.name)
+  announce(court.exhibit.name)
+}
+
+fn keep(take name: Text) {
   @taken.change(saved => saved.courts.push(name))
   save_unsaved()
-  toasts.show("You took the prize from {name}.", kind: :success)
 }
+
+fn announce(place: Str) { toasts.show("You took the prize from {place}.", kind: :success) }
 
 // Removing a key takes no room, so it works when the storage is full.
 pub fn put_back() { _ = Storage.set(:local, storage_key, none) }

@@ -1,6 +1,7 @@
 // The canvas that shows the slice. A tap on it walks there, and a drag looks around.
 import browser
 import extra/gestures
+import ../park/courtyard
 import ../picture/camera { Screen }
 import ../picture/outline { Pixel }
 import ../picture/painter
@@ -31,7 +32,7 @@ live is_starting = visit.walker == at_gate and sketches.book.sketches.is_empty()
 
 task repaint {
   restart on visit.viewpoint,
-    visit.built_parts,
+    visit.built_parts, visit.is_trying,
     prizes.jewels_left,
     @screen,
     @pixel_ratio,
@@ -46,7 +47,8 @@ fn paint_and_sketch() {
   if @screen.width == 0.0 or @screen.height == 0.0 { return }
   pen = document.element("canvas#park").get_context("2d") else return
   pen.set_transform(@pixel_ratio, 0, 0, @pixel_ratio, 0, 0)
-  composed = scene.compose(visit.viewpoint, prizes.jewels_left, @screen, built: visit.built_parts)
+  stand_in = if visit.is_trying { courtyard.jewel } else { none }
+  composed = scene.compose(visit.viewpoint, prizes.jewels_left, @screen, built: visit.built_parts, stand_in: stand_in)
   painter.paint(pen, composed)
   sketches.keep(sketching.of_all(composed.exhibits_in_sight, visit.walker))
 }

@@ -1,11 +1,14 @@
 // The state of this visit, and the loop that moves it on.
 import widgets/toasts
 import ../park/courts { Court }
-import ../park/courtyard { Courtyard }
+import ../park/courtyard { Courtyard, doorstep, jewel }
 import ../park/park
+import ../play/attempt { least_frame_ms }
 import ../play/stroll { Refusal, Stroll }
 import ../play/tour { Tour }
+import ../play/words
 import ../rules/angle { Angle }
+import ../rules/route { Move }
 import ../rules/visitor { Visitor }
 import ./held_keys
 import ./plot
@@ -23,6 +26,8 @@ pub live nearest = park.nearest_exhibit(@walker)
 pub live is_at_plot = park.is_building_plot_nearest(@walker)
 pub live built = @strolling.built
 pub live built_parts = @built.parts()
+pub live is_trying = @strolling.attempt is not none
+pub live is_busy_with_plot = @is_at_plot or @is_trying
 pub live goal = @strolling.goal()
 
 // Nothing in the park moves by itself, so there are no frames while she stands still.
@@ -32,6 +37,7 @@ task keep_moving {
   var last_frame = await Window.next_frame()
   loop {
     now = await Window.next_frame()
+    if @is_trying and now - last_frame < least_frame_ms { continue }
 
     // A hidden tab gets no frames, so a long gap counts as a short one.
     advance(min(now - last_frame, 100.0) / 1000.0)
@@ -51,7 +57,30 @@ fn advance(seconds: F64) {
   @strolling.advance(seconds, controls)
 
   // Only a step takes a prize. If a turn could, four quarter turns might change the view.
-  if @viewpoint.pose.walked > 0.0 { prizes.take_any_touched_by(@walker) }
+  has_stepped = @viewpoint.pose.walked > 0.0
+  if has_stepped { prizes.take_any_touched_by(@walker) }
+
+  trying = @strolling.attempt else return
+  if route.is_too_long(trying.route) {
+    give_up()
+    toasts.show("That attempt is over. {words.explain_refusal(:too_long)}", kind: :warning, duration: 0s)
+  } else if has_stepped and @walker.touches(:ball(jewel)) {
+    finish_attempt(trying.route)
+  }
+}
+
+pub fn start_attempt() {
+  @guide = none
+  @strolling.start_attempt()
+}
+
+pub fn give_up() { @strolling.give_up() }
+
+fn finish_attempt(take moves: List<Move>) {
+  give_up()
+  go_to(doorstep)
+  held_keys.ignore_those_held()
+  plot.seal(moves)
 }
 
 pub fn turn_by(amount: Int) {
@@ -71,14 +100,20 @@ pub fn walk_by(across: Int, north: Int) {
 
 pub fn go_to(place: Visitor) {
   @guide = none
+  was_trying = @is_trying
   @strolling.go_to(place, prizes.untaken) catch reason { toasts.show(explain(reason)) }
+  if was_trying and not @is_trying { toasts.show("A jump ends an attempt, so it's still a draft.") }
 }
 
 pub fn put_up(take next: Courtyard, has_new_prize: Bool) {
+  was_trying = @is_trying
   if @strolling.put_up(next, has_new_prize) {
     @guide = none
+    held_keys.ignore_those_held()
     toasts.show("The courtyard changed around you, so you're back on its doorstep.")
   }
+
+  if was_trying and not @is_trying { toasts.show("The courtyard changed, so your attempt is over.") }
 }
 
 table explain(reason: Refusal) -> Str {

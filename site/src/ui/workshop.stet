@@ -8,7 +8,7 @@ import ../play/words
 import ../rules/design { Edit, Extent }
 import ./plans { Plans }
 import ./plot
-import ./plot_plaque { Status }
+import ./plot_plaque { Actions, Status }
 import ./visit
 
 pub view Workshop() {
@@ -36,6 +36,7 @@ pub view Workshop() {
       <button on.click={plot.stop_building()}>"Done"</button>
     </header>
     <Status/>
+    <div class="actions"><Actions/></div>
     <label class="name">
       "Name"
       <input value={visit.built.design.name} on.change={_ = plot.make(:rename(value))}/>

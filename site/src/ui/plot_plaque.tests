@@ -1,0 +1,217 @@
+import test_tabs { BrowserTab, css, wait }
+import ../helpers {
+  angle, copy_thin_court, enter_park, go_round, hex_at, hold, is_draft, last_notice, listed_walls,
+  on_doorstep, position, quarter_turn, rename, seal, shows_built_prize, start_again, type_wall,
+}
+
+with test_tabs
+
+fn is_freshly_sealed(tab: BrowserTab) -> Bool {
+  position(tab) == on_doorstep
+    and angle(tab) == "0°"
+    and tab.has_text(css(".plaque, .workshop"), "It's sealed")
+    and shows_built_prize(tab)
+}
+
+test "a draft has no prize, and the way round wins and seals nothing" {
+  set_time_limit(120s)
+  tab = copy_thin_court()
+  expect is_draft(tab) and not shows_built_prize(tab)
+  go_round(tab)
+  expect position(tab) == "0.0 m east, 49.6 m north, 0.0 m ana"
+  expect is_draft(tab) and tab.count(css(".toast")) == 0 and tab.is_visible("0 of 5 prizes")
+}
+
+test "a stand-in shows during an attempt, and reaching it seals the courtyard" {
+  set_time_limit(120s)
+  tab = copy_thin_court()
+  hold(tab, "e", 300ms)
+  hold(tab, "left", 300ms)
+  tab.click("Seal it")
+  wait(200ms)
+  expect position(tab) == on_doorstep and angle(tab) == "0°"
+  pale = hex_at(tab, 640.0, 404.0)
+  tab.click("Give up")
+  wait(200ms)
+  expect is_draft(tab) and hex_at(tab, 640.0, 404.0) != pale
+  seal(tab)
+  expect is_freshly_sealed(tab) and not tab.is_visible("Seal it")
+}
+
+test "a key that's still held as she's sent back doesn't walk her off the doorstep" {
+  set_time_limit(120s)
+  tab = copy_thin_court()
+  tab.click("Seal it")
+  quarter_turn(tab)
+  hold(tab, "right", 600ms)
+  hold(tab, "up", 1400ms)
+  tab.key_down("left")
+  for _ in 0..10 {
+    wait(100ms)
+    tab.key_repeat("left")
+  }
+
+  tab.key_up("left")
+  expect is_freshly_sealed(tab)
+  hold(tab, "left", 500ms)
+  expect position(tab) == "2.0 m west, 44.0 m north, 0.0 m ana"
+}
+
+test "walls that aren't closed can't be sealed, and a jump ends an attempt" {
+  set_time_limit(180s)
+  tab = copy_thin_court()
+  tab.type("Wall", "3")
+  type_wall(tab, [270, 300, -270, 270, -40, 130], button: "Change wall")
+  tab.click("Seal it")
+  expect last_notice(tab).contains("It isn't closed") and not tab.is_visible("Give up")
+  type_wall(tab, [270, 300, -270, 270, -50, -40])
+  tab.click("Seal it")
+  expect tab.is_visible("Give up")
+
+  tab.click("Back to the gate")
+  expect last_notice(tab).contains("A jump ends an attempt") and not tab.is_visible("Give up")
+  for (key, time) in [("right", 1400ms), ("up", 11s), ("left", 1400ms)] { hold(tab, key, time) }
+  expect position(tab) == on_doorstep
+  go_round(tab)
+  expect position(tab) == "0.0 m east, 49.6 m north, 0.0 m ana" and is_draft(tab)
+}
+
+test "an edit in any tab, giving up or starting over ends an attempt, and a refused edit doesn't" {
+  set_time_limit(180s)
+  (tab, other) = (copy_thin_court(), copy_thin_court())
+  tab.click("Seal it")
+  tab.click("Edit")
+  type_wall(tab, [0, 10, 0, 10, 0, 10])
+  expect tab.is_visible("Give up")
+  match each(0..5) {
+    0 => type_wall(tab, [400, 410])
+    1 => type_wall(other, [400, 410, 0, 10, 0, 10])
+    2 => rename(tab, "Mine")
+    3 => tab.click("Give up")
+    else => start_again(other)
+  }
+
+  wait(200ms)
+  expect not tab.is_visible("Give up")
+  if position(tab) != on_doorstep { tab.click("Build a courtyard") }
+  tab.focus(helpers.canvas())
+  go_round(tab)
+  expect position(tab) == "0.0 m east, 49.6 m north, 0.0 m ana" and is_draft(tab)
+}
+
+test "a new wall makes it a draft, and it then takes a route that gets past that wall" {
+  set_time_limit(180s)
+  tab = copy_thin_court()
+  seal(tab)
+  tab.click("Edit")
+  rename(tab, "Lidded")
+  expect is_freshly_sealed(tab)
+  type_wall(tab, [-300, 300, -300, 300, 130, 160])
+  wait(200ms)
+  expect is_draft(tab) and not shows_built_prize(tab)
+
+  seal(tab)
+  expect position(tab) == "0.0 m east, 49.6 m north, 1.9 m ana" and not tab.is_visible("Copy link")
+  tab.click("Seal it")
+  go_round(tab, out: "left")
+  expect is_freshly_sealed(tab)
+
+  tab.click("Edit")
+  tab.click("Undo")
+  expect listed_walls(tab).size == 4 and is_draft(tab)
+}
+
+test "its prize stays taken and isn't one of the five, until it's sealed afresh or she starts over" {
+  set_time_limit(180s)
+  tab = copy_thin_court()
+  seal(tab)
+  go_round(tab)
+  expect last_notice(tab).starts_with("You took the prize from My courtyard.")
+  tab.reload()
+  tab.click("Build a courtyard")
+  wait(200ms)
+  expect tab.has_text(css(".plaque"), "The prize is yours") and not shows_built_prize(tab)
+  expect tab.is_visible("0 of 5 prizes")
+
+  if each(false, true) {
+    start_again(tab)
+    expect position(tab) == "0.0 m east, 0.0 m north, 0.0 m ana"
+    tab.click("Build a courtyard")
+    wait(200ms)
+  } else {
+    tab.click("Edit")
+    tab.click("Start from The Cup")
+    tab.click("Undo")
+    seal(tab)
+  }
+
+  expect is_freshly_sealed(tab)
+}
+
+test "a prize that another tab seals in while she's inside sends her to the doorstep" {
+  set_time_limit(180s)
+  (first, second) = (copy_thin_court(), copy_thin_court())
+  quarter_turn(first)
+  for (key, time) in [("right", 600ms), ("up", 1s), ("left", 600ms)] { hold(first, key, time) }
+  first.press("r")
+  wait(2s)
+  expect position(first) == "0.0 m east, 48.0 m north, 0.0 m ana" and angle(first) == "0°"
+  seal(second)
+  expect is_freshly_sealed(first)
+  hold(first, "up", 2s)
+  expect position(first) == "0.0 m east, 46.2 m north, 0.0 m ana"
+  expect first.has_text(css(".workshop"), "It's sealed")
+}
+
+test "a prize that's put back behind her sends her to the doorstep too" {
+  set_time_limit(120s)
+  tab = copy_thin_court()
+  seal(tab)
+  go_round(tab)
+  tab.store(:local, "prizes", none)
+  wait(200ms)
+  expect is_freshly_sealed(tab)
+}
+
+test "a sketch can't lead into a built wall, or in with its prize at 0°" {
+  set_time_limit(120s)
+  (north, words) = each((4660, "There's nowhere to stand"), (4800, "still has its prize"))
+  tab = copy_thin_court()
+  seal(tab)
+  sketch = `"exhibit":"The Slant","form":{"parts":[0],"pieces":1,"width":6,"height":2}`
+  place = `"fine_east":0,"fine_ana":0,"turn":0,"north":` + "{north}"
+  tab.store(:local, "sketchbook", `{"sketches":[{` + "{sketch},{place}" + `}]}`)
+  wait(100ms)
+  tab.press("b")
+  tab.click(css(".studies li:first-child button"))
+  expect position(tab) == on_doorstep and last_notice(tab).contains(words)
+}
+
+test "a stored courtyard whose route fails opens as a draft" {
+  set_time_limit(120s)
+  tab = copy_thin_court()
+  seal(tab)
+  text = tab.stored(:local, "courtyard") else panic("it's saved")
+  tab.store(:local, "courtyard", text.replace("n560", "n56"), is_heard: false)
+  tab.reload()
+  tab.click("Build a courtyard")
+  wait(200ms)
+  expect is_draft(tab) and listed_walls(tab).size == 4 and not shows_built_prize(tab)
+}
+
+test "an attempt goes on past two minutes, and she's told when it passes the limit" {
+  set_time_limit(300s)
+  tab = copy_thin_court()
+  tab.resize(432, 200)
+  tab.click("Seal it")
+  for lap in 0..125 {
+    expect tab.is_visible("Give up")
+    key = if lap % 2 == 0 { "left" } else { "right" }
+    tab.key_down(key)
+    wait(2s)
+    tab.key_up(key)
+  }
+
+  hold(tab, "right", 1s)
+  expect last_notice(tab).contains("the limit of 1 km") and is_draft(tab)
+}
