@@ -19,9 +19,9 @@ pub data Controls { right: Int = 0, forward: Int = 0, turn: Int = 0, look: Int =
 pub fn Controls.moves_her(self) -> Bool { @right != 0 or @forward != 0 or @turn != 0 }
 
 // Each of these is for one second.
-const walking_centimeters = 400.0
+pub const walking_centimeters = 400.0
 const held_turn_degrees = 40.0
-const fastest_turn_degrees = 90.0
+pub const fastest_turn_degrees = 90.0
 const look_radians = 1.6
 
 pub type Stroll {
@@ -44,7 +44,7 @@ pub type Stroll {
   claim not @viewpoint.visitor.is_in_any(@built.solids)
 
   // Only steps and jumps move her.
-  claim every method except [advance, take_steps, go_to, go_to_doorstep, put_up, start_attempt] {
+  claim every method except [advance, make, take_steps, go_to, go_to_doorstep, put_up, start_attempt] {
     @viewpoint.visitor.stands_with(old @viewpoint.visitor)
   }
 
@@ -172,7 +172,7 @@ pub fn Stroll.advance(edit self, seconds: F64, controls: Controls) {
       and @north_left == 0
   }
 
-  if controls.look != 0 { @look_by(F64(controls.look) * look_radians * seconds) }
+  @keep_looking(seconds, controls)
   if controls.turn != 0 { @hold_turn(F64(controls.turn) * held_turn_degrees * seconds) }
   @keep_turning(seconds)
 
@@ -184,6 +184,22 @@ pub fn Stroll.advance(edit self, seconds: F64, controls: Controls) {
   }
 
   @take_steps(across, north)
+}
+
+pub fn Stroll.keep_looking(edit self, seconds: F64, controls: Controls) {
+  if controls.look != 0 { @look_by(F64(controls.look) * look_radians * seconds) }
+}
+
+// Makes one move of a route at once.
+pub fn Stroll.make(edit self, move: Move) {
+  claim @viewpoint.visitor == route.after_move(old @viewpoint.visitor, @built.solids, move)
+
+  if move is :turn(amount) {
+    @turn_at_once(amount)
+    @viewpoint.pose.walked = 0.0
+  } else {
+    @take_steps(move.steps().0, move.steps().1)
+  }
 }
 
 // A held key turns by whole degrees, so that it's easy to stop on a round number.
@@ -201,8 +217,12 @@ fn Stroll.keep_turning(edit self, seconds: F64) {
   left = F64(@turn_left.abs())
   speed = max(left, min(left * 9.0, fastest_turn_degrees * F64(degree)))
   amount = @turn_left.sign() * whole(speed * seconds).clamp(1, @turn_left.abs())
-  @viewpoint.visitor = @viewpoint.visitor.turned(amount)
+  @turn_at_once(amount)
   @turn_left -= amount
+}
+
+fn Stroll.turn_at_once(edit self, amount: Int) {
+  @viewpoint.visitor = @viewpoint.visitor.turned(amount)
   @note(:turn(amount))
 }
 

@@ -17,7 +17,7 @@ pub view Plaque() {
       <PlotPlaque/>
     } else {
       <h2>{@shown.name}</h2>
-      if visit.guide is some(leading) {
+      if visit.guide is some(:tour(leading)) {
         <Guidance leading={leading}/>
       } else if @court is some(court) {
         <Puzzle court={court}/>

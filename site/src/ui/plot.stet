@@ -131,6 +131,13 @@ pub fn seal(moves: [Move]) {
   toasts.show("Your route is verified, and the prize is sealed in.", kind: :success)
 }
 
+pub fn show_the_way() {
+  _ = catch_up()
+  found = visit.built.seal else return
+  @is_building = false
+  visit.retrace_route(found.route)
+}
+
 // What she asked for may mean something else among walls that she hasn't seen.
 fn is_as_she_saw_it() -> Bool {
   if not catch_up() { return true }

@@ -18,6 +18,10 @@ pub view Actions() {
     <button class.primary={not visit.is_trying} on.click={plot.try_to_seal()}>
       <Icon name={icons.lock}/>"Seal it"
     </button>
+  } else if visit.is_retracing {
+    <button on.click={visit.walk_by(0, 0)}>"Let me try"</button>
+  } else {
+    <button on.click={plot.show_the_way()}><Icon name={icons.footprints}/>"Show me the way"</button>
   }
 }
 
@@ -29,6 +33,8 @@ pub view Status() {
       "Find a way to the pale stand-in, to show that it can be reached. A jump or an edit ends the attempt."
     } else if visit.built.seal is none {
       "This is a draft, with no prize. To seal one in, you have to show the way to it."
+    } else if visit.is_retracing {
+      "This is the way that its builder went."
     } else if plot.waiting_prize is none {
       "The prize is yours, and every wall still stands."
     } else {

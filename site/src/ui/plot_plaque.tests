@@ -215,3 +215,40 @@ test "an attempt goes on past two minutes, and she's told when it passes the lim
   hold(tab, "right", 1s)
   expect last_notice(tab).contains("the limit of 1 km") and is_draft(tab)
 }
+
+test "after a reload the guide takes its prize, and starting over puts that back" {
+  set_time_limit(180s)
+  tab = copy_thin_court()
+  seal(tab)
+  tab.reload()
+  tab.click("Build a courtyard")
+  tab.click("Show me the way")
+  wait(2s)
+  expect position(tab).ends_with("2.4 m ana") and angle(tab) == "90°"
+  wait(2s)
+  expect tab.has_text(css(".plaque"), "The prize is yours") and tab.is_visible("0 of 5 prizes")
+
+  start_again(tab)
+  tab.click("Build a courtyard")
+  wait(200ms)
+  expect is_freshly_sealed(tab)
+}
+
+test "the guide leaves when she takes over, or when another tab changes the walls" {
+  set_time_limit(180s)
+  (tab, other) = (copy_thin_court(), copy_thin_court())
+  seal(tab)
+  tab.click("Show me the way")
+  hold(tab, "j", 1s)
+  expect tab.is_visible("Let me try")
+  if each(false, true) {
+    tab.click("Let me try")
+  } else {
+    type_wall(other, [400, 410, 0, 10, 0, 10])
+  }
+
+  wait(100ms)
+  before = position(tab)
+  wait(3s)
+  expect position(tab) == before and not tab.is_visible("Let me try")
+}

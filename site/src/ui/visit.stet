@@ -4,6 +4,7 @@ import ../park/courts { Court }
 import ../park/courtyard { Courtyard, doorstep, jewel }
 import ../park/park
 import ../play/attempt { least_frame_ms }
+import ../play/retrace { Retrace }
 import ../play/stroll { Refusal, Stroll }
 import ../play/tour { Tour }
 import ../play/words
@@ -15,10 +16,12 @@ import ./plot
 import ./prizes
 import ./restart
 
+pub type Guide = tour(Tour) | retrace(Retrace)
+
 var strolling = Stroll()
 
 // Any walk or turn of her own dismisses the guide. She can look around without doing so.
-pub var guide: Tour? = none
+pub var guide: Guide? = none
 
 pub live viewpoint = @strolling.viewpoint
 pub live walker = @viewpoint.visitor
@@ -27,7 +30,8 @@ pub live is_at_plot = park.is_building_plot_nearest(@walker)
 pub live built = @strolling.built
 pub live built_parts = @built.parts()
 pub live is_trying = @strolling.attempt is not none
-pub live is_busy_with_plot = @is_at_plot or @is_trying
+pub live is_retracing = @guide is some(:retrace(_))
+pub live is_busy_with_plot = @is_at_plot or @is_trying or @is_retracing
 pub live goal = @strolling.goal()
 
 // Nothing in the park moves by itself, so there are no frames while she stands still.
@@ -50,11 +54,16 @@ fn advance(seconds: F64) {
   _ = plot.catch_up()
   controls = held_keys.controls
   if controls.moves_her() { @guide = none }
-  if edit @guide is some(leading) and not leading.advance(edit @strolling, seconds) {
+  if edit @guide is some(:tour(leading)) and not leading.advance(edit @strolling, seconds) {
     @guide = none
   }
 
-  @strolling.advance(seconds, controls)
+  if edit @guide is some(:retrace(leading)) {
+    @strolling.keep_looking(seconds, controls)
+    if not leading.advance(edit @strolling, seconds) { @guide = none }
+  } else {
+    @strolling.advance(seconds, controls)
+  }
 
   // Only a step takes a prize. If a turn could, four quarter turns might change the view.
   has_stepped = @viewpoint.pose.walked > 0.0
@@ -107,6 +116,7 @@ pub fn go_to(place: Visitor) {
 
 pub fn put_up(take next: Courtyard, has_new_prize: Bool) {
   was_trying = @is_trying
+  if @is_retracing and next != @built { @guide = none }
   if @strolling.put_up(next, has_new_prize) {
     @guide = none
     held_keys.ignore_those_held()
@@ -123,7 +133,12 @@ table explain(reason: Refusal) -> Str {
 
 pub fn show_the_way(court: Court) {
   go_to(court.exhibit.plot.doorstep())
-  @guide = tour.start(court, edit @strolling)
+  @guide = :tour(tour.start(court, edit @strolling))
+}
+
+pub fn retrace_route(moves: [Move]) {
+  go_to(doorstep)
+  @guide = :retrace(Retrace(moves))
 }
 
 pub fn look_by(radians: F64) { @strolling.look_by(radians) }
