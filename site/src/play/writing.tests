@@ -1,11 +1,23 @@
 import ../park/courtyard { Refusal, lid, short_east_wall, thin_court, way_round }
-import ../rules/design { Flaw }
+import ../rules/design { Edit, Flaw }
 
 const sealed = thin_court().sealed_by(way_round)
 
 // What someone could make by altering a link.
 pub fn forged_link(draft: Courtyard, moves: [Move]) -> Text {
   link_with(json.encode(Written { ..Written(draft), route: moves.map(word_for).join(" ") }))
+}
+
+// The slowest to verify that we could make. It's at the limit, and paces a centimeter from one wall
+// with 19 others just inside her elbow room.
+pub fn slowest_link() -> Text {
+  beside = Extent { east: Span(30, 200), north: Span(-500, -400), ana: Span(-300, -10) }
+  nearest = Extent { ..beside, east: Span(10, 200) }
+  draft = thin_court(edits: List.filled(19, Edit.add(beside)) + [:add(nearest)])
+  there: List<Move> = [:across(9), :turn(900), :across(-100), :north(100), :turn(-900)]
+  pacing = List.filled_by(24_988, move => Move.north((1 - move % 2 * 2) * (4 - move / 23_000)))
+  back: List<Move> = [:north(-100), :across(-9), :turn(900), :across(100)]
+  forged_link(draft, there + pacing + back + way_round[1..])
 }
 
 fn link_with(text: Str) -> Text { link_start + codec.base64_url(text) }

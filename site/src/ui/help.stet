@@ -43,6 +43,10 @@ pub view HelpDialog(on.close) {
       "Through her eyes, a small plan opens at the top when you're about to bump into something, "
       "since it may be at your feet or your shoulder."
     </p>
+    <p>
+      "You can build a courtyard of your own. Show that its prize can be reached, and you get a link "
+      "to share it by."
+    </p>
     <div class="columns">
       <dl class="shortcuts">
         <Held label="Walk" keys={["W", "A", "S", "D"]}/>
@@ -74,7 +78,7 @@ view Held(label: Str, keys: [Str]) {
 action start_over() {
   skip if running
 
-  detail = "This empties your sketchbook, and puts the prizes back."
+  detail = "This empties your sketchbook, and puts the prizes back. A courtyard that you've built stays."
   if not await dialog.confirm(
     "Start over?",
     detail: detail,

@@ -1,13 +1,15 @@
-// Her own courtyard, which is kept in the browser, and the changes that she makes to it.
+// What stands on the building plot. That's her own courtyard, which is kept in the browser, unless
+// this tab has opened a link to another.
 import page
 import storage
 import extra/undo
 import widgets/toasts
-import ../park/courtyard { doorstep }
+import ../park/courtyard { Courtyard, doorstep }
 import ../play/words
 import ../play/writing { Kept }
 import ../rules/design { Design, Edit }
 import ../rules/route { Move }
+import ./links
 import ./prizes
 import ./visit
 
@@ -20,12 +22,19 @@ var history = undo.History<Design>.new()
 var known_text: Text? = none
 live other_tabs = storage.watch(storage_key, on.outside_change: _ = catch_up())
 
+// A link's courtyard. Nothing about it is saved.
+data Guest { built: Courtyard, is_prize_taken: Bool = false }
+var guest: Guest? = none
+
+pub live has_guest = @guest is not none
 pub var is_unsaved = false
 pub var is_building = false
 pub live can_undo = @history.can_undo()
 
-// The prize that's on the plot, by the name that it will be kept under once it's taken.
-pub live waiting_prize: Text? = {
+// Names the prize that's on the plot. Her own is kept under that name once it's taken.
+pub live waiting_prize: Text? = if @guest is some(shown) {
+  if shown.is_prize_taken { none } else { "guest" }
+} else {
   name = "built {@own.sealing}"
   if @own.built.seal is none or prizes.has_taken(name) { none } else { name }
 }
@@ -73,14 +82,31 @@ pub fn save_unsaved() {
 }
 
 fn show() {
-  is_new = @waiting_prize != @shown_prize or @own.built.seal != visit.built.seal
+  standing = @guest?.built else @own.built
+  is_new = @waiting_prize != @shown_prize or standing.seal != visit.built.seal
   @shown_prize = @waiting_prize
-  visit.put_up(@own.built, is_new and @waiting_prize is not none)
+  visit.put_up(standing, is_new and @waiting_prize is not none)
+}
+
+pub fn welcome(take built: Courtyard) {
+  visit.go_to(doorstep)
+  (@guest, @is_building) = (Guest { built }, false)
+  show()
+}
+
+pub fn dismiss_guest() {
+  @guest = none
+  show()
+}
+
+pub fn set_guest_prize_taken(is_taken: Bool) {
+  if edit @guest is some(shown) { shown.is_prize_taken = is_taken }
 }
 
 pub fn go_and_build() {
   _ = catch_up()
   visit.go_to(doorstep)
+  links.bring_back_her_own()
   @is_building = @own.built.seal is none
 }
 

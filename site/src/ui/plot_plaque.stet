@@ -1,5 +1,6 @@
 // What the plaque says and offers on the building plot.
 import icons { Icon }
+import ./links { CopyLink }
 import ./plot
 import ./visit
 
@@ -8,7 +9,11 @@ pub view PlotPlaque() {
   <Status/>
   <footer>
     <Actions/>
-    <button on.click={plot.start_building()}><Icon name={icons.pencil_ruler}/>"Edit"</button>
+    if plot.has_guest {
+      <button on.click={links.bring_back_her_own()}>"Back to my courtyard"</button>
+    } else {
+      <button on.click={plot.start_building()}><Icon name={icons.pencil_ruler}/>"Edit"</button>
+    }
   </footer>
 }
 
@@ -23,6 +28,7 @@ pub view Actions() {
   } else {
     <button on.click={plot.show_the_way()}><Icon name={icons.footprints}/>"Show me the way"</button>
   }
+  if visit.built.seal is not none { <CopyLink/> }
 }
 
 pub view Status() {
@@ -41,7 +47,7 @@ pub view Status() {
       "It's sealed, and there's a way to its prize through the fourth direction."
     }
   </p>
-  if plot.is_unsaved {
+  if plot.is_unsaved and not plot.has_guest {
     <p class="alert warning" role="alert">
       "The browser's storage is full, so this tab alone has your courtyard. You can still seal and share it."
     </p>

@@ -32,7 +32,7 @@ pub fn has_taken(name: Str) -> Bool { @taken.value.courts.has(name) }
 
 pub fn take_any_touched_by(walker: Visitor) {
   if plot.waiting_prize is some(name) and walker.touches(:ball(courtyard.jewel)) {
-    keep(name)
+    if plot.has_guest { plot.set_guest_prize_taken(true) } else { keep(name) }
     announce(visit.built.design.name)
   }
 

@@ -4,6 +4,7 @@ import browser
 import storage
 import ../rules/visitor { at_gate }
 import ./held_keys
+import ./plot
 import ./prizes
 import ./sketches
 import ./visit
@@ -53,4 +54,5 @@ fn begin_again() {
   sketches.forget_unsaved()
   held_keys.release_all()
   visit.go_to(at_gate)
+  plot.set_guest_prize_taken(false)
 }

@@ -1,0 +1,140 @@
+import test_tabs { BrowserTab, css, open_tab, wait }
+import ../helpers {
+  angle, copy_thin_court, go_round, hold, is_draft, last_notice, listed_walls, on_doorstep,
+  position, rename, seal, shows_built_prize, start_again, type_wall,
+}
+import ../park/courtyard { lid, short_east_wall, thin_court, way_round }
+import ../play/writing { forged_link, slowest_link }
+
+with test_tabs
+
+const good = writing.link_to(thin_court(edits: [:rename("Theirs")]).sealed_by(way_round))
+const at_the_gate = "0.0 m east, 0.0 m north, 0.0 m ana"
+
+fn open_link(fragment: Str, browser: Str = "tab") -> BrowserTab {
+  tab = open_tab("/#{fragment}", browser: browser)
+  tab.set_frame_rate(10)
+  wait(200ms)
+  tab
+}
+
+fn copied_fragment(tab: BrowserTab) -> Text {
+  tab.click("Copy link")
+  (site, fragment) = (tab.copied() else panic("it's copied")).cut('#')
+  expect site.starts_with("http") and site.ends_with("/")
+  fragment else panic("it has one")
+}
+
+fn plaque_name(tab: BrowserTab) -> Text { tab.texts(css(".plaque h2")).join("") }
+
+test "a link opens in another browser with its name and its prize, and leaves that one's draft alone" {
+  set_time_limit(180s)
+  name = "<b>Tilt</b> & Ünd"
+  builder = copy_thin_court()
+  builder.click("Start from The Slant")
+  rename(builder, name)
+  builder.click("Seal it")
+  builder.type("Angle of the slice", "45")
+  builder.focus(helpers.canvas())
+  wait(2s)
+  for (key, time) in [("right", 1300ms), ("up", 1400ms), ("left", 1300ms)] {
+    hold(builder, key, time)
+  }
+
+  friend = copy_thin_court(browser: "friend")
+  type_wall(friend, [80, 100, -100, 100, -100, 100])
+  (walls, saved) = (listed_walls(friend), friend.stored(:local, "courtyard"))
+  tab = open_link(copied_fragment(builder), browser: "friend")
+  expect position(tab) == on_doorstep and plaque_name(tab) == name and shows_built_prize(tab)
+  expect listed_walls(friend) == walls and is_draft(friend) and not tab.is_visible("Edit")
+  tab.click("Show me the way")
+  wait(5s)
+  expect last_notice(tab).starts_with("You took the prize from {name}.")
+  expect tab.is_visible("0 of 5 prizes") and tab.stored(:local, "prizes") is none
+
+  tab.click("Back to my courtyard")
+  expect plaque_name(tab) == "My courtyard" and is_draft(tab) and tab.address() == "/"
+  tab.click("Edit")
+  expect listed_walls(tab) == walls and tab.stored(:local, "courtyard") == saved
+}
+
+test "a bad link is refused with its reason, and the visit starts at the gate with her own courtyard" {
+  set_time_limit(120s)
+  (link, reason) = each(
+    (forged_link(thin_court(edits: [:add(lid)]), way_round), "doesn't reach the prize"),
+    (forged_link(thin_court(edits: [:change(3, short_east_wall)]), way_round), "isn't closed"),
+    (forged_link(thin_court(), [:north(-100_001)]), "the limit"),
+    (good[..good.size / 2], "damaged"),
+    (good + "%E0%A4%A", "damaged"),
+  )
+  own = copy_thin_court()
+  saved = own.stored(:local, "courtyard")
+  tab = open_link(link)
+  expect last_notice(tab).contains(reason) and position(tab) == at_the_gate
+  tab.click("Build a courtyard")
+  wait(200ms)
+  expect is_draft(tab) and not shows_built_prize(tab) and tab.stored(:local, "courtyard") == saved
+}
+
+test "her own link has its prize untaken, and taking that leaves her own prize where it is" {
+  set_time_limit(180s)
+  own = copy_thin_court()
+  seal(own)
+  tab = open_link(copied_fragment(own))
+  go_round(tab)
+  expect tab.has_text(css(".plaque"), "The prize is yours") and shows_built_prize(own)
+
+  // She's inside as her own prize comes back.
+  tab.click("Back to my courtyard")
+  wait(200ms)
+  expect position(tab) == on_doorstep and angle(tab) == "0°" and shows_built_prize(tab)
+  go_round(tab)
+  expect shows_built_prize(open_link(copied_fragment(tab))) and not shows_built_prize(own)
+}
+
+test "a link's courtyard stays through another tab's edits, and starting over puts its prize back" {
+  set_time_limit(180s)
+  (tab, own) = (open_link(good), copy_thin_court())
+  go_round(tab)
+  type_wall(own, [-500, 500, 80, 100, -500, 500])
+  wait(200ms)
+  expect plaque_name(tab) == "Theirs" and tab.has_text(css(".plaque"), "The prize is yours")
+  start_again(own)
+  expect position(tab) == at_the_gate
+  for (key, time) in [("right", 1400ms), ("up", 11s), ("left", 1400ms)] { hold(tab, key, time) }
+  expect plaque_name(tab) == "Theirs" and shows_built_prize(tab)
+  tab.click("Build a courtyard")
+  expect listed_walls(tab).size == 5 and tab.address() == "/"
+}
+
+test "a link that's pasted into an open tab opens too" {
+  set_time_limit(120s)
+  tab = copy_thin_court()
+  tab.click("Seal it")
+  tab.visit("/#{good}")
+  wait(200ms)
+  expect plaque_name(tab) == "Theirs" and not tab.is_visible("Give up")
+  tab.visit("/#{good[..40]}")
+  wait(200ms)
+  expect last_notice(tab).contains("damaged") and position(tab) == at_the_gate
+}
+
+test "with the storage full, she can still seal and share" {
+  set_time_limit(120s)
+  tab = helpers.enter_park()
+  tab.set_storage_full(true)
+  tab.click("Build a courtyard")
+  tab.click("Start from The Thin Court")
+  rename(tab, "Theirs")
+  seal(tab)
+  expect tab.has_text(css(".plaque"), "storage is full") and shows_built_prize(tab)
+  expect shows_built_prize(open_link(copied_fragment(tab), browser: "friend"))
+}
+
+test "the slowest link opens" {
+  set_time_limit(120s)
+  tab = open_link("")
+  tab.visit("/#{slowest_link()}")
+  wait(200ms)
+  expect position(tab) == on_doorstep and tab.has_text(css(".plaque"), "It's sealed")
+}
