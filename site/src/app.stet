@@ -21,6 +21,11 @@ import ./ui/workshop { Workshop }
 claim before sketches.keep(_) { restart.catch_up called }
 claim before prizes.take_any_touched_by(_) { restart.catch_up called }
 
+// Nor does it take a prize or seal a courtyard without asking whether another has changed the
+// walls.
+claim before prizes.take_any_touched_by(_) { plot.catch_up called }
+claim before plot.seal(_) { plot.catch_up called }
+
 view Page() {
   <main class="park light" on.keydown={commands.press(event)} on.keyup={held_keys.release(event)}>
     <Stage/>

@@ -12,6 +12,8 @@ import ./exhibit { Part }
 import ./grounds { building_plot }
 import ./park
 
+part proofs/courtyard
+
 pub const doorstep = building_plot.doorstep()
 pub const jewel = courts.jewel_on(building_plot)
 
@@ -32,6 +34,7 @@ pub type Courtyard {
   claim if @seal is some(seal) {
     closure.is_closed_by(seal.room, @design.walls)
       and closure.is_in_bounds(seal.room)
+      and route.can_be_followed(doorstep, @solids, seal.route)
       and route.end_of(doorstep, @solids, seal.route).touches(:ball(jewel))
   }
 
@@ -58,7 +61,11 @@ pub fn Courtyard.redesigned(self, take plans: Design) -> Courtyard {
   if plans.walls == @design.walls { Courtyard { ..self, design: plans } } else { Courtyard(plans) }
 }
 
-pub fn Courtyard.is_closed(self) -> Bool { closure.room_among(@design.walls) is not none }
+pub fn Courtyard.is_closed(self) -> Bool {
+  claim result == any room: Ring { closure.is_closed_by(room, @design.walls) }
+
+  closure.room_among(@design.walls) is not none
+}
 
 // This is the only way for a built courtyard to get a prize. It walks the route first, and keeps as
 // much as it takes to get there.
@@ -70,7 +77,12 @@ pub fn Courtyard.sealed_by(self, moves: [Move]) -> Courtyard {
 
   var walker = doorstep
   for index, move in moves {
+    invariant walker == route.end_of(doorstep, @solids, moves[..index])
+    invariant route.can_be_followed(doorstep, @solids, moves[..index])
+
     next = route.after_move(walker, @solids, move)
+    prove moves[..index + 1][..index] == moves[..index]
+    prove next == route.end_of(doorstep, @solids, moves[..index + 1])
 
     // Only a step takes a prize.
     if move is not :turn(_) and next != walker and next.touches(:ball(jewel)) {
@@ -85,14 +97,31 @@ pub fn Courtyard.sealed_by(self, moves: [Move]) -> Courtyard {
 
 // A prize's room is made of whole squares of ground, each known by its west side.
 pub fn Courtyard.prize(self) -> Prize? {
+  claim (result is none) == (@seal is none)
+
   seal = try @seal
   across = Span(seal.room.across.low, seal.room.across.high - 1).shifted(building_plot.east)
   room = Ring { across, north: seal.room.north.shifted(building_plot.north) }
   Prize { jewel, room, route: seal.route }
 }
 
+// Every way to its prize uses the fourth direction, and so the route that sealed it does.
+pub proof fn no_prize_without_a_turn(built: Courtyard, prize: Prize, moves: [Move]) {
+  require built.prize() == prize and not doorstep.is_in_any(built.solids)
+  require every move in moves { not move.tilts() }
+  require route.can_be_followed(doorstep, built.solids, moves)
+  claim not route.end_of(doorstep, built.solids, moves).touches(:ball(jewel))
+
+  walls_guard_its_prize(built, prize)
+  world.flat_route_stays_out(prize, doorstep, built.solids, moves)
+  world.is_out_of_reach(prize, built.solids, route.end_of(doorstep, built.solids, moves))
+}
+
 // They belong to no exhibit, and so aren't sketched.
 pub fn Courtyard.parts(self) -> List<Part> {
+  // With the park's own parts, these are what's drawn, and they're just the solids that stop her.
+  claim park.verified.solids + result.map(part => part.solid) == @solids
+
   @design.walls.map(wall => Part { solid: solid_of(wall), color: color_of(wall.extent) })
 }
 

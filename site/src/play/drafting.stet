@@ -3,9 +3,9 @@ import ../rules/design { Edit, Extent, grid }
 import ../rules/space { Span }
 
 pub table Axis | label: Str | ahead: Str | behind: Str {
-  east | "East" | "east" | "west"
-  north | "North" | "north" | "south"
-  ana | "Ana" | "ana" | "kata"
+  east         | "East"     | "east"     | "west"
+  north        | "North"    | "north"    | "south"
+  ana          | "Ana"      | "ana"      | "kata"
 }
 
 // What the fields hold before she has chosen a wall.
@@ -30,10 +30,10 @@ pub fn read_typed(typed: [Text]) -> Extent? {
   Extent { east: Span(west, east), north: Span(south, north), ana: Span(kata, ana) }
 }
 
-pub table Plan | label: Str | right: Axis | up: Axis {
-  east_north | "East–north" | :east | :north
-  ana_north | "Ana–north" | :ana | :north
-  east_ana | "East–ana" | :east | :ana
+pub table Plan | label: Str   | right: Axis | up: Axis {
+  east_north   | "East–north" | :east       | :north
+  ana_north    | "Ana–north"  | :ana        | :north
+  east_ana     | "East–ana"   | :east       | :ana
 }
 
 // A place on a plan, in centimeters from the middle.
@@ -57,7 +57,8 @@ pub type Grip = neither | low | high | both
 pub data Handle { at: Mark, right: Grip, up: Grip }
 
 pub fn Plan.handles(self, wall: Extent) -> List<Handle> {
-  (right, up) = (@right.span_of(wall).widened(handle_distance), @up.span_of(wall).widened(handle_distance))
+  (right, up) =
+    (@right.span_of(wall).widened(handle_distance), @up.span_of(wall).widened(handle_distance))
   [
     Handle { at: Mark { right: right.low, up: up.middle() }, right: :low, up: :neither },
     Handle { at: Mark { right: right.high, up: up.middle() }, right: :high, up: :neither },
@@ -84,13 +85,20 @@ pub type Drag {
 pub fn Plan.draw_from(self, at: Mark) -> Drag {
   deep = Span(-100, 100)
   held = Handle { at, right: :both, up: :both }
-  Drag { index: none, plan: self, wall: Extent { east: deep, north: deep, ana: deep }, held, to: at }
+  Drag {
+    index: none,
+    plan: self,
+    wall: Extent { east: deep, north: deep, ana: deep },
+    held,
+    to: at,
+  }
 }
 
 // It takes a handle of the chosen wall, or else the smallest wall that's there, or else draws one.
 pub fn Plan.press(self, at: Mark, walls: [Extent], chosen: Size?) -> Drag {
   if chosen is some(index)
-      and @handles(walls[index]).first_where(near => distance(near.at, at) <= handle_reach) is some(held) {
+      and @handles(walls[index]).first_where(near => distance(near.at, at) <= handle_reach)
+        is some(held) {
     return Drag { index, plan: self, wall: walls[index], held: Handle { ..held, at }, to: at }
   }
 
@@ -100,7 +108,13 @@ pub fn Plan.press(self, at: Mark, walls: [Extent], chosen: Size?) -> Drag {
   })
 
   index = under.min_by(other => (@area(walls[other]), other != chosen)) else return @draw_from(at)
-  Drag { index, plan: self, wall: walls[index], held: Handle { at, right: :both, up: :both }, to: at }
+  Drag {
+    index,
+    plan: self,
+    wall: walls[index],
+    held: Handle { at, right: :both, up: :both },
+    to: at,
+  }
 }
 
 fn distance(a: Mark, b: Mark) -> Int { max((a.right - b.right).abs(), (a.up - b.up).abs()) }
@@ -114,7 +128,8 @@ pub fn Drag.move_to(edit self, at: Mark) {
 pub fn Drag.wanted(self) -> Edit? {
   if not @has_moved { return none }
   (from, to) = (@held.at, @to)
-  index = @index else return :add(@with_spans(between(from.right, to.right), between(from.up, to.up)))
+  index =
+    @index else return :add(@with_spans(between(from.right, to.right), between(from.up, to.up)))
   if bin_right.has(to.right) and bin_up.has(to.up) { return :remove(index) }
   right = pulled(@plan.right.span_of(@wall), @held.right, to.right - from.right)
   up = pulled(@plan.up.span_of(@wall), @held.up, to.up - from.up)

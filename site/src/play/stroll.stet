@@ -44,9 +44,15 @@ pub type Stroll {
   claim not @viewpoint.visitor.is_in_any(@built.solids)
 
   // Only steps and jumps move her.
-  claim every method except [advance, make, take_steps, go_to, go_to_doorstep, put_up, start_attempt] {
-    @viewpoint.visitor.stands_with(old @viewpoint.visitor)
-  }
+  claim every method except [
+    advance,
+    make,
+    take_steps,
+    go_to,
+    go_to_doorstep,
+    put_up,
+    start_attempt,
+  ] { @viewpoint.visitor.stands_with(old @viewpoint.visitor) }
 
   // A prize that shuts her out goes on doing so for as long as her slice is flat.
   claim every method except [go_to] {
@@ -56,6 +62,17 @@ pub type Stroll {
       }
     }
   }
+
+  // So does a built courtyard's, for as long as that stands.
+  claim every method except [go_to, put_up] {
+    if @built.prize() is some(prize)
+        and prize.shuts_out(old @viewpoint.visitor)
+        and @viewpoint.visitor.slice.is_flat() {
+      prize.shuts_out(@viewpoint.visitor)
+    }
+  }
+
+  claim every method except [put_up] { @built == old @built }
 
 pub type Refusal = nowhere_to_stand | sealed_room
 
@@ -92,6 +109,12 @@ pub fn Stroll.put_up(edit self, take next: Courtyard, has_new_prize: Bool) -> Bo
   claim result
     == (start.is_in_any(@built.solids) or (has_new_prize and courtyard.has_on_plot(start)))
   claim @viewpoint.visitor == if result { doorstep } else { start }
+
+  // No prize appears with her shut in beside it.
+  claim if has_new_prize and @built.prize() is some(prize) {
+    not prize.shuts_in(@viewpoint.visitor)
+  }
+
   claim if @built != old @built { @attempt is none }
 
   here = @viewpoint.visitor
@@ -252,7 +275,15 @@ fn Stroll.take_steps(edit self, across: Int, north: Int) {
   prove every prize in park.verified.prizes {
     if prize.shuts_out(before) { prize.shuts_out(@viewpoint.visitor) }
   } by {
-    world.walk_stays_out(park.verified, prize, before, across, north)
+    world.walls_guard(park.verified, prize, @built.solids)
+    world.walk_stays_out(prize, @built.solids, before, across, north)
+  }
+
+  proof {
+    if @built.prize() is some(prize) and prize.shuts_out(before) {
+      courtyard.walls_guard_its_prize(@built, prize)
+      world.walk_stays_out(prize, @built.solids, before, across, north)
+    }
   }
 
   @note(Move.walk(across, north))

@@ -4,6 +4,8 @@ import ./design { Extent, Wall, grid, plot_reach, prize_room }
 import ./space { Point, Span }
 import ./walking { Ring }
 
+part proofs/closure
+
 // The sides have to be unbroken this far toward ana and kata.
 const depth = Span(-50, 50)
 
@@ -40,8 +42,16 @@ pub fn room_among(walls: [Wall]) -> Ring? {
   claim if result is some(room) { is_closed_by(room, walls) and is_in_bounds(room) }
 
   least = Span.around(0, prize_room)
+  prove every other: Ring {
+    if is_closed_by(other, walls) { holds(other, Ring { across: least, north: least }) }
+  } by {
+    leaves_the_prize_room(other, walls)
+  }
+
   var room = try smallest_room_around(Ring { across: least, north: least }, walls)
   loop {
+    invariant is_closed_by(room, walls) and is_in_bounds(room) and is_sound(room)
+
     wider = Ring { across: room.across.widened(grid), north: room.north.widened(grid) }
     room = smallest_room_around(wider, walls) else return room
   }
@@ -57,9 +67,31 @@ pub spec fn is_in_bounds(room: Ring) -> Bool {
 
 // A side that has a gap would still have it in any larger room, so that side has to move out.
 fn smallest_room_around(least: Ring, walls: [Wall]) -> Ring? {
+  proved require is_sound(least)
+  claim if result is some(room) {
+    is_closed_by(room, walls) and is_in_bounds(room) and is_sound(room)
+  }
+
+  claim if result is none {
+    every other: Ring { not (is_closed_by(other, walls) and holds(other, least)) }
+  }
+
   plot = Span.around(0, plot_reach)
   var room = least
   while plot.covers(room.across) and plot.covers(room.north) {
+    invariant is_sound(room)
+    invariant every other: Ring {
+      if is_closed_by(other, walls) and holds(other, least) { holds(other, room) }
+    }
+
+    prove every other: Ring {
+      if is_closed_by(other, walls) and holds(other, room) {
+        shares_closed_sides(other, room, walls)
+      }
+    } by {
+      near_sides_are_covered(other, room, walls)
+    }
+
     (across, north) = (room.across, room.north)
     if has_gap(side(Span(across.low, across.low), north), walls) {
       room.across.low -= grid
@@ -74,11 +106,21 @@ fn smallest_room_around(least: Ring, walls: [Wall]) -> Ring? {
     }
   }
 
+  prove every other: Ring {
+    if is_closed_by(other, walls) { is_in_bounds(other) }
+  } by {
+    leaves_the_prize_room(other, walls)
+  }
+
   none
 }
 
 // Walls begin and end on the grid, so if no one wall covers a square of it, none has its middle.
 fn has_gap(patch: Extent, walls: [Wall]) -> Bool {
+  proved require is_on_grid(patch.east) and is_on_grid(patch.north) and is_on_grid(patch.ana)
+  claim result == not is_covered(patch, walls)
+  decreases patch.east.length() + patch.north.length() + patch.ana.length()
+
   if walls.any(wall => covers(wall.extent, patch)) { return false }
   if halves(patch.east) is some((first, second)) {
     return has_gap(Extent { ..patch, east: first }, walls)
@@ -95,6 +137,7 @@ fn has_gap(patch: Extent, walls: [Wall]) -> Bool {
       or has_gap(Extent { ..patch, ana: second }, walls)
   }
 
+  proof square_is_covered_whole(patch, walls)
   true
 }
 
@@ -104,7 +147,11 @@ fn covers(outer: Extent, inner: Extent) -> Bool {
 
 // Cuts a span on the grid, unless it's only one square long.
 fn halves(span: Span) -> (Span, Span)? {
-  if span.length() <= grid { return none }
+  claim if result is some((first, second)) {
+    span.low < first.high < span.high and second.low == first.high
+  }
+
+  if span.length() < 2 * grid { return none }
   cut = span.low + span.length() / (2 * grid) * grid
   (Span(span.low, cut), Span(cut, span.high))
 }

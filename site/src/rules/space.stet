@@ -61,10 +61,24 @@ pub fn Solid.bounds(self) -> Hyperbox {
 
 // It's false only if they have no point in common.
 pub fn Solid.may_meet(self, region: Hyperbox) -> Bool {
+  claim every point: Point {
+    if @has(point) and Solid.box(region).has(point) { result }
+  }
+
   match self {
     :box(box) => box.north.meets(region.north) and box.meets(region)
     :ball(ball) => {
       reach = ball.radius.abs()
+      prove every point: Point {
+        if @has(point) {
+          (point.fine_east - ball.east * fine).abs() <= reach * fine
+            and (point.north - ball.north).abs() <= reach
+            and (point.fine_ana - ball.ana * fine).abs() <= reach * fine
+        }
+      } by {
+        ball_is_within_radius(Hyperball { ..ball, radius: reach }, point)
+      }
+
       region.north.low - reach <= ball.north <= region.north.high + reach
         and region.east.low - reach <= ball.east <= region.east.high + reach
         and region.ana.low - reach <= ball.ana <= region.ana.high + reach

@@ -22,6 +22,15 @@ pub spec fn Visitor.moved_to(self, footing: Footing) -> Visitor {
   Visitor { slice: @slice.shifted(footing.across), north: footing.north }
 }
 
+// She's in the other's slice, at this footing of it.
+pub spec fn Visitor.is_at(self, footing: Footing, other: Visitor) -> Bool {
+  there = other.slice.point(Spot { across: footing.across, north: footing.north, up: 0 })
+  @slice.turn == other.slice.turn
+    and @slice.fine_east == there.fine_east
+    and @slice.fine_ana == there.fine_ana
+    and @north == there.north
+}
+
 pub spec fn Visitor.is_in_any(self, solids: [Solid]) -> Bool {
   any up in 0..=body_height {
     any solid in solids {
@@ -66,31 +75,84 @@ pub fn Visitor.walked(self, solids: [Solid], across: Int, north: Int) -> Visitor
 
   // She ends just where a walk among the sections that she sees does, in the same slice. So all
   // that's claimed of `Footing.walk` holds for her.
-  spec seen = @slice.sections(solids)
-  spec end = @footing().walk(seen, across, north)
-  claim result == @moved_to(end)
+  claim if @slice.sections(solids) returns seen {
+    if @footing().walk(seen, across, north) returns end { result == @moved_to(end) }
+  }
 
   // There are no unseen walls.
-  claim if @footing().has_open_ground(seen, across, north) {
-    result.slice == @slice.shifted(across) and result.north == @north + north
+  claim if @slice.sections(solids) returns seen {
+    if @footing().has_open_ground(seen, across, north) {
+      result.slice == @slice.shifted(across) and result.north == @north + north
+    }
   }
 
   // She doesn't cross a ring of walls.
   claim every ring: Ring {
-    if not @is_in_any(solids) and ring.is_walled_by(seen) { ring.has(end) == ring.has(@footing()) }
+    if not @is_in_any(solids) and @is_fenced_by(ring, solids) {
+      any stop: Footing {
+        result.is_at(stop, self) and ring.has(stop) == ring.has(@footing())
+      }
+    }
   }
 
   // A route may have thousands of short walks, so each cuts only the solids that it could meet.
   around = @surroundings(across, north)
   sections = @slice.sections(solids.filter(solid => solid.may_meet(around)))
-  prove if not @is_in_any(solids) { @footing().is_clear_of(seen, 0) }
-  footing = @footing().walk(sections, across, north)
-  prove every up in 0..=body_height {
-    spot = Spot { across: footing.across, north: footing.north, up }
-    @is_in_any(solids) or not any found in seen { found.has(spot) }
+  prove every spot: Spot {
+    if @footing().may_touch(spot, across, north) {
+      (any found in sections { found.has(spot) }) == @has_solid_at(spot, solids)
+    }
+  } by {
+    surroundings_hold(self, across, north, spot)
   }
 
-  Visitor { slice: @slice.shifted(footing.across), north: footing.north }
+  prove every other: Footing {
+    if @footing().may_pass(other, across, north) {
+      other.is_clear_of(sections, 0) == not @is_blocked_at(other, solids)
+    }
+  }
+
+  prove if not @is_in_any(solids) { @footing().is_clear_of(sections, 0) }
+  prove every ring: Ring {
+    if @is_fenced_by(ring, solids) { @footing().is_fenced_by(ring, sections, across, north) }
+  }
+
+  footing = @footing().walk(sections, across, north)
+  proof {
+    if @slice.sections(solids) returns all {
+      walking.far_sections_make_no_difference(@footing(), sections, all, across, north)
+      prove if @footing().has_open_ground(all, across, north) {
+        @footing().has_open_ground(sections, across, north)
+      }
+    }
+  }
+
+  prove every up in 0..=body_height {
+    spot = Spot { across: footing.across, north: footing.north, up }
+    @is_in_any(solids) or not @has_solid_at(spot, solids)
+  }
+
+  stopped = Visitor { slice: @slice.shifted(footing.across), north: footing.north }
+  prove stopped.is_at(footing, self)
+  stopped
+}
+
+spec fn Visitor.has_solid_at(self, spot: Spot, solids: [Solid]) -> Bool {
+  any solid in solids { solid.has(@slice.point(spot)) }
+}
+
+// There's nowhere to stand at this footing of her slice.
+pub spec fn Visitor.is_blocked_at(self, footing: Footing, solids: [Solid]) -> Bool {
+  any spot: Spot { footing.is_near(spot, 0) and @has_solid_at(spot, solids) }
+}
+
+// Each step of her slice that crosses the ring's edge has a solid at one end or the other.
+pub spec fn Visitor.is_fenced_by(self, ring: Ring, solids: [Solid]) -> Bool {
+  every inside: Footing, outside: Footing {
+    if ring.is_left_by(inside, outside) {
+      @is_blocked_at(inside, solids) or @is_blocked_at(outside, solids)
+    }
+  }
 }
 
 // A box that holds all that she could touch on this walk, whichever way her slice is turned.
@@ -102,6 +164,16 @@ fn Visitor.surroundings(self, across: Int, north: Int) -> Hyperbox {
     up: Span(0, body_height),
     ana: Span.around(@slice.fine_ana.floor_div(fine), reach),
   }
+}
+
+proof fn surroundings_hold(walker: Visitor, across: Int, north: Int, spot: Spot) {
+  claim if walker.footing().may_touch(spot, across, north) {
+    Solid.box(walker.surroundings(across, north)).has(walker.slice.point(spot))
+  }
+
+  way = angle.direction(walker.slice.turn)
+  prove (spot.across * way.east).abs() <= spot.across.abs() * fine
+  prove (spot.across * way.ana).abs() <= spot.across.abs() * fine
 }
 
 // Whether the part of a solid that's in her slice comes within `reach` of her spine.

@@ -3,6 +3,8 @@
 import ./section { Block, Section, Spot }
 import ./space { Span }
 
+part proofs/walking
+
 pub const body_height = 140
 
 // How far she keeps from things, on each side.
@@ -72,8 +74,16 @@ fn Footing.step_to(self, next: Footing, sections: [Section]) -> Footing {
   // This finds the most room that she has here, which is -1 if she has none.
   var room = -1, too_much = elbow_room + 1
   while room + 1 < too_much {
+    invariant -1 <= room < too_much <= elbow_room + 1
+    invariant every less in 0..=room { @is_clear_of(sections, less) }
+    invariant every more in too_much..=elbow_room { not @is_clear_of(sections, more) }
+
     reach = (room + too_much) / 2
     if @fits_among(sections, reach) { room = reach } else { too_much = reach }
+  }
+
+  prove if next.is_clear_of(sections, room) {
+    every less in 0..=room { next.is_clear_of(sections, less) }
   }
 
   if room < 0 or next.fits_among(sections, room) { next } else { self }
@@ -106,10 +116,14 @@ pub fn Footing.walk(self, sections: [Section], across: Int, north: Int) -> Footi
   }
 
   claim every ring: Ring {
-    if @is_clear_of(sections, 0) and ring.is_walled_by(sections) {
+    if @is_clear_of(sections, 0) and @is_fenced_by(ring, sections, across, north) {
       ring.has(result) == ring.has(self)
     }
   }
+
+  // Where she ends depends only on which steps are refused.
+  spec end = end_of_steps(sections, @across, @north, across, north, across, north)
+  claim (result.across, result.north) == end
 
   var footing = self, across_left = across, north_left = north
   while across_left != 0 or north_left != 0 {
@@ -132,6 +146,10 @@ pub fn Footing.walk(self, sections: [Section], across: Int, north: Int) -> Footi
       or @is_stopped_before(footing, sections, across, 0)
     invariant footing.north + north_left == @north + north
       or @is_stopped_before(footing, sections, 0, north)
+
+    invariant end == end_of_steps(
+      sections, footing.across, footing.north, across, north, across_left, north_left,
+    )
 
     var next = copy footing
     if across_left != 0 and (across_left * north).abs() >= (north_left * across).abs() {
@@ -197,9 +215,30 @@ pub spec fn Ring.has_on_edge(self, footing: Footing) -> Bool {
       or footing.north == @north.high)
 }
 
-// There's nowhere to stand on its edge.
-pub spec fn Ring.is_walled_by(self, sections: [Section]) -> Bool {
-  every footing: Footing {
-    if @has_on_edge(footing) { not footing.is_clear_of(sections, 0) }
+// One step leads from the one, in the ring, to the other, outside it.
+pub spec fn Ring.is_left_by(self, inside: Footing, outside: Footing) -> Bool {
+  @has(inside)
+    and not @has(outside)
+    and (inside.across - outside.across).abs() + (inside.north - outside.north).abs() == 1
+}
+
+// Wherever this walk could cross the ring's edge, there's a section on one side or the other.
+pub spec fn Footing.is_fenced_by(
+  self,
+  ring: Ring,
+  sections: [Section],
+  across: Int,
+  north: Int,
+) -> Bool {
+  every inside: Footing, outside: Footing {
+    if ring.is_left_by(inside, outside)
+        and @may_pass(inside, across, north)
+        and @may_pass(outside, across, north) {
+      not inside.is_clear_of(sections, 0) or not outside.is_clear_of(sections, 0)
+    }
   }
+}
+
+pub spec fn Footing.may_pass(self, other: Footing, across: Int, north: Int) -> Bool {
+  (other.across - @across).abs() <= across.abs() and (other.north - @north).abs() <= north.abs()
 }

@@ -57,6 +57,26 @@ spec fn Prize.is_walled_by(self, solids: [Solid]) -> Bool {
   }
 }
 
+// Nobody who's outside the room in a flat slice can step in, or touch the jewel from there.
+pub spec fn Prize.is_guarded_by(self, solids: [Solid]) -> Bool {
+  @is_deep_in_room() and every inside: Visitor {
+    every outside: Visitor {
+      if @is_way_out(inside, outside) { inside.is_in_any(solids) or outside.is_in_any(solids) }
+    }
+  }
+}
+
+// One step east, west, north or south leads from the one, in the room, to the other, outside it.
+pub spec fn Prize.is_way_out(self, inside: Visitor, outside: Visitor) -> Bool {
+  east = (inside.slice.fine_east - outside.slice.fine_east).abs()
+  north = (inside.north - outside.north).abs()
+  @is_level_with(inside)
+    and inside.slice.fine_ana == outside.slice.fine_ana
+    and ((east == fine and north == 0) or (east == 0 and north == 1))
+    and @room.has(inside.home_footing())
+    and not @room.has(outside.home_footing())
+}
+
 spec fn Prize.is_level_with(self, walker: Visitor) -> Bool {
   (@jewel.ana - @jewel.radius) * fine
     <= walker.slice.fine_ana
@@ -81,15 +101,17 @@ spec fn Prize.is_reached_among(self, solids: [Solid]) -> Bool {
   route.end_of(at_gate, solids, @route).touches(:ball(@jewel))
 }
 
-// The jewel is centered in the home slice, too deep in its room to be touched from outside it, and
-// the gate is outside.
 fn Prize.is_apart_from_gate(self) -> Bool {
+  @is_deep_in_room() and not @room.has(at_gate.footing())
+}
+
+// The jewel is centered in the home slice, too deep in its room to be touched from outside it.
+fn Prize.is_deep_in_room(self) -> Bool {
   reach = @jewel.radius + walking.elbow_room
   @jewel.ana == 0
     and @jewel.radius >= 0
     and @room.across.covers(Span.around(@jewel.east, reach))
     and @room.north.covers(Span.around(@jewel.north, reach))
-    and not @room.has(at_gate.footing())
 }
 
 fn Prize.has_four_walls(self, solids: [Solid]) -> Bool {
@@ -133,6 +155,7 @@ pub proof fn no_prize_without_a_turn(park: World, prize: Prize, moves: [Move]) {
   require route.can_be_followed(at_gate, park.solids, moves)
   claim not route.end_of(at_gate, park.solids, moves).touches(:ball(prize.jewel))
 
-  flat_route_stays_out(park, prize, moves)
-  is_out_of_reach(park, prize, route.end_of(at_gate, park.solids, moves))
+  walls_guard(park, prize, park.solids)
+  flat_route_stays_out(prize, at_gate, park.solids, moves)
+  is_out_of_reach(prize, park.solids, route.end_of(at_gate, park.solids, moves))
 }

@@ -78,7 +78,8 @@ view Held(label: Str, keys: [Str]) {
 action start_over() {
   skip if running
 
-  detail = "This empties your sketchbook, and puts the prizes back. A courtyard that you've built stays."
+  detail =
+    "This empties your sketchbook, and puts the prizes back. A courtyard that you've built stays."
   if not await dialog.confirm(
     "Start over?",
     detail: detail,

@@ -23,8 +23,10 @@ live other_tabs = storage.watch(storage_key, on.outside_change: save_unsaved())
 pub live courts_left = courts.all.filter(court => not is_taken(court))
 pub live count = courts.all.size - @courts_left.size
 live built_prize = if plot.waiting_prize is none { none } else { visit.built.prize() }
+
 pub live untaken = @courts_left.map(court => park.prize_of(court))
   + if @built_prize is some(prize) { [prize] } else { [] }
+
 pub live jewels_left = @untaken.map(prize => prize.jewel)
 
 pub fn is_taken(court: Court) -> Bool { has_taken(court.exhibit.name) }
@@ -47,7 +49,9 @@ fn keep(take name: Text) {
   save_unsaved()
 }
 
-fn announce(place: Str) { toasts.show("You took the prize from {place}.", kind: :success) }
+fn announce(place: Str) {
+  toasts.show("You took the prize from {place}.", kind: :success)
+}
 
 // Removing a key takes no room, so it works when the storage is full.
 pub fn put_back() { _ = Storage.set(:local, storage_key, none) }

@@ -32,7 +32,8 @@ live is_starting = visit.walker == at_gate and sketches.book.sketches.is_empty()
 
 task repaint {
   restart on visit.viewpoint,
-    visit.built_parts, visit.is_trying,
+    visit.built_parts,
+    visit.is_trying,
     prizes.jewels_left,
     @screen,
     @pixel_ratio,
@@ -48,7 +49,13 @@ fn paint_and_sketch() {
   pen = document.element("canvas#park").get_context("2d") else return
   pen.set_transform(@pixel_ratio, 0, 0, @pixel_ratio, 0, 0)
   stand_in = if visit.is_trying { courtyard.jewel } else { none }
-  composed = scene.compose(visit.viewpoint, prizes.jewels_left, @screen, built: visit.built_parts, stand_in: stand_in)
+  composed = scene.compose(
+    visit.viewpoint,
+    prizes.jewels_left,
+    @screen,
+    built: visit.built_parts,
+    stand_in: stand_in,
+  )
   painter.paint(pen, composed)
   sketches.keep(sketching.of_all(composed.exhibits_in_sight, visit.walker))
 }

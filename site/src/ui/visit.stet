@@ -72,7 +72,11 @@ fn advance(seconds: F64) {
   trying = @strolling.attempt else return
   if route.is_too_long(trying.route) {
     give_up()
-    toasts.show("That attempt is over. {words.explain_refusal(:too_long)}", kind: :warning, duration: 0s)
+    toasts.show(
+      "That attempt is over. {words.explain_refusal(:too_long)}",
+      kind: :warning,
+      duration: 0s,
+    )
   } else if has_stepped and @walker.touches(:ball(jewel)) {
     finish_attempt(trying.route)
   }
@@ -111,7 +115,9 @@ pub fn go_to(place: Visitor) {
   @guide = none
   was_trying = @is_trying
   @strolling.go_to(place, prizes.untaken) catch reason { toasts.show(explain(reason)) }
-  if was_trying and not @is_trying { toasts.show("A jump ends an attempt, so it's still a draft.") }
+  if was_trying and not @is_trying {
+    toasts.show("A jump ends an attempt, so it's still a draft.")
+  }
 }
 
 pub fn put_up(take next: Courtyard, has_new_prize: Bool) {
@@ -123,7 +129,9 @@ pub fn put_up(take next: Courtyard, has_new_prize: Bool) {
     toasts.show("The courtyard changed around you, so you're back on its doorstep.")
   }
 
-  if was_trying and not @is_trying { toasts.show("The courtyard changed, so your attempt is over.") }
+  if was_trying and not @is_trying {
+    toasts.show("The courtyard changed, so your attempt is over.")
+  }
 }
 
 table explain(reason: Refusal) -> Str {

@@ -3,28 +3,41 @@ part of world
 
 import ../slice
 
-proof fn flat_route_stays_out(park: World, prize: Prize, moves: [Move]) {
+// A world's prizes are guarded by its solids, whatever else stands among them.
+pub proof fn walls_guard(park: World, prize: Prize, solids: [Solid]) {
   require park.prizes.has(prize)
-  require every move in moves { not move.tilts() }
-  require route.can_be_followed(at_gate, park.solids, moves)
+  require every solid in park.solids { solids.has(solid) }
+  claim prize.is_guarded_by(solids)
 
-  spec end = route.end_of(at_gate, park.solids, moves)
-  claim prize.shuts_out(end) and not end.is_in_any(park.solids)
+  prove every inside: Visitor {
+    every outside: Visitor {
+      if prize.is_way_out(inside, outside) { prize.room.has_on_edge(inside.home_footing()) }
+    }
+  }
+}
+
+pub proof fn flat_route_stays_out(prize: Prize, start: Visitor, solids: [Solid], moves: [Move]) {
+  require prize.is_guarded_by(solids) and prize.shuts_out(start) and not start.is_in_any(solids)
+  require every move in moves { not move.tilts() }
+  require route.can_be_followed(start, solids, moves)
+
+  spec end = route.end_of(start, solids, moves)
+  claim prize.shuts_out(end) and not end.is_in_any(solids)
 
   if moves.last() is some(last) {
-    flat_route_stays_out(park, prize, moves[..moves.size - 1])
-    before = route.end_of(at_gate, park.solids, moves[..moves.size - 1])
+    flat_route_stays_out(prize, start, solids, moves[..moves.size - 1])
+    before = route.end_of(start, solids, moves[..moves.size - 1])
 
     // The last move is a walk of some kind, or a turn that leaves the slice flat.
     if last is not :turn(_) {
-      walk_stays_out(park, prize, before, last.steps().0, last.steps().1)
+      walk_stays_out(prize, solids, before, last.steps().0, last.steps().1)
     }
   }
 }
 
 // She can't touch a prize that shuts her out.
-pub proof fn is_out_of_reach(park: World, prize: Prize, walker: Visitor) {
-  require park.prizes.has(prize) and prize.shuts_out(walker)
+pub proof fn is_out_of_reach(prize: Prize, solids: [Solid], walker: Visitor) {
+  require prize.is_guarded_by(solids) and prize.shuts_out(walker)
   claim not walker.touches(:ball(prize.jewel))
 
   prove every spot: Spot {
@@ -37,9 +50,15 @@ pub proof fn is_out_of_reach(park: World, prize: Prize, walker: Visitor) {
 }
 
 // No walk changes that, whether it's straight or slanted.
-pub proof fn walk_stays_out(park: World, prize: Prize, walker: Visitor, across: Int, north: Int) {
-  require park.prizes.has(prize) and prize.shuts_out(walker) and not walker.is_in_any(park.solids)
-  claim prize.shuts_out(walker.walked(park.solids, across, north))
+pub proof fn walk_stays_out(
+  prize: Prize,
+  solids: [Solid],
+  walker: Visitor,
+  across: Int,
+  north: Int,
+) {
+  require prize.is_guarded_by(solids) and prize.shuts_out(walker) and not walker.is_in_any(solids)
+  claim prize.shuts_out(walker.walked(solids, across, north))
 
   if prize.is_level_with(walker) {
     east = prize.room.across.shifted(-walker.home_footing().across)
@@ -48,35 +67,62 @@ pub proof fn walk_stays_out(park: World, prize: Prize, walker: Visitor, across: 
       across: if walker.slice.turn == 0 { east } else { Span(-east.high, -east.low) },
     }
 
-    prove every footing: Footing {
-      if ring.has_on_edge(footing) {
-        not footing.is_clear_of(walker.slice.sections(park.solids), 0)
+    prove every inside: Footing, outside: Footing {
+      if ring.is_left_by(inside, outside) {
+        walker.is_blocked_at(inside, solids) or walker.is_blocked_at(outside, solids)
       }
     } by {
-      edge_shows_as_section(prize, park.solids, walker, footing)
+      way_out_is_blocked(prize, solids, walker, inside, outside)
     }
 
     // So the room is a ring of walls in her slice, which no walk crosses.
-    prove ring.is_walled_by(walker.slice.sections(park.solids))
+    prove walker.is_fenced_by(ring, solids)
   }
 }
 
-proof fn edge_shows_as_section(prize: Prize, solids: [Solid], walker: Visitor, footing: Footing) {
-  require prize.is_walled_by(solids) and prize.is_level_with(walker) and walker.slice.is_flat()
+// How far east of her another footing of a flat slice is.
+spec fn eastward(walker: Visitor, footing: Footing) -> Int {
+  if walker.slice.turn == 0 { footing.across } else { -footing.across }
+}
 
-  spec eastward = if walker.slice.turn == 0 { footing.across } else { -footing.across }
-  spec east = walker.home_footing().across + eastward
+spec fn is_in_room(prize: Prize, walker: Visitor, footing: Footing) -> Bool {
+  east = walker.home_footing().across + eastward(walker, footing)
+  prize.room.across.low <= east <= prize.room.across.high and prize.room.north.has(footing.north)
+}
 
-  require prize.room.across.low <= east <= prize.room.across.high
-  require prize.room.has_on_edge(Footing { across: east, north: footing.north })
+proof fn way_out_is_blocked(
+  prize: Prize,
+  solids: [Solid],
+  walker: Visitor,
+  inside: Footing,
+  outside: Footing,
+) {
+  require prize.is_guarded_by(solids) and prize.is_level_with(walker) and walker.slice.is_flat()
+  require is_in_room(prize, walker, inside) and not is_in_room(prize, walker, outside)
+  require (inside.across - outside.across).abs() + (inside.north - outside.north).abs() == 1
+  claim walker.is_blocked_at(inside, solids) or walker.is_blocked_at(outside, solids)
 
-  claim not footing.is_clear_of(walker.slice.sections(solids), 0)
+  (first, second) = (along_flat(walker, inside), along_flat(walker, outside))
+  prove prize.is_way_out(first, second)
+  solid_is_in_slice(solids, walker, inside, first)
+  solid_is_in_slice(solids, walker, outside, second)
+}
 
-  (fine_east, north) = (walker.slice.fine_east + eastward * fine, footing.north)
-  prove Visitor { slice: slice.Slice { ..walker.slice, fine_east }, north }.is_in_any(solids)
+spec fn along_flat(walker: Visitor, footing: Footing) -> Visitor {
+  fine_east = walker.slice.fine_east + eastward(walker, footing) * fine
+  Visitor { slice: slice.Slice { ..walker.slice, fine_east }, north: footing.north }
+}
+
+proof fn solid_is_in_slice(solids: [Solid], walker: Visitor, footing: Footing, there: Visitor) {
+  require walker.slice.is_flat() and there.slice.fine_ana == walker.slice.fine_ana
+  require there.slice.fine_east == walker.slice.fine_east + eastward(walker, footing) * fine
+  require there.north == footing.north
+  claim if there.is_in_any(solids) { walker.is_blocked_at(footing, solids) }
+
   prove every up in 0..=walking.body_height {
-    spot = Spot { across: footing.across, north, up }
-    point = space.Point { fine_east, north, up, fine_ana: walker.slice.fine_ana }
-    footing.is_near(spot, 0) and walker.slice.point(spot) == point
+    spot = Spot { across: footing.across, north: footing.north, up }
+    (fine_east, fine_ana) = (there.slice.fine_east, there.slice.fine_ana)
+    footing.is_near(spot, 0)
+      and walker.slice.point(spot) == space.Point { fine_east, north: footing.north, up, fine_ana }
   }
 }
