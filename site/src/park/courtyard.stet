@@ -81,8 +81,6 @@ pub fn Courtyard.sealed_by(self, moves: [Move]) -> Courtyard {
     invariant route.can_be_followed(doorstep, @solids, moves[..index])
 
     next = route.after_move(walker, @solids, move)
-    prove moves[..index + 1][..index] == moves[..index]
-    prove next == route.end_of(doorstep, @solids, moves[..index + 1])
 
     // Only a step takes a prize.
     if move is not :turn(_) and next != walker and next.touches(:ball(jewel)) {

@@ -275,6 +275,7 @@ fn Stroll.take_steps(edit self, across: Int, north: Int) {
   prove every prize in park.verified.prizes {
     if prize.shuts_out(before) { prize.shuts_out(@viewpoint.visitor) }
   } by {
+    // Built walls take nothing from the five courtyards' own.
     world.walls_guard(park.verified, prize, @built.solids)
     world.walk_stays_out(prize, @built.solids, before, across, north)
   }

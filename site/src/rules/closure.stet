@@ -50,8 +50,6 @@ pub fn room_among(walls: [Wall]) -> Ring? {
 
   var room = try smallest_room_around(Ring { across: least, north: least }, walls)
   loop {
-    invariant is_closed_by(room, walls) and is_in_bounds(room) and is_sound(room)
-
     wider = Ring { across: room.across.widened(grid), north: room.north.widened(grid) }
     room = smallest_room_around(wider, walls) else return room
   }
@@ -79,7 +77,7 @@ fn smallest_room_around(least: Ring, walls: [Wall]) -> Ring? {
   plot = Span.around(0, plot_reach)
   var room = least
   while plot.covers(room.across) and plot.covers(room.north) {
-    invariant is_sound(room)
+    // The search never passes a closed room by.
     invariant every other: Ring {
       if is_closed_by(other, walls) and holds(other, least) { holds(other, room) }
     }

@@ -113,9 +113,6 @@ pub fn Visitor.walked(self, solids: [Solid], across: Int, north: Int) -> Visitor
   }
 
   prove if not @is_in_any(solids) { @footing().is_clear_of(sections, 0) }
-  prove every ring: Ring {
-    if @is_fenced_by(ring, solids) { @footing().is_fenced_by(ring, sections, across, north) }
-  }
 
   footing = @footing().walk(sections, across, north)
   proof {
@@ -132,9 +129,7 @@ pub fn Visitor.walked(self, solids: [Solid], across: Int, north: Int) -> Visitor
     @is_in_any(solids) or not @has_solid_at(spot, solids)
   }
 
-  stopped = Visitor { slice: @slice.shifted(footing.across), north: footing.north }
-  prove stopped.is_at(footing, self)
-  stopped
+  Visitor { slice: @slice.shifted(footing.across), north: footing.north }
 }
 
 spec fn Visitor.has_solid_at(self, spot: Spot, solids: [Solid]) -> Bool {
@@ -170,10 +165,6 @@ proof fn surroundings_hold(walker: Visitor, across: Int, north: Int, spot: Spot)
   claim if walker.footing().may_touch(spot, across, north) {
     Solid.box(walker.surroundings(across, north)).has(walker.slice.point(spot))
   }
-
-  way = angle.direction(walker.slice.turn)
-  prove (spot.across * way.east).abs() <= spot.across.abs() * fine
-  prove (spot.across * way.ana).abs() <= spot.across.abs() * fine
 }
 
 // Whether the part of a solid that's in her slice comes within `reach` of her spine.

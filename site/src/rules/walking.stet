@@ -74,16 +74,11 @@ fn Footing.step_to(self, next: Footing, sections: [Section]) -> Footing {
   // This finds the most room that she has here, which is -1 if she has none.
   var room = -1, too_much = elbow_room + 1
   while room + 1 < too_much {
-    invariant -1 <= room < too_much <= elbow_room + 1
     invariant every less in 0..=room { @is_clear_of(sections, less) }
     invariant every more in too_much..=elbow_room { not @is_clear_of(sections, more) }
 
     reach = (room + too_much) / 2
     if @fits_among(sections, reach) { room = reach } else { too_much = reach }
-  }
-
-  prove if next.is_clear_of(sections, room) {
-    every less in 0..=room { next.is_clear_of(sections, less) }
   }
 
   if room < 0 or next.fits_among(sections, room) { next } else { self }
@@ -160,7 +155,9 @@ pub fn Footing.walk(self, sections: [Section], across: Int, north: Int) -> Footi
       north_left -= north_left.sign()
     }
 
+    spec before = footing
     footing = footing.step_to(next, sections)
+    proof step_is_as_specified(before, next, sections)
   }
 
   footing

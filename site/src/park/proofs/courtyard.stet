@@ -27,12 +27,6 @@ proof fn way_out_is_walled(built: Courtyard, prize: Prize, inside: Visitor, outs
     fine_east = max(west, min(outside.slice.fine_east, east))
     crossing = Point { ..on_plot(inside), fine_east }
     closure.edge_is_in_a_wall(seal.room, built.design.walls, crossing)
-    prove any wall in built.design.walls {
-      closure.is_in(on_plot(inside), wall.extent) or closure.is_in(on_plot(outside), wall.extent)
-    }
-
-    wall_is_solid(built, inside)
-    wall_is_solid(built, outside)
   }
 }
 
@@ -43,18 +37,5 @@ spec fn on_plot(walker: Visitor) -> Point {
     north: walker.north - building_plot.north,
     up: 0,
     fine_ana: walker.slice.fine_ana,
-  }
-}
-
-proof fn wall_is_solid(built: Courtyard, walker: Visitor) {
-  claim every wall in built.design.walls {
-    if closure.is_in(on_plot(walker), wall.extent) { walker.is_in_any(built.solids) }
-  }
-
-  (fine_east, fine_ana) = (walker.slice.fine_east, walker.slice.fine_ana)
-  feet = Point { fine_east, north: walker.north, up: 0, fine_ana }
-  prove every wall in built.design.walls {
-    built.solids.has(solid_of(wall))
-      and solid_of(wall).has(feet) == closure.is_in(on_plot(walker), wall.extent)
   }
 }

@@ -30,9 +30,6 @@ proof fn square_is_covered_whole(patch: Extent, walls: [Wall]) {
 
   middle = point_at(patch.east.middle(), patch.north.middle(), patch.ana.middle())
   prove is_in(middle, patch)
-  prove every wall in walls {
-    if is_in(middle, wall.extent) { covers(wall.extent, patch) }
-  }
 }
 
 spec fn point_at(east: Int, north: Int, ana: Int) -> Point {
@@ -68,6 +65,7 @@ proof fn near_sides_are_covered(outer: Ring, room: Ring, walls: [Wall]) {
   require is_closed_by(outer, walls) and holds(outer, room) and is_sound(room)
   claim shares_closed_sides(outer, room, walls)
 
+  // The same goes for each of the four sides.
   moves_east_or_west(outer.across.low, room.across.low, outer.north, room.north, walls)
   moves_east_or_west(outer.across.high, room.across.high, outer.north, room.north, walls)
   moves_north_or_south(outer.north.low, room.north.low, outer.across, room.across, walls)

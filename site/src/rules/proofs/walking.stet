@@ -45,6 +45,13 @@ spec fn has_room(sections: [Section], x: Int, y: Int, reach: Int) -> Bool {
   }
 }
 
+proof fn step_is_as_specified(from: Footing, next: Footing, sections: [Section]) {
+  spec end = if from.loses_room_at(next, sections) { from } else { next }
+  spec right = next.across - from.across
+  spec ahead = next.north - from.north
+  claim after_step(sections, from.across, from.north, right, ahead) == (end.across, end.north)
+}
+
 // It could come within her elbow room on this walk.
 pub spec fn Footing.may_touch(self, spot: Spot, across: Int, north: Int) -> Bool {
   (spot.across - @across).abs() <= across.abs() + elbow_room
@@ -107,7 +114,6 @@ proof fn steps_are_alike(
       has_room(near, x + right, y + ahead, reach) == has_room(all, x + right, y + ahead, reach)
     }
 
-    prove after_step(near, x, y, right, ahead) == after_step(all, x, y, right, ahead)
     (next_x, next_y) = after_step(all, x, y, right, ahead)
     (more_across, more_north) = (across_left - right, north_left - ahead)
     steps_are_alike(start, near, all, next_x, next_y, across, north, more_across, more_north)

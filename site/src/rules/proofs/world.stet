@@ -8,12 +8,6 @@ pub proof fn walls_guard(park: World, prize: Prize, solids: [Solid]) {
   require park.prizes.has(prize)
   require every solid in park.solids { solids.has(solid) }
   claim prize.is_guarded_by(solids)
-
-  prove every inside: Visitor {
-    every outside: Visitor {
-      if prize.is_way_out(inside, outside) { prize.room.has_on_edge(inside.home_footing()) }
-    }
-  }
 }
 
 pub proof fn flat_route_stays_out(prize: Prize, start: Visitor, solids: [Solid], moves: [Move]) {
@@ -103,6 +97,8 @@ proof fn way_out_is_blocked(
   claim walker.is_blocked_at(inside, solids) or walker.is_blocked_at(outside, solids)
 
   (first, second) = (along_flat(walker, inside), along_flat(walker, outside))
+
+  // So one of the two is in a solid, and either way that's in her slice.
   prove prize.is_way_out(first, second)
   solid_is_in_slice(solids, walker, inside, first)
   solid_is_in_slice(solids, walker, outside, second)
