@@ -48,7 +48,11 @@ pub view Plans(walls: [Extent], chosen: Size?, on.choose: Size?, on.edit: Edit) 
     }
   }
 
-  <div class="bar">
+  // Here the left and right keys choose a plan, and don't walk.
+  <div
+    class="bar"
+    on.keydown={if event.key is "ArrowLeft" | "ArrowRight" { event.stop_propagation() }}
+  >
     <tabs.Tabs
       id="plans"
       aria-label="Plans"

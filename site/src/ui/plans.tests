@@ -89,3 +89,11 @@ test "a drag changes nothing if it's interrupted, or if another tab changes the 
   expect listed_walls(tab) == listed_walls(other)
   expect not listed_walls(tab).any(wall => wall.contains("to 4"))
 }
+
+test "the arrow keys choose a plan without walking her" {
+  tab = copy_thin_court()
+  tab.focus("East–north")
+  helpers.hold(tab, "right", 300ms)
+  expect tab.name_of(css(".plan")) == "Ana–north plan"
+    and helpers.position(tab) == helpers.on_doorstep
+}

@@ -49,7 +49,7 @@ pub view Status() {
   </p>
   if plot.is_unsaved and not plot.has_guest {
     <p class="alert warning" role="alert">
-      "The browser's storage is full, so this tab alone has your courtyard. You can still seal and share it."
+      "The browser's storage is full or blocked, so this tab alone has your courtyard. You can still seal and share it."
     </p>
   }
 }

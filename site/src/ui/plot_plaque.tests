@@ -3,6 +3,10 @@ import ../helpers {
   angle, copy_thin_court, enter_park, go_round, hex_at, hold, is_draft, last_notice, listed_walls,
   on_doorstep, position, quarter_turn, rename, seal, shows_built_prize, start_again, type_wall,
 }
+import ../play/writing
+import ../picture/scene
+import ../picture/camera
+import ../picture/vector
 
 with test_tabs
 
@@ -251,4 +255,43 @@ test "the guide leaves when she takes over, or when another tab changes the wall
   before = position(tab)
   wait(3s)
   expect position(tab) == before and not tab.is_visible("Let me try")
+}
+
+test "on a very fast screen, turning as she walks makes at most 200 moves in a second" {
+  set_time_limit(180s)
+  tab = copy_thin_court()
+  tab.resize(432, 200)
+  tab.click("Seal it")
+  tab.set_frame_rate(400)
+  tab.press("t")
+  hold(tab, "up", 500ms)
+  tab.set_frame_rate(10)
+  wait(1s)
+  for (key, time) in [("right", 600ms), ("up", 900ms), ("left", 600ms)] { hold(tab, key, time) }
+  expect tab.has_text(css(".plaque"), "It's sealed")
+  text = tab.stored(:local, "courtyard") else panic("it's saved")
+  moves = writing.read_saved(text).built.seal?.route else panic("it's sealed")
+  expect 60 < moves.size <= 105
+}
+
+test "on a phone, she seals it by taps alone, and the guide follows those slanted walks" {
+  set_time_limit(180s)
+  tab = copy_thin_court()
+  tab.resize(390, 800)
+  tab.tap("Seal it")
+  tab.set_frame_rate(30)
+  quarter_turn(tab)
+  lens = scene.Viewpoint {}.camera(camera.Screen { width: 390.0, height: 454.0 })
+  for (across, north) in [(230, 170), (20, 360), (-250, 20)] {
+    pixel = lens.project(vector.Vector(across, north, 0)) else panic("it's ahead")
+    tab.finger_down(helpers.canvas(), pixel.x, pixel.y)
+    tab.finger_up()
+    wait(1200ms)
+  }
+
+  expect position(tab) == on_doorstep and tab.has_text(css(".plaque"), "It's sealed")
+  tab.set_frame_rate(10)
+  tab.tap("Show me the way")
+  wait(4s)
+  expect tab.has_text(css(".plaque"), "The prize is yours")
 }

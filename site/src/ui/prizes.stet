@@ -60,10 +60,13 @@ pub fn put_back() { _ = Storage.set(:local, storage_key, none) }
 // this joins the two, unless that tab has started over.
 pub fn save_unsaved() {
   restart.catch_up()
+  if @taken.has_failed {
+    saved = stored().courts
+    @taken.set(Taken { courts: saved + @taken.value.courts.filter(name => not saved.has(name)) })
+  }
+
+  // Her courtyard may be waiting for room too. It's far larger, so it goes second.
   plot.save_unsaved()
-  if not @taken.has_failed { return }
-  saved = stored().courts
-  @taken.set(Taken { courts: saved + @taken.value.courts.filter(name => not saved.has(name)) })
 }
 
 // Only `set` makes a slot let go of what it couldn't save.
