@@ -18,6 +18,9 @@ pub data Damaged {}
 
 const link_start = "courtyard="
 
+// No attempt notes a slanted walk of over 41 cm either way, and a long one is slow to verify.
+const longest_slant = 50
+
 fn Written.new(built: Courtyard) -> Written {
   walls = built.design.walls.map(wall => {
     Extent { east, north, ana } = wall.extent
@@ -54,7 +57,8 @@ fn move_in(word: Str) -> Move? {
   if word.strip_prefix("a") is some(distance) { return :across(try number_in(distance)) }
   if word.strip_prefix("n") is some(distance) { return :north(try number_in(distance)) }
   (across, north) = word.cut(',')
-  :slant(try number_in(across), try number_in(try north))
+  (right, ahead) = (try number_in(across), try number_in(try north))
+  if max(right.abs(), ahead.abs()) > longest_slant { none } else { :slant(right, ahead) }
 }
 
 // It's small enough that no sum of them can overflow.

@@ -1,5 +1,7 @@
+import random
 import ../park/courtyard { Refusal, lid, short_east_wall, thin_court, way_round }
 import ../rules/design { Edit, Flaw }
+import ./attempt { route_of, trying, wander }
 
 const sealed = thin_court().sealed_by(way_round)
 
@@ -41,6 +43,12 @@ test "a courtyard reads back from a link and from the storage, whatever its name
   }
 }
 
+test "every move that an attempt can note reads back" (seed: u32) {
+  var dice = random.new(seed), strolling = trying(thin_court())
+  wander(edit strolling, edit dice)
+  for move in route_of(strolling) { expect move_in(word_for(move)) == move }
+}
+
 test "a link whose route fails, or whose walls are open, is refused for that" {
   expect read_link(forged_link(thin_court(edits: [:add(lid)]), way_round)) fails Refusal.not_reached
   expect read_link(
@@ -71,7 +79,10 @@ test "a link that breaks a building rule is refused for that" {
 test "a link that's cut short anywhere is damaged, and so is one with a move that makes no sense" {
   link = link_to(sealed)
   for size in 1..link.size { expect read_link(link[..size]) fails Damaged {} }
-  for word in ["x", "t", "a1.5", "3,", "1,2,3", "t9223372036854775807", "n-9223372036854775808"] {
+  for word in [
+    "x", "t", "a1.5", "3,", "51,1", "1,-51", "1,2,3", "t9223372036854775807",
+    "n-9223372036854775808",
+  ] {
     expect read_link(link_with(thin_text.replace("t900", "{word} t900"))) fails Damaged {}
   }
 }
