@@ -114,3 +114,12 @@ test "any change to the walls makes it a draft, and a new name doesn't" {
 
   expect sealed.redesigned(sealed.design.edited(:rename("Mine"))).prize() == sealed.prize()
 }
+
+test "walls that fill the plot block neither its doorstep nor the way to any of the five prizes" {
+  whole = Span(-500, 500)
+  full = thin_court(edits: [:add(Extent { east: whole, north: Span(-500, -80), ana: whole })])
+  expect doorstep.can_stand_among(full.solids)
+  for prize in park.verified.prizes {
+    expect route.follow(Visitor {}, full.solids, prize.route).touches(:ball(prize.jewel))
+  }
+}
