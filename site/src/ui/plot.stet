@@ -65,8 +65,13 @@ pub fn catch_up() -> Bool {
 }
 
 fn keep(take next: Kept) {
+  was_unsaved = @is_unsaved
   @own = next
   save()
+  if @is_unsaved and not was_unsaved {
+    toasts.show("There's no room to save your courtyard in this browser.", kind: :warning)
+  }
+
   show()
 }
 

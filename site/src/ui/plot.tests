@@ -66,6 +66,7 @@ test "with the storage full she's told, and her courtyard is saved once there's 
   tab.set_storage_full(true)
   type_wall(tab, wall_at_her_feet)
   expect tab.has_text(css(".workshop"), "storage is full") and listed_walls(tab).size == 5
+  expect last_notice(tab).contains("no room to save your courtyard")
   tab.set_storage_full(false)
   match each(0..3) {
     0 => quarter_turn(tab)
