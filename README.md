@@ -14,6 +14,7 @@ It's written in Stet, whose pages are experimental. It has been tried only in Ch
 | Turn the slice | Q and E, the slider, or the needle on the chart. T and Shift+T make a quarter turn, and R turns back to 0° |
 | Look around | A drag, or J and L. V switches between the view from above and the visitor's own eyes |
 | Open the sketchbook | B. It can take you to any exhibit, or back to where a sketch was drawn |
+| Come back from ana or kata | "Back to 0 ana", or H |
 | Go back to the gate | G |
 | Build | "Build a courtyard", which is the hammer on a phone. "Edit" and "Done" open and close the workshop |
 
@@ -25,11 +26,21 @@ Sketches and prizes are kept in the browser, and each visit starts at the gate, 
 
 A stored sketch may have been altered, so every jump is checked when it's made. She stays put and is told why if it would land her in a solid, outside the hedge, or at 0° or 180° inside a courtyard with its prize still there in her slice. That last goes for a true sketch too. A sketch from a tilted slice does lead in, and nothing is meant to stop someone from forging one in their own storage.
 
+## Back to 0 ana
+
+"Back to 0 ana" turns her slice to 90° or −90°, walks her straight to within a centimeter of 0 ana, and turns it to 0°. If she's at 0 ana already, it only turns. Her east and north never change, and nor does her choice of view or the way that she's looking. It takes about six seconds from the hedge. It ends any walk, turn or guide, and a key that she was holding does nothing until it's pressed again. Any new walk or turn of her own ends it in turn. Its steps take a prize that they reach, as any do.
+
+It has these limits, since the park's rules come first. In each case she's told why.
+
+- **If something stops the walk, she jumps the rest of the way, but only where any jump may land.** That's never in a solid, or in a courtyard that still has its prize. If she can't, she stays where she was stopped, with her slice still turned so that she sees what's in the way. She can walk round it and press again.
+- **During an attempt it never jumps,** since her route has to be one that can be walked. So whatever is in the way stops her, even a bush, and the attempt goes on.
+- **It never ends an attempt.** Its turns and steps are part of her route and count toward the limit, but it stops short of passing that. It doesn't seal the courtyard either, which would send her to the doorstep. If it leaves her at the stand-in, her next step there does.
+
 ## A courtyard of your own
 
 **The plot.** "Build a courtyard" takes her to the doorstep of a plot whose middle is 49.5 m north of the gate. It's empty until she builds on it. No plant has any part within 6 m of that middle in all three of east, north and ana.
 
-**Building.** She names her courtyard, with 1 to 40 characters (Unicode code points), and can start from a copy of any of the five. She adds, changes and removes walls by typing, or by dragging on three plans. There a drag on open ground adds a wall that's 2 m deep in the direction not shown, a drag on a wall moves it, its dots stretch it, and the bin below removes it. There may be 24 walls, each 150 cm tall, and they may overlap. Each runs from and to a multiple of 10 cm, between −500 and 500, in east, north and ana, and none may be nearer than 80 cm to the middle in all three at once. An edit that breaks a rule is refused with the reason, and changes nothing. Undo takes back this tab's last 1,000 edits, until it's reloaded or another tab changes the courtyard.
+**Building.** She names her courtyard, with 1 to 40 characters (Unicode code points), and can start from a copy of any of the five. She adds, changes and removes walls by typing, or by dragging on three plans. There a drag on open ground adds a wall that's 2 m deep in the direction not shown, a drag on a wall moves it, its dots stretch it, and the bin below removes it. At 390 by 800 and at 1280 by 800, the workshop opens with the whole plan and its bin in view. There may be 24 walls, each 150 cm tall, and they may overlap. Each runs from and to a multiple of 10 cm, between −500 and 500, in east, north and ana, and none may be nearer than 80 cm to the middle in all three at once. An edit that breaks a rule is refused with the reason, and changes nothing. Undo takes back this tab's last 1,000 edits, until it's reloaded or another tab changes the courtyard.
 
 **Sealing.** A draft has no prize. "Seal it" checks that the walls, singly or together, cover the four sides of some rectangle around the middle, from 50 cm kata to 50 cm ana. She then starts from the doorstep at 0°, and has to step up to a pale stand-in for the prize. A jump, an edit in any tab (even to the name) or "Give up" ends the attempt, and "Seal it" starts it again. Any change to the walls makes a sealed courtyard a draft, even an undo. A new name doesn't.
 
