@@ -115,6 +115,7 @@
   bottom: 1rem;
   display: grid;
   grid-template-columns: minmax(0, 1fr);
+  grid-auto-rows: max-content;
   align-content: start;
   gap: 0.6rem;
   width: 22rem;
@@ -293,8 +294,15 @@ strong.kata { color: var(--kata) }
   }
 
   /* The workshop needs the turner's room as well as the plaque's. */
-  .workshop { grid-area: turner / turner / plaque / plaque; height: 56dvh; padding-top: 0 }
+  .workshop { grid-area: turner / turner / plaque / plaque; height: clamp(56dvh, 100dvh - 18.5rem, 63dvh); padding-top: 0 }
+  .workshop header { padding-block: 0.2rem }
   .park:has(.workshop) .turner { display: none }
+
+  /* There's room for one row above the plan. On an empty plot, that's the copies to start from. */
+  .unbuilt header { order: -2 }
+  .unbuilt .copies { order: -1; flex-wrap: nowrap; overflow-x: auto; white-space: nowrap }
+  .unbuilt .copies > * { flex: none }
+  .unbuilt .actions { order: 1 }
 }
 
 @media (height < 560px) and (orientation: landscape) {

@@ -1,5 +1,5 @@
-import test_tabs { BrowserTab, css, wait }
-import ../helpers { copy_thin_court, last_notice, listed_walls, type_wall }
+import test_tabs { BoundingBox, BrowserTab, css, open_blank_tab, wait }
+import ../helpers { copy_thin_court, go_round, last_notice, listed_walls, type_wall }
 
 with test_tabs
 
@@ -96,4 +96,62 @@ test "the arrow keys choose a plan without walking her" {
   helpers.hold(tab, "right", 300ms)
   expect tab.name_of(css(".plan")) == "Ana–north plan"
     and helpers.position(tab) == helpers.on_doorstep
+}
+
+fn is_within(inner: BoundingBox, outer: BoundingBox) -> Bool {
+  outer.x <= inner.x
+    and inner.x + inner.width <= outer.x + outer.width
+    and outer.y <= inner.y
+    and inner.y + inner.height <= outer.y + outer.height
+}
+
+// It's in the window and the workshop, and not under the workshop's heading.
+fn is_in_view(tab: BrowserTab, target: Str) -> Bool {
+  box = tab.bounding_box(target)
+  is_within(box, tab.bounding_box(css(".workshop")))
+    and is_within(box, tab.bounding_box(css(".park")))
+    and not box.overlaps(tab.bounding_box(css(".workshop header")))
+}
+
+// A touch screen makes the buttons taller.
+fn start_building(width: Int, is_by_finger: Bool) -> BrowserTab {
+  tab = open_blank_tab()
+  if is_by_finger { tab.add_touch_screen() }
+  tab.resize(width, 800)
+  tab.visit("/")
+  tab.set_frame_rate(10)
+  tab.click("Build a courtyard")
+  tab
+}
+
+test "the workshop opens with the whole plan in view, and a wall can be dragged to the bin" {
+  set_time_limit(180s)
+  (width, is_by_finger) = (each(390, 1280), each(false, true))
+  tab = start_building(width, is_by_finger)
+  expect is_in_view(tab, css(".plan"))
+  if width == 390 { expect is_in_view(tab, "Start from The Thin Court") }
+  expect not tab.bounding_box(css(".copies")).overlaps(tab.bounding_box(css(".bar")))
+  tab.click("Start from The Cup")
+  tab.click("Done")
+  tab.click("Edit")
+  for target in [css(".plan"), css(".bin"), "Seal it"] { expect is_in_view(tab, target) }
+
+  (before, five) = (tab.bounding_box(css(".plan")), listed_walls(tab))
+  drag_on_plan(tab, (285, 100), (0, -680), is_by_finger: is_by_finger)
+  expect listed_walls(tab).size == 4 and not listed_walls(tab).has(five[3])
+  expect tab.bounding_box(css(".plan")) == before
+}
+
+test "the plan is in view during an attempt and once it's sealed, even with the storage full" {
+  set_time_limit(180s)
+  tab = start_building(each(390, 1280), true)
+  tab.set_storage_full(true)
+  tab.click("Start from The Thin Court")
+  tab.click("Seal it")
+  tab.click("Edit")
+  expect tab.is_visible("Give up") and is_in_view(tab, css(".plan"))
+  tab.click("Done")
+  go_round(tab)
+  tab.click("Edit")
+  expect tab.is_visible("Copy link") and is_in_view(tab, css(".plan"))
 }

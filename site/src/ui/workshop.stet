@@ -27,7 +27,12 @@ pub view Workshop() {
     }
   }
 
-  <section class="workshop panel" aria-label="Building" tabindex="-1">
+  <section
+    class="workshop panel"
+    class.unbuilt={@walls.is_empty()}
+    aria-label="Building"
+    tabindex="-1"
+  >
     <header>
       <h2>"Build"</h2>
       <button class="ghost" disabled={not plot.can_undo} on.click={plot.undo_edit()}>
@@ -35,12 +40,10 @@ pub view Workshop() {
       </button>
       <button on.click={plot.stop_building()}>"Done"</button>
     </header>
-    <Status/>
     <div class="actions"><Actions/></div>
-    <label class="name">
-      "Name"
-      <input value={visit.built.design.name} on.change={_ = plot.make(:rename(value))}/>
-    </label>
+    // Only that one row comes before the plan, so that all of it shows without scrolling.
+    <Plans walls={@walls} chosen={@chosen} on.choose={@chosen_index = value} on.edit={make(value)}/>
+    <Status/>
     <div class="copies" role="group" aria-label="Start from a copy">
       <span>"Start from"</span>
       for court in courts.all key court.exhibit.name {
@@ -53,7 +56,10 @@ pub view Workshop() {
         </button>
       }
     </div>
-    <Plans walls={@walls} chosen={@chosen} on.choose={@chosen_index = value} on.edit={make(value)}/>
+    <label class="name">
+      "Name"
+      <input value={visit.built.design.name} on.change={_ = plot.make(:rename(value))}/>
+    </label>
     <select aria-label="Wall" value={@chosen else -1} on.change={@chosen_index = Size.of(value)}>
       <option value="-1">"A new wall ({@walls.size} of {design.most_walls} built)"</option>
       for index, wall in @walls key index {
