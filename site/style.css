@@ -48,6 +48,7 @@
 .turns .ana { background: var(--ana) }
 .turns .kata { background: var(--kata) }
 .turns button:hover { filter: brightness(1.1) }
+.turner footer { display: grid; gap: 0.6rem }
 
 .position {
   display: flex;
@@ -279,10 +280,12 @@ strong.kata { color: var(--kata) }
   .tools button { width: auto; min-width: 0; padding-inline: 0.5rem }
   .word, .prizes p, .legend { position: absolute; width: 1px; height: 1px; overflow: hidden; opacity: 0 }
 
-  .turner { grid-area: turner; grid-template-columns: 7.5rem minmax(0, 1fr); gap: 0.2rem 0.6rem }
+  .turner { grid-area: turner; grid-template-columns: 7.5rem minmax(0, 1fr); gap: 0.2rem 0.6rem; padding-block: 0.16rem }
   .turner .dial { grid-area: 1 / 1 / 4; align-self: center; --label-size: 150px }
   .turns button { padding-inline: 0.45rem; font-size: 0.85rem; gap: 0.2rem }
-  .position { grid-column: 1 / -1 }
+  .turner footer { grid-column: 1 / -1; grid-template-columns: 1fr auto; align-items: center; gap: 0.4rem }
+  .turner footer button { height: 1.75rem; min-height: 0; padding: 0 0.45rem; font-size: 0.8rem; gap: 0.2rem }
+  .position { flex-wrap: wrap; column-gap: 0.3rem; line-height: 1.15 }
 
   .plaque {
     grid-area: plaque;

@@ -5,13 +5,14 @@ import ../rules/visitor { at_gate }
 import ./held_keys
 import ./visit
 
-pub type Action = toward_ana | toward_kata | unturn | switch_camera | gate | sketchbook | help
+pub type Action = toward_ana | toward_kata | unturn | come_back | switch_camera | gate | sketchbook | help
 pub type Overlay = sketchbook | help
 
 pub const all: List<Command<Action>> = [
   Command { id: :toward_ana, label: "Quarter turn toward ana", keys: "t" },
   Command { id: :toward_kata, label: "Quarter turn toward kata", keys: "shift+t" },
   Command { id: :unturn, label: "Turn back to 0°", keys: "r" },
+  Command { id: :come_back, label: "Back to 0 ana", keys: "h" },
   Command { id: :switch_camera, label: "See through her eyes", keys: "v" },
   Command { id: :gate, label: "Back to the gate", keys: "g" },
   Command { id: :sketchbook, label: "Open the sketchbook", keys: "b" },
@@ -31,6 +32,7 @@ pub fn run(chosen: Action) {
     :toward_ana => visit.turn_by(quarter_turn)
     :toward_kata => visit.turn_by(-quarter_turn)
     :unturn => visit.turn_to(0)
+    :come_back => visit.come_back()
     :switch_camera => visit.switch_camera()
     :gate => visit.go_to(at_gate)
     :sketchbook => open(:sketchbook)

@@ -40,6 +40,13 @@ pub view HelpDialog(on.close) {
       "Only what's in your slice can stop you, and four quarter turns bring back the same view."
     </p>
     <p>
+      "Lost? " <strong>"Back to 0 ana"</strong> " walks you back from ana or kata and turns your "
+      "slice to 0°, keeping your east and north. If something is in the way, you jump past it, but "
+      "never into a solid or a courtyard that still has its prize. There it stops, and shows you "
+      "what's in the way. While you're sealing a courtyard it never jumps, it stops short of the "
+      "attempt's limit, and it leaves the last step to you."
+    </p>
+    <p>
       "Through her eyes, a small plan opens at the top when you're about to bump into something, "
       "since it may be at your feet or your shoulder."
     </p>

@@ -58,8 +58,18 @@ pub view Turner() {
         "¼ turn"<Icon name={icons.rotate_ccw}/>
       </button>
     </div>
-    <ul class="position" aria-label="Where you are">
-      for axis, offset in words.position(visit.walker) key axis { <li>{offset}</li> }
-    </ul>
+    <footer>
+      <ul class="position" aria-label="Where you are">
+        for axis, offset in words.position(visit.walker) key axis { <li>{offset}</li> }
+      </ul>
+      <button
+        class="small"
+        data-tip="Come back from ana or kata, keeping your east and north"
+        data-tip-keys="H"
+        on.click={visit.come_back()}
+      >
+        <Icon name={icons.fold_vertical}/>"Back to 0 ana"
+      </button>
+    </footer>
   </section>
 }

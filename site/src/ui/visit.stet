@@ -7,6 +7,7 @@ import ../play/attempt { least_frame_ms }
 import ../play/retrace { Retrace }
 import ../play/stroll { Refusal, Stroll }
 import ../play/tour { Tour }
+import ../play/way_back { Progress }
 import ../play/words
 import ../rules/angle { Angle }
 import ../rules/route { Move }
@@ -16,7 +17,7 @@ import ./plot
 import ./prizes
 import ./restart
 
-pub type Guide = tour(Tour) | retrace(Retrace)
+pub type Guide = tour(Tour) | retrace(Retrace) | way_back
 
 var strolling = Stroll()
 
@@ -58,7 +59,12 @@ fn advance(seconds: F64) {
     @guide = none
   }
 
-  if edit @guide is some(:retrace(leading)) {
+  is_coming_back = @guide is some(:way_back)
+  if is_coming_back {
+    @strolling.keep_looking(seconds, controls)
+    progress = way_back.advance(edit @strolling, seconds, prizes.untaken)
+    if progress != :under_way { end_way_back(progress) }
+  } else if edit @guide is some(:retrace(leading)) {
     @strolling.keep_looking(seconds, controls)
     if not leading.advance(edit @strolling, seconds) { @guide = none }
   } else {
@@ -69,6 +75,8 @@ fn advance(seconds: F64) {
   has_stepped = @viewpoint.pose.walked > 0.0
   if has_stepped { prizes.take_any_touched_by(@walker) }
 
+  // "Back to 0 ana" never ends an attempt, even by sealing, which would send her to the doorstep.
+  if is_coming_back { return }
   trying = @strolling.attempt else return
   if route.is_too_long(trying.route) {
     give_up()
@@ -109,6 +117,30 @@ pub fn turn_to(turn: Angle) {
 pub fn walk_by(across: Int, north: Int) {
   @guide = none
   @strolling.walk_by(across, north)
+}
+
+pub fn come_back() {
+  // This ends any walk or turn.
+  turn_to(@walker.slice.turn)
+  held_keys.ignore_those_held()
+  @guide = :way_back
+}
+
+fn end_way_back(progress: Progress) {
+  @guide = none
+  if explain_progress(progress) is some(notice) { toasts.show(notice, duration: 10s) }
+  if @is_trying and @walker.touches(:ball(jewel)) {
+    toasts.show("You're at the stand-in. One more step there seals the courtyard.", duration: 10s)
+  }
+}
+
+table explain_progress(progress: Progress) -> Str? {
+  :under_way or :arrived => none
+  :jumped => "Something was in the way, so you jumped the rest of it."
+  :cannot_jump(:nowhere_to_stand) => "Something stands at 0 ana here. Step aside, and try again."
+  :cannot_jump(:sealed_room) => "The way is blocked, and you can't jump into a courtyard that still has its prize."
+  :must_walk => "Something is in the way, and a jump would end your attempt. Step aside, and try again."
+  :at_limit => "Going any farther would pass your attempt's limit of 1 km or 25,000 moves."
 }
 
 pub fn go_to(place: Visitor) {

@@ -1,0 +1,235 @@
+// "Back to 0 ana", by its button and its key.
+import test_tabs { BrowserTab, css, open_blank_tab, open_tab, role, wait }
+import ../helpers {
+  angle, canvas, copy_thin_court, enter_park, hold, last_notice, on_doorstep, position,
+  quarter_turn, samples, shows_built_prize, type_wall,
+}
+
+with test_tabs
+
+const at_the_gate = "0.0 m east, 0.0 m north, 0.0 m ana"
+
+fn come_back(tab: BrowserTab) {
+  tab.press("h")
+  wait(10s)
+}
+
+fn is_at(tab: BrowserTab, place: Str, turn: Str = "0°") -> Bool {
+  position(tab) == place and angle(tab) == turn
+}
+
+// From a doorstep, she ends 2.4 meters ana of the middle of the plot.
+fn go_beside_middle(tab: BrowserTab) {
+  quarter_turn(tab)
+  hold(tab, "right", 600ms)
+  hold(tab, "up", 1400ms)
+}
+
+test "the button brings her back from 12 meters ana, to the view that she began with" {
+  set_time_limit(120s)
+  tab = enter_park()
+  before = samples(tab)
+  quarter_turn(tab)
+  hold(tab, "right", 3s)
+  tab.click("Turn back to 0°")
+  wait(2s)
+  expect is_at(tab, "0.0 m east, 0.0 m north, 12.0 m ana") and samples(tab) != before
+  tab.click("Back to 0 ana")
+  wait(10s)
+  expect is_at(tab, at_the_gate) and samples(tab) == before and shows_built_prize(tab)
+  expect tab.texts(css(".plaque h2")) == ["The Thin Court"] and tab.count(css(".toast")) == 0
+}
+
+test "H keeps the east that a slanted slice gave her, and pressing it again changes nothing" {
+  set_time_limit(120s)
+  tab = enter_park()
+  tab.type("Angle of the slice", "45")
+  tab.focus(canvas())
+  wait(2s)
+  hold(tab, "right", 1s)
+  expect is_at(tab, "2.8 m east, 0.0 m north, 2.8 m ana", turn: "45°")
+  come_back(tab)
+  expect is_at(tab, "2.8 m east, 0.0 m north, 0.0 m ana")
+  before = samples(tab)
+  tab.press("h")
+  for _ in 0..10 {
+    wait(100ms)
+    expect is_at(tab, "2.8 m east, 0.0 m north, 0.0 m ana")
+  }
+
+  expect samples(tab) == before and tab.count(css(".toast")) == 0
+}
+
+test "on a small phone the button shows without scrolling, and she still sees through her eyes" {
+  set_time_limit(120s)
+  tab = open_blank_tab()
+  if each(false, true) { tab.add_touch_screen() }
+  tab.resize(360, 570)
+  tab.visit("/")
+  tab.set_frame_rate(10)
+  quarter_turn(tab)
+  hold(tab, "left", 2s)
+  tab.press("v")
+  expect position(tab) == "0.0 m east, 0.0 m north, 8.0 m kata"
+  box = tab.bounding_box("Back to 0 ana")
+  expect tab.bounding_box(css(".title")).y == 0.0
+  expect box.x + box.width <= 360.0 and box.y + box.height <= 570.0 and box.height >= 24.0
+  expect not tab.bounding_boxes(css(".position li, .turns")).any(other => other.overlaps(box))
+  tab.tap("Back to 0 ana")
+  wait(10s)
+  expect is_at(tab, at_the_gate) and tab.attribute("See through her eyes", "aria-pressed") == "true"
+}
+
+test "H stops the guide in its first turn" {
+  set_time_limit(120s)
+  tab = enter_park()
+  tab.click("Show me the way")
+  wait(500ms)
+  expect angle(tab) != "0°" and tab.is_visible("Let me try")
+  come_back(tab)
+  expect is_at(tab, at_the_gate) and not tab.is_visible("Let me try")
+  wait(20s)
+  expect is_at(tab, at_the_gate) and tab.is_visible("0 of 5 prizes")
+}
+
+test "H ends a turn, a clicked walk or a held key's walk" {
+  set_time_limit(120s)
+  tab = enter_park()
+  quarter_turn(tab)
+  hold(tab, "right", 1s)
+  match each(0..3) {
+    0 => tab.press("t")
+    1 => {
+      tab.point_at(canvas(), 900.0, 500.0)
+      tab.pointer_down()
+      tab.pointer_up()
+    }
+    else => tab.key_down("up")
+  }
+
+  wait(400ms)
+  expect not is_at(tab, "0.0 m east, 0.0 m north, 4.0 m ana", turn: "90°")
+  north = tab.texts(css(".position li"))[1]
+  come_back(tab)
+  expect is_at(tab, "0.0 m east, {north}, 0.0 m ana")
+}
+
+test "a walk of her own ends the way back" {
+  set_time_limit(120s)
+  tab = enter_park()
+  quarter_turn(tab)
+  hold(tab, "right", 3s)
+  tab.press("h")
+  wait(1s)
+  hold(tab, "down", 100ms)
+  before = position(tab)
+  wait(10s)
+  expect is_at(tab, before, turn: "90°")
+    and before.contains("south")
+    and not before.ends_with("0.0 m ana")
+}
+
+test "an attempt goes on after H, and its link opens in another browser" {
+  set_time_limit(180s)
+  tab = copy_thin_court()
+  tab.click("Seal it")
+  quarter_turn(tab)
+  hold(tab, "right", 600ms)
+  hold(tab, "up", 300ms)
+  come_back(tab)
+  expect is_at(tab, "0.0 m east, 45.2 m north, 0.0 m ana") and tab.is_visible("Give up")
+  quarter_turn(tab)
+  for (key, time) in [("right", 600ms), ("up", 1100ms), ("left", 600ms)] { hold(tab, key, time) }
+  expect tab.has_text(css(".plaque"), "It's sealed")
+
+  tab.click("Copy link")
+  fragment = tab.copied()?.cut('#').1 else panic("it's copied")
+  friend = open_tab("/#{fragment}", browser: "friend")
+  friend.set_frame_rate(10)
+  friend.click("Show me the way")
+  wait(8s)
+  expect friend.has_text(css(".plaque"), "The prize is yours")
+}
+
+test "H takes her up to the stand-in without sealing, and her next step seals" {
+  set_time_limit(120s)
+  tab = copy_thin_court()
+  tab.click("Seal it")
+  go_beside_middle(tab)
+  come_back(tab)
+  expect is_at(tab, "0.0 m east, 49.6 m north, 0.0 m ana") and tab.is_visible("Give up")
+  expect last_notice(tab).contains("One more step")
+  hold(tab, "down", 100ms)
+  expect is_at(tab, on_doorstep) and tab.has_text(css(".plaque"), "It's sealed")
+}
+
+test "in an attempt a lid stops her, and she's told why" {
+  set_time_limit(180s)
+  tab = copy_thin_court()
+  type_wall(tab, [-300, 300, -300, 300, 130, 160])
+  tab.click("Seal it")
+  go_beside_middle(tab)
+  come_back(tab)
+  expect is_at(tab, "0.0 m east, 49.6 m north, 1.9 m ana", turn: "90°")
+    and tab.is_visible("Give up")
+  expect last_notice(tab).contains("a jump would end your attempt")
+}
+
+test "a wall that another tab builds while she's on her way stops her" {
+  set_time_limit(180s)
+  (tab, other) = (copy_thin_court(), copy_thin_court())
+  quarter_turn(tab)
+  hold(tab, "right", 3s)
+  hold(tab, "up", 300ms)
+  tab.press("h")
+  wait(1s)
+  type_wall(other, [-100, 100, -450, -400, -100, 100])
+  wait(9s)
+  expect is_at(tab, "0.0 m east, 45.2 m north, 1.3 m ana", turn: "90°")
+}
+
+test "H walks her in to a prize by an open side, which takes it" {
+  set_time_limit(120s)
+  tab = enter_park()
+  go_beside_middle(tab)
+  come_back(tab)
+  expect is_at(tab, "0.0 m east, 5.6 m north, 0.0 m ana") and tab.is_visible("1 of 5 prizes")
+}
+
+test "she's told why she's stopped at The Cup's walls, and why she jumps once its prize is taken" {
+  set_time_limit(180s)
+  (time, is_taken, end, turn, notice) = each(
+    (700ms, false, "13.8 m north, 3.1 m ana", "90°", "Something stands at 0 ana"),
+    (1400ms, false, "16.6 m north, 3.1 m ana", "90°", "still has its prize"),
+    (1400ms, true, "16.6 m north, 0.0 m ana", "0°", "you jumped"),
+  )
+  tab = enter_park()
+  if is_taken { tab.store(:local, "prizes", `{"courts":["The Cup"]}`) }
+  tab.click(css(".prizes button:nth-child(2)"))
+  quarter_turn(tab)
+  hold(tab, "right", 1s)
+  hold(tab, "up", time)
+  come_back(tab)
+  expect is_at(tab, "11.0 m west, {end}", turn: turn) and last_notice(tab).contains(notice)
+  expect tab.is_visible(if is_taken { "1 of 5 prizes" } else { "0 of 5 prizes" })
+}
+
+test "an H in a name doesn't bring her back" {
+  set_time_limit(120s)
+  tab = enter_park()
+  tab.click("Build a courtyard")
+  quarter_turn(tab)
+  hold(tab, "right", 600ms)
+  tab.type("Name", "")
+  for key in ["shift+h", "u", "s", "h", "enter"] { tab.press_in("Name", key) }
+  wait(10s)
+  expect tab.value("Name") == "Hush"
+    and is_at(tab, "0.0 m east, 44.0 m north, 2.4 m ana", turn: "90°")
+}
+
+test "the help describes it, and lists its key" {
+  tab = enter_park()
+  tab.click("How it works")
+  expect tab.has_text(role(:dialog), "Back to 0 ana walks you back from ana or kata")
+  expect tab.has_text(css(".help .columns"), "Back to 0 ana")
+}
