@@ -21,9 +21,16 @@ pub type Attempt {
 
 pub fn Attempt.new() -> Attempt { Attempt {} }
 
+pub fn Attempt.has_room_for(self, move: Move) -> Bool {
+  walked = @route.sum(made => made.centimeters())
+  @route.size < route.most_moves and walked + move.centimeters() <= route.most_centimeters
+}
+
 // Notes a move that has taken her to `end`. To keep a link short, it's joined to the last one if
 // the two as one would take her to the same place.
 pub fn Attempt.add(edit self, move: Move, end: Visitor, solids: [Solid]) {
+  claim if (old self).has_room_for(move) { not route.is_too_long(@route) }
+
   if end == @after { return }
   if @route.last() is some(last)
       and joined(last, move) is some(both)

@@ -216,6 +216,10 @@ pub fn Stroll.keep_looking(edit self, seconds: F64, controls: Controls) {
 // Makes one move of a route at once.
 pub fn Stroll.make(edit self, move: Move) {
   claim @viewpoint.visitor == route.after_move(old @viewpoint.visitor, @built.solids, move)
+  claim (@attempt is none) == (old @attempt is none)
+  claim if old @attempt is some(before) and before.has_room_for(move) {
+    @attempt is some(after) and not route.is_too_long(after.route)
+  }
 
   if move is :turn(amount) {
     @turn_at_once(amount)

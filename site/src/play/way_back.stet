@@ -1,5 +1,6 @@
 // "Back to 0 ana". It's made of the turns and steps that she could make herself, at her own pace,
 // so an attempt notes them like any others.
+import ../park/grounds
 import ../rules/angle { degree, fine, half_turn, quarter_turn }
 import ../rules/route { Move }
 import ../rules/slice { Slice }
@@ -11,11 +12,46 @@ pub type Progress = under_way | arrived | jumped | cannot_jump(Refusal) | must_w
 
 // Takes her one frame nearer. It's over once this returns anything but `:under_way`.
 pub fn advance(edit strolling: Stroll, seconds: F64, prizes_left: [Prize]) -> Progress {
+  spec start = her(old strolling)
+
+  // It never changes her east, her north or her choice of view.
+  claim her(strolling).slice.fine_east == start.slice.fine_east
+  claim her(strolling).north == start.north
+  claim strolling.viewpoint.is_through_eyes == (old strolling).viewpoint.is_through_eyes
+
+  // It never ends an attempt, or takes one past its limit.
+  claim if (old strolling).attempt is some(before) {
+    strolling.attempt is some(after)
+      and (route.is_too_long(before.route) or not route.is_too_long(after.route))
+  }
+
+  // She never gets farther from 0 ana, and if she's there already she only turns.
+  claim her(strolling).slice.fine_ana.abs() <= start.slice.fine_ana.abs()
+  claim if is_at_0_ana(start) { her(strolling).stands_with(start) }
+  claim if result is :arrived | :jumped {
+    is_at_0_ana(her(strolling)) and her(strolling).slice.turn == 0
+  }
+
+  // Outside an attempt, it gives up only where no jump may land.
+  spec goal = Visitor { ..start, slice: Slice { fine_east: start.slice.fine_east } }
+  claim if (old strolling).attempt is none and result is :cannot_jump(_) | :must_walk | :at_limit {
+    not grounds.surround(goal)
+      or goal.is_in_any(strolling.built.solids)
+      or any prize in prizes_left { not prize.shuts_out(goal) }
+  }
+
+  // It's no way to a prize that she couldn't walk to.
+  claim if result == :jumped {
+    every prize in prizes_left { prize.shuts_out(her(strolling)) }
+  } else {
+    her(strolling) == start or any move: Move {
+      her(strolling) == route.after_move(start, strolling.built.solids, move)
+    }
+  }
+
   here = strolling.viewpoint.visitor
   move = next_move(here, seconds) else return :arrived
-  if strolling.attempt is some(trying) and route.is_too_long(trying.route + [move]) {
-    return :at_limit
-  }
+  if strolling.attempt is some(trying) and not trying.has_room_for(move) { return :at_limit }
 
   strolling.make(move)
   if strolling.viewpoint.visitor != here { return :under_way }
@@ -28,6 +64,11 @@ pub fn advance(edit strolling: Stroll, seconds: F64, prizes_left: [Prize]) -> Pr
   strolling.look_by(bearing)
   :jumped
 }
+
+spec fn her(strolling: Stroll) -> Visitor { strolling.viewpoint.visitor }
+
+// She's within a centimeter of it.
+spec fn is_at_0_ana(walker: Visitor) -> Bool { walker.slice.fine_ana.abs() < fine }
 
 // She turns to the nearer of 90° and −90°, walks to 0 ana, and turns to 0°.
 fn next_move(here: Visitor, seconds: F64) -> Move? {

@@ -31,9 +31,13 @@ pub fn direction(angle: Angle) -> Direction {
   claim result.east != 0 or result.ana != 0
   claim if angle == 0 { result == Direction { east: fine, ana: 0 } }
   claim if angle == half_turn { result == Direction { east: -fine, ana: 0 } }
+  claim if angle == quarter_turn { result == Direction { east: 0, ana: fine } }
+  claim if angle == 3 * quarter_turn { result == Direction { east: 0, ana: -fine } }
 
   if angle == 0 { return Direction { east: fine, ana: 0 } }
   if angle == half_turn { return Direction { east: -fine, ana: 0 } }
+  if angle == quarter_turn { return Direction { east: 0, ana: fine } }
+  if angle == 3 * quarter_turn { return Direction { east: 0, ana: -fine } }
   rest = radians(angle % quarter_turn)
   cosine = (rest.cos() * F64(fine)).round().to_int_clamped(1, fine)
   sine = (rest.sin() * F64(fine)).round().to_int_clamped(0, fine)

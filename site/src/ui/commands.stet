@@ -5,7 +5,16 @@ import ../rules/visitor { at_gate }
 import ./held_keys
 import ./visit
 
-pub type Action = toward_ana | toward_kata | unturn | come_back | switch_camera | gate | sketchbook | help
+pub type Action =
+  | toward_ana
+  | toward_kata
+  | unturn
+  | come_back
+  | switch_camera
+  | gate
+  | sketchbook
+  | help
+
 pub type Overlay = sketchbook | help
 
 pub const all: List<Command<Action>> = [

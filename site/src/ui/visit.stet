@@ -135,12 +135,12 @@ fn end_way_back(progress: Progress) {
 }
 
 table explain_progress(progress: Progress) -> Str? {
-  :under_way or :arrived => none
-  :jumped => "Something was in the way, so you jumped the rest of it."
+  :under_way or :arrived          => none
+  :jumped                         => "Something was in the way, so you jumped the rest of it."
   :cannot_jump(:nowhere_to_stand) => "Something stands at 0 ana here. Step aside, and try again."
-  :cannot_jump(:sealed_room) => "The way is blocked, and you can't jump into a courtyard that still has its prize."
-  :must_walk => "Something is in the way, and a jump would end your attempt. Step aside, and try again."
-  :at_limit => "Going any farther would pass your attempt's limit of 1 km or 25,000 moves."
+  :cannot_jump(:sealed_room)      => "The way is blocked, and you can't jump into a courtyard that still has its prize."
+  :must_walk                      => "Something is in the way, and a jump would end your attempt. Step aside, and try again."
+  :at_limit                       => "Going any farther would pass your attempt's limit of 1 km or 25,000 moves."
 }
 
 pub fn go_to(place: Visitor) {
