@@ -28,7 +28,7 @@ A stored sketch may have been altered, so every jump is checked when it's made. 
 
 ## Back to 0 ana
 
-"Back to 0 ana" turns her slice to 90° or −90°, walks her straight to within a centimeter of 0 ana, and turns it to 0°. If she's at 0 ana already, it only turns. Her east and north never change, and nor does her choice of view or the way that she's looking. It takes about six seconds from the hedge. It ends any walk, turn or guide, and a key that she was holding does nothing until it's pressed again. Any new walk or turn of her own ends it in turn. Its steps take a prize that they reach, as any do.
+"Back to 0 ana" turns her slice to 90° or −90°, walks her straight to within a centimeter of 0 ana, and turns it to 0°. If she's at 0 ana already, it only turns. Her east and north never change, and nor does her choice of view or the way that she's looking. It goes at her own pace, and takes six seconds at most. It ends any walk, turn or guide, and a key that she was holding does nothing until it's pressed again. Any new walk or turn of her own ends it in turn. Its steps take a prize that they reach, as any do. On a phone, the workshop covers its button until she chooses "Done".
 
 It has these limits, since the park's rules come first. In each case she's told why.
 
@@ -98,6 +98,13 @@ Whatever stops her is drawn clear of the panels. Through her eyes it may be at h
 - Only tested: that a good route is accepted, that the route noted in an attempt is the one she took, that two minutes fit the limit, and that the guide ends where the route does. So are writing and reading links and the storage, the plans, undo, which prizes the page shows and calls new, and what other tabs do.
 - Not prevented: if two tabs edit within a few milliseconds of each other, one edit may be lost. A link proves that there's a route, and not that a person walked it.
 
+**"Back to 0 ana" never changes her east or north, and never ends her attempt.**
+
+- Proved: none of its moves changes her east, her north or her choice of view, ends an attempt or takes one past the limit.
+- Proved: it never takes her farther from 0 ana, and only turns her if she's within a centimeter of it. When it says that she's back, she's that near, at 0°. Outside an attempt, it gives up only where no jump may land.
+- Proved: each of its frames is at most one ordinary turn or walk, or else a jump that shuts her in with none of the prizes that the page says are left.
+- Only tested: that it finishes within ten seconds, that in an attempt only an obstacle or the limit stops it, and that the route which it leaves is the one she took. So are the button and the key, the notices, that it ends what was under way, and that the page doesn't seal a courtyard on one of its steps.
+
 **The sketchbook keeps the different cross sections that she has seen.**
 
 - Proved: adding a sketch keeps it if its form is new for that exhibit, loses no other, and never leaves two alike. A sketch records just where she stood, and is listed under its own exhibit and no other.
@@ -119,7 +126,7 @@ In site/src, only ui/ and app.stet have vars or views.
 |-|-|
 | rules/ | Solids, slices, walking, routes, prizes, the sketchbook, and the rules of building and closing, with their claims |
 | park/ | The courtyards, the sculptures and the grounds, and a built courtyard with its claims |
-| play/ | Movement over time and jumps, with their claims, the guides, attempts, dragging on plans, the text of links, and what gets sketched |
+| play/ | Movement over time, jumps and the way back to 0 ana, with their claims, the guides, attempts, dragging on plans, the text of links, and what gets sketched |
 | picture/ | The camera, and the way from sections to polygons on a 2D canvas |
 | ui/ | The state of the visit and the plot, and their controls |
 
