@@ -28,7 +28,7 @@ A stored sketch may have been altered, so every jump is checked when it's made. 
 
 ## Back to 0 ana
 
-"Back to 0 ana" turns her slice to 90° or −90°, walks her straight to within a centimeter of 0 ana, and turns it to 0°. If she's at 0 ana already, it only turns. Her east and north never change, and nor does her choice of view or the way that she's looking. It goes at her own pace, and takes six seconds at most. It ends any walk, turn or guide, and a key that she was holding does nothing until it's pressed again. Any new walk or turn of her own ends it in turn. Its steps take a prize that they reach, as any do. On a phone, the workshop covers its button until she chooses "Done".
+"Back to 0 ana" turns her slice to 90° or −90°, walks her straight to within a centimeter of 0 ana, and turns it to 0°. If she's at 0 ana already, it only turns. Her east and north never change, and nor does her choice of view or the way that she's looking. It goes at her own pace, and takes about six seconds from the hedge. Like any walk, it waits while the tab is hidden, and slows down below 10 frames a second. It ends any walk, turn or guide, and a key that she was holding does nothing until it's pressed again. Any new walk or turn of her own ends it in turn. Its steps take a prize that they reach, as any do. On a phone, the workshop covers its button until she chooses "Done".
 
 It has these limits, since the park's rules come first. In each case she's told why.
 
