@@ -106,6 +106,16 @@ fn Slice.cut_ball(self, ball: Hyperball) -> Orb {
   across = (2 * along + stretch).floor_div(2 * stretch)
   (miss_east, miss_ana) = (across * way.east - east, across * way.ana - ana)
   miss_squared = miss_east * miss_east + miss_ana * miss_ana
+
+  // The orb's terms make up a spot's squared distance from the ball's middle, in east and ana.
+  prove every spot: Spot {
+    (off_east, off_ana) =
+      (@point(spot).fine_east - ball.east * fine, @point(spot).fine_ana - ball.ana * fine)
+    past = spot.across - across
+    off_east * off_east + off_ana * off_ana
+      == stretch * past * past + 2 * (across * stretch - along) * past + miss_squared
+  }
+
   Orb {
     middle: Spot { across, north: ball.north, up: ball.up },
     fine_radius_squared: ball.radius * ball.radius * fine * fine - miss_squared,
