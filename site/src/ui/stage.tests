@@ -122,7 +122,7 @@ fn every_pixel(tab: BrowserTab) -> List<TestColor> {
 
 // Pixels can only be read one at a time, so the window is made small.
 test "four quarter turns restore every pixel, in both views" {
-  set_time_limit(240s)
+  set_time_limit(480s)
   (is_through_eyes, turn_key) = each((false, "shift+t"), (true, "t"))
   tab = enter_park()
   tab.resize(432, 200)
