@@ -56,7 +56,15 @@ It has these limits, since the park's rules come first. In each case she's told 
 
 ## The rules that it keeps
 
-The rules use whole numbers: centimeters along the slice, and tenths of a degree. So a sliver that falls between two centimeters neither shows nor blocks her. The proofs are about calls that return, so they don't rule out an overflow or a loop that never ends. They take the direction of each turned slice as given, and a test checks all 3,600. Those about what a frame does and about other tabs suppose that the page's runtime keeps to them too. No proof covers picture/, and only those about checking on other tabs cover ui/.
+A *section* is the part of a solid that lies in her slice. Her *spine* is the upright line through her middle, and her *elbow room* is the 25 cm on each side of it. A prize's *room* is a rectangle of walls around it. The rules use whole numbers: centimeters along the slice, and tenths of a degree. So a sliver that falls between two centimeters neither shows nor blocks her.
+
+The proofs below share these gaps:
+
+- They don't rule out an overflow or a loop that never ends, and they suppose that the page's runtime is right.
+- They take the direction of each turned slice as given. A test checks all 3,600.
+- They don't cover the picture or the controls (picture/ and ui/), except to say that a tab checks on the other tabs before it acts. That such a check is fresh, and finds what changed, is only tested.
+- No jump may land in a courtyard that still has its prize. What's proved is that none lands in the prize's room, at 0° or 180°, with the prize in her slice. Which prizes are left is only tested.
+- A built courtyard's room is proved to be closed, but not to be the whole courtyard. With an inner wall it may be just a part, and a jump can then land in the rest. REVIEWS.md has a case.
 
 **What blocks her is exactly the geometry that she sees in the current slice.** She is 140 cm tall, keeps 25 cm from things, and has no thickness outside her slice. A turn or a jump can leave something nearer than that, and then she can't step closer to anything than she is to it. Even a single point of a ball blocks her, so a ball is never drawn less than 4 pixels wide. A prize or its stand-in is the one thing that's drawn standing and doesn't block her, since she takes it as she steps up to it.
 
@@ -83,7 +91,7 @@ Whatever stops her is drawn clear of the panels. Through her eyes it may be at h
 
 - Checked for each of the five prizes when the page is built: walls surround it in every slice at 0° or 180° that cuts it, the gate is outside them and in nothing, and its route reaches it from the gate by the same turning and walking that she uses. A prize that fails stops the build.
 - Proved: none of the five gets into the park without passing those checks, and no route from the gate that has no turns, or only half turns, can touch one that passes.
-- Proved: in a visit, she can't touch one of the five until her slice has been at some angle other than 0° and 180°, which a jump can give it too. For a jump, that covers the prizes that the page says are left at that moment, and that list is only tested.
+- Proved: in a visit, she can't touch one of the five until her slice has been at some angle other than 0° and 180°, whether by a turn or by a jump.
 - Only tested: that the guide ends where the verified route does, and that the page shows those prizes and awards one when she touches it.
 - Not prevented: someone who edits the browser's storage can mark a prize as taken, or make up a sketch from a tilted slice inside a courtyard, which looks just like a true one.
 
@@ -93,16 +101,18 @@ Whatever stops her is drawn clear of the panels. Through her eyes it may be at h
 - Proved: walls are found to be closed exactly when some rectangle around the middle, with its corners at whole centimeters, has every point of its sides in a wall from 50 cm kata to 50 cm ana.
 - Checked whenever a courtyard is sealed, or read from the storage or a link: its walls are closed, and its route reaches the prize from the doorstep, among those walls and the rest of the park, by the same turning and walking that she uses.
 - Proved: no built courtyard is sealed without passing those checks, and any change to its walls unseals it. No route from the doorstep that has no turns, or only half turns, can touch its prize. That takes it as given that the doorstep is clear, which a test checks.
-- Proved: once she's outside its room in a slice at 0° or 180°, she stays outside for as long as her slice does, short of a jump or a change of courtyard. A prize that the page says is new never appears with her shut in beside it.
-- Proved: a jump or a change of courtyard ends an attempt, and the code that seals and the code that takes a prize run only after a check of whether another tab has changed the walls.
-- Only tested: that a good route is accepted, that the route noted in an attempt is the one she took, that two minutes fit the limit, and that the guide ends where the route does. So are writing and reading links and the storage, the plans, undo, which prizes the page shows and calls new, and what other tabs do.
+- Proved: while her slice stays at 0° or 180°, she can't walk into the prize's room from outside. A prize that the page says is new never appears with her shut in beside it.
+- Proved: a jump or a change of courtyard ends an attempt.
+- Proved: before a tab seals a courtyard or takes a prize, it has checked whether another tab changed the walls.
+- Only tested: that a good route is accepted, that the route noted in an attempt is the one she took, that two minutes fit the limit, and that the guide ends where the route does. So are that a typed or dragged wall stands where she put it, writing and reading links and the storage, undo, which prizes the page shows and calls new, and what other tabs do.
 - Not prevented: if two tabs edit within a few milliseconds of each other, one edit may be lost. A link proves that there's a route, and not that a person walked it.
 
 **"Back to 0 ana" never changes her east or north, and never ends her attempt.**
 
 - Proved: none of its moves changes her east, her north or her choice of view, ends an attempt or takes one past the limit.
-- Proved: it never takes her farther from 0 ana, and only turns her if she's within a centimeter of it. When it says that she's back, she's that near, at 0°. Outside an attempt, it gives up only where no jump may land.
-- Proved: each of its frames is at most one ordinary turn or walk, or else a jump that shuts her in with none of the prizes that the page says are left.
+- Proved: it never takes her farther from 0 ana. If she's within a centimeter of it already, it does nothing but turn her.
+- Proved: if it finishes without giving up, she's within a centimeter of 0 ana, at 0°. Outside an attempt, it gives up only where no jump may land.
+- Proved: it moves her only by ordinary turns and walks, or by a jump that lands outside the room of every prize that's left.
 - Only tested: that it finishes within ten seconds, that in an attempt only an obstacle or the limit stops it, and that the route which it leaves is the one she took. So are the button and the key, the notices, that it ends what was under way, and that the page doesn't seal a courtyard on one of its steps.
 
 **The sketchbook keeps the different cross sections that she has seen.**
@@ -114,8 +124,8 @@ Whatever stops her is drawn clear of the panels. Through her eyes it may be at h
 
 **Starting over reaches every open tab.** It empties the sketchbook, puts the prizes back, and sends each tab to the gate at 0°. Any walk, turn or guide there ends, and any sketch or prize that the tab hadn't saved is dropped. It works when the storage is full too.
 
-- Proved: the code that sketches and the code that takes a prize run only after a check of whether another tab has started over.
-- Only tested: that the check is fresh, that it finds out, and what the tab then does. Two tabs are tried with each kind of movement and with the storage full or not, and so is a tab that slept through it.
+- Proved: before a tab sketches or takes a prize, it has checked whether another tab started over.
+- Only tested: what the tab then does. Two tabs are tried with each kind of movement and with the storage full or not, and so is a tab that slept through it.
 - Not prevented: a tab that saves within a few milliseconds of another's starting over may keep what it saved.
 
 ## The code
