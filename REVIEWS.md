@@ -38,3 +38,39 @@ README.md allows each of these.
 - Double clicks on "Edit", "Seal it" and "Remove wall". Names of 41 letters and of 40 emoji, and a name that's left without Enter.
 - Links that are cut short, have trailing punctuation, odd names or huge walks, or have 25,000 moves. One link after another, and the browser's Back.
 - Sealing, sharing and taking the prize with the storage really full, and then making room in another tab. A sketchbook of 2,000 sketches.
+
+## 2027-01-08, of 890de65
+
+The code is the same as in the review above, so its two bugs are still open. I drove the built page in Chromium, and looked where that review didn't. Touches were emulated, and the long runs used a scripted frame clock.
+
+### Bugs
+
+**1. Two fingers on a plan add, move or remove a wall, and she loses her seal.**
+
+- Input: on a touch screen of 390 by 800, with The Thin Court's walls sealed, choose "Edit". Pinch to enlarge the plan: put one finger at east −100, north 180, then another at east 100, north 180, and spread them by about 20 pixels each.
+- Right answer: a pinch zooms or does nothing, and the courtyard stays sealed. At worst, a wall follows one finger's own drag. README.md has only drags changing walls, and no finger went from one of those places to the other.
+- What it did: it built a wall between the two fingers, at east −190 to 100, north 180 to 190, and saved the courtyard as a draft, with no notice. Undo took the wall away, but the route, the prize and "Copy link" didn't come back, so she has to walk it again. Chromium's own pinch gesture built a wall too.
+- It needs no drag at all. With one finger resting on the bin, touch the south wall with another. When the first shifted by one pixel and both lifted, that wall was removed. With the first resting on open ground, the touched wall jumped to it.
+
+**2. With the browser's font size raised, the panels cover the toolbar, and even the visitor.** This is minor, since the keys still work.
+
+- Input: set Chromium's font size to "Very large" (24 pixels), and open the page in a window of 1366 by 650, as on a small laptop.
+- Right answer: every button can be reached, and "whatever stops her is drawn clear of the panels", as README.md says. At the usual font size, the toolbar is clear in that window.
+- What it did: "Turn the slice" wholly covers "Sketchbook", "See through her eyes", "Back to the gate" and "How it works", and the page doesn't scroll. A mouse can't reach them, or "Start over", and the hints on the screen don't name their keys.
+- At 1024 by 700 the plaque also hides the visitor and the foot of the wall ahead of her. With "Large" (20 pixels), the four buttons are covered at 1280 by 570, and can be clicked at 1280 by 600.
+
+### For the owner to decide
+
+- **A shaky tap on a wall can cost her a seal.** At 390 by 800, a finger that slips 5 pixels while choosing a wall moves it by 20 cm, and makes the courtyard a draft with no notice. Chromium itself counted that touch as a tap. Here and in bug 1, the loss lasts only because Undo doesn't bring a seal back.
+- **Opening a link again in the tab that already has it does nothing.** I took its prize, pressed G, and went to the same address. She stayed at the gate. README.md says that opening a link puts the courtyard there with its prize untaken.
+
+### Tried, with nothing wrong
+
+- 36 attempts of random walks, clicks and turns, at 10 to 240 frames a second, among The Thin Court's walls and up to six random ones. Each sealed, and its link's guide took the prize in a fresh profile. 12 of the links were copied from a build of b5a464e, from before "Back to 0 ana". In the other 24, H was among the moves, and kept her east, her north and her attempt.
+- About 3,400 random clicks, keys, drags and changes of address, shared between two tabs, with no panic.
+- Walking in circles until an attempt passed its limit. She was told, and the frames didn't slow down. 1,005 edits, of which Undo took back 1,000.
+- All five guides, and then a reload and a jump to each of their 45 sketches.
+- Storage that's blocked outright, through a prize, building, sealing and starting over. A clipboard that refuses the link.
+- Coming back to a tab from the browser's back-forward cache, after another had taken a prize, sketched and built.
+- Keys while the sketchbook, the help or "Start over?" is open. A name that's still being typed when a wall is dragged. Names with a null, a tab or half an emoji, and wall ends past 2^53 and 2^63, typed and in links.
+- "Edit" at the ticket's two sizes, with touch and with a mouse, on an empty plot, on a sealed one, in an attempt and during the guide. The plan and its bin always fit.
