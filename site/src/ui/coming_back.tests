@@ -214,6 +214,69 @@ test "she's told why she's stopped at The Cup's walls, and why she jumps once it
   expect tab.is_visible(if is_taken { "1 of 5 prizes" } else { "0 of 5 prizes" })
 }
 
+// From the doorstep, she makes a quarter turn and walks this many centimeters ana and then north.
+fn go_beyond(tab: BrowserTab, ana: Int, north: Int) {
+  quarter_turn(tab)
+  for (key, centimeters) in [("right", ana), ("up", north)] {
+    hold(tab, key, 100ms * (centimeters / 40))
+    tab.set_frame_rate(40)
+    hold(tab, key, 25ms * (centimeters % 40 / 10))
+    tab.set_frame_rate(10)
+  }
+}
+
+test "an inner wall doesn't let H jump into a shared Keyhole, until its prize is taken" {
+  set_time_limit(240s)
+  builder = copy_thin_court()
+  builder.click("Start from The Keyhole")
+  type_wall(builder, [-270, 270, 100, 130, -100, 100])
+  builder.click("Seal it")
+  hold(builder, "right", 400ms)
+  quarter_turn(builder)
+  for (key, time) in [("right", 900ms), ("up", 1400ms), ("left", 900ms)] {
+    hold(builder, key, time)
+  }
+
+  builder.press("r")
+  wait(2s)
+  hold(builder, "left", 400ms)
+  builder.click("Copy link")
+  fragment = builder.copied()?.cut('#').1 else panic("it's copied")
+
+  tab = open_tab("/#{fragment}", browser: "friend")
+  tab.set_frame_rate(10)
+  go_beyond(tab, 350, 750)
+  come_back(tab)
+  expect is_at(tab, "0.0 m east, 51.5 m north, 3.1 m ana", turn: "90°")
+  expect last_notice(tab).contains("can't jump into a courtyard that still has its prize")
+
+  tab.click("Show me the way")
+  wait(8s)
+  expect tab.has_text(css(".plaque"), "The prize is yours")
+
+  // The guide starts by taking her to the doorstep.
+  tab.click("Show me the way")
+  tab.click("Let me try")
+  go_beyond(tab, 350, 750)
+  come_back(tab)
+  expect is_at(tab, "0.0 m east, 51.5 m north, 0.0 m ana")
+}
+
+test "H doesn't jump into a side room of a courtyard that still has its prize" {
+  set_time_limit(180s)
+  tab = copy_thin_court()
+  type_wall(tab, [-100, -70, 300, 470, -130, 130])
+  type_wall(tab, [70, 100, 300, 470, -130, 130])
+  type_wall(tab, [-100, 100, 470, 500, -130, 130])
+  type_wall(tab, [-300, 300, -300, 500, 130, 160])
+  tab.click("Seal it")
+  helpers.go_round(tab, out: "left")
+  go_beyond(tab, 240, 950)
+  come_back(tab)
+  expect is_at(tab, "0.0 m east, 53.5 m north, 1.9 m ana", turn: "90°")
+  expect last_notice(tab).contains("can't jump into a courtyard that still has its prize")
+}
+
 test "an H in a name doesn't bring her back" {
   set_time_limit(120s)
   tab = enter_park()
