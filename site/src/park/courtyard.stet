@@ -1,4 +1,5 @@
 // A courtyard that a visitor has built, standing on its plot in the park.
+import ../rules/angle { fine }
 import ../rules/closure
 import ../rules/design { Design, Edit, Extent, Wall }
 import ../rules/route { Move }
@@ -101,6 +102,16 @@ pub fn Courtyard.prize(self) -> Prize? {
   across = Span(seal.room.across.low, seal.room.across.high - 1).shifted(building_plot.east)
   room = Ring { across, north: seal.room.north.shifted(building_plot.north) }
   Prize { jewel, room, route: seal.route }
+}
+
+// She's in the smallest rectangle, in east and north, that holds all of its walls. That is, each of
+// the four ways, some wall reaches at least as far as she does.
+pub spec fn Courtyard.takes_up(self, walker: Visitor) -> Bool {
+  spec feet = on_plot(walker)
+  (any wall in @design.walls { wall.extent.east.low * fine <= feet.fine_east })
+    and (any wall in @design.walls { wall.extent.east.high * fine >= feet.fine_east })
+    and (any wall in @design.walls { wall.extent.north.low <= feet.north })
+    and (any wall in @design.walls { wall.extent.north.high >= feet.north })
 }
 
 // Every way to its prize uses the fourth direction, and so the route that sealed it does.

@@ -6,7 +6,7 @@ import ../park/park
 import ../picture/figure { Pose }
 import ../picture/scene { Viewpoint }
 import ../picture/vector { Vector }
-import ../rules/angle { Angle, degree }
+import ../rules/angle { Angle, degree, fine }
 import ../rules/design
 import ../rules/route { Move }
 import ../rules/visitor { Visitor, at_gate }
@@ -92,6 +92,13 @@ pub fn Stroll.go_to(edit self, place: Visitor, prizes_left: [Prize]) {
   claim succeeds == (has_room and keeps_seals)
   claim if fails { identical(self, old self) } else { @viewpoint.visitor == place }
   claim if succeeds { @attempt is none }
+
+  // No jump lands beside a built courtyard's prize, however its walls are laid out.
+  claim if succeeds and @built.prize() is some(prize) and prizes_left.has(prize) {
+    not (place.slice.is_flat()
+      and place.slice.fine_ana.abs() <= 50 * fine
+      and @built.takes_up(place))
+  }
 
   if not grounds.surround(place) or not place.can_stand_among(@built.solids) {
     fail Refusal.nowhere_to_stand

@@ -2,7 +2,7 @@ import math { pi }
 import random
 import ../park/courtyard { thin_court, way_round }
 import ../picture/camera { Screen }
-import ../rules/angle { fine, quarter_turn }
+import ../rules/angle { quarter_turn }
 import ../rules/design { Extent }
 import ../rules/route
 import ../rules/slice { Slice }
@@ -260,4 +260,50 @@ test "she can't jump into a built wall, or in with its prize in a flat slice" {
   var strolling = on_doorstep_of(sealed), found: Refusal? = none
   strolling.go_to(Visitor { north }.turned(turn), [prize]) catch reason { found = reason }
   expect found == refusal
+}
+
+// A copy of The Thin Court with one to four more walls anywhere, if its way in still works.
+fn with_annexes(edit dice: random.Rng) -> Courtyard? {
+  annexes = courtyard.jumble(edit dice).design.walls[..1 + dice.below(4)]
+  thin_court(edits: annexes.map(wall => :add(wall.extent))).sealed_by(way_round) catch _ { none }
+}
+
+// It's at, just short of or just past one of these ends.
+fn around_any(ends: [Int], edit dice: random.Rng) -> Int {
+  ends[dice.below(ends.size)] + dice.below(3) - 1
+}
+
+test "a jump is refused just within the rectangle around all the built walls, while the prize is left" {
+  set_time_limit(120s)
+  var dice = random.new(3), refusals = List<Refusal?>()
+  for _ in 0..100 {
+    sealed = with_annexes(edit dice) else continue
+    prize = sealed.prize() else panic("it's sealed")
+    boxes = sealed.parts().map(part => part.solid.bounds())
+    easts = boxes.flat_map(box => [box.east.low * fine, box.east.high * fine]).sorted()
+    norths = boxes.flat_map(box => [box.north.low, box.north.high]).sorted()
+    var strolling = on_doorstep_of(sealed)
+    for _ in 0..60 {
+      (fine_east, north) = (around_any(easts, edit dice), around_any(norths, edit dice))
+      fine_ana = around_any([-50 * fine, 0, 50 * fine], edit dice)
+      (turn, is_left) = ([0, 0, 1800, 1, 900][dice.below(5)], dice.below(5) > 0)
+      place = Visitor { slice: Slice { fine_east, fine_ana }, north }.turned(turn)
+      is_within = easts[0] <= fine_east <= easts[easts.size - 1]
+        and norths[0] <= north <= norths[norths.size - 1]
+        and fine_ana.abs() <= 50 * fine
+
+      var found: Refusal? = none
+      strolling.go_to(place, [prize].filter(_ => is_left)) catch reason { found = reason }
+      refusals.push(found)
+      if not place.can_stand_among(sealed.solids) {
+        expect found == :nowhere_to_stand
+      } else {
+        expect found == if is_left and is_within and turn % 1800 == 0 { :sealed_room } else { none }
+      }
+    }
+  }
+
+  for kind in [some(Refusal.nowhere_to_stand), some(Refusal.sealed_room), none] {
+    expect refusals.count(found => found == kind) > 200
+  }
 }

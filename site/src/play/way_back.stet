@@ -49,6 +49,11 @@ pub fn advance(edit strolling: Stroll, seconds: F64, prizes_left: [Prize]) -> Pr
     }
   }
 
+  // It never jumps into a built courtyard that still has its prize.
+  claim if result == :jumped and strolling.built.prize() is some(prize) and prizes_left.has(prize) {
+    not strolling.built.takes_up(her(strolling))
+  }
+
   here = strolling.viewpoint.visitor
   move = next_move(here, seconds) else return :arrived
   if strolling.attempt is some(trying) and not trying.has_room_for(move) { return :at_limit }

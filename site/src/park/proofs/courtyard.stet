@@ -1,7 +1,6 @@
 // Why closed walls keep her from a built courtyard's prize in a flat slice.
 part of courtyard
 
-import ../../rules/angle { fine }
 import ../../rules/space { Point }
 
 pub proof fn walls_guard_its_prize(built: Courtyard, prize: Prize) {
