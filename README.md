@@ -46,7 +46,9 @@ It has these limits, since the park's rules come first. In each case she's told 
 
 **An attempt is limited to 1 km of walking and 25,000 moves.** Distance across and distance north are added, and a move is one turn, one straight walk or up to about 40 cm of a slanted one. Standing still costs nothing. Two minutes of movement always fit, since an attempt takes at most 100 frames a second. She's told if she passes the limit, and the attempt ends.
 
-**Its prize** is like the others, but isn't one of the five, and a built courtyard isn't sketched. Each sealing has a fresh prize. "Show me the way" follows the route that sealed it. Where one closed rectangle stands clear inside another, the rule for jumps goes by the outer one, as in The Nest.
+**Its prize** is like the others, but isn't one of the five, and a built courtyard isn't sketched. Each sealing has a fresh prize. "Show me the way" follows the route that sealed it.
+
+**For every jump, it takes up the smallest rectangle, in east and north, that holds all of its walls,** however they're laid out and wherever they are in ana. A jump there is refused, with the reason, just when one into any of the five would be: at 0° or 180°, within 50 cm of 0 ana, while the prize is still there. That goes for open ground inside the rectangle too. A draft keeps no jump out, and nor does a courtyard whose prize is taken.
 
 **Sharing.** "Copy link" gives a link that holds the name, the walls and the route. Opening it puts that courtyard on the plot in that tab alone, with its prize untaken, until "Back to my courtyard" or "Build a courtyard" brings back her own. A link that's damaged, breaks a rule, passes the limit or has a route in which no walk ends at the prize is refused with the reason, and the visit starts at the gate. One that's been altered and still keeps every rule is just another courtyard. A link to a simple route has about 270 characters, and one at the limit has over 100,000. The slowest that we could make takes 0.3 seconds to check on a desktop computer.
 
@@ -63,8 +65,7 @@ The proofs below share these gaps:
 - They don't rule out an overflow or a loop that never ends, and they suppose that the page's runtime is right.
 - They take the direction of each turned slice as given. A test checks all 3,600.
 - They don't cover the picture or the controls (picture/ and ui/), except to say that a tab checks on the other tabs before it acts. That such a check is fresh, and finds what changed, is only tested.
-- No jump may land in a courtyard that still has its prize. What's proved is that none lands in the prize's room, at 0° or 180°, with the prize in her slice. Which prizes are left is only tested.
-- A built courtyard's room is proved to be closed, but not to be the whole courtyard. With an inner wall it may be just a part, and a jump can then land in the rest. REVIEWS.md has a case.
+- No jump may land in a courtyard that still has its prize, at 0° or 180°, with the prize in her slice. For a built one, it's proved that a jump is refused just so in the rectangle around all of its walls. For the five, what's proved is that none lands in the prize's room, and a test checks that only wall lies beyond it. Which prizes are left is only tested.
 
 **What blocks her is exactly the geometry that she sees in the current slice.** She is 140 cm tall, keeps 25 cm from things, and has no thickness outside her slice. A turn or a jump can leave something nearer than that, and then she can't step closer to anything than she is to it. Even a single point of a ball blocks her, so a ball is never drawn less than 4 pixels wide. A prize or its stand-in is the one thing that's drawn standing and doesn't block her, since she takes it as she steps up to it.
 
@@ -112,7 +113,7 @@ Whatever stops her is drawn clear of the panels. Through her eyes it may be at h
 - Proved: none of its moves changes her east, her north or her choice of view, ends an attempt or takes one past the limit.
 - Proved: it never takes her farther from 0 ana. If she's within a centimeter of it already, it does nothing but turn her.
 - Proved: if it finishes without giving up, she's within a centimeter of 0 ana, at 0°. Outside an attempt, it gives up only where no jump may land.
-- Proved: it moves her only by ordinary turns and walks, or by a jump that lands outside the room of every prize that's left.
+- Proved: it moves her only by ordinary turns and walks, or by a jump that lands outside the room of every prize that's left. While a built courtyard's prize is left, it lands outside the rectangle around all of its walls.
 - Only tested: that it finishes within ten seconds, that in an attempt only an obstacle or the limit stops it, and that the route which it leaves is the one she took. So are the button and the key, the notices, that it ends what was under way, and that the page doesn't seal a courtyard on one of its steps.
 
 **The sketchbook keeps the different cross sections that she has seen.**

@@ -20,12 +20,16 @@ pub const height = Span(0, 150)
 
 pub fn Court.prize(self) -> Prize {
   plot = @exhibit.plot
-  to_wall = @reach - thickness / 2
   Prize {
     jewel: jewel_on(plot),
-    room: Ring { across: Span.around(plot.east, to_wall), north: Span.around(plot.north, to_wall) },
+    room: square_on(plot, @reach - thickness / 2),
+    footprint: square_on(plot, @reach),
     route: plot.approach() + @way_in.map(leg => leg.move),
   }
+}
+
+fn square_on(plot: Plot, reach: Int) -> Ring {
+  Ring { across: Span.around(plot.east, reach), north: Span.around(plot.north, reach) }
 }
 
 pub fn jewel_on(plot: Plot) -> Hyperball {

@@ -98,10 +98,35 @@ pub fn Courtyard.sealed_by(self, moves: [Move]) -> Courtyard {
 pub fn Courtyard.prize(self) -> Prize? {
   claim (result is none) == (@seal is none)
 
+  // Jumps go by all of its walls, wherever the room is among them.
+  claim every walker: Visitor {
+    if result is some(prize) {
+      prize.shuts_in(walker)
+        == (walker.slice.is_flat()
+          and walker.slice.fine_ana.abs() <= 50 * fine
+          and @takes_up(walker))
+    }
+  }
+
   seal = try @seal
   across = Span(seal.room.across.low, seal.room.across.high - 1).shifted(building_plot.east)
   room = Ring { across, north: seal.room.north.shifted(building_plot.north) }
-  Prize { jewel, room, route: seal.route }
+  proof closure.walls_reach_every_side(seal.room, @design.walls)
+  footprint = footprint_of(@design.walls)
+
+  // So every sealed courtyard makes a Prize.
+  prove footprint.across.covers(Span(across.low, across.high + 1))
+    and footprint.north.covers(room.north)
+  Prize { jewel, room, footprint, route: seal.route }
+}
+
+fn footprint_of(walls: [Wall]) -> Ring {
+  proved require not walls.is_empty()
+
+  Ring {
+    across: space.span_over(walls.map(wall => wall.extent.east)).shifted(building_plot.east),
+    north: space.span_over(walls.map(wall => wall.extent.north)).shifted(building_plot.north),
+  }
 }
 
 // She's in the smallest rectangle, in east and north, that holds all of its walls. That is, each of

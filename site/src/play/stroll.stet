@@ -87,13 +87,17 @@ pub fn Stroll.new() -> Stroll {
 // Jumps to a place, which may have come from the browser's storage and so isn't trusted.
 pub fn Stroll.go_to(edit self, place: Visitor, prizes_left: [Prize]) {
   spec has_room = grounds.surround(place) and not place.is_in_any(old @built.solids)
-  spec keeps_seals = not place.slice.is_flat()
-    or every prize in prizes_left { prize.shuts_out(place) }
+  spec keeps_seals = every prize in prizes_left { not prize.shuts_in(place) }
   claim succeeds == (has_room and keeps_seals)
   claim if fails { identical(self, old self) } else { @viewpoint.visitor == place }
   claim if succeeds { @attempt is none }
 
-  // No jump lands beside a built courtyard's prize, however its walls are laid out.
+  // No flat jump lands in a prize's room, or among a built courtyard's walls, however they're laid
+  // out.
+  claim if succeeds and place.slice.is_flat() {
+    every prize in prizes_left { prize.shuts_out(place) }
+  }
+
   claim if succeeds and @built.prize() is some(prize) and prizes_left.has(prize) {
     not (place.slice.is_flat()
       and place.slice.fine_ana.abs() <= 50 * fine

@@ -307,3 +307,22 @@ test "a jump is refused just within the rectangle around all the built walls, wh
     expect refusals.count(found => found == kind) > 200
   }
 }
+
+test "in each of the five, there's nothing but wall between the prize's room and its footprint" {
+  prize = park.verified.prizes[each(0..5)]
+  (ana, turn) = (each(-50, 0, 50), each(0, angle.half_turn))
+  for way in 0..9 {
+    for reach in 250..=460 {
+      (east, north) =
+        (prize.jewel.east + (way % 3 - 1) * reach, prize.jewel.north + (way / 3 - 1) * reach)
+      place = Visitor {
+        slice: Slice { fine_east: east * fine, fine_ana: ana * fine },
+        north,
+      }.turned(turn)
+
+      if prize.shuts_in(place) != prize.room.has(place.home_footing()) {
+        expect not place.can_stand_among(park.verified.solids)
+      }
+    }
+  }
+}

@@ -24,6 +24,21 @@ pub fn Span.shared_with(self, other: Span) -> Span {
 pub fn Span.covers(self, other: Span) -> Bool { @low <= other.low and other.high <= @high }
 pub fn Span.meets(self, other: Span) -> Bool { max(@low, other.low) <= min(@high, other.high) }
 
+// The shortest span that covers them all.
+pub fn span_over(spans: [Span]) -> Span {
+  require not spans.is_empty()
+  claim every span in spans { result.covers(span) }
+  claim any span in spans { span.low == result.low }
+  claim any span in spans { span.high == result.high }
+
+  var whole = spans[0]
+  for span in spans {
+    whole = Span(min(whole.low, span.low), max(whole.high, span.high))
+  }
+
+  whole
+}
+
 // East and ana are measured finely, so that a step along a turned slice lands exactly on a Point.
 pub spec data Point { fine_east: Int, north: Int, up: Int, fine_ana: Int }
 

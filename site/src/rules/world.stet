@@ -10,8 +10,12 @@ part proofs/world
 
 // `room` runs through the middle of its walls in the home slice, and `route` starts at the gate.
 // A built courtyard's room may follow its walls' faces, and its route starts at its doorstep.
-pub data Prize { jewel: Hyperball, room: Ring, route: List<Move> }
-  where -farthest <= room.across.low and room.across.high <= farthest
+// `footprint` is the smallest rectangle that holds all of its courtyard's walls.
+pub data Prize { jewel: Hyperball, room: Ring, footprint: Ring, route: List<Move> }
+  where -farthest <= room.across.low
+    and room.across.high <= farthest
+    and footprint.across.covers(Span(room.across.low, room.across.high + 1))
+    and footprint.north.covers(room.north)
 
 // This only keeps a room's place from overflowing when it's measured in fine units.
 const farthest = 1_000_000_000_000
@@ -88,13 +92,14 @@ pub spec fn Prize.shuts_out(self, walker: Visitor) -> Bool {
   walker.slice.is_flat() and not (@is_level_with(walker) and @room.has(walker.home_footing()))
 }
 
-// She's in the room with the jewel, in a flat slice.
+// She's in the jewel's courtyard, in a flat slice that cuts the jewel.
 pub fn Prize.shuts_in(self, walker: Visitor) -> Bool {
-  claim result == (walker.slice.is_flat() and not @shuts_out(walker))
+  claim if walker.slice.is_flat() and not result { @shuts_out(walker) }
 
   walker.slice.is_flat()
     and Span.around(@jewel.ana, @jewel.radius).in_fine_units().has(walker.slice.fine_ana)
-    and @room.has(walker.home_footing())
+    and @footprint.across.in_fine_units().has(walker.slice.fine_east)
+    and @footprint.north.has(walker.north)
 }
 
 spec fn Prize.is_reached_among(self, solids: [Solid]) -> Bool {

@@ -111,3 +111,17 @@ pub proof fn edge_is_in_a_wall(room: Ring, walls: [Wall], point: Point) {
 
   claim any wall in walls { is_in(point, wall.extent) }
 }
+
+pub proof fn walls_reach_every_side(room: Ring, walls: [Wall]) {
+  require is_closed_by(room, walls)
+  claim any wall in walls {
+    wall.extent.east.low <= room.across.low and wall.extent.north.low <= room.north.low
+  }
+
+  claim any wall in walls {
+    wall.extent.east.high >= room.across.high and wall.extent.north.high >= room.north.high
+  }
+
+  edge_is_in_a_wall(room, walls, point_at(room.across.low, room.north.low, 0))
+  edge_is_in_a_wall(room, walls, point_at(room.across.high, room.north.high, 0))
+}
