@@ -1,5 +1,7 @@
 import test_tabs { BoundingBox, BrowserTab, css, open_blank_tab, wait }
-import ../helpers { copy_thin_court, go_round, last_notice, listed_walls, type_wall }
+import ../helpers {
+  copy_thin_court, go_round, is_draft, last_notice, listed_walls, seal, type_wall,
+}
 
 with test_tabs
 
@@ -154,4 +156,58 @@ test "the plan is in view during an attempt and once it's sealed, even with the 
   go_round(tab)
   tab.click("Edit")
   expect tab.is_visible("Copy link") and is_in_view(tab, css(".plan"))
+}
+
+// The workshop is open on a sealed copy of The Thin Court.
+fn edit_on_phone() -> BrowserTab {
+  tab = start_building(390, true)
+  tab.click("Start from The Thin Court")
+  seal(tab)
+  tab.click("Edit")
+  tab
+}
+
+// The place is in centimeters to the right and up.
+fn touch(tab: BrowserTab, finger: Int, at: (Int, Int)) {
+  tab.finger_down(css(".plan"), F64(at.0), F64(-at.1), finger: finger)
+}
+
+// Moves a finger to this many pixels right of and below the place.
+fn slip(tab: BrowserTab, finger: Int, at: (Int, Int), right: F64, down: F64 = 0.0) {
+  scale = 1200.0 / tab.bounding_box(css(".plan")).width
+  tab.finger_move(
+    css(".plan"),
+    F64(at.0) + right * scale,
+    F64(-at.1) + down * scale,
+    finger: finger,
+  )
+}
+
+test "a pinch, or a touch on a wall while a finger rests on the bin, leaves it sealed" {
+  set_time_limit(120s)
+  tab = edit_on_phone()
+  four = listed_walls(tab)
+  touch(tab, 1, (-100, 180))
+  touch(tab, 2, (100, 180))
+  slip(tab, 1, (-100, 180), -20.0)
+  slip(tab, 2, (100, 180), 20.0)
+  for finger in 1..=2 { tab.finger_up(finger: finger) }
+  expect listed_walls(tab) == four
+
+  touch(tab, 1, (0, -680))
+  touch(tab, 2, (0, -285))
+  slip(tab, 1, (0, -680), 1.0)
+  for finger in 1..=2 { tab.finger_up(finger: finger) }
+  expect listed_walls(tab) == four and four.size == 4 and tab.is_visible("Copy link")
+}
+
+test "a tap that slips 5 pixels only chooses a wall, which a drag then moves" {
+  set_time_limit(120s)
+  tab = edit_on_phone()
+  touch(tab, 1, (285, 100))
+  slip(tab, 1, (285, 100), 5.0)
+  tab.finger_up()
+  expect tab.value("Wall") == "3" and tab.is_visible("Copy link")
+  drag_on_plan(tab, (285, 100), (385, 100), is_by_finger: true)
+  expect listed_walls(tab)[3].starts_with("4: east 370 to 400,") and is_draft(tab)
 }
