@@ -1,3 +1,5 @@
+import math { tau }
+import random
 import test_tabs { BoundingBox, BrowserTab, css, open_blank_tab, wait }
 import ../helpers {
   copy_thin_court, go_round, is_draft, last_notice, listed_walls, seal, type_wall,
@@ -210,4 +212,101 @@ test "a tap that slips 5 pixels only chooses a wall, which a drag then moves" {
   expect tab.value("Wall") == "3" and tab.is_visible("Copy link")
   drag_on_plan(tab, (285, 100), (385, 100), is_by_finger: true)
   expect listed_walls(tab)[3].starts_with("4: east 370 to 400,") and is_draft(tab)
+}
+
+// It's on a wall, a handle of the east wall, the bin or open ground, or else anywhere on the plot.
+fn any_place(edit dice: random.Rng) -> (Int, Int) {
+  anywhere = (dice.below(1000) - 500, dice.below(1000) - 500)
+  [(285, 100), (0, -285), (350, 0), (0, -680), (-100, 180), anywhere][dice.below(6)]
+}
+
+test "however several fingers come, move and go, no wall changes until all have lifted" {
+  set_time_limit(180s)
+  var dice = random.new(1)
+  tab = edit_on_phone()
+  four = listed_walls(tab)
+  for _ in 0..25 {
+    tab.type("Wall", "3")
+    touch(tab, 1, any_place(edit dice))
+    if dice.below(2) == 0 { slip(tab, 1, any_place(edit dice), 0.0) }
+    touch(tab, 2, any_place(edit dice))
+    var down: List<Int> = [1, 2]
+    while not down.is_empty() {
+      (finger, place) = (1 + dice.below(3), any_place(edit dice))
+      if down.has(finger) {
+        // It may end far above the plan.
+        slip(tab, finger, place, 0.0, down: [0.0, 0.0, -300.0][dice.below(3)])
+        if dice.below(4) == 0 { continue }
+        tab.finger_up(finger: finger)
+        down.retain(other => other != finger)
+      } else if dice.below(3) == 0 {
+        touch(tab, finger, place)
+        down.push(finger)
+      }
+
+      expect tab.count(css(".plan .preview")) == 0
+    }
+
+    expect listed_walls(tab) == four and tab.is_visible("Copy link")
+  }
+
+  // Nor is a finger still counted once its touch has been interrupted.
+  for finger in 1..=2 { touch(tab, finger, (finger * 100, 0)) }
+  tab.cancel_touch()
+  drag_on_plan(tab, (285, 100), (385, 100), is_by_finger: true)
+  expect listed_walls(tab)[3].starts_with("4: east 370 to 400,")
+}
+
+test "a finger that stays within 10 pixels changes no wall, on a plan of any size" {
+  set_time_limit(180s)
+  var dice = random.new(2)
+  tab = edit_on_phone()
+  four = listed_walls(tab)
+  for (width, height) in [(360, 570), (390, 800), (1280, 1000)] {
+    tab.resize(width, height)
+    for _ in 0..12 {
+      tab.type("Wall", "3")
+      if dice.below(4) == 0 { tab.click("Draw a wall") }
+      place = any_place(edit dice)
+      touch(tab, 1, place)
+      for _ in 0..2 {
+        (way, far) = (dice.float() * tau, [10.0, dice.float() * 10.0][dice.below(2)])
+        slip(tab, 1, place, far * way.cos(), down: far * way.sin())
+      }
+
+      tab.finger_up()
+      expect listed_walls(tab) == four and tab.is_visible("Copy link")
+    }
+  }
+}
+
+// A pixel is about 4.3 cm here.
+test "a finger that once passes 10 pixels drags, and a mouse needs only 20 cm" {
+  set_time_limit(120s)
+  tab = copy_thin_court()
+  tab.resize(390, 800)
+  for (slips, wall) in [
+    ([(11.0, 0.0)].list(), "east 320 to 350, north −270 to 270"),
+    ([(8.0, 8.0)].list(), "east 300 to 330, north −300 to 240"),
+    ([(30.0, 0.0), (5.0, 0.0)].list(), "east 290 to 320, north −270 to 270"),
+  ] {
+    touch(tab, 1, (285, 100))
+    for (right, down) in slips { slip(tab, 1, (285, 100), right, down: down) }
+    tab.finger_up()
+    expect listed_walls(tab)[3].contains(wall)
+    tab.click("Undo")
+  }
+
+  drag_on_plan(tab, (285, 100), (307, 100))
+  expect listed_walls(tab)[3].contains("east 290 to 320")
+}
+
+test "a mouse that passes over the plan doesn't drag what a finger is touching" {
+  set_time_limit(120s)
+  tab = copy_thin_court()
+  four = listed_walls(tab)
+  touch(tab, 1, (285, 100))
+  tab.point_at(css(".plan"), 0.0, 680.0)
+  tab.finger_up()
+  expect listed_walls(tab) == four
 }
