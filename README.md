@@ -40,7 +40,7 @@ It has these limits, since the park's rules come first. In each case she's told 
 
 **The plot.** "Build a courtyard" takes her to the doorstep of a plot whose middle is 49.5 m north of the gate. It's empty until she builds on it. No plant has any part within 6 m of that middle in all three of east, north and ana.
 
-**Building.** She names her courtyard, with 1 to 40 characters (Unicode code points), and can start from a copy of any of the five. She adds, changes and removes walls by typing, or by dragging on three plans. There a drag on open ground adds a wall that's 2 m deep in the direction not shown, a drag on a wall moves it, its dots stretch it, and the bin below removes it. At 390 by 800 and at 1280 by 800, the workshop opens with the whole plan and its bin in view. There may be 24 walls, each 150 cm tall, and they may overlap. Each runs from and to a multiple of 10 cm, between −500 and 500, in east, north and ana, and none may be nearer than 80 cm to the middle in all three at once. An edit that breaks a rule is refused with the reason, and changes nothing. Undo takes back this tab's last 1,000 edits, until it's reloaded or another tab changes the courtyard.
+**Building.** She names her courtyard, with 1 to 40 characters (Unicode code points), and can start from a copy of any of the five. She adds, changes and removes walls by typing, or by dragging on three plans. There a drag on open ground adds a wall that's 2 m deep in the direction not shown, a drag on a wall moves it, its dots stretch it, and the bin below removes it. A finger or a pen that stays within 10 pixels of where it came down is a tap, and only chooses. Once a second finger touches the plan, any drag is dropped, and nothing there changes a wall until all have lifted. A finger that's off the plan doesn't count. At 390 by 800 and at 1280 by 800, the workshop opens with the whole plan and its bin in view. There may be 24 walls, each 150 cm tall, and they may overlap. Each runs from and to a multiple of 10 cm, between −500 and 500, in east, north and ana, and none may be nearer than 80 cm to the middle in all three at once. An edit that breaks a rule is refused with the reason, and changes nothing. Undo takes back this tab's last 1,000 edits, until it's reloaded or another tab changes the courtyard.
 
 **Sealing.** A draft has no prize. "Seal it" checks that the walls, singly or together, cover the four sides of some rectangle around the middle, from 50 cm kata to 50 cm ana. She then starts from the doorstep at 0°, and has to step up to a pale stand-in for the prize. A jump, an edit in any tab (even to the name) or "Give up" ends the attempt, and "Seal it" starts it again. Any change to the walls makes a sealed courtyard a draft, even an undo. A new name doesn't.
 
@@ -105,7 +105,7 @@ Whatever stops her is drawn clear of the panels. Through her eyes it may be at h
 - Proved: while her slice stays at 0° or 180°, she can't walk into the prize's room from outside. A prize that the page says is new never appears with her shut in beside it.
 - Proved: a jump or a change of courtyard ends an attempt.
 - Proved: before a tab seals a courtyard or takes a prize, it has checked whether another tab changed the walls.
-- Only tested: that a good route is accepted, that the route noted in an attempt is the one she took, that two minutes fit the limit, and that the guide ends where the route does. So are that a typed or dragged wall stands where she put it, writing and reading links and the storage, undo, which prizes the page shows and calls new, and what other tabs do.
+- Only tested: that a good route is accepted, that the route noted in an attempt is the one she took, that two minutes fit the limit, and that the guide ends where the route does. So are that a typed or dragged wall stands where she put it, that a pinch or a tap changes none (with emulated fingers), writing and reading links and the storage, undo, which prizes the page shows and calls new, and what other tabs do.
 - Not prevented: if two tabs edit within a few milliseconds of each other, one edit may be lost. A link proves that there's a route, and not that a person walked it.
 
 **"Back to 0 ana" never changes her east or north, and never ends her attempt.**

@@ -48,7 +48,7 @@ const handle_distance = 50
 const handle_reach = 40
 const wall_reach = 25
 
-// A finger moves about this far in a tap.
+// A mouse may move about this far in a click.
 const least_drag = 20
 
 // Which ends of a span follow the pointer.

@@ -1,5 +1,6 @@
 // The plans that walls are dragged on. Their units are centimeters.
 import icons { Icon }
+import extra/gestures
 import widgets/tabs
 import ../park/courtyard
 import ../play/drafting { Axis, Drag, Mark, Plan, bin_right, bin_up }
@@ -9,12 +10,36 @@ import ../rules/design { Edit, Extent, Wall, plot_reach, prize_room }
 const sheet_reach = 600
 const sheet_height = sheet_reach - bin_up.low
 
+// A finger that stays this near to where it came down is a tap. The browser's positions are a
+// little inexact, so it's a hair over 10.
+const tap_pixels = 10.01
+
+// A drag, and the one pointer that it follows. `tap` is where in the window a finger or a pen came
+// down, for as long as that may be a tap.
+data Hold { drag: Drag, pointer: Int, tap: (F64, F64)? }
+
+fn Hold.new(drag: Drag, event: PointerEvent) -> Hold {
+  tap = if event.touch or event.pen { (event.client_x, event.client_y) } else { none }
+  Hold { drag, pointer: event.id, tap }
+}
+
+fn Hold.follow(edit self, event: PointerEvent) {
+  if event.id != @pointer { return }
+  if @tap is some((x, y)) and (event.client_x - x).hypot(event.client_y - y) <= tap_pixels {
+    return
+  }
+
+  @tap = none
+  @drag.move_to(mark_under(event))
+}
+
 pub view Plans(walls: [Extent], chosen: Size?, on.choose: Size?, on.edit: Edit) {
   var plan = Plan.east_north
   var is_drawing = false
-  var drag: Drag? = none
+  var pointers = gestures.Pointers.new()
+  var hold: Hold? = none
 
-  live wanted = @drag?.wanted()
+  live wanted = @hold?.drag.wanted()
   live preview = match @wanted {
     some(:add(wall) | :change(_, wall)) => some(wall)
     else => none
@@ -29,19 +54,25 @@ pub view Plans(walls: [Extent], chosen: Size?, on.choose: Size?, on.edit: Edit) 
   task let_go {
     restart on walls, @plan
 
-    @drag = none
+    @hold = none
   }
 
+  // A second finger drops the drag, and no other starts until all have lifted.
   fn press(event: PointerEvent) {
+    @pointers.press(event)
+    @hold = none
+    if @pointers.count() > 1 { return }
+
     at = mark_under(event)
     pressed = if @is_drawing { @plan.draw_from(at) } else { @plan.press(at, walls, chosen) }
     on.choose(pressed.index)
-    @drag = pressed
+    @hold = Hold(pressed, event)
   }
 
-  fn release() {
+  fn release(event: PointerEvent) {
+    @pointers.lift(event)
     asked = @wanted
-    @drag = none
+    @hold = none
     if asked is some(change) {
       @is_drawing = false
       on.edit(change)
@@ -79,9 +110,12 @@ pub view Plans(walls: [Extent], chosen: Size?, on.choose: Size?, on.edit: Edit) 
       role="img"
       aria-label="{@plan.label} plan"
       on.pointerdown={if event.button == 0 { press(event) }}
-      on.pointermove={if edit @drag is some(held) { held.move_to(mark_under(event)) }}
-      on.pointerup={release()}
-      on.pointercancel={@drag = none}
+      on.pointermove={if edit @hold is some(held) { held.follow(event) }}
+      on.pointerup={release(event)}
+      on.pointercancel={
+        @pointers.cancel(event)
+        @hold = none
+      }
     >
       <Sheet plan={@plan} is_over_bin={@wanted is some(:remove(_))}/>
       for index in @layers {

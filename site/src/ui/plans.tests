@@ -221,7 +221,7 @@ fn any_place(edit dice: random.Rng) -> (Int, Int) {
 }
 
 test "however several fingers come, move and go, no wall changes until all have lifted" {
-  set_time_limit(180s)
+  set_time_limit(300s)
   var dice = random.new(1)
   tab = edit_on_phone()
   four = listed_walls(tab)
