@@ -138,3 +138,17 @@ test "the slowest link opens" {
   wait(200ms)
   expect position(tab) == on_doorstep and tab.has_text(css(".plaque"), "It's sealed")
 }
+
+// This was copied when a name could be three spaces.
+const unnamed = "courtyard=eyJuYW1lIjoiICAgIiwid2FsbHMiOltbLTMwMCwzMDAsLTMwMCwtMjcwLC0xMzAsMTMwXS"
+  + "xbLTMwMCwzMDAsMjcwLDMwMCwtMTMwLDEzMF0sWy0zMDAsLTI3MCwtMjcwLDI3MCwtMTMwLDEzMF0sWz"
+  + "I3MCwzMDAsLTI3MCwyNzAsLTEzMCwxMzBdXSwicm91dGUiOiJ0OTAwIGEyNDAgbjU2MCBhLTI0MCJ9"
+
+test "a link whose name is only spaces opens as My courtyard, and its guide takes the prize" {
+  set_time_limit(120s)
+  tab = open_link(unnamed)
+  expect plaque_name(tab) == "My courtyard" and shows_built_prize(tab)
+  tab.click("Show me the way")
+  wait(5s)
+  expect last_notice(tab).starts_with("You took the prize from My courtyard.")
+}

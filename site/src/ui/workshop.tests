@@ -140,3 +140,15 @@ test "on a phone, the workshop fits beside the picture, and its button is clear 
   tab.click("Done")
   expect tab.is_visible("Turn the slice") and not tab.overflows_horizontally(css(".plaque"))
 }
+
+test "a name of only spaces is refused with the reason, and the old name and the seal are kept" {
+  set_time_limit(120s)
+  tab = copy_thin_court()
+  helpers.seal(tab)
+  tab.click("Edit")
+  rename(tab, "Maze")
+  rename(tab, "   ")
+  expect last_notice(tab).contains("only white space") and tab.value("Name") == "Maze"
+  tab.click("Done")
+  expect tab.texts(css(".plaque h2")) == ["Maze"] and tab.is_visible("Copy link")
+}
