@@ -114,3 +114,12 @@ test "a stored courtyard whose route fails opens as a draft, with every sound wa
 }
 
 expect read_saved(each("", "7", "\{", `{"walls":7}`, `{"name":""}`)) == Kept {}
+
+test "a link or a stored courtyard whose name is any white space keeps all but its name" {
+  space = each(" ", "\t", "\n", "\u{a0}", "\u{2003}", "\u{3000}", "\u{200b}")
+  text =
+    json.encode(Written { ..Written(sealed), name: space.repeat(each(1, 3, 40)), sealing: "7" })
+  expect read_link(link_with(text)) == sealed
+  expect read_saved(text) == Kept { built: sealed, sealing: "7" }
+  expect read_saved(text.replace("n560", "n56")) == Kept { built: thin_court() }
+}

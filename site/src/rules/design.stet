@@ -55,6 +55,7 @@ fn check_span(span: Span) {
 
 pub type Design { pub readonly name: Text, pub readonly walls: List<Wall> }
   claim 1 <= @name.char_count() <= 40 and @walls.size <= 24
+  claim not @name.is_blank()
 
 pub fn Design.new(name: Str, take walls: List<Wall>) -> Design {
   claim succeeds == (1 <= name.char_count() <= 40 and old walls.size <= 24)
