@@ -40,7 +40,7 @@ It has these limits, since the park's rules come first. In each case she's told 
 
 **The plot.** "Build a courtyard" takes her to the doorstep of a plot whose middle is 49.5 m north of the gate. It's empty until she builds on it. No plant has any part within 6 m of that middle in all three of east, north and ana.
 
-**Building.** She names her courtyard, with 1 to 40 characters (Unicode code points), and can start from a copy of any of the five. She adds, changes and removes walls by typing, or by dragging on three plans. There a drag on open ground adds a wall that's 2 m deep in the direction not shown, a drag on a wall moves it, its dots stretch it, and the bin below removes it. A finger or a pen that stays within 10 pixels of where it came down is a tap, and only chooses. Once a second finger touches the plan, any drag is dropped, and nothing there changes a wall until all have lifted. A finger that's off the plan doesn't count. At 390 by 800 and at 1280 by 800, the workshop opens with the whole plan and its bin in view. There may be 24 walls, each 150 cm tall, and they may overlap. Each runs from and to a multiple of 10 cm, between −500 and 500, in east, north and ana, and none may be nearer than 80 cm to the middle in all three at once. An edit that breaks a rule is refused with the reason, and changes nothing. Undo takes back this tab's last 1,000 edits, until it's reloaded or another tab changes the courtyard.
+**Building.** She names her courtyard, with 1 to 40 characters (Unicode code points) that aren't all white space, which includes the zero-width kinds, and can start from a copy of any of the five. She adds, changes and removes walls by typing, or by dragging on three plans. There a drag on open ground adds a wall that's 2 m deep in the direction not shown, a drag on a wall moves it, its dots stretch it, and the bin below removes it. A finger or a pen that stays within 10 pixels of where it came down is a tap, and only chooses. Once a second finger touches the plan, any drag is dropped, and nothing there changes a wall until all have lifted. A finger that's off the plan doesn't count. At 390 by 800 and at 1280 by 800, the workshop opens with the whole plan and its bin in view. There may be 24 walls, each 150 cm tall, and they may overlap. Each runs from and to a multiple of 10 cm, between −500 and 500, in east, north and ana, and none may be nearer than 80 cm to the middle in all three at once. An edit that breaks a rule is refused with the reason, and changes nothing. Undo takes back this tab's last 1,000 edits, until it's reloaded or another tab changes the courtyard.
 
 **Sealing.** A draft has no prize. "Seal it" checks that the walls, singly or together, cover the four sides of some rectangle around the middle, from 50 cm kata to 50 cm ana. She then starts from the doorstep at 0°, and has to step up to a pale stand-in for the prize. A jump, an edit in any tab (even to the name) or "Give up" ends the attempt, and "Seal it" starts it again. Any change to the walls makes a sealed courtyard a draft, even an undo. A new name doesn't.
 
@@ -52,7 +52,7 @@ It has these limits, since the park's rules come first. In each case she's told 
 
 **Sharing.** "Copy link" gives a link that holds the name, the walls and the route. Opening it puts that courtyard on the plot in that tab alone, with its prize untaken, until "Back to my courtyard" or "Build a courtyard" brings back her own. A link that's damaged, breaks a rule, passes the limit or has a route in which no walk ends at the prize is refused with the reason, and the visit starts at the gate. One that's been altered and still keeps every rule is just another courtyard. A link to a simple route has about 270 characters, and one at the limit has over 100,000. The slowest that we could make takes 0.3 seconds to check on a desktop computer.
 
-**Keeping.** Her courtyard is kept in the browser, and its route is verified again whenever it's read. If that fails it opens as a draft, without any wall that breaks a rule. If the storage is full, the tab says so and holds on to the courtyard, which she can still seal and share. It's saved with her next edit, sketch or prize once there's room, unless another tab has changed it first: the latest change wins. Starting over keeps it, ends any attempt and puts its prize back.
+**Keeping.** Her courtyard is kept in the browser, and its route is verified again whenever it's read. If that fails it opens as a draft, without any wall that breaks a rule. A saved courtyard or a link whose name is all white space opens with its seal, as "My courtyard". If the storage is full, the tab says so and holds on to the courtyard, which she can still seal and share. It's saved with her next edit, sketch or prize once there's room, unless another tab has changed it first: the latest change wins. Starting over keeps it, ends any attempt and puts its prize back.
 
 **In every tab,** she goes to the doorstep at 0° if a wall appears where her spine is, or a prize appears while she's within 5 m of the middle in all three directions. A wall that appears only at her elbow is like one that a turn leaves there. After she's sent back, a key that she was holding does nothing until it's pressed again.
 
@@ -98,7 +98,7 @@ Whatever stops her is drawn clear of the panels. Through her eyes it may be at h
 
 **A built courtyard has a prize only when the walls now standing are closed, and a route through the fourth direction has been verified against them.**
 
-- Proved: a wall is accepted exactly when it keeps the building rules, and no courtyard has a name that's empty or too long, or more than 24 walls.
+- Proved: a wall is accepted exactly when it keeps the building rules, and no courtyard has a name that's empty, all white space or too long, or more than 24 walls.
 - Proved: walls are found to be closed exactly when some rectangle around the middle, with its corners at whole centimeters, has every point of its sides in a wall from 50 cm kata to 50 cm ana.
 - Checked whenever a courtyard is sealed, or read from the storage or a link: its walls are closed, and its route reaches the prize from the doorstep, among those walls and the rest of the park, by the same turning and walking that she uses.
 - Proved: no built courtyard is sealed without passing those checks, and any change to its walls unseals it. No route from the doorstep that has no turns, or only half turns, can touch its prize. That takes it as given that the doorstep is clear, which a test checks.

@@ -34,7 +34,11 @@ fn Written.new(built: Courtyard) -> Written {
 fn Written.verified(self) -> Courtyard {
   moves =
     (@route else fail Damaged {}).words().list().map(word => move_in(word) else fail Damaged {})
-  Courtyard(Design(@name, @walls.map(wall_of))).sealed_by(moves)
+  walls = @walls.map(wall_of)
+
+  // Some that are in visitors' browsers and links have a name that's all white space.
+  plans = Design(@name, walls) catch :blank_name { Design(design.blank.name, walls) }
+  Courtyard(plans).sealed_by(moves)
 }
 
 fn wall_of(ends: [Int; 6]) -> Wall {

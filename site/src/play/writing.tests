@@ -34,7 +34,7 @@ expect link_to(sealed) == link_with(thin_text) and read_saved(thin_text).built =
 test "a courtyard reads back from a link and from the storage, whatever its name" (name: Text) {
   slanted: List<Move> = [:slant(-3, 4), :slant(3, -4), :turn(-2700)] + way_round[1..]
   for chosen in [name, "<b>Tilt</b> & Ünd", `"#%20\ `, "🦒".repeat(40)] {
-    if not (1 <= chosen.char_count() <= 40) { continue }
+    if not (1 <= chosen.char_count() <= 40) or chosen.is_blank() { continue }
     draft = thin_court(edits: [:rename(chosen)])
     expect read_link(link_to(draft.sealed_by(slanted))) == draft.sealed_by(slanted)
     for kept in [Kept { built: draft }, Kept { built: draft.sealed_by(slanted), sealing: "7" }] {
@@ -62,6 +62,7 @@ test "a link that breaks a building rule is refused for that" {
   (from, to, flaw) = each(
     ("My courtyard", "", Flaw.bad_name),
     ("My courtyard", "x".repeat(41), Flaw.bad_name),
+    ("My courtyard", " ".repeat(41), Flaw.bad_name),
     ("[[", "[[85,100,0,10,0,10],[", Flaw.off_grid),
     ("[[", "[[70,100,0,10,0,10],[", Flaw.near_middle),
     ("[[", "[[80,80,0,10,0,10],[", Flaw.backward),

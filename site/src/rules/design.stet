@@ -9,7 +9,14 @@ pub const grid = 10
 pub const plot_reach = 500
 pub const prize_room = 80
 
-pub type Flaw = bad_name | too_many_walls | off_plot | off_grid | backward | near_middle
+pub type Flaw =
+  | bad_name
+  | blank_name
+  | too_many_walls
+  | off_plot
+  | off_grid
+  | backward
+  | near_middle
 
 // Measured from the middle of the plot. An Extent is whatever is asked for, and a Wall keeps the
 // rules.
@@ -58,10 +65,11 @@ pub type Design { pub readonly name: Text, pub readonly walls: List<Wall> }
   claim not @name.is_blank()
 
 pub fn Design.new(name: Str, take walls: List<Wall>) -> Design {
-  claim succeeds == (1 <= name.char_count() <= 40 and old walls.size <= 24)
+  claim succeeds == (1 <= name.char_count() <= 40 and not name.is_blank() and old walls.size <= 24)
   claim if succeeds { result.name == name and result.walls == old walls }
 
   if not (1 <= name.char_count() <= most_characters) { fail Flaw.bad_name }
+  if name.is_blank() { fail Flaw.blank_name }
   if walls.size > most_walls { fail Flaw.too_many_walls }
   Design { name, walls }
 }

@@ -55,9 +55,15 @@ test "an edit touches only the wall that it names" {
 }
 
 test "a name has 1 to 40 characters, however many bytes they take, and is kept as it's typed" {
-  letter = each("a", "Ü", "🦒", " ", "<")
+  letter = each("a", "Ü", "🦒", "<")
   expect blank.edited(:rename(letter)).name == letter
   expect blank.edited(:rename(letter.repeat(40))).name == letter.repeat(40)
   expect flaw_in(blank, :rename(letter.repeat(41))) == :bad_name
   expect flaw_in(blank, :rename("")) == :bad_name
+}
+
+test "a name may have white space in it, but not only that" {
+  space = each(" ", "\t", "\u{a0}", "\u{3000}", "\u{200b}")
+  expect flaw_in(blank, :rename(space.repeat(each(1, 40)))) == :blank_name
+  expect blank.edited(:rename("{space}a{space}")).name == "{space}a{space}"
 }
