@@ -28,13 +28,14 @@ pub const all: List<Command<Action>> = [
   Command { id: :help, label: "How it works", keys: "?" },
 ]
 
-var listener = shortcuts.Listener()
 pub var overlay: Overlay? = none
 
 pub fn press(event: KeyEvent) {
   if event.in_text_field or held_keys.press(event) or event.repeat { return }
-  if @listener.press(event, all) is some(chosen) { run(chosen) }
+  if action_of(event) is some(chosen) { run(chosen) }
 }
+
+fn action_of(event: KeyEvent) -> Action? { shortcuts.Listener().press(event, all) }
 
 pub fn run(chosen: Action) {
   match chosen {
