@@ -18,7 +18,7 @@ It's written in Stet, whose pages are experimental. It has been tried only in Ch
 | Go back to the gate | G |
 | Build | "Build a courtyard", which is the hammer on a phone. "Edit" and "Done" open and close the workshop |
 
-The keys that are held, for walking, turning and looking, go by position. Their letters are places on a QWERTY keyboard, so on an AZERTY one, the key marked Q walks left.
+Every letter key goes by its place on a QWERTY keyboard, whatever it types. So on AZERTY the key marked Q walks left, and on Dvorak the one marked D is "Back to 0 ana". The key "?", which opens "How it works", goes by what it types, and so does an on-screen key for which the browser gives no place.
 
 The visitor sketches each exhibit that shows on the screen and is within 8 meters, measured from her feet to the box around its nearest section. One that's behind a panel or a dialog counts too, and plants and the hedge never do. Two cross sections count as different if they cut different parts, fall into a different number of pieces, or differ in width or height to the nearest meter.
 

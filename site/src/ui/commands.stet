@@ -35,7 +35,17 @@ pub fn press(event: KeyEvent) {
   if action_of(event) is some(chosen) { run(chosen) }
 }
 
-fn action_of(event: KeyEvent) -> Action? { shortcuts.Listener().press(event, all) }
+// A letter goes by its place on a QWERTY keyboard, as the held keys do. "?" goes by what's typed,
+// and so does an on-screen key that has no place.
+fn action_of(event: KeyEvent) -> Action? {
+  key = if event.key == "?" or event.code.is_empty() {
+    event.key
+  } else {
+    (try event.code.strip_prefix("Key")).lower_ascii()
+  }
+
+  shortcuts.Listener().press(KeyEvent { ..event, key }, all)
+}
 
 pub fn run(chosen: Action) {
   match chosen {

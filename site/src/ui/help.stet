@@ -65,7 +65,8 @@ pub view HelpDialog(on.close) {
       <shortcuts.Sheet commands={commands.all}/>
     </div>
     <p class="muted">
-      "The keys that you hold go by position. Their letters are places on a QWERTY keyboard."
+      "Every letter key goes by position, whatever it types. The letters here are places on a "
+      "QWERTY keyboard."
     </p>
     <footer><button on.click={start_over()}>"Start over…"</button></footer>
   </dialog.Dialog>

@@ -41,8 +41,9 @@ test "whatever came before, starting over leaves the sketchbook of a first visit
   expect tab.stored(:local, "sketchbook") == first
 }
 
-test "the help says where the held keys are" {
+test "the help says where the letter keys are" {
   tab = enter_park()
   tab.click("How it works")
-  expect tab.has_text(role(:dialog), "Their letters are places on a QWERTY keyboard.")
+  expect tab.has_text(role(:dialog), "Every letter key goes by position, whatever it types.")
+  expect tab.has_text(role(:dialog), "The letters here are places on a QWERTY keyboard.")
 }
