@@ -28,6 +28,13 @@ function takeOverFrames() {
   };
 }
 
+// So does this.
+function hasSettled(width, height) {
+  const canvas = document.querySelector("#park");
+  return innerWidth === width && innerHeight === height && canvas !== null
+    && canvas.width === canvas.clientWidth && canvas.height === canvas.clientHeight;
+}
+
 function serveSite() {
   const server = createServer((request, response) => {
     const path = new URL(request.url, "http://127.0.0.1").pathname.replace(/\/$/, "/index.html");
@@ -87,9 +94,13 @@ async function openTab(sendToBrowser, url, { font = 16, hasTouch = false } = {})
       await tab.frames(2);
     },
 
-    resize: (width, height) => send("Emulation.setDeviceMetricsOverride", {
-      width, height, deviceScaleFactor: 1, mobile: false,
-    }),
+    // It waits until the picture has been drawn at its new size.
+    async resize(width, height) {
+      const metrics = { width, height, deviceScaleFactor: 1, mobile: false };
+      await send("Emulation.setDeviceMetricsOverride", metrics);
+      while (!await tab.run(hasSettled, width, height)) await tab.frames(1);
+      await tab.frames(2);
+    },
   };
 
   await send("Page.enable");
@@ -97,10 +108,8 @@ async function openTab(sendToBrowser, url, { font = 16, hasTouch = false } = {})
   await send("Emulation.setTouchEmulationEnabled", { enabled: hasTouch });
   await send("Emulation.setFocusEmulationEnabled", { enabled: true });
   await send("Page.addScriptToEvaluateOnNewDocument", { source: `(${takeOverFrames})()` });
-  await tab.resize(1280, 800);
   await send("Page.navigate", { url });
-  while (!await tab.run(() => document.querySelector("#park") !== null)) await tab.frames(1);
-  await tab.frames(2);
+  await tab.resize(1280, 800);
   return tab;
 }
 
