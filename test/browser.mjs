@@ -106,6 +106,7 @@ async function openTab(sendToBrowser, url, { font = 16, hasTouch = false } = {})
   await send("Page.enable");
   await send("Page.setFontSizes", { fontSizes: { standard: font } });
   await send("Emulation.setTouchEmulationEnabled", { enabled: hasTouch });
+  await send("Emulation.setEmulatedMedia", { features: [{ name: "prefers-reduced-motion", value: "reduce" }] });
   await send("Emulation.setFocusEmulationEnabled", { enabled: true });
   await send("Page.addScriptToEvaluateOnNewDocument", { source: `(${takeOverFrames})()` });
   await send("Page.navigate", { url });

@@ -1,22 +1,91 @@
 #!/usr/bin/env node
-// With the browser's font enlarged, every button is within reach and no panel is in the way.
+// With fonts from 16 to 24 pixels, every button is within reach and no panel is in the way.
+// `SITE=site/tmp/site test/fonts.mjs 100` tries a hundred more windows for each screen and font.
 import assert from "node:assert/strict";
 import { withBrowser } from "./browser.mjs";
 import { layoutFaults } from "./layout.mjs";
 
-const faults = [];
+const drawnWindows = Number(process.argv[2] ?? 2);
 
-async function check(tab, setting, windows) {
-  for (const [width, height] of windows) {
-    await tab.resize(width, height);
-    const found = await tab.run(layoutFaults);
-    if (found.length > 0) faults.push(`${setting}, at ${width} by ${height}: ${found.join("; ")}`);
+let seed = 1;
+function draw(low, high) {
+  seed = seed * 48271 % 2147483647;
+  return low + seed % (high - low + 1);
+}
+
+// The least room for the wide layout is 56.25 by 35 times the font's size.
+function windowsFor(font) {
+  const [wide, tall] = [Math.ceil(56.25 * font), Math.max(35 * font, 570)];
+  const drawn = Array.from({ length: drawnWindows }, (_, number) =>
+    [draw(360, number % 2 === 0 ? 800 : 1600), draw(570, 1000)]);
+  return [[360, 570], [390, 800], [580, 570], [1024, 700], [1366, 650], [wide, tall], ...drawn];
+}
+
+async function click(tab, ...labels) {
+  for (const label of labels) {
+    await tab.run(wanted => [...document.querySelectorAll("button")]
+      .find(button => (button.ariaLabel ?? button.textContent) === wanted).click(), label);
+    await tab.frames(2);
   }
 }
 
+async function dismissNotices(tab) {
+  const dismiss = () => [...document.querySelectorAll(".toast button")].map(button => button.click());
+  while ((await tab.run(dismiss)).length > 0) await tab.frames(1);
+}
+
+// Its plaque is the longest that there is: it has the widest name, a warning and the link itself.
+async function sealWithoutStorageOrClipboard(tab) {
+  await tab.run(() => {
+    Storage.prototype.setItem = () => { throw new DOMException("", "QuotaExceededError"); };
+    navigator.clipboard.writeText = navigator.clipboard.write = () => Promise.reject(new Error());
+    const field = document.querySelector(".name input");
+    field.value = "W".repeat(40);
+    field.dispatchEvent(new Event("change", { bubbles: true }));
+  });
+
+  await click(tab, "Seal it");
+  for (const [code, frames] of [["KeyT", 15], ["KeyD", 6], ["KeyW", 14], ["KeyA", 6]]) {
+    await tab.hold(code, "", frames);
+  }
+
+  await click(tab, "Copy link");
+}
+
+// Each goes on from the one before.
+const screens = {
+  "the gate": async () => {},
+  "the guide": async tab => { await click(tab, "Show me the way"); await tab.frames(5); },
+  "a prize taken": tab => tab.frames(170),
+  "the sketchbook": tab => tab.hold("KeyB", "b", 1),
+  "the help": tab => click(tab, "Close", "How it works"),
+  "starting over": tab => click(tab, "Start over…"),
+  "an empty plot": tab => click(tab, "Cancel", "Close", "Build a courtyard"),
+  "a chosen wall": tab => click(tab, "Start from The Thin Court", "Add wall"),
+  "the longest plaque": async tab => { await click(tab, "Undo"); await sealWithoutStorageOrClipboard(tab); },
+  "a sealed workshop": tab => click(tab, "Edit"),
+  "a notice": async tab => { await tab.run(() => { location.hash = "courtyard=x"; }); await tab.frames(10); },
+};
+
+const faults = [];
+
 await withBrowser(async openTab => {
-  const tab = await openTab({ font: 24 });
-  await check(tab, "24 pixels, the gate", [[1366, 650], [1024, 700], [390, 800]]);
+  for (const [font, hasTouch] of [[16, false], [16, true], [17, true], [20, false], [24, false], [24, true]]) {
+    const tab = await openTab({ font, hasTouch });
+    for (const [screen, show] of Object.entries(screens)) {
+      await tab.resize(360, 570);
+      await show(tab);
+      if (screen !== "a notice") await dismissNotices(tab);
+      for (const [width, height] of windowsFor(font)) {
+        await tab.resize(width, height);
+        const found = await tab.run(layoutFaults, font);
+        const setting = `${font} pixels${hasTouch ? " and touch" : ""}, ${width} by ${height}`;
+        if (found.length > 0) faults.push(`${setting}, ${screen}: ${found.join("; ")}`);
+      }
+    }
+
+    await tab.close();
+  }
 });
 
 faults.forEach(fault => console.error(fault));

@@ -1,5 +1,5 @@
 // This runs in the page, and lists what's wrong with its layout.
-export function layoutFaults() {
+export function layoutFaults(font) {
   const faults = [];
   const shown = (selector, root = document) =>
     [...root.querySelectorAll(selector)].filter(element => element.checkVisibility());
@@ -23,11 +23,31 @@ export function layoutFaults() {
     return { left: Math.min(...xs), right: Math.max(...xs) + 1, top: ys[0], bottom: ys.at(-1) + 1 };
   }
 
+  // What stops her is just ahead or beside her, and through her eyes it's on close_up.stet's plan.
+  function placesToKeepClear() {
+    const coat = visitor(), size = coat.bottom - coat.top;
+    const { left, top, width, height } = box(document.querySelector("#park"));
+    const side = Math.min(0.38 * Math.min(width, height), 220);
+
+    // The plan shows 90 cm each way, and what stops her is within 40.
+    const [x, y, reach] = [left + width / 2, top + 16 + side / 2, side / 2 * 40 / 90];
+    return {
+      "the visitor": { ...coat, bottom: coat.bottom + size / 3 },
+      "what stops her": { ...coat, left: coat.left - size, right: coat.right + size, top: coat.top - size },
+      "the small plan": { left: x - reach, right: x + reach, top: y - reach, bottom: y + reach },
+    };
+  }
+
   function checkPanels() {
-    const panels = shown(".panel, .hints"), her = visitor();
-    if (her.bottom > innerHeight) faults.push("the visitor is below the window");
+    const panels = shown(".panel, .hints");
+    for (const [what, place] of Object.entries(placesToKeepClear())) {
+      if (place.bottom > innerHeight) faults.push(`${what} is below the window`);
+      for (const panel of panels) {
+        if (overlap(box(panel), place)) faults.push(`${panel.className} covers ${what}`);
+      }
+    }
+
     for (const [index, panel] of panels.entries()) {
-      if (overlap(box(panel), her)) faults.push(`${panel.className} covers the visitor`);
       for (const other of panels.slice(index + 1)) {
         if (overlap(box(panel), box(other))) faults.push(`${panel.className} meets ${other.className}`);
       }
@@ -54,8 +74,19 @@ export function layoutFaults() {
     }
   }
 
-  const dialog = shown("dialog").at(-1);
+  // No words are cut off at the side, and they're all at least 0.7 of the browser's font size.
+  function checkWords(root) {
+    if (root.scrollWidth > root.clientWidth + 1) faults.push(`${root.className} is too narrow`);
+    for (const words of shown("h1, h2, h3, p, li, button", root)) {
+      const size = parseFloat(getComputedStyle(words).fontSize);
+      if (size < 0.699 * font) faults.push(`"${name(words)}" is only ${size} pixels`);
+    }
+  }
+
+  // A notice or a dialog may cover the rest while it's open.
+  const dialog = shown(".toast")[0] ?? shown("dialog").at(-1);
   if (!dialog) checkPanels();
+  (dialog ? [dialog] : shown(".park, .turner, .plaque, .workshop")).forEach(checkWords);
   shown("button, input, select", dialog).forEach(checkControl);
   return faults;
 }
