@@ -3,7 +3,7 @@
 Walk through a four-dimensional sculpture park, one three-dimensional slice at a time. Besides east, north and up, it has a fourth direction, *ana*, whose opposite is *kata*. Turning your slice trades east for ana, and seven sculptures swell, split and vanish. Five courtyards have a prize and no door, and you get in by stepping around their walls. If you're stuck, a guide shows the way. You can also build a courtyard of your own, and share it by a link.
 
     stet run --watch    # serves the page, with Node 22.15 or later
-    stet test           # the page tests need Chromium
+    stet test --scripts # the page tests and the scripts in test/ need Chromium
     stet release        # writes the site to site/dist
 
 It's written in Stet, whose pages are experimental. It has been tried only in Chromium.
@@ -19,6 +19,8 @@ It's written in Stet, whose pages are experimental. It has been tried only in Ch
 | Build | "Build a courtyard", which is the hammer on a phone. "Edit" and "Done" open and close the workshop |
 
 Every letter key goes by its place on a QWERTY keyboard, whatever it types. So on AZERTY the key marked Q walks left, and on Dvorak the one marked D is "Back to 0 ana". The key "?", which opens "How it works", goes by what it types, and so does an on-screen key for which the browser gives no place.
+
+Text follows the browser's font size. With fonts from 16 to 24 pixels, in windows from 360 by 570 up, every button is within reach, by scrolling if need be, and no panel covers another, the visitor or what stops her. The larger the font, the larger the window has to be before the panels go over the picture and not beside it.
 
 The visitor sketches each exhibit that shows on the screen and is within 8 meters, measured from her feet to the box around its nearest section. One that's behind a panel or a dialog counts too, and plants and the hedge never do. Two cross sections count as different if they cut different parts, fall into a different number of pieces, or differ in width or height to the nearest meter.
 
@@ -81,6 +83,7 @@ Whatever stops her is drawn clear of the panels. Through her eyes it may be at h
 - Only tested: that the picture shows those sections, from above and through her eyes. At sample places all over the park, its shapes are compared with the sections that stop her, and with rays cast through the four-dimensional solids, to a pixel and a half. Every solid is checked to leave a mark when a slice only grazes it, or lies exactly in one of its sides. The page's canvas is compared with those shapes in twenty views, at the middle of each shape and on a grid, away from edges.
 - Only tested: that built walls are drawn truly where they cross. In random courtyards of 24 walls, the picture is compared with rays cast at the walls' sections, and she's walked into them over 500 times to see that what stops her shows.
 - Only tested: that what stops her shows, clear of the panels. She's walked into solids about 2,000 times in each view, head on and with a shoulder, in five windows from 360 by 570 to 1280 by 800. The plan is compared with where she can stand. A notice or a dialog may cover it while that's open.
+- Only tested: larger fonts. Twelve screens are tried with four fonts from 16 to 24 pixels, in nine windows each, to see that a click reaches every control, and that the panels are clear of each other, of the visitor and of the places where what stops her is drawn.
 
 **Four quarter turns restore the view exactly.** Nothing can block a turn, a turn never moves her or takes a prize, and the picture doesn't depend on the time.
 
@@ -141,6 +144,8 @@ In site/src, only ui/ and app.stet have vars or views.
 | picture/ | The camera, and the way from sections to polygons on a 2D canvas |
 | ui/ | The state of the visit and the plot, and their controls |
 
+The scripts in test/ drive the built page, to try what a page test can't set: other keyboards, and the browser's font size.
+
 A build notes that the constant `verified` is slow to work out. That's the five routes being walked, a centimeter at a time, so that no visitor's browser has to.
 
-The page uses Stet's look, icons, dialog, tabs, toasts, tooltips, shortcuts, extra/gestures and extra/undo. The keys for walking and slow turning are handled by hand, since widgets/shortcuts hears presses but not releases. The walls are listed in a select and not in extra/data_table, since one is chosen at a time and a phone has no room for a table beside the plan. Their ends are typed and not set by widgets/range_slider, which couldn't take a wrong value and say why it's refused.
+The page uses Stet's look, icons, dialog, tabs, toasts, tooltips, shortcuts, extra/gestures and extra/undo. The keys for walking and slow turning are handled by hand, since widgets/shortcuts hears presses but not releases. On a plan, extra/gestures only counts the fingers, since its slack for a tap can't be set. The walls are listed in a select and not in extra/data_table, since one is chosen at a time and a phone has no room for a table beside the plan. Their ends are typed and not set by widgets/range_slider, which couldn't take a wrong value and say why it's refused.

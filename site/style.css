@@ -102,7 +102,16 @@
 
 /* The plaque */
 
-.plaque { left: 1rem; bottom: 1rem; width: 22rem; display: grid; gap: 0.5rem }
+.plaque {
+  left: 1rem;
+  bottom: 1rem;
+  display: grid;
+  gap: 0.5rem;
+  width: 22rem;
+  max-height: calc(100% - 10.25rem);
+  overflow-y: auto;
+}
+
 .plaque footer { display: flex; flex-wrap: wrap; align-items: center; gap: 0.5rem; margin-top: 0.25rem }
 
 .toasts { --toasts-inset: 5rem 1rem auto auto }
@@ -252,9 +261,10 @@ strong.ana { color: var(--ana) }
 strong.kata { color: var(--kata) }
 
 /* On a small screen, the panels go beside the picture and not over it. Their rows have fixed
-   heights, so that the picture doesn't jump when the plaque's words change. */
+   heights, so that the picture doesn't jump when the plaque's words change. The panels grow with the
+   browser's font, so the window is measured in that too: an em is usually 16 pixels. */
 
-@media (width < 900px), (height < 560px) {
+@media (width < 56.25em), (height < 35em) {
   .park {
     display: grid;
     grid-template:
@@ -278,7 +288,7 @@ strong.kata { color: var(--kata) }
   .title h1 { grid-column: 1 / -1; min-width: 0; margin-bottom: 0.2rem; font-size: 1.1rem; white-space: nowrap }
   .tools { grid-area: tools; align-items: center; gap: 0; padding-inline: 0 0.25rem }
   .tools button { width: auto; min-width: 0; padding-inline: 0.5rem }
-  .word, .prizes p, .legend { position: absolute; width: 1px; height: 1px; overflow: hidden; opacity: 0 }
+  .word, .prizes p, .legend { position: absolute; width: 1px; height: 1px; overflow: hidden; opacity: 0; pointer-events: none }
 
   .turner { grid-area: turner; grid-template-columns: 7.5rem minmax(0, 1fr); gap: 0.2rem 0.6rem; padding-block: 0.16rem }
   .turner .dial { grid-area: 1 / 1 / 4; align-self: center; --label-size: 150px }
@@ -291,7 +301,7 @@ strong.kata { color: var(--kata) }
     grid-area: plaque;
     align-content: start;
     gap: 0.2rem;
-    overflow-y: auto;
+    max-height: none;
     border-top: 1px solid #e6dbc4;
     font-size: 0.85rem;
   }
@@ -301,6 +311,9 @@ strong.kata { color: var(--kata) }
   .workshop header { padding-block: 0.2rem }
   .park:has(.workshop) .turner { display: none }
 
+  /* With a large font, it still has to hold the whole plan below its heading. */
+  @media (height >= 570px) { .workshop { min-height: 19.5rem } }
+
   /* There's room for one row above the plan. On an empty plot, that's the copies to start from. */
   .unbuilt header { order: -2 }
   .unbuilt .copies { order: -1; flex-wrap: nowrap; overflow-x: auto; white-space: nowrap }
@@ -308,18 +321,48 @@ strong.kata { color: var(--kata) }
   .unbuilt .actions { order: 1 }
 }
 
-@media (height < 560px) and (orientation: landscape) {
+@media (height < 560px) and (orientation: landscape), (height < 35em) and (width >= 40em) {
   .park {
     grid-template:
       "stage title tools" auto
       "stage turner turner" auto
-      "stage plaque plaque" minmax(0, 1fr) / minmax(0, 1fr) 12rem 11rem;
+      "stage plaque plaque" minmax(0, 1fr) / minmax(0, 1fr) 12rem var(--tools-width, 11rem);
   }
+
+  /* A window this tall has room for the toolbar to grow with the count of sketches. */
+  @media (height >= 560px) { .park { --tools-width: minmax(11rem, min-content) } }
 
   .workshop { height: 0; min-height: 100% }
 }
 
-@media (width < 640px) {
+/* A large font on a phone leaves no room for things side by side, so the page scrolls. */
+
+@media (width < 22.5em) and (width >= 360px) {
+  .park {
+    grid-template:
+      "title" auto
+      "tools" auto
+      "stage" minmax(224px, 1fr)
+      "hints" auto
+      "turner" auto
+      "plaque" 12rem / minmax(0, 1fr);
+  }
+
+  .title { padding-bottom: 0 }
+  .tools { padding: 0 0.25rem }
+  .hints { position: static; grid-area: hints; column-gap: 0.5rem; padding-inline: 0.5rem }
+
+  .turner { grid-template-columns: 5.5rem minmax(0, 1fr) }
+  .turner :is(header, .turns) { grid-column: 1 / -1 }
+  .turner .dial { grid-area: 2 / 1 }
+  .turner input { align-self: center }
+  .turner footer { grid-template-columns: minmax(0, 1fr) }
+
+  .workshop [role=tablist], .sketchbook header { flex-wrap: wrap; row-gap: 0 }
+  .sketchbook [role=tablist] { scrollbar-width: thin }
+}
+
+@media (width < 640px), (width < 34em) {
   dialog.sketchbook { grid-template: auto auto minmax(0, 1fr) / minmax(0, 1fr); padding: 1rem }
   .sketchbook [role=tablist] { flex-direction: row }
   .sketchbook [role=tabpanel] { padding: 0.75rem }

@@ -1,7 +1,8 @@
 // Opens the built site in Chromium, for the scripts beside this file. They try what a page test
 // can't set: the keyboard's layout and the browser's font size.
 import { spawn } from "node:child_process";
-import { mkdtempSync, readFile, rmSync } from "node:fs";
+import { mkdtempSync, readFile } from "node:fs";
+import { rm } from "node:fs/promises";
 import { createServer } from "node:http";
 import { tmpdir } from "node:os";
 import { extname, join } from "node:path";
@@ -137,9 +138,11 @@ export async function withBrowser(steps) {
       ended.then(() => { throw new Error("Chromium ended early"); }),
     ]);
   } finally {
-    chromium.kill();
+    send("Browser.close");
     await ended;
     server.close();
-    rmSync(profile, { recursive: true, force: true, maxRetries: 10 });
+
+    // Chromium's helpers may still be writing there.
+    await rm(profile, { recursive: true, force: true, maxRetries: 10 });
   }
 }

@@ -13,12 +13,14 @@ function draw(low, high) {
   return low + seed % (high - low + 1);
 }
 
-// The least room for the wide layout is 56.25 by 35 times the font's size.
+// These are the smallest window, a phone, a tablet and a laptop, the smallest for each of style.css's layouts,
+// and some at random.
 function windowsFor(font) {
-  const [wide, tall] = [Math.ceil(56.25 * font), Math.max(35 * font, 570)];
+  const tightest = [[22.5, 0], [40, 0], [56.25, 35]].map(([width, height]) =>
+    [Math.ceil(width * font), Math.max(height * font, 570)]);
   const drawn = Array.from({ length: drawnWindows }, (_, number) =>
     [draw(360, number % 2 === 0 ? 800 : 1600), draw(570, 1000)]);
-  return [[360, 570], [390, 800], [580, 570], [1024, 700], [1366, 650], [wide, tall], ...drawn];
+  return [[360, 570], [390, 800], [1024, 700], [1366, 650], ...tightest, ...drawn];
 }
 
 async function click(tab, ...labels) {
@@ -64,6 +66,7 @@ const screens = {
   "a chosen wall": tab => click(tab, "Start from The Thin Court", "Add wall"),
   "the longest plaque": async tab => { await click(tab, "Undo"); await sealWithoutStorageOrClipboard(tab); },
   "a sealed workshop": tab => click(tab, "Edit"),
+  "hundreds of sketches": tab => tab.run(() => { document.querySelector(".badge").firstChild.data = "888"; }),
   "a notice": async tab => { await tab.run(() => { location.hash = "courtyard=x"; }); await tab.frames(10); },
 };
 

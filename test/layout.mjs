@@ -76,7 +76,7 @@ export function layoutFaults(font) {
 
   // No words are cut off at the side, and they're all at least 0.7 of the browser's font size.
   function checkWords(root) {
-    if (root.scrollWidth > root.clientWidth + 1) faults.push(`${root.className} is too narrow`);
+    if (root.scrollWidth > root.clientWidth + 1) faults.push(`${root.className || root.role} is too narrow`);
     for (const words of shown("h1, h2, h3, p, li, button", root)) {
       const size = parseFloat(getComputedStyle(words).fontSize);
       if (size < 0.699 * font) faults.push(`"${name(words)}" is only ${size} pixels`);
@@ -87,6 +87,7 @@ export function layoutFaults(font) {
   const dialog = shown(".toast")[0] ?? shown("dialog").at(-1);
   if (!dialog) checkPanels();
   (dialog ? [dialog] : shown(".park, .turner, .plaque, .workshop")).forEach(checkWords);
+  shown("[role=tabpanel]", dialog).forEach(checkWords);
   shown("button, input, select", dialog).forEach(checkControl);
   return faults;
 }

@@ -1,7 +1,7 @@
 .bar { display: flex; justify-content: space-between; align-items: center }
 
 /* The margins leave a phone somewhere to scroll from. */
-.plan { display: block; width: min(100%, 35dvh); min-width: 14rem; margin-inline: auto; cursor: crosshair; touch-action: none; user-select: none }
+.plan { display: block; width: min(100%, 35dvh); min-width: clamp(224px, 80%, 14rem); margin-inline: auto; cursor: crosshair; touch-action: none; user-select: none }
 .ground { fill: #e4efd5 }
 line { stroke: white; stroke-width: 3 }
 text { font-size: 48px; text-anchor: middle; fill: var(--muted-foreground) }
