@@ -52,7 +52,7 @@ It has these limits, since the park's rules come first. In each case she's told 
 
 **For every jump, it takes up the smallest rectangle, in east and north, that holds all of its walls,** however they're laid out and wherever they are in ana. A jump there is refused, with the reason, just when one into any of the five would be: at 0° or 180°, within 50 cm of 0 ana, while the prize is still there. That goes for open ground inside the rectangle too. A draft keeps no jump out, and nor does a courtyard whose prize is taken.
 
-**Sharing.** "Copy link" gives a link that holds the name, the walls and the route. Opening it puts that courtyard on the plot in that tab alone, with its prize untaken, until "Back to my courtyard" or "Build a courtyard" brings back her own. A link that's damaged, breaks a rule, passes the limit or has a route in which no walk ends at the prize is refused with the reason, and the visit starts at the gate. One that's been altered and still keeps every rule is just another courtyard. A link to a simple route has about 270 characters, and one at the limit has over 100,000. The slowest that we could make takes 0.3 seconds to check on a desktop computer.
+**Sharing.** "Copy link" gives a link that holds the name, the walls and the route. Opening it puts that courtyard on the plot in that tab alone, with its prize untaken, until "Back to my courtyard" or "Build a courtyard" brings back her own. A tab that already shows a link needs a reload to open it afresh. A link that's damaged, breaks a rule, passes the limit or has a route in which no walk ends at the prize is refused with the reason, and the visit starts at the gate. One that's been altered and still keeps every rule is just another courtyard, though its guide may take very long, even days, since a turn can be of any size. "Let me try" ends it. A link to a simple route has about 270 characters, and one at the limit has over 100,000. The slowest that we could make takes 0.3 seconds to check on a desktop computer.
 
 **Keeping.** Her courtyard is kept in the browser, and its route is verified again whenever it's read. If that fails it opens as a draft, without any wall that breaks a rule. A saved courtyard or a link whose name is all white space opens with its seal, as "My courtyard". If the storage is full, the tab says so and holds on to the courtyard, which she can still seal and share. It's saved with her next edit, sketch or prize once there's room, unless another tab has changed it first: the latest change wins. Starting over keeps it, ends any attempt and puts its prize back.
 
@@ -67,7 +67,7 @@ The proofs below share these gaps:
 - They don't rule out an overflow or a loop that never ends, and they suppose that the page's runtime is right.
 - They take the direction of each turned slice as given. A test checks all 3,600.
 - They don't cover the picture or the controls (picture/ and ui/), except to say that a tab checks on the other tabs before it acts. That such a check is fresh, and finds what changed, is only tested.
-- No jump may land in a courtyard that still has its prize, at 0° or 180°, with the prize in her slice. For a built one, it's proved that a jump is refused just so in the rectangle around all of its walls. For the five, what's proved is that none lands in the prize's room, and a test checks that only wall lies beyond it. Which prizes are left is only tested.
+- No jump may land in a courtyard that still has its prize, at 0° or 180°, with the prize in her slice. For a built one, it's proved that this refuses a jump just in the rectangle around all of its walls. For the five, what's proved is that none lands in the prize's room, and a test checks that only wall lies beyond it. Which prizes are left is only tested.
 
 **What blocks her is exactly the geometry that she sees in the current slice.** She is 140 cm tall, keeps 25 cm from things, and has no thickness outside her slice. A turn or a jump can leave something nearer than that, and then she can't step closer to anything than she is to it. Even a single point of a ball blocks her, so a ball is never drawn less than 4 pixels wide. A prize or its stand-in is the one thing that's drawn standing and doesn't block her, since she takes it as she steps up to it.
 
