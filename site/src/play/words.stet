@@ -36,7 +36,7 @@ fn from_to(span: Span) -> Text { "{span.low} to {span.high}".replace("-", "−")
 
 pub table explain_flaw(flaw: Flaw) -> Str {
   :bad_name       => "A name has to have 1 to 40 characters."
-  :blank_name => "A name can't be only white space."
+  :blank_name     => "A name can't be only white space."
   :too_many_walls => "A courtyard can't have more than 24 walls."
   :off_plot       => "A wall has to stay between −500 and 500 cm."
   :off_grid       => "A wall's from and to have to be multiples of 10 cm."
