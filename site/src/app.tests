@@ -1,12 +1,14 @@
 import test_tabs { css, wait }
-import ./helpers { angle, canvas, enter_park, hex_at, hold, position, quarter_turn, samples }
+import ./helpers {
+  angle, at_the_gate, canvas, click_ground, enter_park, hex_at, hold, open_page, position,
+  quarter_turn, samples,
+}
 import ./park/park
 import ./play/words
 import ./rules/visitor { at_gate }
 
 with test_tabs
 
-const at_the_gate = "0.0 m east, 0.0 m north, 0.0 m ana"
 const coat_red = 0xd8383a
 
 test "the first screen shows the visitor at the gate, until it's seen through her eyes" {
@@ -62,9 +64,7 @@ test "the slider and the buttons turn the slice, and follow each other" {
 
 test "a click on the crossing of two paths walks her there" {
   tab = enter_park()
-  tab.point_at(canvas(), 958.0, 600.0)
-  tab.pointer_down()
-  tab.pointer_up()
+  click_ground(tab, 958.0, 600.0)
   wait(2s)
   expect position(tab) == "5.5 m east, 0.0 m north, 0.0 m ana"
 }
@@ -138,8 +138,7 @@ test "Shift+T and Q turn toward kata, and J and L look left and right" {
 // north.
 test "the pearl stops her, until she steps out of its reach toward ana" {
   tab = enter_park()
-  tab.press("b")
-  tab.click(css("[role=tab]", showing: "The Pearl"))
+  open_page(tab, "The Pearl")
   tab.click("Go there")
   hold(tab, "up", 2s)
   expect position(tab) == "11.0 m west, 3.2 m north, 0.0 m ana"

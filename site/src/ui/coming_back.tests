@@ -1,28 +1,16 @@
 // "Back to 0 ana", by its button and its key.
-import test_tabs { BrowserTab, css, open_blank_tab, open_tab, role, wait }
+import test_tabs { BrowserTab, css, role, wait }
 import ../helpers {
-  angle, canvas, copy_thin_court, enter_park, hold, last_notice, on_doorstep, position,
-  quarter_turn, samples, shows_built_prize, type_wall,
+  angle, at_the_gate, canvas, click_ground, copy_link, copy_thin_court, enter_in_window, enter_park,
+  enter_plot, go_beside, go_round, hold, is_at, last_notice, on_doorstep, open_link, position,
+  quarter_turn, samples, shows_prize, type_wall,
 }
 
 with test_tabs
 
-const at_the_gate = "0.0 m east, 0.0 m north, 0.0 m ana"
-
 fn come_back(tab: BrowserTab) {
   tab.press("h")
   wait(10s)
-}
-
-fn is_at(tab: BrowserTab, place: Str, turn: Str = "0°") -> Bool {
-  position(tab) == place and angle(tab) == turn
-}
-
-// From a doorstep, she ends 2.4 meters ana of the middle of the plot.
-fn go_beside_middle(tab: BrowserTab) {
-  quarter_turn(tab)
-  hold(tab, "right", 600ms)
-  hold(tab, "up", 1400ms)
 }
 
 test "the button brings her back from 12 meters ana, to the view that she began with" {
@@ -36,7 +24,7 @@ test "the button brings her back from 12 meters ana, to the view that she began 
   expect is_at(tab, "0.0 m east, 0.0 m north, 12.0 m ana") and samples(tab) != before
   tab.click("Back to 0 ana")
   wait(10s)
-  expect is_at(tab, at_the_gate) and samples(tab) == before and shows_built_prize(tab)
+  expect is_at(tab, at_the_gate) and samples(tab) == before and shows_prize(tab)
   expect tab.texts(css(".plaque h2")) == ["The Thin Court"] and tab.count(css(".toast")) == 0
 }
 
@@ -62,11 +50,7 @@ test "H keeps the east that a slanted slice gave her, and pressing it again chan
 
 test "on a small phone the button shows without scrolling, and she still sees through her eyes" {
   set_time_limit(120s)
-  tab = open_blank_tab()
-  if each(false, true) { tab.add_touch_screen() }
-  tab.resize(360, 570)
-  tab.visit("/")
-  tab.set_frame_rate(10)
+  tab = enter_in_window(360, 570, each(false, true))
   quarter_turn(tab)
   hold(tab, "left", 2s)
   tab.press("v")
@@ -99,11 +83,7 @@ test "H ends a turn, a clicked walk or a held key's walk" {
   hold(tab, "right", 1s)
   match each(0..3) {
     0 => tab.press("t")
-    1 => {
-      tab.point_at(canvas(), 900.0, 500.0)
-      tab.pointer_down()
-      tab.pointer_up()
-    }
+    1 => click_ground(tab, 900.0, 500.0)
     else => tab.key_down("up")
   }
 
@@ -133,19 +113,13 @@ test "an attempt goes on after H, and its link opens in another browser" {
   set_time_limit(180s)
   tab = copy_thin_court()
   tab.click("Seal it")
-  quarter_turn(tab)
-  hold(tab, "right", 600ms)
-  hold(tab, "up", 300ms)
+  go_beside(tab, north: 120)
   come_back(tab)
   expect is_at(tab, "0.0 m east, 45.2 m north, 0.0 m ana") and tab.is_visible("Give up")
-  quarter_turn(tab)
-  for (key, time) in [("right", 600ms), ("up", 1100ms), ("left", 600ms)] { hold(tab, key, time) }
+  go_round(tab, north: 440)
   expect tab.has_text(css(".plaque"), "It's sealed")
 
-  tab.click("Copy link")
-  fragment = tab.copied()?.cut('#').1 else panic("it's copied")
-  friend = open_tab("/#{fragment}", browser: "friend")
-  friend.set_frame_rate(10)
+  friend = open_link(copy_link(tab), browser: "friend")
   friend.click("Show me the way")
   wait(8s)
   expect friend.has_text(css(".plaque"), "The prize is yours")
@@ -155,7 +129,7 @@ test "H takes her up to the stand-in without sealing, and her next step seals" {
   set_time_limit(120s)
   tab = copy_thin_court()
   tab.click("Seal it")
-  go_beside_middle(tab)
+  go_beside(tab)
   come_back(tab)
   expect is_at(tab, "0.0 m east, 49.6 m north, 0.0 m ana") and tab.is_visible("Give up")
   expect last_notice(tab).contains("One more step")
@@ -168,7 +142,7 @@ test "in an attempt a lid stops her, and she's told why" {
   tab = copy_thin_court()
   type_wall(tab, [-300, 300, -300, 300, 130, 160])
   tab.click("Seal it")
-  go_beside_middle(tab)
+  go_beside(tab)
   come_back(tab)
   expect is_at(tab, "0.0 m east, 49.6 m north, 1.9 m ana", turn: "90°")
     and tab.is_visible("Give up")
@@ -178,9 +152,7 @@ test "in an attempt a lid stops her, and she's told why" {
 test "a wall that another tab builds while she's on her way stops her" {
   set_time_limit(180s)
   (tab, other) = (copy_thin_court(), copy_thin_court())
-  quarter_turn(tab)
-  hold(tab, "right", 3s)
-  hold(tab, "up", 300ms)
+  go_beside(tab, ana: 1200, north: 120)
   tab.press("h")
   wait(1s)
   type_wall(other, [-100, 100, -450, -400, -100, 100])
@@ -191,38 +163,25 @@ test "a wall that another tab builds while she's on her way stops her" {
 test "H walks her in to a prize by an open side, which takes it" {
   set_time_limit(120s)
   tab = enter_park()
-  go_beside_middle(tab)
+  go_beside(tab)
   come_back(tab)
   expect is_at(tab, "0.0 m east, 5.6 m north, 0.0 m ana") and tab.is_visible("1 of 5 prizes")
 }
 
 test "she's told why she's stopped at The Cup's walls, and why she jumps once its prize is taken" {
   set_time_limit(180s)
-  (time, is_taken, end, turn, notice) = each(
-    (700ms, false, "13.8 m north, 3.1 m ana", "90°", "Something stands at 0 ana"),
-    (1400ms, false, "16.6 m north, 3.1 m ana", "90°", "still has its prize"),
-    (1400ms, true, "16.6 m north, 0.0 m ana", "0°", "you jumped"),
+  (north, is_taken, end, turn, notice) = each(
+    (280, false, "13.8 m north, 3.1 m ana", "90°", "Something stands at 0 ana"),
+    (560, false, "16.6 m north, 3.1 m ana", "90°", "still has its prize"),
+    (560, true, "16.6 m north, 0.0 m ana", "0°", "you jumped"),
   )
   tab = enter_park()
   if is_taken { tab.store(:local, "prizes", `{"courts":["The Cup"]}`) }
   tab.click(css(".prizes button:nth-child(2)"))
-  quarter_turn(tab)
-  hold(tab, "right", 1s)
-  hold(tab, "up", time)
+  go_beside(tab, ana: 400, north: north)
   come_back(tab)
   expect is_at(tab, "11.0 m west, {end}", turn: turn) and last_notice(tab).contains(notice)
   expect tab.is_visible(if is_taken { "1 of 5 prizes" } else { "0 of 5 prizes" })
-}
-
-// From the doorstep, she makes a quarter turn and walks this many centimeters ana and then north.
-fn go_beyond(tab: BrowserTab, ana: Int, north: Int) {
-  quarter_turn(tab)
-  for (key, centimeters) in [("right", ana), ("up", north)] {
-    hold(tab, key, 100ms * (centimeters / 40))
-    tab.set_frame_rate(40)
-    hold(tab, key, 25ms * (centimeters % 40 / 10))
-    tab.set_frame_rate(10)
-  }
 }
 
 test "an inner wall doesn't let H jump into a shared Keyhole, until its prize is taken" {
@@ -232,20 +191,13 @@ test "an inner wall doesn't let H jump into a shared Keyhole, until its prize is
   type_wall(builder, [-270, 270, 100, 130, -100, 100])
   builder.click("Seal it")
   hold(builder, "right", 400ms)
-  quarter_turn(builder)
-  for (key, time) in [("right", 900ms), ("up", 1400ms), ("left", 900ms)] {
-    hold(builder, key, time)
-  }
-
+  go_round(builder, ana: 360)
   builder.press("r")
   wait(2s)
   hold(builder, "left", 400ms)
-  builder.click("Copy link")
-  fragment = builder.copied()?.cut('#').1 else panic("it's copied")
 
-  tab = open_tab("/#{fragment}", browser: "friend")
-  tab.set_frame_rate(10)
-  go_beyond(tab, 350, 750)
+  tab = open_link(copy_link(builder), browser: "friend")
+  go_beside(tab, ana: 350, north: 750)
   come_back(tab)
   expect is_at(tab, "0.0 m east, 51.5 m north, 3.1 m ana", turn: "90°")
   expect last_notice(tab).contains("can't jump into a courtyard that still has its prize")
@@ -257,7 +209,7 @@ test "an inner wall doesn't let H jump into a shared Keyhole, until its prize is
   // The guide starts by taking her to the doorstep.
   tab.click("Show me the way")
   tab.click("Let me try")
-  go_beyond(tab, 350, 750)
+  go_beside(tab, ana: 350, north: 750)
   come_back(tab)
   expect is_at(tab, "0.0 m east, 51.5 m north, 0.0 m ana")
 }
@@ -270,8 +222,8 @@ test "H doesn't jump into a side room of a courtyard that still has its prize" {
   type_wall(tab, [-100, 100, 470, 500, -130, 130])
   type_wall(tab, [-300, 300, -300, 500, 130, 160])
   tab.click("Seal it")
-  helpers.go_round(tab, out: "left")
-  go_beyond(tab, 240, 950)
+  go_round(tab, ana: -240)
+  go_beside(tab, north: 950)
   come_back(tab)
   expect is_at(tab, "0.0 m east, 53.5 m north, 1.9 m ana", turn: "90°")
   expect last_notice(tab).contains("can't jump into a courtyard that still has its prize")
@@ -279,8 +231,7 @@ test "H doesn't jump into a side room of a courtyard that still has its prize" {
 
 test "an H in a name doesn't bring her back" {
   set_time_limit(120s)
-  tab = enter_park()
-  tab.click("Build a courtyard")
+  tab = enter_plot()
   quarter_turn(tab)
   hold(tab, "right", 600ms)
   tab.type("Name", "")

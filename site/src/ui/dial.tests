@@ -1,5 +1,5 @@
 import test_tabs { BrowserTab, css, wait }
-import ../helpers { enter_park, hold, quarter_turn }
+import ../helpers { angle, enter_park, hold, quarter_turn }
 
 with test_tabs
 
@@ -33,5 +33,5 @@ test "dragging the needle turns the slice, until it's let go" {
   tab.pointer_up()
   tab.point_at(css(".dial"), 0.0, -500.0)
   wait(2s)
-  expect helpers.angle(tab) == "-135°"
+  expect angle(tab) == "-135°"
 }

@@ -1,7 +1,8 @@
-import test_tabs { BrowserTab, css, open_tab, wait }
+import test_tabs { BrowserTab, css, wait }
 import ../helpers {
-  angle, copy_thin_court, go_round, hold, is_draft, last_notice, listed_walls, on_doorstep,
-  position, rename, seal, shows_built_prize, start_again, type_wall,
+  angle, at_the_gate, canvas, copy_link, copy_thin_court, enter_park, go_round, hold, is_draft,
+  last_notice, listed_walls, on_doorstep, open_link, position, rename, seal, shows_prize,
+  start_again, type_wall, walk_to_plot,
 }
 import ../park/courtyard { lid, short_east_wall, thin_court, way_round }
 import ../play/writing { forged_link, slowest_link }
@@ -9,21 +10,6 @@ import ../play/writing { forged_link, slowest_link }
 with test_tabs
 
 const good = writing.link_to(thin_court(edits: [:rename("Theirs")]).sealed_by(way_round))
-const at_the_gate = "0.0 m east, 0.0 m north, 0.0 m ana"
-
-fn open_link(fragment: Str, browser: Str = "tab") -> BrowserTab {
-  tab = open_tab("/#{fragment}", browser: browser)
-  tab.set_frame_rate(10)
-  wait(200ms)
-  tab
-}
-
-fn copied_fragment(tab: BrowserTab) -> Text {
-  tab.click("Copy link")
-  (site, fragment) = (tab.copied() else panic("it's copied")).cut('#')
-  expect site.starts_with("http") and site.ends_with("/")
-  fragment else panic("it has one")
-}
 
 fn plaque_name(tab: BrowserTab) -> Text { tab.texts(css(".plaque h2")).join("") }
 
@@ -35,7 +21,7 @@ test "a link opens in another browser with its name and its prize, and leaves th
   rename(builder, name)
   builder.click("Seal it")
   builder.type("Angle of the slice", "45")
-  builder.focus(helpers.canvas())
+  builder.focus(canvas())
   wait(2s)
   for (key, time) in [("right", 1300ms), ("up", 1400ms), ("left", 1300ms)] {
     hold(builder, key, time)
@@ -44,8 +30,8 @@ test "a link opens in another browser with its name and its prize, and leaves th
   friend = copy_thin_court(browser: "friend")
   type_wall(friend, [80, 100, -100, 100, -100, 100])
   (walls, saved) = (listed_walls(friend), friend.stored(:local, "courtyard"))
-  tab = open_link(copied_fragment(builder), browser: "friend")
-  expect position(tab) == on_doorstep and plaque_name(tab) == name and shows_built_prize(tab)
+  tab = open_link(copy_link(builder), browser: "friend")
+  expect position(tab) == on_doorstep and plaque_name(tab) == name and shows_prize(tab)
   expect listed_walls(friend) == walls and is_draft(friend) and not tab.is_visible("Edit")
   tab.click("Show me the way")
   wait(5s)
@@ -73,23 +59,23 @@ test "a bad link is refused with its reason, and the visit starts at the gate wi
   expect last_notice(tab).contains(reason) and position(tab) == at_the_gate
   tab.click("Build a courtyard")
   wait(200ms)
-  expect is_draft(tab) and not shows_built_prize(tab) and tab.stored(:local, "courtyard") == saved
+  expect is_draft(tab) and not shows_prize(tab) and tab.stored(:local, "courtyard") == saved
 }
 
 test "her own link has its prize untaken, and taking that leaves her own prize where it is" {
   set_time_limit(180s)
   own = copy_thin_court()
   seal(own)
-  tab = open_link(copied_fragment(own))
+  tab = open_link(copy_link(own))
   go_round(tab)
-  expect tab.has_text(css(".plaque"), "The prize is yours") and shows_built_prize(own)
+  expect tab.has_text(css(".plaque"), "The prize is yours") and shows_prize(own)
 
   // She's inside as her own prize comes back.
   tab.click("Back to my courtyard")
   wait(200ms)
-  expect position(tab) == on_doorstep and angle(tab) == "0°" and shows_built_prize(tab)
+  expect position(tab) == on_doorstep and angle(tab) == "0°" and shows_prize(tab)
   go_round(tab)
-  expect shows_built_prize(open_link(copied_fragment(tab))) and not shows_built_prize(own)
+  expect shows_prize(open_link(copy_link(tab))) and not shows_prize(own)
 }
 
 test "a link's courtyard stays through another tab's edits, and starting over puts its prize back" {
@@ -101,8 +87,8 @@ test "a link's courtyard stays through another tab's edits, and starting over pu
   expect plaque_name(tab) == "Theirs" and tab.has_text(css(".plaque"), "The prize is yours")
   start_again(own)
   expect position(tab) == at_the_gate
-  for (key, time) in [("right", 1400ms), ("up", 11s), ("left", 1400ms)] { hold(tab, key, time) }
-  expect plaque_name(tab) == "Theirs" and shows_built_prize(tab)
+  walk_to_plot(tab)
+  expect plaque_name(tab) == "Theirs" and shows_prize(tab)
   tab.click("Build a courtyard")
   expect listed_walls(tab).size == 5 and tab.address() == "/"
 }
@@ -121,14 +107,14 @@ test "a link that's pasted into an open tab opens too" {
 
 test "with the storage full, she can still seal and share" {
   set_time_limit(120s)
-  tab = helpers.enter_park()
+  tab = enter_park()
   tab.set_storage_full(true)
   tab.click("Build a courtyard")
   tab.click("Start from The Thin Court")
   rename(tab, "Theirs")
   seal(tab)
-  expect tab.has_text(css(".plaque"), "storage is full") and shows_built_prize(tab)
-  expect shows_built_prize(open_link(copied_fragment(tab), browser: "friend"))
+  expect tab.has_text(css(".plaque"), "storage is full") and shows_prize(tab)
+  expect shows_prize(open_link(copy_link(tab), browser: "friend"))
 }
 
 test "the slowest link opens" {
@@ -147,7 +133,7 @@ const unnamed = "courtyard=eyJuYW1lIjoiICAgIiwid2FsbHMiOltbLTMwMCwzMDAsLTMwMCwtM
 test "a link whose name is only spaces opens as My courtyard, and its guide takes the prize" {
   set_time_limit(120s)
   tab = open_link(unnamed)
-  expect plaque_name(tab) == "My courtyard" and shows_built_prize(tab)
+  expect plaque_name(tab) == "My courtyard" and shows_prize(tab)
   tab.click("Show me the way")
   wait(5s)
   expect last_notice(tab).starts_with("You took the prize from My courtyard.")

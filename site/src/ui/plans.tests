@@ -1,8 +1,9 @@
 import math { tau }
 import random
-import test_tabs { BoundingBox, BrowserTab, css, open_blank_tab, wait }
+import test_tabs { BoundingBox, BrowserTab, css, wait }
 import ../helpers {
-  copy_thin_court, go_round, is_draft, last_notice, listed_walls, seal, type_wall,
+  copy_thin_court, enter_in_window, go_round, hold, is_draft, last_notice, listed_walls,
+  on_doorstep, position, seal, type_wall,
 }
 
 with test_tabs
@@ -97,9 +98,8 @@ test "a drag changes nothing if it's interrupted, or if another tab changes the 
 test "the arrow keys choose a plan without walking her" {
   tab = copy_thin_court()
   tab.focus("East–north")
-  helpers.hold(tab, "right", 300ms)
-  expect tab.name_of(css(".plan")) == "Ana–north plan"
-    and helpers.position(tab) == helpers.on_doorstep
+  hold(tab, "right", 300ms)
+  expect tab.name_of(css(".plan")) == "Ana–north plan" and position(tab) == on_doorstep
 }
 
 fn is_within(inner: BoundingBox, outer: BoundingBox) -> Bool {
@@ -119,11 +119,7 @@ fn is_in_view(tab: BrowserTab, target: Str) -> Bool {
 
 // A touch screen makes the buttons taller.
 fn start_building(width: Int, is_by_finger: Bool) -> BrowserTab {
-  tab = open_blank_tab()
-  if is_by_finger { tab.add_touch_screen() }
-  tab.resize(width, 800)
-  tab.visit("/")
-  tab.set_frame_rate(10)
+  tab = enter_in_window(width, 800, is_by_finger)
   tab.click("Build a courtyard")
   tab
 }

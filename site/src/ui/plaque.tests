@@ -1,5 +1,5 @@
 import test_tabs { BrowserTab, becomes_true, css, wait }
-import ../helpers { angle, enter_park, hold, position }
+import ../helpers { angle, at_the_gate, enter_park, hold, open_page, position }
 import ../park/park
 
 with test_tabs
@@ -45,7 +45,7 @@ test "the guide leaves as soon as she takes over" {
 
   expect not tab.is_visible("Let me try")
   wait(5s)
-  expect position(tab) == "0.0 m east, 0.0 m north, 0.0 m ana"
+  expect position(tab) == at_the_gate
 }
 
 // This is a laptop's window at 250% zoom.
@@ -56,8 +56,7 @@ test "every plaque that doesn't fit can be read to its end with the keyboard" {
   var cut_off = 0
   for shown in park.exhibits {
     tab.reload()
-    tab.press("b")
-    tab.click(css("[role=tab]", showing: shown.name))
+    open_page(tab, shown.name)
     tab.click("Go there")
     if not is_cut_off(tab) { continue }
     cut_off += 1

@@ -1,41 +1,34 @@
-import test_tabs { BrowserTab, css, wait }
+import test_tabs { css, wait }
 import ../helpers {
-  angle, enter_park, hold, last_notice, listed_walls, on_doorstep, position, quarter_turn, samples,
-  start_again, copy_thin_court, type_wall,
+  copy_thin_court, enter_plot, hex_at, hold, last_notice, listed_walls, on_doorstep, position,
+  quarter_turn, rename, samples, start_again, type_wall,
 }
 
 with test_tabs
 
 const wall_at_her_feet = [-100, 100, -450, -400, -100, 100]
 
-fn join_in() -> BrowserTab {
-  tab = enter_park()
-  tab.click("Build a courtyard")
-  wait(200ms)
-  tab
-}
-
 test "a wall that's built where she stands in another tab sends her to the doorstep, and shows" {
   set_time_limit(120s)
   first = copy_thin_court()
-  second = join_in()
-  before = helpers.hex_at(first, 680.0, 535.0)
+  second = enter_plot()
+  before = hex_at(first, 680.0, 535.0)
   hold(first, "up", 300ms)
   expect position(first) == "0.0 m east, 45.2 m north, 0.0 m ana"
   type_wall(second, wall_at_her_feet)
   wait(200ms)
   expect position(first) == on_doorstep and listed_walls(first).size == 5
-  expect samples(first) == samples(second) and helpers.hex_at(first, 680.0, 535.0) != before
+  expect samples(first) == samples(second) and hex_at(first, 680.0, 535.0) != before
   expect first.is_disabled("Undo")
 
   second.click("Undo")
   wait(200ms)
-  expect helpers.hex_at(first, 680.0, 535.0) == before
+  expect hex_at(first, 680.0, 535.0) == before
 }
 
 test "two tabs that take turns to build keep each other's walls" {
   set_time_limit(120s)
-  (first, second) = (copy_thin_court(), join_in())
+  (first, second) = (copy_thin_court(), enter_plot())
   for number, tab in [first, second, first, second] {
     type_wall(tab, [400, 410 + number * 10, 0, 10, 0, 10])
     wait(100ms)
@@ -70,7 +63,7 @@ test "with the storage full she's told, and her courtyard is saved once there's 
   tab.set_storage_full(false)
   match each(0..3) {
     0 => quarter_turn(tab)
-    1 => helpers.rename(tab, "Mine")
+    1 => rename(tab, "Mine")
     else => start_again(tab)
   }
 

@@ -1,7 +1,8 @@
-import test_tabs { BrowserTab, css, wait }
+import test_tabs { css, wait }
 import ../helpers {
-  angle, copy_thin_court, enter_park, go_round, hex_at, hold, is_draft, last_notice, listed_walls,
-  on_doorstep, position, quarter_turn, rename, seal, shows_built_prize, start_again, type_wall,
+  angle, at_the_gate, canvas, choose_forged_sketch, copy_thin_court, go_beside, go_round, hex_at,
+  hold, is_draft, is_freshly_sealed, last_notice, listed_walls, on_doorstep, position, quarter_turn,
+  rename, seal, shows_prize, start_again, type_wall, walk_to_plot,
 }
 import ../play/writing
 import ../picture/scene
@@ -10,17 +11,10 @@ import ../picture/vector
 
 with test_tabs
 
-fn is_freshly_sealed(tab: BrowserTab) -> Bool {
-  position(tab) == on_doorstep
-    and angle(tab) == "0°"
-    and tab.has_text(css(".plaque, .workshop"), "It's sealed")
-    and shows_built_prize(tab)
-}
-
 test "a draft has no prize, and the way round wins and seals nothing" {
   set_time_limit(120s)
   tab = copy_thin_court()
-  expect is_draft(tab) and not shows_built_prize(tab)
+  expect is_draft(tab) and not shows_prize(tab)
   go_round(tab)
   expect position(tab) == "0.0 m east, 49.6 m north, 0.0 m ana"
   expect is_draft(tab) and tab.count(css(".toast")) == 0 and tab.is_visible("0 of 5 prizes")
@@ -46,9 +40,7 @@ test "a key that's still held as she's sent back doesn't walk her off the doorst
   set_time_limit(120s)
   tab = copy_thin_court()
   tab.click("Seal it")
-  quarter_turn(tab)
-  hold(tab, "right", 600ms)
-  hold(tab, "up", 1400ms)
+  go_beside(tab)
   tab.key_down("left")
   for _ in 0..10 {
     wait(100ms)
@@ -74,7 +66,7 @@ test "walls that aren't closed can't be sealed, and a jump ends an attempt" {
 
   tab.click("Back to the gate")
   expect last_notice(tab).contains("A jump ends an attempt") and not tab.is_visible("Give up")
-  for (key, time) in [("right", 1400ms), ("up", 11s), ("left", 1400ms)] { hold(tab, key, time) }
+  walk_to_plot(tab)
   expect position(tab) == on_doorstep
   go_round(tab)
   expect position(tab) == "0.0 m east, 49.6 m north, 0.0 m ana" and is_draft(tab)
@@ -98,7 +90,7 @@ test "an edit in any tab, giving up or starting over ends an attempt, and a refu
   wait(200ms)
   expect not tab.is_visible("Give up")
   if position(tab) != on_doorstep { tab.click("Build a courtyard") }
-  tab.focus(helpers.canvas())
+  tab.focus(canvas())
   go_round(tab)
   expect position(tab) == "0.0 m east, 49.6 m north, 0.0 m ana" and is_draft(tab)
 }
@@ -112,12 +104,12 @@ test "a new wall makes it a draft, and it then takes a route that gets past that
   expect is_freshly_sealed(tab)
   type_wall(tab, [-300, 300, -300, 300, 130, 160])
   wait(200ms)
-  expect is_draft(tab) and not shows_built_prize(tab)
+  expect is_draft(tab) and not shows_prize(tab)
 
   seal(tab)
   expect position(tab) == "0.0 m east, 49.6 m north, 1.9 m ana" and not tab.is_visible("Copy link")
   tab.click("Seal it")
-  go_round(tab, out: "left")
+  go_round(tab, ana: -240)
   expect is_freshly_sealed(tab)
 
   tab.click("Edit")
@@ -134,12 +126,12 @@ test "its prize stays taken and isn't one of the five, until it's sealed afresh 
   tab.reload()
   tab.click("Build a courtyard")
   wait(200ms)
-  expect tab.has_text(css(".plaque"), "The prize is yours") and not shows_built_prize(tab)
+  expect tab.has_text(css(".plaque"), "The prize is yours") and not shows_prize(tab)
   expect tab.is_visible("0 of 5 prizes")
 
   if each(false, true) {
     start_again(tab)
-    expect position(tab) == "0.0 m east, 0.0 m north, 0.0 m ana"
+    expect position(tab) == at_the_gate
     tab.click("Build a courtyard")
     wait(200ms)
   } else {
@@ -155,8 +147,7 @@ test "its prize stays taken and isn't one of the five, until it's sealed afresh 
 test "a prize that another tab seals in while she's inside sends her to the doorstep" {
   set_time_limit(180s)
   (first, second) = (copy_thin_court(), copy_thin_court())
-  quarter_turn(first)
-  for (key, time) in [("right", 600ms), ("up", 1s), ("left", 600ms)] { hold(first, key, time) }
+  go_round(first, north: 400)
   first.press("r")
   wait(2s)
   expect position(first) == "0.0 m east, 48.0 m north, 0.0 m ana" and angle(first) == "0°"
@@ -182,12 +173,7 @@ test "a sketch can't lead into a built wall, or in with its prize at 0°" {
   (north, words) = each((4660, "There's nowhere to stand"), (4800, "still has its prize"))
   tab = copy_thin_court()
   seal(tab)
-  sketch = `"exhibit":"The Slant","form":{"parts":[0],"pieces":1,"width":6,"height":2}`
-  place = `"fine_east":0,"fine_ana":0,"turn":0,"north":` + "{north}"
-  tab.store(:local, "sketchbook", `{"sketches":[{` + "{sketch},{place}" + `}]}`)
-  wait(100ms)
-  tab.press("b")
-  tab.click(css(".studies li:first-child button"))
+  choose_forged_sketch(tab, north)
   expect position(tab) == on_doorstep and last_notice(tab).contains(words)
 }
 
@@ -200,7 +186,7 @@ test "a stored courtyard whose route fails opens as a draft" {
   tab.reload()
   tab.click("Build a courtyard")
   wait(200ms)
-  expect is_draft(tab) and listed_walls(tab).size == 4 and not shows_built_prize(tab)
+  expect is_draft(tab) and listed_walls(tab).size == 4 and not shows_prize(tab)
 }
 
 test "an attempt goes on past two minutes, and she's told when it passes the limit" {
@@ -284,7 +270,7 @@ test "on a phone, she seals it by taps alone, and the guide follows those slante
   lens = scene.Viewpoint {}.camera(camera.Screen { width: 390.0, height: 454.0 })
   for (across, north) in [(230, 170), (20, 360), (-250, 20)] {
     pixel = lens.project(vector.Vector(across, north, 0)) else panic("it's ahead")
-    tab.finger_down(helpers.canvas(), pixel.x, pixel.y)
+    tab.finger_down(canvas(), pixel.x, pixel.y)
     tab.finger_up()
     wait(1200ms)
   }

@@ -1,28 +1,19 @@
-import test_tabs { BrowserTab, becomes_true, css, open_tab, wait }
+import test_tabs { BrowserTab, becomes_true, css, wait }
 import ../helpers {
-  enter_park, hex_at, hold, position, quarter_turn, start_again, take_first_prize,
+  enter_park, go_beside, hex_at, hold, position, quarter_turn, saved_book, score, shows_prize,
+  start_again, take_first_prize,
 }
-import ../rules/sketchbook
 
 with test_tabs
-
-fn score(tab: BrowserTab) -> List<Text> { tab.texts(css(".prizes p")) }
-
-fn shows_first_prize(tab: BrowserTab) -> Bool {
-  color = tab.color_at(helpers.canvas(), 640.0, 404.0)
-  color.r > 240 and color.b < 100
-}
 
 test "she can't take a prize through its wall, but can by going around, and it stays taken" {
   set_time_limit(120s)
   tab = enter_park()
-  expect shows_first_prize(tab)
+  expect shows_prize(tab)
   hold(tab, "up", 2s)
   expect score(tab) == ["0 of 5 prizes"]
 
-  quarter_turn(tab)
-  hold(tab, "right", 500ms)
-  hold(tab, "up", 800ms)
+  go_beside(tab, ana: 200, north: 320)
   expect score(tab) == ["0 of 5 prizes"]
   hold(tab, "left", 500ms)
   expect score(tab) == ["1 of 5 prizes"]
@@ -30,7 +21,7 @@ test "she can't take a prize through its wall, but can by going around, and it s
 
   tab.reload()
   wait(300ms)
-  expect score(tab) == ["1 of 5 prizes"] and not shows_first_prize(tab)
+  expect score(tab) == ["1 of 5 prizes"] and not shows_prize(tab)
   tab.click("On to The Cup")
   expect tab.texts(css(".plaque h2")) == ["The Cup"]
   expect position(tab) == "11.0 m west, 11.0 m north, 0.0 m ana"
@@ -48,9 +39,7 @@ test "a prize that's taken in another tab counts once, and an unknown name doesn
 test "four quarter turns restore the picture even if they sweep a prize past her elbow" {
   set_time_limit(120s)
   tab = enter_park()
-  quarter_turn(tab)
-  hold(tab, "right", 500ms)
-  hold(tab, "up", 1200ms)
+  go_beside(tab, ana: 200, north: 480)
   for (turn, way) in [("r", "right"), ("t", "left"), ("r", "left")] {
     tab.press(turn)
     wait(1500ms)
@@ -85,8 +74,7 @@ fn saved_prizes(tab: BrowserTab) -> List<Text> {
 }
 
 fn saved_pages(tab: BrowserTab) -> List<Text> {
-  book = sketchbook.read_saved(tab.stored(:local, "sketchbook") else "") else panic("it's saved")
-  book.sketches.map(sketch => sketch.exhibit)
+  saved_book(tab).sketches.map(sketch => sketch.exhibit)
 }
 
 type Save = own_sketch | own_prize | other_sketch | other_prize | unheard_prize

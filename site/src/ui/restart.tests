@@ -1,12 +1,14 @@
-import test_tabs { BrowserTab, css, open_tab, wait }
-import ../helpers { angle, enter_park, hold, position, quarter_turn, start_again, take_first_prize }
-import ../rules/sketchbook
+import test_tabs { BrowserTab, css, wait }
+import ../helpers {
+  angle, at_the_gate, click_ground, enter_park, hold, position, quarter_turn, saved_book, score,
+  start_again, take_first_prize,
+}
 
 with test_tabs
 
 fn expect_first_visit(tab: BrowserTab) {
-  expect position(tab) == "0.0 m east, 0.0 m north, 0.0 m ana" and angle(tab) == "0°"
-  expect tab.texts(css(".prizes p")) == ["0 of 5 prizes"] and not tab.is_visible("Let me try")
+  expect position(tab) == at_the_gate and angle(tab) == "0°"
+  expect score(tab) == ["0 of 5 prizes"] and not tab.is_visible("Let me try")
   expect tab.texts(css(".tools .badge")) == ["1"]
 }
 
@@ -48,11 +50,7 @@ fn begin(pastime: Pastime, tab: BrowserTab) {
   tab.click("Go to The Nest")
   match pastime {
     :holding_keys => for key in ["d", "e"] { tab.key_down(key) }
-    :walking => {
-      tab.point_at(helpers.canvas(), 1200.0, 300.0)
-      tab.pointer_down()
-      tab.pointer_up()
-    }
+    :walking => click_ground(tab, 1200.0, 300.0)
     :turning => for _ in 0..8 { tab.press("t") }
     else => tab.click("Show me the way")
   }
@@ -65,7 +63,7 @@ fn expect_nothing_to_come_back(tab: BrowserTab) {
   quarter_turn(tab)
   tab.reload()
   wait(200ms)
-  book = sketchbook.read_saved(tab.stored(:local, "sketchbook") else "") else panic("she sketched")
+  book = saved_book(tab)
   expect book.sketches.size > 1 and tab.is_visible("0 of 5 prizes")
   expect book.sketches.all(sketch => (sketch.fine_east, sketch.north, sketch.fine_ana) == (0, 0, 0))
 }
@@ -87,7 +85,7 @@ test "whatever another tab is doing, and however full the storage is, it starts 
 
 // A frozen tab isn't told of changes to the storage.
 fn start_over_unheard_by(tab: BrowserTab) {
-  other = open_tab("/", browser: "copy")
+  other = enter_park(browser: "copy")
   for key in tab.stored_keys(:local) { other.store(:local, key, tab.stored(:local, key)) }
   start_again(other)
   for key in tab.stored_keys(:local) + other.stored_keys(:local) {

@@ -1,14 +1,10 @@
-import test_tabs { BrowserTab, css, role, wait }
-import ../helpers { angle, enter_park, hold, position, quarter_turn }
+import test_tabs { css, role, wait }
+import ../helpers {
+  angle, at_the_gate, captions, choose_forged_sketch, enter_park, forge_sketch, hold, open_page,
+  position, quarter_turn,
+}
 
 with test_tabs
-
-fn captions(tab: BrowserTab) -> List<Text> { tab.texts(css(".studies span")) }
-
-fn open_page(tab: BrowserTab, name: Str) {
-  tab.press("b")
-  tab.click(css("[role=tab]", showing: name))
-}
 
 test "the pearl is sketched at each size that she sees, to one scale, and only once" {
   set_time_limit(120s)
@@ -45,7 +41,7 @@ test "choosing a sketch takes her back to where she drew it" {
   expect captions(tab).last()?.starts_with("2 pieces") == true
   tab.click(css(".studies li:first-child button"))
   expect not tab.is_visible(role(:dialog))
-  expect angle(tab) == "0°" and position(tab) == "0.0 m east, 0.0 m north, 0.0 m ana"
+  expect angle(tab) == "0°" and position(tab) == at_the_gate
 }
 
 test "she stops walking when the sketchbook opens" {
@@ -100,16 +96,6 @@ test "a sketch from a turned slice has that slice's width, and leads back to its
   expect angle(tab) == label and 45.0 < degrees < 90.0
 }
 
-// Stores one unturned sketch of The Thin Court, as if it were drawn this far north, and chooses it.
-fn choose_stored_sketch(tab: BrowserTab, north: Int) {
-  sketch = `"exhibit":"The Thin Court","form":{"parts":[0,1,2,3],"pieces":1,"width":6,"height":2}`
-  place = `"fine_east":0,"fine_ana":0,"turn":0,"north":` + "{north}"
-  tab.store(:local, "sketchbook", `{"sketches":[{` + "{sketch},{place}" + `}]}`)
-  wait(100ms)
-  open_page(tab, "The Thin Court")
-  tab.click(css(".studies li:first-child button"))
-}
-
 test "an altered sketch can't put her in a wall, past the hedge, or in with a prize" {
   set_time_limit(120s)
   (north, words) = each(
@@ -118,8 +104,8 @@ test "an altered sketch can't put her in a wall, past the hedge, or in with a pr
     (400, "still has its prize"),
   )
   tab = enter_park()
-  choose_stored_sketch(tab, north)
-  expect position(tab) == "0.0 m east, 0.0 m north, 0.0 m ana"
+  choose_forged_sketch(tab, north)
+  expect position(tab) == at_the_gate
   expect tab.has_text(css(".toast"), words)
   hold(tab, "up", 1s)
   expect tab.is_visible("0 of 5 prizes")
@@ -128,16 +114,13 @@ test "an altered sketch can't put her in a wall, past the hedge, or in with a pr
 test "a sketch leads back into a courtyard whose prize she has taken" {
   tab = enter_park()
   tab.store(:local, "prizes", `{"courts":["The Thin Court"]}`)
-  choose_stored_sketch(tab, 400)
+  choose_forged_sketch(tab, 400)
   expect position(tab) == "0.0 m east, 4.0 m north, 0.0 m ana" and tab.count(css(".toast")) == 0
 }
 
 test "a stored sketchbook that has two sketches alike keeps one of them" {
-  copies = each(1, 2)
-  sketch = `{"exhibit":"The Pearl","form":{"parts":[0],"pieces":1,"width":4,"height":4},`
-    + `"fine_east":0,"fine_ana":0,"turn":0,"north":0}`
   tab = enter_park()
-  tab.store(:local, "sketchbook", `{"sketches":[` + List.filled(copies, sketch).join(",") + `]}`)
+  forge_sketch(tab, "The Pearl", 0, copies: each(1, 2))
   tab.reload()
   open_page(tab, "The Pearl")
   expect captions(tab).size == 1

@@ -1,7 +1,7 @@
-import test_tabs { BrowserTab, css, wait }
+import test_tabs { css, wait }
 import ../helpers {
-  angle, enter_park, hex_at, hold, last_notice, listed_walls, on_doorstep, position, quarter_turn,
-  rename, samples, copy_thin_court, type_wall,
+  angle, canvas, copy_thin_court, enter_park, enter_plot, hex_at, hold, last_notice, listed_walls,
+  on_doorstep, position, quarter_turn, rename, samples, seal, type_wall,
 }
 
 with test_tabs
@@ -112,10 +112,8 @@ test "typing a name doesn't move her, a bad one is refused, and a draft outlasts
 
 test "a built courtyard isn't sketched, even under the name of one of the five" {
   set_time_limit(120s)
-  (tab, unbuilt) = (copy_thin_court(), test_tabs.open_tab("/", browser: "other"))
+  (tab, unbuilt) = (copy_thin_court(), enter_plot(browser: "other"))
   rename(tab, "The Cup")
-  unbuilt.set_frame_rate(10)
-  unbuilt.click("Build a courtyard")
   for each_tab in [tab, unbuilt] {
     quarter_turn(each_tab)
     each_tab.press("b")
@@ -134,7 +132,7 @@ test "on a phone, the workshop fits beside the picture, and its button is clear 
   type_wall(tab, [80, 100, -100, 100, -100, 100])
   expect listed_walls(tab).size == 5
   expect not tab.overflows_horizontally(css("html, .park, .workshop"))
-  expect not tab.bounding_box(css(".workshop")).overlaps(tab.bounding_box(helpers.canvas()))
+  expect not tab.bounding_box(css(".workshop")).overlaps(tab.bounding_box(canvas()))
   build = tab.bounding_box("Build a courtyard")
   expect not tab.bounding_boxes(css(".tools, .prizes button")).any(box => box.overlaps(build))
   tab.click("Done")
@@ -144,7 +142,7 @@ test "on a phone, the workshop fits beside the picture, and its button is clear 
 test "a name of only spaces is refused with the reason, and the old name and the seal are kept" {
   set_time_limit(120s)
   tab = copy_thin_court()
-  helpers.seal(tab)
+  seal(tab)
   tab.click("Edit")
   rename(tab, "Maze")
   rename(tab, "   ")
