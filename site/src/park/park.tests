@@ -1,4 +1,5 @@
 import random
+import ../places { anywhere }
 import ../rules/angle { Angle, fine, quarter_turn }
 import ../rules/route { Move }
 import ../rules/slice { Slice }
@@ -104,12 +105,10 @@ test "every point of the ground within a step outside the grounds is in the hedg
 
 test "from anywhere, at any angle, a walk across the whole park ends inside the hedge" (seed: u32) {
   var dice = random.new(seed)
-  (east, ana) = (dice.below(4999) - 2499, dice.below(2999) - 1499)
-  slice = Slice { fine_east: east * fine, fine_ana: ana * fine }.turned(dice.below(3600))
-  start = Visitor { slice, north: dice.below(6999) - 899 }
+  hedge = grounds.hedge().map(part => part.solid)
+  start = anywhere(edit dice, solids: hedge)
   (across, north) = [(7000, 0), (0, 7100), (7000, 7100)][dice.below(3)]
   (right, forward) = (dice.below(2) * 2 - 1, dice.below(2) * 2 - 1)
-  hedge = grounds.hedge().map(part => part.solid)
   expect grounds.surround(start.walked(hedge, right * across, forward * north))
 }
 

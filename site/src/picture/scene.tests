@@ -1,5 +1,6 @@
 import math { tau }
 import random
+import ../places { anywhere }
 import ../rules/angle { degree, fine }
 import ../rules/slice { Slice }
 import ../rules/space { Solid }
@@ -43,24 +44,17 @@ test "the scene has the sections that stop her, and nothing else but the sky and
   expect_all_that_is_owed(viewpoint, [], screen)
 }
 
-// Generated numbers lean toward zero, so a seed is used to spread these evenly over the park.
-fn anywhere(seed: u32, is_through_eyes: Bool) -> Viewpoint {
+fn any_view(seed: u32, is_through_eyes: Bool) -> Viewpoint {
   var dice = random.new(seed)
-  loop {
-    (east, ana) = (dice.below(5000) - 2500, dice.below(3000) - 1500)
-    cutting = Slice { fine_east: east * fine, fine_ana: ana * fine }.turned(dice.below(3600))
-    visitor = Visitor { slice: cutting, north: dice.below(7000) - 900 }
-    if visitor.can_stand_among(park.verified.solids) {
-      return Viewpoint { visitor, bearing: dice.float() * tau, is_through_eyes }
-    }
-  }
+  visitor = anywhere(edit dice)
+  Viewpoint { visitor, bearing: dice.float() * tau, is_through_eyes }
 }
 
 test "anywhere and on any screen, it has just those and the prizes that are left" (seed: u32) {
   jewels = park.verified.prizes[Int(seed) % 6..].map(prize => prize.jewel)
   for size in [screen, Screen { width: 360.0, height: 420.0 }] {
     for is_through_eyes in [false, true] {
-      expect_all_that_is_owed(anywhere(seed, is_through_eyes), jewels, size)
+      expect_all_that_is_owed(any_view(seed, is_through_eyes), jewels, size)
     }
   }
 }
@@ -87,7 +81,7 @@ test "in both views, the top shape at a pixel is opaque, and is the solid that a
   set_time_limit(120s)
   var solid_pixels = 0
   for seed in 0..60 {
-    solid_pixels += expect_to_match_rays(anywhere(u32(seed), seed % 2 == 0)).size
+    solid_pixels += expect_to_match_rays(any_view(u32(seed), seed % 2 == 0)).size
   }
 
   expect solid_pixels > 3000
@@ -156,7 +150,7 @@ fn rays_on_exhibits(viewpoint: Viewpoint) -> Map<Text, Int> {
 test "an exhibit that fills a fiftieth of the screen is in sight" {
   set_time_limit(120s)
   for seed in 0..1500 {
-    viewpoint = anywhere(u32(seed), seed % 4 > 0)
+    viewpoint = any_view(u32(seed), seed % 4 > 0)
     names = compose(viewpoint, [], screen).exhibits_in_sight
     expect rays_on_exhibits(viewpoint)
       .all((name, count) => names.has(name) or count * 50 < grid.size)

@@ -1,21 +1,9 @@
 import ../park/park
-import ../rules/angle { degree, fine }
-import ../rules/slice { Slice }
-import ../rules/space { Solid }
+import ../places { grazing }
 import ../rules/visitor { Visitor }
 import ./camera { Screen }
 import ./scene { Viewpoint }
 import ./spotting { can_be_seen }
-
-// A slice that goes this many fine units into the side of a ball, or the corner of a box.
-fn grazing(solid: Solid, depth: Int) -> Slice {
-  box = solid.bounds()
-  fine_ana = box.ana.high * fine - depth
-  match solid {
-    :ball(ball) => Slice { fine_east: ball.east * fine, fine_ana }
-    :box(_) => Slice { fine_east: box.east.low * fine, fine_ana, turn: 45 * degree }
-  }
-}
 
 test "every solid can be seen, however little of it is in her slice" {
   depth = each(0, 1, 30, 1000)

@@ -6,6 +6,7 @@ import ../helpers { canvas, enter_park }
 import ../park/courtyard { jumble }
 import ../park/grounds
 import ../park/park
+import ../places { grazing }
 import ../rules/angle { fine }
 import ../rules/slice { Slice }
 import ../rules/space { Solid }
@@ -74,18 +75,11 @@ fn obstacles(
 
 // Half of these slices only graze the solid, and leave as little as a point or a line of it.
 fn slice_through(solid: Solid, edit dice: random.Rng) -> Slice {
+  if dice.below(2) == 1 { return grazing(solid, [0, 1, 30, 1000][dice.below(4)]) }
   box = solid.bounds()
-  if dice.below(2) == 0 {
-    fine_east = (box.east.low + dice.below(box.east.length() + 1)) * fine
-    fine_ana = (box.ana.low + dice.below(box.ana.length() + 1)) * fine
-    return Slice { fine_east, fine_ana }.turned(dice.below(3600))
-  }
-
-  fine_ana = box.ana.high * fine - [0, 1, 30, 1000][dice.below(4)]
-  match solid {
-    :ball(ball) => Slice { fine_east: ball.east * fine, fine_ana }
-    :box(_) => Slice { fine_east: box.east.low * fine, fine_ana, turn: 450 }
-  }
+  fine_east = (box.east.low + dice.below(box.east.length() + 1)) * fine
+  fine_ana = (box.ana.low + dice.below(box.ana.length() + 1)) * fine
+  Slice { fine_east, fine_ana }.turned(dice.below(3600))
 }
 
 // She walks until she meets the solid, head on or with a shoulder. Then she may turn her slice,

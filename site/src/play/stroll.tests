@@ -2,13 +2,14 @@ import math { pi }
 import random
 import ../park/courtyard { thin_court, way_round }
 import ../picture/camera { Screen }
+import ../places { anywhere }
 import ../rules/angle { quarter_turn }
 import ../rules/design { Extent }
 import ../rules/route
 import ../rules/slice { Slice }
 import ../rules/space { Span }
 
-fn stroll_at(place: Visitor) -> Stroll {
+pub fn stroll_at(place: Visitor) -> Stroll {
   var strolling = Stroll()
   strolling.go_to(place, [])
   strolling
@@ -95,10 +96,7 @@ test "anywhere in the park, keys and clicks ask for the same steps in all eight 
   set_time_limit(120s)
   var dice = random.new(1)
   for _ in 0..1000 {
-    (east, ana) = (dice.below(5000) - 2500, dice.below(3000) - 1500)
-    slice = Slice { fine_east: east * fine, fine_ana: ana * fine }.turned(dice.below(24) * 150)
-    start = Visitor { slice, north: dice.below(7000) - 900 }
-    if not start.can_stand_among(park.verified.solids) { continue }
+    start = anywhere(edit dice, turn_step: 15 * degree)
     for way in 0..9 {
       (right, forward) = (way % 3 - 1, way / 3 - 1)
       steps = if right != 0 and forward != 0 { 28 } else { 40 }

@@ -1,16 +1,12 @@
 import random
 import ../park/courtyard { doorstep, jumble, lid, thin_court, way_round }
 import ../park/park
+import ../places { anywhere }
 import ./attempt { least_frame_ms, route_of, trying, wander }
+import ./stroll { stroll_at }
 
 fn place(east: Int, north: Int, ana: Int, turn: Int = 0) -> Visitor {
   Visitor { slice: Slice { fine_east: east * fine, fine_ana: ana * fine }, north }.turned(turn)
-}
-
-fn stroll_at(start: Visitor) -> Stroll {
-  var strolling = Stroll()
-  strolling.go_to(start, [])
-  strolling
 }
 
 // Runs it to its end, which has to come within ten seconds. No frame changes her east or north.
@@ -53,16 +49,14 @@ test "from anywhere in the park, she gets back wherever a jump may land" {
   set_time_limit(120s)
   var dice = random.new(2), ends = List<Progress>()
   for _ in 0..1500 {
-    fine_east = dice.below(5000 * fine) - 2500 * fine
-    fine_ana = dice.below(3000 * fine) - 1500 * fine
-    start = Visitor { slice: Slice { fine_east, fine_ana }, north: dice.below(7000) - 900 }
-    if not start.can_stand_among(park.verified.solids) { continue }
-    var strolling = stroll_at(start.turned(dice.below(3600)))
+    start = anywhere(edit dice, grain: 1)
+    var strolling = stroll_at(start)
     strolling.look_by(2.0)
     strolling.switch_camera()
     ends.push(come_back(edit strolling, rate: 10))
 
-    (end, below) = (strolling.viewpoint.visitor, Visitor { ..start, slice: Slice { fine_east } })
+    end = strolling.viewpoint.visitor
+    below = Visitor { ..start, slice: Slice { fine_east: start.slice.fine_east } }
     if below.can_stand_among(park.verified.solids)
         and not park.verified.prizes.any(prize => prize.shuts_in(below)) {
       expect end.slice.fine_ana.abs() < fine and end.slice.turn == 0
