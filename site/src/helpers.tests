@@ -111,6 +111,9 @@ pub fn start_again(tab: BrowserTab) {
 
 // Building
 
+// It's 1 to 1.5 meters north of the doorstep.
+pub const wall_by_doorstep = [-100, 100, -450, -400, -100, 100]
+
 // These are the from and the to in east, north and ana.
 pub fn type_wall(tab: BrowserTab, ends: [Int], button: Str = "Add wall") {
   for index, end in ends {

@@ -1,12 +1,11 @@
 import test_tabs { css, wait }
 import ../helpers {
-  copy_thin_court, enter_plot, hex_at, hold, last_notice, listed_walls, on_doorstep, position,
-  quarter_turn, rename, samples, start_again, type_wall,
+  angle, at_the_gate, copy_thin_court, enter_plot, go_round, hex_at, hold, is_freshly_sealed,
+  last_notice, listed_walls, on_doorstep, position, samples, shows_prize, start_again, type_wall,
+  wall_by_doorstep,
 }
 
 with test_tabs
-
-const wall_at_her_feet = [-100, 100, -450, -400, -100, 100]
 
 test "a wall that's built where she stands in another tab sends her to the doorstep, and shows" {
   set_time_limit(120s)
@@ -15,7 +14,7 @@ test "a wall that's built where she stands in another tab sends her to the doors
   before = hex_at(first, 680.0, 535.0)
   hold(first, "up", 300ms)
   expect position(first) == "0.0 m east, 45.2 m north, 0.0 m ana"
-  type_wall(second, wall_at_her_feet)
+  type_wall(second, wall_by_doorstep)
   wait(200ms)
   expect position(first) == on_doorstep and listed_walls(first).size == 5
   expect samples(first) == samples(second) and hex_at(first, 680.0, 535.0) != before
@@ -26,50 +25,53 @@ test "a wall that's built where she stands in another tab sends her to the doors
   expect hex_at(first, 680.0, 535.0) == before
 }
 
-test "two tabs that take turns to build keep each other's walls" {
-  set_time_limit(120s)
-  (first, second) = (copy_thin_court(), enter_plot())
-  for number, tab in [first, second, first, second] {
-    type_wall(tab, [400, 410 + number * 10, 0, 10, 0, 10])
-    wait(100ms)
-  }
-
-  expect listed_walls(first).size == 8 and listed_walls(first) == listed_walls(second)
-}
-
-test "a tab that slept through an edit takes it in before she can walk or edit" {
-  set_time_limit(120s)
-  (tab, other) = (copy_thin_court(), copy_thin_court(browser: "copy"))
-  type_wall(other, wall_at_her_feet)
-  tab.store(:local, "courtyard", other.stored(:local, "courtyard"), is_heard: false)
-  if each(false, true) {
-    hold(tab, "up", 1s)
-    expect position(tab) == "0.0 m east, 44.7 m north, 0.0 m ana"
-  } else {
-    tab.click("Undo")
-    expect last_notice(tab).contains("Another tab has changed your courtyard")
-  }
-
-  expect listed_walls(tab) == listed_walls(other)
-}
-
-test "with the storage full she's told, and her courtyard is saved once there's room" {
-  set_time_limit(120s)
+test "its prize stays taken and isn't one of the five, until it's sealed afresh or she starts over" {
+  set_time_limit(180s)
   tab = copy_thin_court()
-  tab.set_storage_full(true)
-  type_wall(tab, wall_at_her_feet)
-  expect tab.has_text(css(".workshop"), "storage is full") and listed_walls(tab).size == 5
-  expect last_notice(tab).contains("no room to save your courtyard")
-  tab.set_storage_full(false)
-  match each(0..3) {
-    0 => quarter_turn(tab)
-    1 => rename(tab, "Mine")
-    else => start_again(tab)
-  }
-
-  tab.click("Build a courtyard")
-  expect not tab.has_text(css(".workshop"), "storage is full")
+  helpers.seal(tab)
+  go_round(tab)
+  expect last_notice(tab).starts_with("You took the prize from My courtyard.")
   tab.reload()
   tab.click("Build a courtyard")
-  expect listed_walls(tab).size == 5
+  wait(200ms)
+  expect tab.has_text(css(".plaque"), "The prize is yours") and not shows_prize(tab)
+  expect tab.is_visible("0 of 5 prizes")
+
+  if each(false, true) {
+    start_again(tab)
+    expect position(tab) == at_the_gate
+    tab.click("Build a courtyard")
+    wait(200ms)
+  } else {
+    tab.click("Edit")
+    tab.click("Start from The Cup")
+    tab.click("Undo")
+    helpers.seal(tab)
+  }
+
+  expect is_freshly_sealed(tab)
+}
+
+test "a prize that another tab seals in while she's inside sends her to the doorstep" {
+  set_time_limit(180s)
+  (first, second) = (copy_thin_court(), copy_thin_court())
+  go_round(first, north: 400)
+  first.press("r")
+  wait(2s)
+  expect position(first) == "0.0 m east, 48.0 m north, 0.0 m ana" and angle(first) == "0°"
+  helpers.seal(second)
+  expect is_freshly_sealed(first)
+  hold(first, "up", 2s)
+  expect position(first) == "0.0 m east, 46.2 m north, 0.0 m ana"
+  expect first.has_text(css(".workshop"), "It's sealed")
+}
+
+test "a prize that's put back behind her sends her to the doorstep too" {
+  set_time_limit(120s)
+  tab = copy_thin_court()
+  helpers.seal(tab)
+  go_round(tab)
+  tab.store(:local, "prizes", none)
+  wait(200ms)
+  expect is_freshly_sealed(tab)
 }

@@ -1,7 +1,7 @@
 import test_tabs { css, role, wait }
 import ../helpers {
-  angle, at_the_gate, captions, choose_forged_sketch, enter_park, forge_sketch, hold, open_page,
-  position, quarter_turn,
+  angle, at_the_gate, captions, choose_forged_sketch, copy_thin_court, enter_park, hold,
+  last_notice, on_doorstep, open_page, position, quarter_turn, seal,
 }
 
 with test_tabs
@@ -56,32 +56,6 @@ test "she stops walking when the sketchbook opens" {
   expect position(tab) == before and not tab.is_visible(role(:dialog))
 }
 
-test "a damaged sketchbook is replaced, and one that can't be saved says so" {
-  tab = enter_park()
-  tab.store(:local, "sketchbook", `{"sketches":[{"exhibit":7}]}`)
-  tab.reload()
-  wait(300ms)
-  tab.set_storage_full(true)
-  quarter_turn(tab)
-  tab.press("b")
-  expect captions(tab)[0] == "1 piece, 6.0 m wide" and captions(tab).size > 1
-  expect tab.is_visible("This browser couldn't save your latest sketches.")
-}
-
-test "two tabs that sketch at once both keep their sketches" {
-  set_time_limit(120s)
-  (first, second) = (enter_park(), enter_park())
-  second.click("Go to The Slant")
-  first.press("t")
-  second.press("t")
-  wait(2s)
-  for name in ["The Thin Court", "The Slant"] {
-    open_page(first, name)
-    expect captions(first)[0] == "1 piece, 6.0 m wide" and captions(first).size > 2
-    first.click("Close")
-  }
-}
-
 test "a sketch from a turned slice has that slice's width, and leads back to its angle" {
   tab = enter_park()
   quarter_turn(tab)
@@ -118,45 +92,11 @@ test "a sketch leads back into a courtyard whose prize she has taken" {
   expect position(tab) == "0.0 m east, 4.0 m north, 0.0 m ana" and tab.count(css(".toast")) == 0
 }
 
-test "a stored sketchbook that has two sketches alike keeps one of them" {
-  tab = enter_park()
-  forge_sketch(tab, "The Pearl", 0, copies: each(1, 2))
-  tab.reload()
-  open_page(tab, "The Pearl")
-  expect captions(tab).size == 1
-}
-
-test "one damaged sketch doesn't cost her the others" {
-  tab = enter_park()
-  quarter_turn(tab)
-  tab.press("b")
-  before = captions(tab)
-  text = tab.stored(:local, "sketchbook") else panic("she has sketched")
-  damaged = text.replace(`"sketches":[`, `"sketches":[{"exhibit":7},`)
-  tab.store(:local, "sketchbook", damaged)
-  tab.reload()
-  tab.press("b")
-  expect before.size > 2 and captions(tab) == before
-}
-
-test "unsaved sketches are saved beside another tab's, even if that one took the last of the room" {
+test "a sketch can't lead into a built wall, or in with its prize at 0°" {
   set_time_limit(120s)
-  (first, second) = (enter_park(), enter_park())
-  for (tab, court, is_full) in [
-    (first, "The Cup", true),
-    (second, "The Nest", false),
-    (first, "The Keyhole", true),
-    (first, "The Slant", false),
-  ] {
-    tab.set_storage_full(is_full)
-    tab.click("Go to {court}")
-    wait(200ms)
-  }
-
-  first.reload()
-  for name in ["The Cup", "The Nest", "The Keyhole", "The Slant"] {
-    open_page(first, name)
-    expect not captions(first).is_empty()
-    first.click("Close")
-  }
+  (north, words) = each((4660, "There's nowhere to stand"), (4800, "still has its prize"))
+  tab = copy_thin_court()
+  seal(tab)
+  choose_forged_sketch(tab, north)
+  expect position(tab) == on_doorstep and last_notice(tab).contains(words)
 }

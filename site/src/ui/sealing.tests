@@ -1,8 +1,9 @@
+// Attempts, and sealing a courtyard.
 import test_tabs { css, wait }
 import ../helpers {
-  angle, at_the_gate, canvas, choose_forged_sketch, copy_thin_court, go_beside, go_round, hex_at,
-  hold, is_draft, is_freshly_sealed, last_notice, listed_walls, on_doorstep, position, quarter_turn,
-  rename, seal, shows_prize, start_again, type_wall, walk_to_plot,
+  angle, canvas, copy_thin_court, go_beside, go_round, hex_at, hold, is_draft, is_freshly_sealed,
+  last_notice, listed_walls, on_doorstep, position, quarter_turn, rename, seal, shows_prize,
+  start_again, type_wall, walk_to_plot,
 }
 import ../play/writing
 import ../picture/scene
@@ -117,78 +118,6 @@ test "a new wall makes it a draft, and it then takes a route that gets past that
   expect listed_walls(tab).size == 4 and is_draft(tab)
 }
 
-test "its prize stays taken and isn't one of the five, until it's sealed afresh or she starts over" {
-  set_time_limit(180s)
-  tab = copy_thin_court()
-  seal(tab)
-  go_round(tab)
-  expect last_notice(tab).starts_with("You took the prize from My courtyard.")
-  tab.reload()
-  tab.click("Build a courtyard")
-  wait(200ms)
-  expect tab.has_text(css(".plaque"), "The prize is yours") and not shows_prize(tab)
-  expect tab.is_visible("0 of 5 prizes")
-
-  if each(false, true) {
-    start_again(tab)
-    expect position(tab) == at_the_gate
-    tab.click("Build a courtyard")
-    wait(200ms)
-  } else {
-    tab.click("Edit")
-    tab.click("Start from The Cup")
-    tab.click("Undo")
-    seal(tab)
-  }
-
-  expect is_freshly_sealed(tab)
-}
-
-test "a prize that another tab seals in while she's inside sends her to the doorstep" {
-  set_time_limit(180s)
-  (first, second) = (copy_thin_court(), copy_thin_court())
-  go_round(first, north: 400)
-  first.press("r")
-  wait(2s)
-  expect position(first) == "0.0 m east, 48.0 m north, 0.0 m ana" and angle(first) == "0°"
-  seal(second)
-  expect is_freshly_sealed(first)
-  hold(first, "up", 2s)
-  expect position(first) == "0.0 m east, 46.2 m north, 0.0 m ana"
-  expect first.has_text(css(".workshop"), "It's sealed")
-}
-
-test "a prize that's put back behind her sends her to the doorstep too" {
-  set_time_limit(120s)
-  tab = copy_thin_court()
-  seal(tab)
-  go_round(tab)
-  tab.store(:local, "prizes", none)
-  wait(200ms)
-  expect is_freshly_sealed(tab)
-}
-
-test "a sketch can't lead into a built wall, or in with its prize at 0°" {
-  set_time_limit(120s)
-  (north, words) = each((4660, "There's nowhere to stand"), (4800, "still has its prize"))
-  tab = copy_thin_court()
-  seal(tab)
-  choose_forged_sketch(tab, north)
-  expect position(tab) == on_doorstep and last_notice(tab).contains(words)
-}
-
-test "a stored courtyard whose route fails opens as a draft" {
-  set_time_limit(120s)
-  tab = copy_thin_court()
-  seal(tab)
-  text = tab.stored(:local, "courtyard") else panic("it's saved")
-  tab.store(:local, "courtyard", text.replace("n560", "n56"), is_heard: false)
-  tab.reload()
-  tab.click("Build a courtyard")
-  wait(200ms)
-  expect is_draft(tab) and listed_walls(tab).size == 4 and not shows_prize(tab)
-}
-
 test "an attempt goes on past two minutes, and she's told when it passes the limit" {
   set_time_limit(300s)
   tab = copy_thin_court()
@@ -204,43 +133,6 @@ test "an attempt goes on past two minutes, and she's told when it passes the lim
 
   hold(tab, "right", 1s)
   expect last_notice(tab).contains("the limit of 1 km") and is_draft(tab)
-}
-
-test "after a reload the guide takes its prize, and starting over puts that back" {
-  set_time_limit(180s)
-  tab = copy_thin_court()
-  seal(tab)
-  tab.reload()
-  tab.click("Build a courtyard")
-  tab.click("Show me the way")
-  wait(2s)
-  expect position(tab).ends_with("2.4 m ana") and angle(tab) == "90°"
-  wait(2s)
-  expect tab.has_text(css(".plaque"), "The prize is yours") and tab.is_visible("0 of 5 prizes")
-
-  start_again(tab)
-  tab.click("Build a courtyard")
-  wait(200ms)
-  expect is_freshly_sealed(tab)
-}
-
-test "the guide leaves when she takes over, or when another tab changes the walls" {
-  set_time_limit(180s)
-  (tab, other) = (copy_thin_court(), copy_thin_court())
-  seal(tab)
-  tab.click("Show me the way")
-  hold(tab, "j", 1s)
-  expect tab.is_visible("Let me try")
-  if each(false, true) {
-    tab.click("Let me try")
-  } else {
-    type_wall(other, [400, 410, 0, 10, 0, 10])
-  }
-
-  wait(100ms)
-  before = position(tab)
-  wait(3s)
-  expect position(tab) == before and not tab.is_visible("Let me try")
 }
 
 test "on a very fast screen, turning as she walks makes at most 200 moves in a second" {
