@@ -1,5 +1,5 @@
 // Opens the built site in Chromium, for the scripts beside this file. They try what a page test
-// can't set: the keyboard's layout and the browser's font size.
+// can't set: the keyboard's layout, the browser's font size and a clipboard that refuses.
 import { spawn } from "node:child_process";
 import { mkdtempSync, readFile } from "node:fs";
 import { rm } from "node:fs/promises";
@@ -65,7 +65,7 @@ function connect(chromium) {
 }
 
 // Each tab is on a first visit, with storage of its own.
-async function openTab(sendToBrowser, url, { font = 16, hasTouch = false } = {}) {
+async function openTab(sendToBrowser, home, { url = home, font = 16, hasTouch = false } = {}) {
   const { browserContextId } = await sendToBrowser("Target.createBrowserContext");
   const { targetId } = await sendToBrowser("Target.createTarget", { url: "about:blank", browserContextId });
   const { sessionId } = await sendToBrowser("Target.attachToTarget", { targetId, flatten: true });
@@ -94,6 +94,26 @@ async function openTab(sendToBrowser, url, { font = 16, hasTouch = false } = {})
       await tab.key("keyUp", code, key, modifiers);
       await tab.frames(2);
     },
+
+    async click(...labels) {
+      for (const label of labels) {
+        await tab.run(wanted => [...document.querySelectorAll("button")]
+          .find(button => (button.ariaLabel ?? button.textContent) === wanted).click(), label);
+        await tab.frames(2);
+      }
+    },
+
+    // It goes by the usual route, which suits a copy of The Thin Court.
+    async seal() {
+      await tab.click("Seal it");
+      for (const [code, frames] of [["KeyT", 15], ["KeyD", 6], ["KeyW", 14], ["KeyA", 6]]) {
+        await tab.hold(code, "", frames);
+      }
+    },
+
+    refuseClipboard: () => tab.run(() => {
+      navigator.clipboard.writeText = navigator.clipboard.write = () => Promise.reject(new Error());
+    }),
 
     // It waits until the picture has been drawn at its new size.
     async resize(width, height) {

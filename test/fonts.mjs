@@ -23,14 +23,6 @@ function windowsFor(font) {
   return [[360, 570], [390, 800], [1024, 700], [1366, 650], ...tightest, ...drawn];
 }
 
-async function click(tab, ...labels) {
-  for (const label of labels) {
-    await tab.run(wanted => [...document.querySelectorAll("button")]
-      .find(button => (button.ariaLabel ?? button.textContent) === wanted).click(), label);
-    await tab.frames(2);
-  }
-}
-
 async function dismissNotices(tab) {
   const dismiss = () => [...document.querySelectorAll(".toast button")].map(button => button.click());
   while ((await tab.run(dismiss)).length > 0) await tab.frames(1);
@@ -40,32 +32,28 @@ async function dismissNotices(tab) {
 async function sealWithoutStorageOrClipboard(tab) {
   await tab.run(() => {
     Storage.prototype.setItem = () => { throw new DOMException("", "QuotaExceededError"); };
-    navigator.clipboard.writeText = navigator.clipboard.write = () => Promise.reject(new Error());
     const field = document.querySelector(".name input");
     field.value = "W".repeat(40);
     field.dispatchEvent(new Event("change", { bubbles: true }));
   });
 
-  await click(tab, "Seal it");
-  for (const [code, frames] of [["KeyT", 15], ["KeyD", 6], ["KeyW", 14], ["KeyA", 6]]) {
-    await tab.hold(code, "", frames);
-  }
-
-  await click(tab, "Copy link");
+  await tab.seal();
+  await tab.refuseClipboard();
+  await tab.click("Copy link");
 }
 
 // Each goes on from the one before.
 const screens = {
   "the gate": async () => {},
-  "the guide": async tab => { await click(tab, "Show me the way"); await tab.frames(5); },
+  "the guide": async tab => { await tab.click("Show me the way"); await tab.frames(5); },
   "a prize taken": tab => tab.frames(170),
   "the sketchbook": tab => tab.hold("KeyB", "b", 1),
-  "the help": tab => click(tab, "Close", "How it works"),
-  "starting over": tab => click(tab, "Start over…"),
-  "an empty plot": tab => click(tab, "Cancel", "Close", "Build a courtyard"),
-  "a chosen wall": tab => click(tab, "Start from The Thin Court", "Add wall"),
-  "the longest plaque": async tab => { await click(tab, "Undo"); await sealWithoutStorageOrClipboard(tab); },
-  "a sealed workshop": tab => click(tab, "Edit"),
+  "the help": tab => tab.click("Close", "How it works"),
+  "starting over": tab => tab.click("Start over…"),
+  "an empty plot": tab => tab.click("Cancel", "Close", "Build a courtyard"),
+  "a chosen wall": tab => tab.click("Start from The Thin Court", "Add wall"),
+  "the longest plaque": async tab => { await tab.click("Undo"); await sealWithoutStorageOrClipboard(tab); },
+  "a sealed workshop": tab => tab.click("Edit"),
   "hundreds of sketches": tab => tab.run(() => { document.querySelector(".badge").firstChild.data = "888"; }),
   "a notice": async tab => { await tab.run(() => { location.hash = "courtyard=x"; }); await tab.frames(10); },
 };

@@ -69,6 +69,15 @@ test "a click on the crossing of two paths walks her there" {
   expect position(tab) == "5.5 m east, 0.0 m north, 0.0 m ana"
 }
 
+test "a click on ground that's 41 meters ahead walks her 30, and no farther" {
+  set_time_limit(120s)
+  tab = enter_park()
+  hold(tab, "right", 1400ms)
+  click_ground(tab, 640.0, 110.0)
+  wait(12s)
+  expect position(tab) == "5.6 m east, 30.0 m north, 0.0 m ana"
+}
+
 test "a drag looks around without walking, and an interrupted touch does neither" {
   tab = enter_park()
   tab.finger_down(canvas(), 900.0, 300.0)

@@ -5,6 +5,9 @@ import ./attempt { route_of, trying, wander }
 
 const sealed = thin_court().sealed_by(way_round)
 
+// A copy of The Thin Court that was sealed by the usual route.
+pub fn usual_link() -> Text { link_to(sealed) }
+
 // What someone could make by altering a link.
 pub fn forged_link(draft: Courtyard, moves: [Move]) -> Text {
   link_with(json.encode(Written { ..Written(draft), route: moves.map(word_for).join(" ") }))

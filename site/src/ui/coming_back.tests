@@ -1,10 +1,13 @@
 // "Back to 0 ana", by its button and its key.
-import test_tabs { BrowserTab, css, role, wait }
+import test_tabs { BrowserTab, becomes_true, css, role, wait }
 import ../helpers {
   angle, at_the_gate, canvas, click_ground, copy_link, copy_thin_court, enter_in_window, enter_park,
-  enter_plot, go_beside, go_round, hold, is_at, last_notice, on_doorstep, open_link, position,
-  quarter_turn, samples, shows_prize, type_wall,
+  enter_plot, go_beside, go_round, hold, is_at, is_draft, last_notice, on_doorstep, open_link,
+  position, quarter_turn, samples, shows_prize, type_wall,
 }
+import ../park/courts
+import ../park/courtyard { thin_court }
+import ../play/writing { usual_link }
 
 with test_tabs
 
@@ -227,6 +230,37 @@ test "H doesn't jump into a side room of a courtyard that still has its prize" {
   come_back(tab)
   expect is_at(tab, "0.0 m east, 53.5 m north, 1.9 m ana", turn: "90°")
   expect last_notice(tab).contains("can't jump into a courtyard that still has its prize")
+}
+
+test "H jumps past a draft's lid, to inside its walls" {
+  set_time_limit(120s)
+  tab = copy_thin_court()
+  type_wall(tab, [-300, 300, -300, 300, 130, 160])
+  go_beside(tab, north: 400)
+  come_back(tab)
+  expect is_at(tab, "0.0 m east, 48.0 m north, 0.0 m ana") and is_draft(tab)
+  expect last_notice(tab).contains("you jumped")
+}
+
+test "H doesn't jump between the two courts of a shared Nest" {
+  set_time_limit(120s)
+  nest = courts.all[3]
+  draft = thin_court(edits: [courtyard.copy_of(nest)])
+  tab = open_link(writing.link_to(draft.sealed_by(nest.way_in.map(leg => leg.move))))
+  go_beside(tab, ana: -520, north: 240)
+  come_back(tab)
+  expect is_at(tab, "0.0 m east, 46.4 m north, 4.8 m kata", turn: "90°")
+  expect last_notice(tab).contains("can't jump into a courtyard that still has its prize")
+}
+
+test "H ends a built courtyard's guide, and leaves the prize" {
+  set_time_limit(120s)
+  tab = open_link(usual_link())
+  tab.click("Show me the way")
+  expect becomes_true(2s, () => position(tab) == "0.0 m east, 44.8 m north, 2.4 m ana")
+  come_back(tab)
+  expect is_at(tab, "0.0 m east, 44.8 m north, 0.0 m ana") and not tab.is_visible("Let me try")
+  expect tab.has_text(css(".plaque"), "It's sealed")
 }
 
 test "an H in a name doesn't bring her back" {

@@ -1,9 +1,12 @@
 // "Show me the way", at the five courtyards and at a built one.
-import test_tabs { css, wait }
+import test_tabs { BrowserTab, css, wait }
 import ../helpers {
-  angle, at_the_gate, copy_thin_court, enter_park, hold, is_freshly_sealed, position, seal,
-  start_again, type_wall,
+  angle, at_the_gate, copy_thin_court, enter_park, hold, is_at, is_freshly_sealed, on_doorstep,
+  open_link, position, seal, start_again, type_wall,
 }
+import ../park/courtyard { thin_court, way_round }
+import ../play/writing { forged_link }
+import ../rules/route { Move }
 
 with test_tabs
 
@@ -51,6 +54,19 @@ test "the guide leaves as soon as she takes over" {
   expect position(tab) == at_the_gate
 }
 
+test "Let me try ends the guide's walk at once, and lets its turn finish" {
+  set_time_limit(120s)
+  (time, is_walking) = each((500ms, false), (3400ms, true))
+  tab = enter_park()
+  tab.click("Show me the way")
+  wait(time)
+  tab.click("Let me try")
+  before = position(tab)
+  expect (before != at_the_gate) == is_walking and (angle(tab) == "90°") == is_walking
+  wait(5s)
+  expect is_at(tab, before, turn: "90°") and not before.ends_with("2.2 m ana")
+}
+
 test "after a reload the guide takes its prize, and starting over puts that back" {
   set_time_limit(180s)
   tab = copy_thin_court()
@@ -86,4 +102,32 @@ test "the guide leaves when she takes over, or when another tab changes the wall
   before = position(tab)
   wait(3s)
   expect position(tab) == before and not tab.is_visible("Let me try")
+}
+
+// Its route has been altered to begin with ten full turns.
+fn follow_spinning_guide() -> BrowserTab {
+  tab = open_link(forged_link(thin_court(), List.filled(10, Move.turn(3600)) + way_round))
+  expect is_freshly_sealed(tab)
+  tab.click("Show me the way")
+  tab
+}
+
+test "the guide makes every turn of an altered link, and then takes its prize" {
+  set_time_limit(180s)
+  tab = follow_spinning_guide()
+  wait(39s)
+  expect position(tab) == on_doorstep and tab.is_visible("Let me try")
+  wait(6s)
+  expect tab.has_text(css(".plaque"), "The prize is yours")
+}
+
+test "Let me try stops those turns where they are" {
+  set_time_limit(120s)
+  tab = follow_spinning_guide()
+  wait(5500ms)
+  tab.click("Let me try")
+  before = angle(tab)
+  wait(3s)
+  expect before != "0°" and is_at(tab, on_doorstep, turn: before)
+  expect not tab.is_visible("Let me try")
 }

@@ -1,11 +1,11 @@
 import test_tabs { BrowserTab, css, wait }
 import ../helpers {
   angle, at_the_gate, canvas, copy_link, copy_thin_court, enter_park, go_round, hold, is_draft,
-  last_notice, listed_walls, on_doorstep, open_link, position, rename, seal, shows_prize,
-  start_again, type_wall, walk_to_plot,
+  is_freshly_sealed, last_notice, listed_walls, on_doorstep, open_link, position, rename, seal,
+  shows_prize, start_again, type_wall, walk_to_plot,
 }
 import ../park/courtyard { lid, short_east_wall, thin_court, way_round }
-import ../play/writing { forged_link, slowest_link }
+import ../play/writing { forged_link, slowest_link, usual_link }
 
 with test_tabs
 
@@ -76,6 +76,16 @@ test "her own link has its prize untaken, and taking that leaves her own prize w
   expect position(tab) == on_doorstep and angle(tab) == "0°" and shows_prize(tab)
   go_round(tab)
   expect shows_prize(open_link(copy_link(tab))) and not shows_prize(own)
+}
+
+test "a reload puts a link's prize back, and her on its doorstep" {
+  set_time_limit(120s)
+  tab = open_link(usual_link())
+  go_round(tab)
+  expect tab.has_text(css(".plaque"), "The prize is yours")
+  tab.reload()
+  wait(200ms)
+  expect is_freshly_sealed(tab)
 }
 
 test "a link's courtyard stays through another tab's edits, and starting over puts its prize back" {

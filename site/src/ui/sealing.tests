@@ -1,9 +1,9 @@
 // Attempts, and sealing a courtyard.
 import test_tabs { css, wait }
 import ../helpers {
-  angle, canvas, copy_thin_court, go_beside, go_round, hex_at, hold, is_draft, is_freshly_sealed,
-  last_notice, listed_walls, on_doorstep, position, quarter_turn, rename, seal, shows_prize,
-  start_again, type_wall, walk_to_plot,
+  angle, canvas, copy_thin_court, enter_plot, go_beside, go_round, hex_at, hold, is_draft,
+  is_freshly_sealed, last_notice, listed_walls, on_doorstep, position, quarter_turn, rename, seal,
+  shows_prize, start_again, type_wall, walk_to_plot,
 }
 import ../play/writing
 import ../picture/scene
@@ -52,6 +52,12 @@ test "a key that's still held as she's sent back doesn't walk her off the doorst
   expect is_freshly_sealed(tab)
   hold(tab, "left", 500ms)
   expect position(tab) == "2.0 m west, 44.0 m north, 0.0 m ana"
+}
+
+test "an empty plot can't be sealed" {
+  tab = enter_plot()
+  tab.click("Seal it")
+  expect last_notice(tab).contains("It isn't closed") and not tab.is_visible("Give up")
 }
 
 test "walls that aren't closed can't be sealed, and a jump ends an attempt" {
