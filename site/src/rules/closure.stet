@@ -36,25 +36,6 @@ pub spec fn is_in(point: Point, extent: Extent) -> Bool {
     and extent.ana.low * fine <= point.fine_ana <= extent.ana.high * fine
 }
 
-// Where one closed room stands clear inside another, this gives the outer one.
-pub fn room_among(walls: [Wall]) -> Ring? {
-  claim (result is none) == every room: Ring { not is_closed_by(room, walls) }
-  claim if result is some(room) { is_closed_by(room, walls) and is_in_bounds(room) }
-
-  least = Span.around(0, prize_room)
-  prove every other: Ring {
-    if is_closed_by(other, walls) { holds(other, Ring { across: least, north: least }) }
-  } by {
-    leaves_the_prize_room(other, walls)
-  }
-
-  var room = try smallest_room_around(Ring { across: least, north: least }, walls)
-  loop {
-    wider = Ring { across: room.across.widened(grid), north: room.north.widened(grid) }
-    room = smallest_room_around(wider, walls) else return room
-  }
-}
-
 // It leaves the prize its room, and stays on the plot.
 pub spec fn is_in_bounds(room: Ring) -> Bool {
   -500 <= room.across.low <= -80
@@ -63,23 +44,26 @@ pub spec fn is_in_bounds(room: Ring) -> Bool {
     and 80 <= room.north.high <= 500
 }
 
-// A side that has a gap would still have it in any larger room, so that side has to move out.
-fn smallest_room_around(least: Ring, walls: [Wall]) -> Ring? {
-  proved require is_sound(least)
-  claim if result is some(room) {
-    is_closed_by(room, walls) and is_in_bounds(room) and is_sound(room)
+// Finds the smallest closed room. A side that has a gap would still have it in any larger room, so
+// that side has to move out.
+pub fn room_among(walls: [Wall]) -> Ring? {
+  claim (result is none) == every room: Ring { not is_closed_by(room, walls) }
+  claim if result is some(room) { is_closed_by(room, walls) and is_in_bounds(room) }
+
+  prove every other: Ring {
+    if is_closed_by(other, walls) { is_in_bounds(other) }
+  } by {
+    leaves_the_prize_room(other, walls)
   }
 
-  claim if result is none {
-    every other: Ring { not (is_closed_by(other, walls) and holds(other, least)) }
-  }
-
-  plot = Span.around(0, plot_reach)
-  var room = least
+  (least, plot) = (Span.around(0, prize_room), Span.around(0, plot_reach))
+  var room = Ring { across: least, north: least }
   while plot.covers(room.across) and plot.covers(room.north) {
+    invariant is_sound(room)
+
     // The search never passes a closed room by.
     invariant every other: Ring {
-      if is_closed_by(other, walls) and holds(other, least) { holds(other, room) }
+      if is_closed_by(other, walls) { holds(other, room) }
     }
 
     prove every other: Ring {
@@ -102,12 +86,6 @@ fn smallest_room_around(least: Ring, walls: [Wall]) -> Ring? {
     } else {
       return room
     }
-  }
-
-  prove every other: Ring {
-    if is_closed_by(other, walls) { is_in_bounds(other) }
-  } by {
-    leaves_the_prize_room(other, walls)
   }
 
   none

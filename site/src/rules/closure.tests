@@ -26,7 +26,7 @@ fn square(reach: Int) -> Ring {
 test "four walls close a room, from the smallest to the largest, and three don't" {
   (reach, missing) = (each(110, 300, 500), each(0..4))
   walls = four_walls(reach)
-  expect room_among(walls) == square(reach)
+  expect room_among(walls) == square(reach - 30)
   expect room_among(walls[..missing] + walls[missing + 1..]) is none
   expect room_among([]) is none
 }
@@ -36,7 +36,7 @@ test "a side has to reach 50 cm each way, in one wall or in several" {
   north = (-270, 270)
   short = all_but_east(300) + [wall(east, north, ana: (-40, 130))]
   expect room_among(short) is none
-  expect room_among(short + [wall(east, north, ana: (-50, -40))]) == square(300)
+  expect room_among(short + [wall(east, north, ana: (-50, -40))]) == square(270)
   expect room_among(short + [wall(east, north, ana: (-130, -50))]) is none
   expect room_among(all_but_east(300) + [wall(east, north, ana: (-50, 40))]) is none
 }
@@ -59,9 +59,10 @@ test "a room that's beside the middle doesn't count" {
   ]) is none
 }
 
-test "of two rooms, one inside the other, the outer is the courtyard" {
-  expect room_among(four_walls(200) + four_walls(450)) == square(450)
-  expect room_among(four_walls(200) + all_but_east(450)) == square(200)
+test "of two rooms, one inside the other, the inner is the prize's" {
+  expect room_among(four_walls(200) + four_walls(450)) == square(170)
+  expect room_among(all_but_east(200) + four_walls(450)) == square(420)
+  expect room_among(four_walls(200) + all_but_east(450)) == square(170)
 }
 
 // A slow model, which tries every rectangle out to 130 cm, at a point every 5 cm.
