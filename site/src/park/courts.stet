@@ -1,8 +1,7 @@
 // The five courtyards. In the home slice each is closed on every side.
 import ../rules/angle { degree, quarter_turn }
 import ../rules/route { Move }
-import ../rules/space { Hyperball, Span }
-import ../rules/walking { Ring }
+import ../rules/space { Area, Hyperball, Span }
 import ../rules/world { Prize }
 import ./color { Color, ana_rose, kata_blue }
 import ./exhibit { Exhibit, Part, Plot }
@@ -28,8 +27,8 @@ pub fn Court.prize(self) -> Prize {
   }
 }
 
-fn square_on(plot: Plot, reach: Int) -> Ring {
-  Ring { across: Span.around(plot.east, reach), north: Span.around(plot.north, reach) }
+fn square_on(plot: Plot, reach: Int) -> Area {
+  plot.area(Span.around(0, reach), Span.around(0, reach))
 }
 
 pub fn jewel_on(plot: Plot) -> Hyperball {

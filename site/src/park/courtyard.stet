@@ -3,7 +3,7 @@ import ../rules/angle { fine }
 import ../rules/closure
 import ../rules/design { Design, Edit, Extent, Wall }
 import ../rules/route { Move }
-import ../rules/space { Hyperball, Hyperbox, Solid, Span }
+import ../rules/space { Area, Hyperball, Hyperbox, Solid, Span }
 import ../rules/visitor { Visitor }
 import ../rules/walking { Ring }
 import ../rules/world { Prize }
@@ -18,8 +18,9 @@ part proofs/courtyard
 pub const doorstep = building_plot.doorstep()
 pub const jewel = courts.jewel_on(building_plot)
 
-// `room` is measured from the middle of the plot, and `route` starts at the doorstep.
-pub data Seal { room: Ring, route: List<Move> }
+// `ring` is the rectangle that its walls close, and like them it's measured from the middle of the
+// plot. `route` starts at the doorstep.
+pub data Seal { ring: Ring, route: List<Move> }
 
 pub type Refusal = not_closed | too_long | not_reached
 
@@ -33,8 +34,8 @@ pub type Courtyard {
 
   // It's sealed only if the walls that stand now are closed, and the route gets in past them.
   claim if @seal is some(seal) {
-    closure.is_closed_by(seal.room, @design.walls)
-      and closure.is_in_bounds(seal.room)
+    closure.is_closed_by(seal.ring, @design.walls)
+      and closure.is_in_bounds(seal.ring)
       and route.can_be_followed(doorstep, @solids, seal.route)
       and route.end_of(doorstep, @solids, seal.route).touches(:ball(jewel))
   }
@@ -73,7 +74,7 @@ pub fn Courtyard.is_closed(self) -> Bool {
 pub fn Courtyard.sealed_by(self, moves: [Move]) -> Courtyard {
   claim if succeeds { result.design == @design and result.seal is not none }
 
-  room = closure.room_among(@design.walls) else fail Refusal.not_closed
+  ring = closure.room_among(@design.walls) else fail Refusal.not_closed
   if route.is_too_long(moves) { fail Refusal.too_long }
 
   var walker = doorstep
@@ -85,7 +86,7 @@ pub fn Courtyard.sealed_by(self, moves: [Move]) -> Courtyard {
 
     // Only a step takes a prize.
     if move is not :turn(_) and next != walker and next.touches(:ball(jewel)) {
-      return Courtyard { ..self, seal: Seal { room, route: moves[..index + 1] } }
+      return Courtyard { ..self, seal: Seal { ring, route: moves[..index + 1] } }
     }
 
     walker = next
@@ -94,14 +95,13 @@ pub fn Courtyard.sealed_by(self, moves: [Move]) -> Courtyard {
   fail Refusal.not_reached
 }
 
-// A prize's room is made of whole squares of ground, each known by its west side.
 pub fn Courtyard.prize(self) -> Prize? {
   claim (result is none) == (@seal is none)
 
   // Jumps go by all of its walls, wherever the room is among them.
   claim every walker: Visitor {
     if result is some(prize) {
-      prize.shuts_in(walker)
+      prize.footprint_bars(walker)
         == (walker.slice.is_flat()
           and walker.slice.fine_ana.abs() <= 50 * fine
           and @takes_up(walker))
@@ -109,24 +109,22 @@ pub fn Courtyard.prize(self) -> Prize? {
   }
 
   seal = try @seal
-  across = Span(seal.room.across.low, seal.room.across.high - 1).shifted(building_plot.east)
-  room = Ring { across, north: seal.room.north.shifted(building_plot.north) }
-  proof closure.walls_reach_every_side(seal.room, @design.walls)
+  room = building_plot.area(seal.ring.across, seal.ring.north)
+  proof closure.walls_reach_every_side(seal.ring, @design.walls)
   footprint = footprint_of(@design.walls)
 
   // So every sealed courtyard makes a Prize.
-  prove footprint.across.covers(Span(across.low, across.high + 1))
-    and footprint.north.covers(room.north)
+  prove footprint.covers(room)
   Prize { jewel, room, footprint, route: seal.route }
 }
 
-fn footprint_of(walls: [Wall]) -> Ring {
+fn footprint_of(walls: [Wall]) -> Area {
   proved require not walls.is_empty()
 
-  Ring {
-    across: space.span_over(walls.map(wall => wall.extent.east)).shifted(building_plot.east),
-    north: space.span_over(walls.map(wall => wall.extent.north)).shifted(building_plot.north),
-  }
+  building_plot.area(
+    space.span_over(walls.map(wall => wall.extent.east)),
+    space.span_over(walls.map(wall => wall.extent.north)),
+  )
 }
 
 // She's in the smallest rectangle, in east and north, that holds all of its walls. That is, each of

@@ -2,7 +2,7 @@
 import ../rules/angle { fine }
 import ../rules/route { Move }
 import ../rules/slice { Slice }
-import ../rules/space { Hyperball, Hyperbox, Solid, Span }
+import ../rules/space { Area, Hyperball, Hyperbox, Solid, Span }
 import ../rules/visitor { Visitor }
 import ./color { Color }
 
@@ -24,7 +24,11 @@ pub fn Plot.new(column: Int, row: Int) -> Plot {
   Plot { east: column * plot_size, north: doorstep_distance + row * plot_size }
 }
 
-// These two are given measurements from the middle of the plot.
+// These three are given measurements from the middle of the plot.
+pub fn Plot.area(self, east: Span, north: Span) -> Area {
+  Area { east: east.shifted(@east), north: north.shifted(@north) }
+}
+
 pub fn Plot.box(self, east: Span, north: Span, up: Span, ana: Span, color: Color) -> Part {
   Part {
     solid: :box(Hyperbox { east: east.shifted(@east), north: north.shifted(@north), up, ana }),

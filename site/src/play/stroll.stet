@@ -57,8 +57,8 @@ pub type Stroll {
   // A prize that shuts her out goes on doing so for as long as her slice is flat.
   claim every method except [go_to] {
     every prize in park.verified.prizes {
-      if prize.shuts_out(old @viewpoint.visitor) and @viewpoint.visitor.slice.is_flat() {
-        prize.shuts_out(@viewpoint.visitor)
+      if prize.room_shuts_out(old @viewpoint.visitor) and @viewpoint.visitor.slice.is_flat() {
+        prize.room_shuts_out(@viewpoint.visitor)
       }
     }
   }
@@ -66,18 +66,18 @@ pub type Stroll {
   // So does a built courtyard's, for as long as that stands.
   claim every method except [go_to, put_up] {
     if @built.prize() is some(prize)
-        and prize.shuts_out(old @viewpoint.visitor)
+        and prize.room_shuts_out(old @viewpoint.visitor)
         and @viewpoint.visitor.slice.is_flat() {
-      prize.shuts_out(@viewpoint.visitor)
+      prize.room_shuts_out(@viewpoint.visitor)
     }
   }
 
   claim every method except [put_up] { @built == old @built }
 
-pub type Refusal = nowhere_to_stand | sealed_room
+pub type Refusal = nowhere_to_stand | in_footprint
 
 pub fn Stroll.new() -> Stroll {
-  claim every prize in park.verified.prizes { prize.shuts_out(result.viewpoint.visitor) }
+  claim every prize in park.verified.prizes { prize.room_shuts_out(result.viewpoint.visitor) }
 
   built = Courtyard(design.blank)
   if not at_gate.can_stand_among(built.solids) { panic("the gate is blocked") }
@@ -86,16 +86,16 @@ pub fn Stroll.new() -> Stroll {
 
 // Jumps to a place, which may have come from the browser's storage and so isn't trusted.
 pub fn Stroll.go_to(edit self, place: Visitor, prizes_left: [Prize]) {
-  spec has_room = grounds.surround(place) and not place.is_in_any(old @built.solids)
-  spec keeps_seals = every prize in prizes_left { not prize.shuts_in(place) }
-  claim succeeds == (has_room and keeps_seals)
+  spec can_stand = grounds.surround(place) and not place.is_in_any(old @built.solids)
+  spec is_unbarred = every prize in prizes_left { not prize.footprint_bars(place) }
+  claim succeeds == (can_stand and is_unbarred)
   claim if fails { identical(self, old self) } else { @viewpoint.visitor == place }
   claim if succeeds { @attempt is none }
 
   // No flat jump lands in a prize's room, or among a built courtyard's walls, however they're laid
   // out.
   claim if succeeds and place.slice.is_flat() {
-    every prize in prizes_left { prize.shuts_out(place) }
+    every prize in prizes_left { prize.room_shuts_out(place) }
   }
 
   claim if succeeds and @built.prize() is some(prize) and prizes_left.has(prize) {
@@ -108,7 +108,7 @@ pub fn Stroll.go_to(edit self, place: Visitor, prizes_left: [Prize]) {
     fail Refusal.nowhere_to_stand
   }
 
-  if prizes_left.any(prize => prize.shuts_in(place)) { fail Refusal.sealed_room }
+  if prizes_left.any(prize => prize.footprint_bars(place)) { fail Refusal.in_footprint }
   is_through_eyes = @viewpoint.is_through_eyes
   self = Stroll { viewpoint: Viewpoint { visitor: place, is_through_eyes }, built: @built }
 }
@@ -123,7 +123,7 @@ pub fn Stroll.put_up(edit self, take next: Courtyard, has_new_prize: Bool) -> Bo
 
   // No prize appears with her shut in beside it.
   claim if has_new_prize and @built.prize() is some(prize) {
-    not prize.shuts_in(@viewpoint.visitor)
+    not prize.footprint_bars(@viewpoint.visitor)
   }
 
   claim if @built != old @built { @attempt is none }
@@ -288,7 +288,7 @@ fn Stroll.take_steps(edit self, across: Int, north: Int) {
   before = @viewpoint.visitor
   @viewpoint.visitor = before.walked(@built.solids, across, north)
   prove every prize in park.verified.prizes {
-    if prize.shuts_out(before) { prize.shuts_out(@viewpoint.visitor) }
+    if prize.room_shuts_out(before) { prize.room_shuts_out(@viewpoint.visitor) }
   } by {
     // Built walls take nothing from the five courtyards' own.
     world.walls_guard(park.verified, prize, @built.solids)
@@ -296,7 +296,7 @@ fn Stroll.take_steps(edit self, across: Int, north: Int) {
   }
 
   proof {
-    if @built.prize() is some(prize) and prize.shuts_out(before) {
+    if @built.prize() is some(prize) and prize.room_shuts_out(before) {
       courtyard.walls_guard_its_prize(@built, prize)
       world.walk_stays_out(prize, @built.solids, before, across, north)
     }

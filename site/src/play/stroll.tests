@@ -125,7 +125,7 @@ test "she can jump to every doorstep, and to any turned place on the way to a pr
       if walker.slice.turn != 0 { expect refusal_at(walker) is none }
     }
 
-    expect refusal_at(walker) == :sealed_room
+    expect refusal_at(walker) == :in_footprint
   }
 }
 
@@ -163,7 +163,7 @@ test "four quarter turns either way restore the whole scene, in both views" (tur
 }
 
 test "a half turn is the same slice, so she can't jump in with a prize at 180° either" {
-  expect refusal_at(Visitor { north: 400 }.turned(angle.half_turn)) == :sealed_room
+  expect refusal_at(Visitor { north: 400 }.turned(angle.half_turn)) == :in_footprint
 }
 
 // She's stopped by a wall, a low bush, and a bush that's cut in a single point.
@@ -248,8 +248,8 @@ test "a prize that appears sends her to the doorstep from within 5 meters, and n
 test "she can't jump into a built wall, or in with its prize in a flat slice" {
   (north, turn, refusal): (Int, Int, Refusal?) = each(
     (4660, 0, some(Refusal.nowhere_to_stand)),
-    (4800, 0, some(Refusal.sealed_room)),
-    (4800, 1800, some(Refusal.sealed_room)),
+    (4800, 0, some(Refusal.in_footprint)),
+    (4800, 1800, some(Refusal.in_footprint)),
     (4800, 900, none),
     (4600, 0, none),
   )
@@ -296,12 +296,13 @@ test "a jump is refused just within the rectangle around all the built walls, wh
       if not place.can_stand_among(sealed.solids) {
         expect found == :nowhere_to_stand
       } else {
-        expect found == if is_left and is_within and turn % 1800 == 0 { :sealed_room } else { none }
+        expect found
+          == if is_left and is_within and turn % 1800 == 0 { :in_footprint } else { none }
       }
     }
   }
 
-  for kind in [some(Refusal.nowhere_to_stand), some(Refusal.sealed_room), none] {
+  for kind in [some(Refusal.nowhere_to_stand), some(Refusal.in_footprint), none] {
     expect refusals.count(found => found == kind) > 200
   }
 }
@@ -318,7 +319,8 @@ test "in each of the five, there's nothing but wall between the prize's room and
         north,
       }.turned(turn)
 
-      if prize.shuts_in(place) != prize.room.has(place.home_footing()) {
+      if prize.footprint_bars(place)
+          != (prize.room.east.has(east) and prize.room.north.has(north)) {
         expect not place.can_stand_among(park.verified.solids)
       }
     }

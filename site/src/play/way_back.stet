@@ -37,13 +37,13 @@ pub fn advance(edit strolling: Stroll, seconds: F64, prizes_left: [Prize]) -> Pr
   claim if (old strolling).attempt is none and result is :cannot_jump(_) | :must_walk | :at_limit {
     not grounds.surround(goal)
       or goal.is_in_any(strolling.built.solids)
-      or any prize in prizes_left { prize.shuts_in(goal) }
+      or any prize in prizes_left { prize.footprint_bars(goal) }
   }
 
   // It's no way to a prize that she couldn't walk to.
   claim if result == :jumped {
     every prize in prizes_left {
-      prize.shuts_out(her(strolling)) and not prize.shuts_in(her(strolling))
+      prize.room_shuts_out(her(strolling)) and not prize.footprint_bars(her(strolling))
     }
   } else {
     her(strolling) == start or any move: Move {

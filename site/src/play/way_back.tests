@@ -58,7 +58,7 @@ test "from anywhere in the park, she gets back wherever a jump may land" {
     end = strolling.viewpoint.visitor
     below = Visitor { ..start, slice: Slice { fine_east: start.slice.fine_east } }
     if below.can_stand_among(park.verified.solids)
-        and not park.verified.prizes.any(prize => prize.shuts_in(below)) {
+        and not park.verified.prizes.any(prize => prize.footprint_bars(below)) {
       expect end.slice.fine_ana.abs() < fine and end.slice.turn == 0
     }
 
@@ -69,7 +69,7 @@ test "from anywhere in the park, she gets back wherever a jump may land" {
     Progress.arrived,
     :jumped,
     :cannot_jump(:nowhere_to_stand),
-    :cannot_jump(:sealed_room),
+    :cannot_jump(:in_footprint),
   ] {
     expect ends.count(end => end == kind) > 10
   }
@@ -83,7 +83,7 @@ test "a wall that stands at 0 ana stops her, in the slice where she sees it" {
 
 test "The Cup's fifth wall keeps her from its prize, and its open side doesn't" {
   (ana, is_taken, progress, end) = each(
-    (340, false, Progress.cannot_jump(:sealed_room), place(-1100, 1650, 306, turn: 900)),
+    (340, false, Progress.cannot_jump(:in_footprint), place(-1100, 1650, 306, turn: 900)),
     (340, true, Progress.jumped, place(-1100, 1650, 0)),
     (-340, false, Progress.arrived, place(-1100, 1650, 0)),
   )

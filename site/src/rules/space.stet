@@ -42,6 +42,13 @@ pub fn span_over(spans: [Span]) -> Span {
 // East and ana are measured finely, so that a step along a turned slice lands exactly on a Point.
 pub spec data Point { fine_east: Int, north: Int, up: Int, fine_ana: Int }
 
+// A rectangle of the park's ground, including its edges. It's the same wherever one is in ana.
+pub data Area { east: Span, north: Span }
+
+pub fn Area.covers(self, other: Area) -> Bool {
+  @east.covers(other.east) and @north.covers(other.north)
+}
+
 pub data Hyperbox { east: Span, north: Span, up: Span, ana: Span }
 pub data Hyperball { east: Int, north: Int, up: Int, ana: Int, radius: Int }
 

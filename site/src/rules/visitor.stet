@@ -2,7 +2,7 @@
 import ./angle { fine, quarter_turn }
 import ./section { Spot }
 import ./slice { Slice }
-import ./space { Hyperbox, Point, Solid, Span }
+import ./space { Area, Hyperbox, Point, Solid, Span }
 import ./walking { Footing, Ring, body_height, elbow_room }
 
 pub data Visitor { slice: Slice = Slice {}, north: Int = 0 }
@@ -15,6 +15,10 @@ pub fn Visitor.footing(self) -> Footing { Footing { across: 0, north: @north } }
 // Her east and north as a footing of the gate's slice, rounded down to a centimeter.
 pub fn Visitor.home_footing(self) -> Footing {
   Footing { across: @slice.fine_east.floor_div(fine), north: @north }
+}
+
+pub spec fn Visitor.is_within(self, area: Area) -> Bool {
+  area.east.low * fine <= @slice.fine_east <= area.east.high * fine and area.north.has(@north)
 }
 
 // The visitor who stands at another footing of this one's slice.

@@ -2,20 +2,17 @@
 import ./angle { fine }
 import ./route { Move }
 import ./section { Spot }
-import ./space { Hyperball, Hyperbox, Solid, Span }
+import ./space { Area, Hyperball, Hyperbox, Solid, Span }
 import ./visitor { Visitor, at_gate }
 import ./walking { Footing, Ring }
 
 part proofs/world
 
-// `room` runs through the middle of its walls in the home slice, and `route` starts at the gate.
-// A built courtyard's room may follow its walls' faces, and its route starts at its doorstep.
-// `footprint` is the smallest rectangle that holds all of its courtyard's walls.
-pub data Prize { jewel: Hyperball, room: Ring, footprint: Ring, route: List<Move> }
-  where -farthest <= room.across.low
-    and room.across.high <= farthest
-    and footprint.across.covers(Span(room.across.low, room.across.high + 1))
-    and footprint.north.covers(room.north)
+// A prize has two rectangles. Its `room` has walls all along its edges, and they stop a walk. Its
+// `footprint` is the smallest that holds all of its courtyard's walls, and that stops a jump.
+// `route` starts at the gate, or for a built courtyard at its doorstep.
+pub data Prize { jewel: Hyperball, room: Area, footprint: Area, route: List<Move> }
+  where -farthest <= room.east.low and room.east.high <= farthest and footprint.covers(room)
 
 // This only keeps a room's place from overflowing when it's measured in fine units.
 const farthest = 1_000_000_000_000
@@ -55,7 +52,7 @@ spec fn Prize.is_sealed_by(self, solids: [Solid]) -> Bool {
 // There's nowhere to stand on the room's edge, for as far toward ana and kata as the jewel reaches.
 spec fn Prize.is_walled_by(self, solids: [Solid]) -> Bool {
   every walker: Visitor {
-    if @is_level_with(walker) and @room.has_on_edge(walker.home_footing()) {
+    if @is_level_with(walker) and @ring().has_on_edge(walker.home_footing()) {
       walker.is_in_any(solids)
     }
   }
@@ -77,8 +74,8 @@ pub spec fn Prize.is_way_out(self, inside: Visitor, outside: Visitor) -> Bool {
   @is_level_with(inside)
     and inside.slice.fine_ana == outside.slice.fine_ana
     and ((east == fine and north == 0) or (east == 0 and north == 1))
-    and @room.has(inside.home_footing())
-    and not @room.has(outside.home_footing())
+    and inside.is_within(@room)
+    and not outside.is_within(@room)
 }
 
 spec fn Prize.is_level_with(self, walker: Visitor) -> Bool {
@@ -88,26 +85,29 @@ spec fn Prize.is_level_with(self, walker: Visitor) -> Bool {
 }
 
 // Her slice is flat, and either misses the jewel or has the room's walls between them.
-pub spec fn Prize.shuts_out(self, walker: Visitor) -> Bool {
-  walker.slice.is_flat() and not (@is_level_with(walker) and @room.has(walker.home_footing()))
+pub spec fn Prize.room_shuts_out(self, walker: Visitor) -> Bool {
+  walker.slice.is_flat() and not (@is_level_with(walker) and walker.is_within(@room))
 }
 
-// She's in the jewel's courtyard, in a flat slice that cuts the jewel.
-pub fn Prize.shuts_in(self, walker: Visitor) -> Bool {
-  claim if walker.slice.is_flat() and not result { @shuts_out(walker) }
+// No jump may land here, since it's in the footprint, in a flat slice that cuts the jewel.
+pub fn Prize.footprint_bars(self, place: Visitor) -> Bool {
+  claim if place.slice.is_flat() and not result { @room_shuts_out(place) }
 
-  walker.slice.is_flat()
-    and Span.around(@jewel.ana, @jewel.radius).in_fine_units().has(walker.slice.fine_ana)
-    and @footprint.across.in_fine_units().has(walker.slice.fine_east)
-    and @footprint.north.has(walker.north)
+  place.slice.is_flat()
+    and Span.around(@jewel.ana, @jewel.radius).in_fine_units().has(place.slice.fine_ana)
+    and @footprint.east.in_fine_units().has(place.slice.fine_east)
+    and @footprint.north.has(place.north)
 }
 
 spec fn Prize.is_reached_among(self, solids: [Solid]) -> Bool {
   route.end_of(at_gate, solids, @route).touches(:ball(@jewel))
 }
 
+// The room as it lies in the gate's slice, where across is east.
+fn Prize.ring(self) -> Ring { Ring { across: @room.east, north: @room.north } }
+
 fn Prize.is_apart_from_gate(self) -> Bool {
-  @is_deep_in_room() and not @room.has(at_gate.footing())
+  @is_deep_in_room() and not @ring().has(at_gate.footing())
 }
 
 // The jewel is centered in the home slice, too deep in its room to be touched from outside it.
@@ -115,14 +115,14 @@ fn Prize.is_deep_in_room(self) -> Bool {
   reach = @jewel.radius + walking.elbow_room
   @jewel.ana == 0
     and @jewel.radius >= 0
-    and @room.across.covers(Span.around(@jewel.east, reach))
+    and @room.east.covers(Span.around(@jewel.east, reach))
     and @room.north.covers(Span.around(@jewel.north, reach))
 }
 
 fn Prize.has_four_walls(self, solids: [Solid]) -> Bool {
   claim if result { @is_walled_by(solids) }
 
-  (across, north) = (@room.across, @room.north)
+  Ring { across, north } = @ring()
   @is_in_a_wall(Ring { across, north: Span(north.low, north.low) }, solids)
     and @is_in_a_wall(Ring { across, north: Span(north.high, north.high) }, solids)
     and @is_in_a_wall(Ring { across: Span(across.low, across.low), north }, solids)

@@ -14,8 +14,8 @@ const walls: List<Solid> = [
 
 const prize = Prize {
   jewel: Hyperball { east: 0, north: 300, up: 70, ana: 0, radius: 20 },
-  room: Ring { across: Span(-200, 200), north: Span(100, 500) },
-  footprint: Ring { across: Span(-210, 210), north: Span(90, 510) },
+  room: Area { east: Span(-200, 200), north: Span(100, 500) },
+  footprint: Area { east: Span(-210, 210), north: Span(90, 510) },
   route: [:turn(quarter_turn), :across(100), :north(300), :across(-100)],
 }
 

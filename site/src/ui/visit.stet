@@ -138,7 +138,7 @@ table explain_progress(progress: Progress) -> Str? {
   :under_way or :arrived          => none
   :jumped                         => "Something was in the way, so you jumped the rest of it."
   :cannot_jump(:nowhere_to_stand) => "Something stands at 0 ana here. Step aside, and try again."
-  :cannot_jump(:sealed_room)      => "The way is blocked, and you can't jump into a courtyard that still has its prize."
+  :cannot_jump(:in_footprint)     => "The way is blocked, and you can't jump into a courtyard that still has its prize."
   :must_walk                      => "Something is in the way, and a jump would end your attempt. Step aside, and try again."
   :at_limit                       => "Going any farther would pass your attempt's limit of 1 km or 25,000 moves."
 }
@@ -168,7 +168,7 @@ pub fn put_up(take next: Courtyard, has_new_prize: Bool) {
 
 table explain(reason: Refusal) -> Str {
   :nowhere_to_stand => "There's nowhere to stand there."
-  :sealed_room      => "That courtyard still has its prize. Turn your slice to get in."
+  :in_footprint     => "That courtyard still has its prize. Turn your slice to get in."
 }
 
 pub fn show_the_way(court: Court) {

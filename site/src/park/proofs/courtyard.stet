@@ -22,10 +22,10 @@ proof fn way_out_is_walled(built: Courtyard, prize: Prize, inside: Visitor, outs
   claim inside.is_in_any(built.solids) or outside.is_in_any(built.solids)
 
   if built.seal is some(seal) {
-    (west, east) = (seal.room.across.low * fine, seal.room.across.high * fine)
+    (west, east) = (seal.ring.across.low * fine, seal.ring.across.high * fine)
     fine_east = max(west, min(outside.slice.fine_east, east))
     crossing = Point { ..on_plot(inside), fine_east }
-    closure.edge_is_in_a_wall(seal.room, built.design.walls, crossing)
+    closure.edge_is_in_a_wall(seal.ring, built.design.walls, crossing)
   }
 }
 

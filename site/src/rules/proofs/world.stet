@@ -11,12 +11,14 @@ pub proof fn walls_guard(park: World, prize: Prize, solids: [Solid]) {
 }
 
 pub proof fn flat_route_stays_out(prize: Prize, start: Visitor, solids: [Solid], moves: [Move]) {
-  require prize.is_guarded_by(solids) and prize.shuts_out(start) and not start.is_in_any(solids)
+  require prize.is_guarded_by(solids)
+    and prize.room_shuts_out(start)
+    and not start.is_in_any(solids)
   require every move in moves { not move.tilts() }
   require route.can_be_followed(start, solids, moves)
 
   spec end = route.end_of(start, solids, moves)
-  claim prize.shuts_out(end) and not end.is_in_any(solids)
+  claim prize.room_shuts_out(end) and not end.is_in_any(solids)
 
   if moves.last() is some(last) {
     flat_route_stays_out(prize, start, solids, moves[..moves.size - 1])
@@ -31,7 +33,7 @@ pub proof fn flat_route_stays_out(prize: Prize, start: Visitor, solids: [Solid],
 
 // She can't touch a prize that shuts her out.
 pub proof fn is_out_of_reach(prize: Prize, solids: [Solid], walker: Visitor) {
-  require prize.is_guarded_by(solids) and prize.shuts_out(walker)
+  require prize.is_guarded_by(solids) and prize.room_shuts_out(walker)
   claim not walker.touches(:ball(prize.jewel))
 
   prove every spot: Spot {
@@ -51,14 +53,21 @@ pub proof fn walk_stays_out(
   across: Int,
   north: Int,
 ) {
-  require prize.is_guarded_by(solids) and prize.shuts_out(walker) and not walker.is_in_any(solids)
-  claim prize.shuts_out(walker.walked(solids, across, north))
+  require prize.is_guarded_by(solids)
+    and prize.room_shuts_out(walker)
+    and not walker.is_in_any(solids)
+  claim prize.room_shuts_out(walker.walked(solids, across, north))
 
   if prize.is_level_with(walker) {
-    east = prize.room.across.shifted(-walker.home_footing().across)
+    // These are the whole numbers of steps east that leave her between the room's sides.
+    east = Span(
+      prize.room.east.low - walker.home_footing().across,
+      prize.room.east.high - walker.slice.fine_east.ceil_div(fine),
+    )
+
     ring = Ring {
-      ..prize.room,
       across: if walker.slice.turn == 0 { east } else { Span(-east.high, -east.low) },
+      north: prize.room.north,
     }
 
     prove every inside: Footing, outside: Footing {
@@ -80,8 +89,9 @@ spec fn eastward(walker: Visitor, footing: Footing) -> Int {
 }
 
 spec fn is_in_room(prize: Prize, walker: Visitor, footing: Footing) -> Bool {
-  east = walker.home_footing().across + eastward(walker, footing)
-  prize.room.across.low <= east <= prize.room.across.high and prize.room.north.has(footing.north)
+  fine_east = walker.slice.fine_east + eastward(walker, footing) * fine
+  prize.room.east.low * fine <= fine_east <= prize.room.east.high * fine
+    and prize.room.north.has(footing.north)
 }
 
 proof fn way_out_is_blocked(
