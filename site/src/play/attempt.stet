@@ -9,7 +9,7 @@ import ../rules/visitor { Visitor }
 pub const least_frame_ms = 10.0
 
 // Slanted walks are joined only up to this, so that the route cuts no corner that she didn't.
-const longest_slant = 40
+const longest_joined_slant = 40
 
 pub type Attempt {
   pub readonly route: List<Move> = [],
@@ -53,6 +53,7 @@ fn joined(first: Move, second: Move) -> Move? {
 
   both = Move.walk(first.steps().0 + second.steps().0, first.steps().1 + second.steps().1)
   turns_back = both.centimeters() < first.centimeters() + second.centimeters()
-  is_too_long = both is :slant(across, north) and max(across.abs(), north.abs()) > longest_slant
+  is_too_long =
+    both is :slant(across, north) and max(across.abs(), north.abs()) > longest_joined_slant
   if turns_back or is_too_long { none } else { both }
 }

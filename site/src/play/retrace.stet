@@ -44,16 +44,16 @@ fn seconds_for(move: Move) -> F64 {
 
 fn split(move: Move, share: F64) -> (Move, Move) {
   if move is :turn(amount) {
-    return (:turn(part_of(amount, share)), :turn(amount - part_of(amount, share)))
+    return (:turn(share_of(amount, share)), :turn(amount - share_of(amount, share)))
   }
 
   (across, north) = move.steps()
-  (first_across, first_north) = (part_of(across, share), part_of(north, share))
+  (first_across, first_north) = (share_of(across, share), share_of(north, share))
   (Move.walk(first_across, first_north), Move.walk(across - first_across, north - first_north))
 }
 
 // It's rounded up, so that even the shortest frame gets somewhere.
-fn part_of(amount: Int, share: F64) -> Int {
+fn share_of(amount: Int, share: F64) -> Int {
   amount.sign() * (F64(amount.abs()) * share).ceil().to_int_clamped()
 }
 

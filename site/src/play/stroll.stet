@@ -166,18 +166,26 @@ pub fn Stroll.turn_by(edit self, amount: Int) {
   claim identical(@viewpoint, old @viewpoint) and @across_left == 0 and @north_left == 0
 
   @turn_left += amount
-  @walk_by(0, 0)
+  @stop_walking()
 }
 
 pub fn Stroll.turn_to(edit self, goal: Angle) {
   claim @goal() == goal
 
   @turn_left = angle.shortest_turn(@viewpoint.visitor.slice.turn, goal)
-  @walk_by(0, 0)
+  @stop_walking()
 }
 
 pub fn Stroll.walk_by(edit self, across: Int, north: Int) {
   (@across_left, @north_left) = (across, north)
+}
+
+// A turn that's under way goes on to its end.
+pub fn Stroll.stop_walking(edit self) { (@across_left, @north_left) = (0, 0) }
+
+pub fn Stroll.stop_moving(edit self) {
+  @turn_left = 0
+  @stop_walking()
 }
 
 pub fn Stroll.look_by(edit self, radians: F64) {
@@ -270,7 +278,7 @@ fn Stroll.steer(edit self, controls: Controls, distance: F64) -> (Int, Int) {
   wanted = @spare_walk + Vector.toward(bearing) * distance
   (across, north) = (whole(wanted.across), whole(wanted.north))
   @spare_walk = wanted - Vector(across, north, 0)
-  @walk_by(0, 0)
+  @stop_walking()
   (across, north)
 }
 

@@ -83,14 +83,16 @@ fn next_move(here: Visitor, seconds: F64) -> Move? {
   goal = if ana == 0 { 0 } else if turn <= half_turn { quarter_turn } else { 3 * quarter_turn }
   if turn != goal {
     most = fastest_turn_degrees * F64(degree) * seconds
-    return :turn(part_of(angle.shortest_turn(turn, goal), most))
+    return :turn(no_more_than(angle.shortest_turn(turn, goal), most))
   }
 
   if ana == 0 { return none }
-  :across(part_of(if turn == quarter_turn { -ana } else { ana }, walking_centimeters * seconds))
+  :across(
+    no_more_than(if turn == quarter_turn { -ana } else { ana }, walking_centimeters * seconds)
+  )
 }
 
 // Even the shortest frame gets somewhere.
-fn part_of(amount: Int, most: F64) -> Int {
+fn no_more_than(amount: Int, most: F64) -> Int {
   amount.sign() * most.round().to_int_clamped(1, amount.abs())
 }

@@ -1,9 +1,15 @@
-// How places, angles and walls are put to the visitor.
-import ../park/courtyard { Refusal }
+// How places, angles, walls and refusals are put to the visitor.
+import ../park/courtyard
 import ../rules/angle { Angle, degree, fine }
 import ../rules/design { Extent, Flaw }
+import ../rules/route
 import ../rules/space { Span }
 import ../rules/visitor { Visitor }
+import ./stroll
+import ./way_back { Progress }
+
+const route_limit =
+  "{route.most_centimeters / 100_000} km or {route.most_moves.with_commas()} moves"
 
 // From -179 to 180, where positive is toward ana.
 pub fn degrees(turn: Angle) -> Int { angle.shortest_turn(0, turn) / degree }
@@ -44,14 +50,30 @@ pub table explain_flaw(flaw: Flaw) -> Str {
   :near_middle    => "A wall can't be nearer than 80 cm to the middle in all three directions."
 }
 
-pub fn explain_refusal(reason: Refusal) -> Str {
+pub fn explain_refusal(reason: courtyard.Refusal) -> Text {
   match reason {
     :not_closed => "It isn't closed. Walls have to surround the middle on all four sides, unbroken from 50 cm kata to 50 cm ana."
-    :too_long => "A route can't pass the limit of 1 km or 25,000 moves."
+    :too_long => "A route can't pass the limit of {route_limit}."
     :not_reached => "Its route doesn't reach the prize."
   }
 }
 
+pub table explain_jump(reason: stroll.Refusal) -> Str {
+  :nowhere_to_stand => "There's nowhere to stand there."
+  :in_footprint     => "That courtyard still has its prize. Turn your slice to get in."
+}
+
+// What she's told as "Back to 0 ana" ends.
+pub table explain_progress(progress: Progress) -> Text? {
+  :under_way or :arrived          => none
+  :jumped                         => "Something was in the way, so you jumped the rest of it."
+  :cannot_jump(:nowhere_to_stand) => "Something stands at 0 ana here. Step aside, and try again."
+  :cannot_jump(:in_footprint)     => "The way is blocked, and you can't jump into a courtyard that still has its prize."
+  :must_walk                      => "Something is in the way, and a jump would end your attempt. Step aside, and try again."
+  :at_limit                       => "Going any farther would pass your attempt's limit of {route_limit}."
+}
+
+expect route_limit == "1 km or 25,000 moves"
 expect degrees(270 * degree) == -90 and degrees(180 * degree) == 180
 expect exact_angle(3596) == "-0.4°" and exact_angle(900) == "90°"
 expect offset(-4, "ana", "kata") == "0.0 m ana" and offset(-195, "ana", "kata") == "2.0 m kata"

@@ -19,7 +19,7 @@ pub data Damaged {}
 const link_start = "courtyard="
 
 // No attempt notes a slanted walk of over 41 cm either way, and a long one is slow to verify.
-const longest_slant = 50
+const longest_readable_slant = 50
 
 fn Written.new(built: Courtyard) -> Written {
   walls = built.design.walls.map(wall => {
@@ -62,7 +62,7 @@ fn move_in(word: Str) -> Move? {
   if word.strip_prefix("n") is some(distance) { return :north(try number_in(distance)) }
   (across, north) = word.cut(',')
   (right, ahead) = (try number_in(across), try number_in(try north))
-  if max(right.abs(), ahead.abs()) > longest_slant { none } else { :slant(right, ahead) }
+  if max(right.abs(), ahead.abs()) > longest_readable_slant { none } else { :slant(right, ahead) }
 }
 
 // It's small enough that no sum of them can overflow.

@@ -31,7 +31,7 @@ pub view Plaque() {
 view Guidance(leading: Tour) {
   <p>{leading.words()}</p>
   <footer>
-    <button on.click={visit.walk_by(0, 0)}>"Let me try"</button>
+    <button on.click={visit.dismiss_guide()}>"Let me try"</button>
     <small>"Step {leading.current + 1} of {leading.legs.size}"</small>
   </footer>
 }

@@ -24,7 +24,7 @@ pub view Actions() {
       <Icon name={icons.lock}/>"Seal it"
     </button>
   } else if visit.is_retracing {
-    <button on.click={visit.walk_by(0, 0)}>"Let me try"</button>
+    <button on.click={visit.dismiss_guide()}>"Let me try"</button>
   } else {
     <button on.click={plot.show_the_way()}><Icon name={icons.footprints}/>"Show me the way"</button>
   }

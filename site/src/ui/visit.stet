@@ -5,7 +5,7 @@ import ../park/courtyard { Courtyard, doorstep, jewel }
 import ../park/park
 import ../play/attempt { least_frame_ms }
 import ../play/retrace { Retrace }
-import ../play/stroll { Refusal, Stroll }
+import ../play/stroll { Stroll }
 import ../play/tour { Tour }
 import ../play/way_back { Progress }
 import ../play/words
@@ -119,34 +119,29 @@ pub fn walk_by(across: Int, north: Int) {
   @strolling.walk_by(across, north)
 }
 
+pub fn dismiss_guide() {
+  @guide = none
+  @strolling.stop_walking()
+}
+
 pub fn come_back() {
-  // This ends any walk or turn.
-  turn_to(@walker.slice.turn)
+  @strolling.stop_moving()
   held_keys.ignore_those_held()
   @guide = :way_back
 }
 
 fn end_way_back(progress: Progress) {
   @guide = none
-  if explain_progress(progress) is some(notice) { toasts.show(notice, duration: 10s) }
+  if words.explain_progress(progress) is some(notice) { toasts.show(notice, duration: 10s) }
   if @is_trying and @walker.touches(:ball(jewel)) {
     toasts.show("You're at the stand-in. One more step there seals the courtyard.", duration: 10s)
   }
 }
 
-table explain_progress(progress: Progress) -> Str? {
-  :under_way or :arrived          => none
-  :jumped                         => "Something was in the way, so you jumped the rest of it."
-  :cannot_jump(:nowhere_to_stand) => "Something stands at 0 ana here. Step aside, and try again."
-  :cannot_jump(:in_footprint)     => "The way is blocked, and you can't jump into a courtyard that still has its prize."
-  :must_walk                      => "Something is in the way, and a jump would end your attempt. Step aside, and try again."
-  :at_limit                       => "Going any farther would pass your attempt's limit of 1 km or 25,000 moves."
-}
-
 pub fn go_to(place: Visitor) {
   @guide = none
   was_trying = @is_trying
-  @strolling.go_to(place, prizes.untaken) catch reason { toasts.show(explain(reason)) }
+  @strolling.go_to(place, prizes.untaken) catch reason { toasts.show(words.explain_jump(reason)) }
   if was_trying and not @is_trying {
     toasts.show("A jump ends an attempt, so it's still a draft.")
   }
@@ -164,11 +159,6 @@ pub fn put_up(take next: Courtyard, has_new_prize: Bool) {
   if was_trying and not @is_trying {
     toasts.show("The courtyard changed, so your attempt is over.")
   }
-}
-
-table explain(reason: Refusal) -> Str {
-  :nowhere_to_stand => "There's nowhere to stand there."
-  :in_footprint     => "That courtyard still has its prize. Turn your slice to get in."
 }
 
 pub fn show_the_way(court: Court) {
