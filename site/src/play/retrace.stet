@@ -9,7 +9,7 @@ pub type Retrace { left: List<Move>, seconds: F64 = 0.0 }
 // She has to be standing on the doorstep.
 pub fn Retrace.new(moves: [Move]) -> Retrace { Retrace { left: moves.reversed() } }
 
-// Returns false once it's over.
+// Leads her for one frame. Returns false once it's over.
 pub fn Retrace.advance(edit self, edit strolling: Stroll, seconds: F64) -> Bool {
   @seconds += seconds
   while @seconds > 0.0 and @left.pop() is some(whole) {

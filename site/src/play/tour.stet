@@ -1,6 +1,6 @@
 // The guide, who leads the visitor along a court's verified route, one leg at a time.
 import ../park/courts { Court, Leg }
-import ./stroll { Stroll }
+import ./stroll { Controls, Stroll }
 
 // Each leg lasts long enough for its words to be read.
 const least_seconds = 3.0
@@ -15,14 +15,17 @@ pub fn start(court: Court, edit strolling: Stroll) -> Tour {
 
 pub fn Tour.words(self) -> Str { @legs[@current].words }
 
-// Returns false once the tour is over.
+// Leads her for one frame. Returns false once the tour is over.
 pub fn Tour.advance(edit self, edit strolling: Stroll, seconds: F64) -> Bool {
   @seconds += seconds
-  if strolling.is_moving() or @seconds < least_seconds { return true }
-  if @current + 1 == @legs.size { return false }
-  @current += 1
-  @seconds = 0.0
-  begin(@legs[@current], edit strolling)
+  if not strolling.is_moving() and @seconds >= least_seconds {
+    if @current + 1 == @legs.size { return false }
+    @current += 1
+    @seconds = 0.0
+    begin(@legs[@current], edit strolling)
+  }
+
+  strolling.advance(seconds, Controls {})
   true
 }
 

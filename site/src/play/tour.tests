@@ -1,7 +1,6 @@
 import ../park/park
 import ../rules/route
 import ../rules/visitor { at_gate }
-import ./stroll { Controls }
 
 test "every tour ends just where its verified route does, at any frame rate" {
   (index, seconds) = (each(0..5), 1.0 / each(10.0, 60.0, 144.0))
@@ -9,7 +8,7 @@ test "every tour ends just where its verified route does, at any frame rate" {
   var strolling = Stroll()
   strolling.go_to(court.exhibit.plot.doorstep(), park.verified.prizes)
   var guided = start(court, edit strolling)
-  while guided.advance(edit strolling, seconds) { strolling.advance(seconds, Controls {}) }
+  while guided.advance(edit strolling, seconds) {}
 
   moves = park.verified.prizes[index].route
   expect strolling.viewpoint.visitor == route.follow(at_gate, park.verified.solids, moves)

@@ -4,9 +4,10 @@ import ../park/courts { Court }
 import ../park/courtyard { Courtyard, doorstep, jewel }
 import ../park/park
 import ../play/attempt { least_frame_ms }
+import ../play/guide { Guide }
 import ../play/retrace { Retrace }
 import ../play/stroll { Stroll }
-import ../play/tour { Tour }
+import ../play/tour
 import ../play/way_back { Progress }
 import ../play/words
 import ../rules/angle { Angle }
@@ -16,8 +17,6 @@ import ./held_keys
 import ./plot
 import ./prizes
 import ./restart
-
-pub type Guide = tour(Tour) | retrace(Retrace) | way_back
 
 var strolling = Stroll()
 
@@ -34,6 +33,7 @@ pub live is_trying = @strolling.attempt is not none
 pub live is_retracing = @guide is some(:retrace(_))
 pub live is_busy_with_plot = @is_at_plot or @is_trying or @is_retracing
 pub live goal = @strolling.goal()
+live has_stepped = @viewpoint.pose.walked > 0.0
 
 // Nothing in the park moves by itself, so there are no frames while she stands still.
 task keep_moving {
@@ -53,30 +53,39 @@ task keep_moving {
 fn advance(seconds: F64) {
   restart.catch_up()
   _ = plot.catch_up()
-  controls = held_keys.controls
-  if controls.moves_her() { @guide = none }
-  if edit @guide is some(:tour(leading)) and not leading.advance(edit @strolling, seconds) {
-    @guide = none
+  if held_keys.controls.moves_her() { @guide = none }
+  if @guide is none { move_by_herself(seconds) } else { follow_guide(seconds) }
+}
+
+fn move_by_herself(seconds: F64) {
+  @strolling.advance(seconds, held_keys.controls)
+  take_prize_in_reach()
+  judge_attempt()
+}
+
+// Only "Back to 0 ana" can lead her during an attempt, and it never ends one, even by sealing.
+fn follow_guide(seconds: F64) {
+  edit leading = @guide else return
+  progress = leading.advance(edit @strolling, seconds, held_keys.controls, prizes.untaken)
+  if progress != :under_way { end_guide(progress) }
+  take_prize_in_reach()
+}
+
+fn end_guide(progress: Progress) {
+  @guide = none
+  if words.explain_progress(progress) is some(notice) { toasts.show(notice, duration: 10s) }
+  if @is_trying and @walker.touches(:ball(jewel)) {
+    toasts.show("You're at the stand-in. One more step there seals the courtyard.", duration: 10s)
   }
+}
 
-  is_coming_back = @guide is some(:way_back)
-  if is_coming_back {
-    @strolling.keep_looking(seconds, controls)
-    progress = way_back.advance(edit @strolling, seconds, prizes.untaken)
-    if progress != :under_way { end_way_back(progress) }
-  } else if edit @guide is some(:retrace(leading)) {
-    @strolling.keep_looking(seconds, controls)
-    if not leading.advance(edit @strolling, seconds) { @guide = none }
-  } else {
-    @strolling.advance(seconds, controls)
-  }
+// Only a step takes a prize. If a turn could, four quarter turns might change the view.
+fn take_prize_in_reach() {
+  if @has_stepped { prizes.take_any_touched_by(@walker) }
+}
 
-  // Only a step takes a prize. If a turn could, four quarter turns might change the view.
-  has_stepped = @viewpoint.pose.walked > 0.0
-  if has_stepped { prizes.take_any_touched_by(@walker) }
-
-  // "Back to 0 ana" never ends an attempt, even by sealing, which would send her to the doorstep.
-  if is_coming_back { return }
+// An attempt is over once it passes the limit, or she steps up to the stand-in.
+fn judge_attempt() {
   trying = @strolling.attempt else return
   if route.is_too_long(trying.route) {
     give_up()
@@ -85,9 +94,16 @@ fn advance(seconds: F64) {
       kind: :warning,
       duration: 0s,
     )
-  } else if has_stepped and @walker.touches(:ball(jewel)) {
+  } else if @has_stepped and @walker.touches(:ball(jewel)) {
     finish_attempt(trying.route)
   }
+}
+
+fn finish_attempt(take moves: List<Move>) {
+  give_up()
+  go_to(doorstep)
+  held_keys.ignore_those_held()
+  plot.seal(moves)
 }
 
 pub fn start_attempt() {
@@ -96,13 +112,6 @@ pub fn start_attempt() {
 }
 
 pub fn give_up() { @strolling.give_up() }
-
-fn finish_attempt(take moves: List<Move>) {
-  give_up()
-  go_to(doorstep)
-  held_keys.ignore_those_held()
-  plot.seal(moves)
-}
 
 pub fn turn_by(amount: Int) {
   @guide = none
@@ -128,14 +137,6 @@ pub fn come_back() {
   @strolling.stop_moving()
   held_keys.ignore_those_held()
   @guide = :way_back
-}
-
-fn end_way_back(progress: Progress) {
-  @guide = none
-  if words.explain_progress(progress) is some(notice) { toasts.show(notice, duration: 10s) }
-  if @is_trying and @walker.touches(:ball(jewel)) {
-    toasts.show("You're at the stand-in. One more step there seals the courtyard.", duration: 10s)
-  }
 }
 
 pub fn go_to(place: Visitor) {
