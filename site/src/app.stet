@@ -3,6 +3,7 @@ import widgets/dialog
 import widgets/toasts
 import widgets/tooltips
 import ./ui/banner { Banner }
+import ./ui/building
 import ./ui/commands
 import ./ui/held_keys
 import ./ui/help { HelpDialog, KeyHints }
@@ -10,6 +11,7 @@ import ./ui/plaque { Plaque }
 import ./ui/plot
 import ./ui/prizes
 import ./ui/restart
+import ./ui/sealing
 import ./ui/sketchbook_dialog { SketchbookDialog }
 import ./ui/sketches
 import ./ui/stage { Stage }
@@ -24,14 +26,14 @@ claim before prizes.take_any_touched_by(_) { restart.catch_up called }
 // Nor does it take a prize or seal a courtyard without asking whether another has changed the
 // walls.
 claim before prizes.take_any_touched_by(_) { plot.catch_up called }
-claim before plot.seal(_) { plot.catch_up called }
+claim before sealing.finish(_) { plot.catch_up called }
 
 view Page() {
   <main class="park light" on.keydown={commands.press(event)} on.keyup={held_keys.release(event)}>
     <Stage/>
     <Banner/>
     <Turner/>
-    if plot.is_building and visit.is_busy_with_plot { <Workshop/> } else { <Plaque/> }
+    if building.is_workshop_open and visit.is_busy_with_plot { <Workshop/> } else { <Plaque/> }
     <KeyHints/>
     match commands.overlay {
       some(:sketchbook) => <SketchbookDialog on.close={commands.close_overlay()}/>

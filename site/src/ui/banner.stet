@@ -1,7 +1,7 @@
 // The title and the buttons along the top.
 import icons { Icon }
+import ./building
 import ./commands
-import ./plot
 import ./prizes { Prizes }
 import ./sketches
 import ./visit
@@ -10,7 +10,7 @@ pub view Banner() {
   <header class="title panel">
     <h1>"A Fourth Way to Turn"</h1>
     <Prizes/>
-    <button class="build small" data-tip="Build a courtyard" on.click={plot.go_and_build()}>
+    <button class="build small" data-tip="Build a courtyard" on.click={building.go_and_build()}>
       <Icon name={icons.hammer}/>
       <span class="word">"Build a courtyard"</span>
     </button>

@@ -3,13 +3,19 @@ import browser
 import icons { Icon }
 import router
 import widgets/toasts
-import ../park/courtyard { Refusal }
+import ../park/courtyard { Courtyard, Refusal, doorstep }
 import ../play/words
 import ../play/writing { Damaged }
 import ../rules/design { Flaw }
 import ../rules/visitor { at_gate }
+import ./building
 import ./plot
 import ./visit
+
+// The courtyard of the link that this tab has opened. Nothing about it is saved.
+pub data Guest { built: Courtyard, is_prize_taken: Bool = false }
+pub var guest: Guest? = none
+pub live has_guest = @guest is not none
 
 task follow_address {
   restart on router.fragment()
@@ -22,7 +28,23 @@ task follow_address {
     })
   }
 
-  if found is some(built) { plot.welcome(built) } else { plot.dismiss_guest() }
+  if found is some(built) { welcome(built) } else { dismiss_guest() }
+}
+
+fn welcome(take built: Courtyard) {
+  visit.go_to(doorstep)
+  building.close_workshop()
+  @guest = Guest { built }
+  plot.show()
+}
+
+fn dismiss_guest() {
+  @guest = none
+  plot.show()
+}
+
+pub fn set_guest_prize_taken(is_taken: Bool) {
+  if edit @guest is some(shown) { shown.is_prize_taken = is_taken }
 }
 
 fn refuse(reason: Str) {
@@ -33,7 +55,7 @@ fn refuse(reason: Str) {
 
 // The link leaves the address too, or a reload would open it again.
 pub fn bring_back_her_own() {
-  plot.dismiss_guest()
+  dismiss_guest()
   if not router.fragment().is_empty() { router.replace("/") }
 }
 

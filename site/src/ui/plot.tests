@@ -1,8 +1,8 @@
 import test_tabs { css, wait }
 import ../helpers {
   angle, at_the_gate, copy_thin_court, enter_plot, go_round, hex_at, hold, is_freshly_sealed,
-  last_notice, listed_walls, on_doorstep, position, samples, shows_prize, start_again, type_wall,
-  wall_by_doorstep,
+  last_notice, listed_walls, on_doorstep, position, samples, seal, shows_prize, start_again,
+  type_wall, wall_by_doorstep,
 }
 
 with test_tabs
@@ -28,7 +28,7 @@ test "a wall that's built where she stands in another tab sends her to the doors
 test "its prize stays taken and isn't one of the five, until it's sealed afresh or she starts over" {
   set_time_limit(180s)
   tab = copy_thin_court()
-  helpers.seal(tab)
+  seal(tab)
   go_round(tab)
   expect last_notice(tab).starts_with("You took the prize from My courtyard.")
   tab.reload()
@@ -46,7 +46,7 @@ test "its prize stays taken and isn't one of the five, until it's sealed afresh 
     tab.click("Edit")
     tab.click("Start from The Cup")
     tab.click("Undo")
-    helpers.seal(tab)
+    seal(tab)
   }
 
   expect is_freshly_sealed(tab)
@@ -59,7 +59,7 @@ test "a prize that another tab seals in while she's inside sends her to the door
   first.press("r")
   wait(2s)
   expect position(first) == "0.0 m east, 48.0 m north, 0.0 m ana" and angle(first) == "0°"
-  helpers.seal(second)
+  seal(second)
   expect is_freshly_sealed(first)
   hold(first, "up", 2s)
   expect position(first) == "0.0 m east, 46.2 m north, 0.0 m ana"
@@ -69,7 +69,7 @@ test "a prize that another tab seals in while she's inside sends her to the door
 test "a prize that's put back behind her sends her to the doorstep too" {
   set_time_limit(120s)
   tab = copy_thin_court()
-  helpers.seal(tab)
+  seal(tab)
   go_round(tab)
   tab.store(:local, "prizes", none)
   wait(200ms)

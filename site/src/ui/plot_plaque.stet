@@ -1,7 +1,10 @@
 // What the plaque says and offers on the building plot.
 import icons { Icon }
+import ./building
 import ./links { CopyLink }
+import ./own_courtyard
 import ./plot
+import ./sealing
 import ./visit
 
 pub view PlotPlaque() {
@@ -9,10 +12,10 @@ pub view PlotPlaque() {
   <Status/>
   <footer>
     <Actions/>
-    if plot.has_guest {
+    if links.has_guest {
       <button on.click={links.bring_back_her_own()}>"Back to my courtyard"</button>
     } else {
-      <button on.click={plot.start_building()}><Icon name={icons.pencil_ruler}/>"Edit"</button>
+      <button on.click={building.open_workshop()}><Icon name={icons.pencil_ruler}/>"Edit"</button>
     }
   </footer>
 }
@@ -20,7 +23,7 @@ pub view PlotPlaque() {
 pub view Actions() {
   if visit.is_trying { <button on.click={visit.give_up()}>"Give up"</button> }
   if visit.built.seal is none {
-    <button class.primary={not visit.is_trying} on.click={plot.try_to_seal()}>
+    <button class.primary={not visit.is_trying} on.click={sealing.start()}>
       <Icon name={icons.lock}/>"Seal it"
     </button>
   } else if visit.is_retracing {
@@ -47,7 +50,7 @@ pub view Status() {
       "It's sealed, and there's a way to its prize through the fourth direction."
     }
   </p>
-  if plot.is_unsaved and not plot.has_guest {
+  if own_courtyard.is_unsaved and not links.has_guest {
     <p class="alert warning" role="alert">
       "The browser's storage is full or blocked, so this tab alone has your courtyard. You can still seal and share it."
     </p>

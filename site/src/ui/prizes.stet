@@ -8,6 +8,7 @@ import ../park/courts { Court }
 import ../park/courtyard
 import ../park/park
 import ../rules/visitor { Visitor }
+import ./links
 import ./plot
 import ./restart
 import ./visit
@@ -33,8 +34,12 @@ pub fn is_taken(court: Court) -> Bool { has_taken(court.exhibit.name) }
 pub fn has_taken(name: Str) -> Bool { @taken.value.courts.has(name) }
 
 pub fn take_any_touched_by(walker: Visitor) {
-  if plot.waiting_prize is some(name) and walker.touches(:ball(courtyard.jewel)) {
-    if plot.has_guest { plot.set_guest_prize_taken(true) } else { keep(name) }
+  if plot.waiting_prize is some(waiting) and walker.touches(:ball(courtyard.jewel)) {
+    match waiting {
+      :of_link => links.set_guest_prize_taken(true)
+      :her_own(name) => keep(name)
+    }
+
     announce(visit.built.design.name)
   }
 

@@ -4,7 +4,7 @@ import browser
 import storage
 import ../rules/visitor { at_gate }
 import ./held_keys
-import ./plot
+import ./links
 import ./prizes
 import ./sketches
 import ./visit
@@ -54,5 +54,5 @@ fn begin_again() {
   sketches.forget_unsaved()
   held_keys.release_all()
   visit.go_to(at_gate)
-  plot.set_guest_prize_taken(false)
+  links.set_guest_prize_taken(false)
 }

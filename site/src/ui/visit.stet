@@ -17,6 +17,7 @@ import ./held_keys
 import ./plot
 import ./prizes
 import ./restart
+import ./sealing
 
 var strolling = Stroll()
 
@@ -52,7 +53,7 @@ task keep_moving {
 
 fn advance(seconds: F64) {
   restart.catch_up()
-  _ = plot.catch_up()
+  plot.catch_up()
   if held_keys.controls.moves_her() { @guide = none }
   if @guide is none { move_by_herself(seconds) } else { follow_guide(seconds) }
 }
@@ -103,7 +104,7 @@ fn finish_attempt(take moves: List<Move>) {
   give_up()
   go_to(doorstep)
   held_keys.ignore_those_held()
-  plot.seal(moves)
+  sealing.finish(moves)
 }
 
 pub fn start_attempt() {

@@ -6,8 +6,8 @@ import ../park/courtyard
 import ../play/drafting { Axis }
 import ../play/words
 import ../rules/design { Edit, Extent }
+import ./building
 import ./plans { Plans }
-import ./plot
 import ./plot_plaque { Actions, Status }
 import ./visit
 
@@ -19,7 +19,7 @@ pub view Workshop() {
 
   // Whichever wall she has just added or changed is the chosen one.
   fn make(wanted: Edit) {
-    if not plot.make(wanted) { return }
+    if not building.make(wanted) { return }
     @chosen_index = match wanted {
       :add(_) => @walls.size - 1
       :change(index, _) => index
@@ -35,10 +35,10 @@ pub view Workshop() {
   >
     <header>
       <h2>"Build"</h2>
-      <button class="ghost" disabled={not plot.can_undo} on.click={plot.undo_edit()}>
+      <button class="ghost" disabled={not building.can_undo} on.click={building.undo_edit()}>
         <Icon name={icons.undo_2}/>"Undo"
       </button>
-      <button on.click={plot.stop_building()}>"Done"</button>
+      <button on.click={building.close_workshop()}>"Done"</button>
     </header>
     <div class="actions"><Actions/></div>
     // Only that one row comes before the plan, so that all of it shows without scrolling.
@@ -58,7 +58,7 @@ pub view Workshop() {
     </div>
     <label class="name">
       "Name"
-      <input value={visit.built.design.name} on.change={_ = plot.make(:rename(value))}/>
+      <input value={visit.built.design.name} on.change={_ = building.make(:rename(value))}/>
     </label>
     <select aria-label="Wall" value={@chosen else -1} on.change={@chosen_index = Size.of(value)}>
       <option value="-1">"A new wall ({@walls.size} of {design.most_walls} built)"</option>
