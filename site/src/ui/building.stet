@@ -7,7 +7,7 @@ import ../play/writing { Kept }
 import ../rules/design { Design, Edit }
 import ./links
 import ./own_courtyard
-import ./plot
+import ./saving
 import ./visit
 
 pub var is_workshop_open = false
@@ -16,7 +16,7 @@ var history = undo.History<Design>.new()
 pub live can_undo = @history.can_undo()
 
 pub fn go_and_build() {
-  plot.catch_up()
+  saving.catch_up_on_plot()
   visit.go_to(doorstep)
   links.bring_back_her_own()
   @is_workshop_open = own_courtyard.kept.built.seal is none
@@ -51,13 +51,16 @@ pub fn undo_edit() {
 pub fn forget_edits() { @history.clear() }
 
 fn redesign(take plans: Design) {
-  plot.keep(Kept { ..own_courtyard.kept, built: own_courtyard.kept.built.redesigned(plans) })
+  saving.keep_courtyard(Kept {
+    ..own_courtyard.kept,
+    built: own_courtyard.kept.built.redesigned(plans),
+  })
 }
 
 // What she asked for may mean something else among walls that she hasn't seen.
 pub fn is_as_she_saw_it() -> Bool {
   seen = own_courtyard.kept.built.design
-  plot.catch_up()
+  saving.catch_up_on_plot()
   if own_courtyard.kept.built.design == seen { return true }
   toasts.show("Another tab has changed your courtyard. Have a look, and try again.", kind: :warning)
   false

@@ -5,8 +5,8 @@ import storage
 import ../rules/visitor { at_gate }
 import ./held_keys
 import ./links
-import ./prizes
 import ./sketches
+import ./taken_prizes
 import ./visit
 
 const count_key = "restarts"
@@ -37,7 +37,7 @@ pub fn start_over() {
   }
 
   @known_count = stored_count()
-  prizes.put_back()
+  taken_prizes.erase()
   begin_again()
 }
 
@@ -50,7 +50,7 @@ pub fn catch_up() {
 }
 
 fn begin_again() {
-  prizes.forget_unsaved()
+  taken_prizes.forget_unsaved()
   sketches.forget_unsaved()
   held_keys.release_all()
   visit.go_to(at_gate)

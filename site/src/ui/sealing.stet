@@ -6,7 +6,7 @@ import ../play/writing { Kept }
 import ../rules/route { Move }
 import ./building
 import ./own_courtyard
-import ./plot
+import ./saving
 import ./visit
 
 pub fn start() {
@@ -24,6 +24,6 @@ pub fn finish(moves: [Move]) {
     return toasts.show(words.explain_refusal(reason), kind: :warning)
   }
 
-  plot.keep(Kept { built: sealed, sealing: page.uuid() })
+  saving.keep_courtyard(Kept { built: sealed, sealing: page.uuid() })
   toasts.show("Your route is verified, and the prize is sealed in.", kind: :success)
 }

@@ -11,6 +11,7 @@ import ../play/sketching
 import ../rules/visitor { at_gate }
 import ./prizes
 import ./restart
+import ./saving
 import ./sketches
 import ./visit
 
@@ -57,7 +58,7 @@ fn paint_and_sketch() {
     stand_in: stand_in,
   )
   painter.paint(pen, composed)
-  sketches.keep(sketching.of_all(composed.exhibits_in_sight, visit.walker))
+  saving.keep_sketches(sketching.of_all(composed.exhibits_in_sight, visit.walker))
 }
 
 fn walk_toward(pixel: Pixel) {

@@ -14,9 +14,8 @@ import ../rules/angle { Angle }
 import ../rules/route { Move }
 import ../rules/visitor { Visitor }
 import ./held_keys
-import ./plot
 import ./prizes
-import ./restart
+import ./saving
 import ./sealing
 
 var strolling = Stroll()
@@ -52,8 +51,7 @@ task keep_moving {
 }
 
 fn advance(seconds: F64) {
-  restart.catch_up()
-  plot.catch_up()
+  saving.catch_up()
   if held_keys.controls.moves_her() { @guide = none }
   if @guide is none { move_by_herself(seconds) } else { follow_guide(seconds) }
 }
@@ -66,8 +64,9 @@ fn move_by_herself(seconds: F64) {
 
 // Only "Back to 0 ana" can lead her during an attempt, and it never ends one, even by sealing.
 fn follow_guide(seconds: F64) {
+  (controls, prizes_left) = (held_keys.controls, prizes.untaken)
   edit leading = @guide else return
-  progress = leading.advance(edit @strolling, seconds, held_keys.controls, prizes.untaken)
+  progress = leading.advance(edit @strolling, seconds, controls, prizes_left)
   if progress != :under_way { end_guide(progress) }
   take_prize_in_reach()
 }
