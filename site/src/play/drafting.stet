@@ -48,9 +48,6 @@ const handle_distance = 50
 const handle_reach = 40
 const wall_reach = 25
 
-// A mouse may move about this far in a click.
-const least_drag = 20
-
 // Which ends of a span follow the pointer.
 pub type Grip = neither | low | high | both
 
@@ -71,68 +68,81 @@ pub fn Plan.area(self, wall: Extent) -> Int {
   @right.span_of(wall).length() * @up.span_of(wall).length()
 }
 
-// `index` is the wall that's held, and is none while a new one is drawn.
+// A mouse, a finger or a pen. `x` and `y` are its pixels in the window.
+pub data Pointer { id: Int, is_mouse: Bool, x: F64, y: F64, at: Mark }
+
+// A press is a tap, which only chooses, until it has gone far enough in two ways. A finger or a pen
+// slips on the glass whatever the plan's size, so it first has to pass 10 pixels. Then any pointer
+// has to go 20 cm on the plan. A press never goes back a stage.
+type Stage = within_pixels | within_centimeters | dragging
+
+// The browser's positions are a little inexact, so this is a hair over 10.
+const tap_pixels = 10.01
+const least_drag = 20
+
+// `index` is the wall that's held, and is none while a new one is drawn. `right` and `up` are how
+// it's gripped.
 pub type Drag {
   pub readonly index: Size?,
   plan: Plan,
   wall: Extent,
-  held: Handle,
+  right: Grip = :both,
+  up: Grip = :both,
+  from: Pointer,
   to: Mark,
-  has_moved: Bool = false,
+  stage: Stage,
+}
+
+fn Drag.new(plan: Plan, index: Size?, wall: Extent, from: Pointer) -> Drag {
+  stage: Stage = if from.is_mouse { :within_centimeters } else { :within_pixels }
+  Drag { index, plan, wall, from, to: from.at, stage }
 }
 
 // A new wall is two meters deep in the direction that the plan doesn't show.
-pub fn Plan.draw_from(self, at: Mark) -> Drag {
+pub fn Plan.draw_from(self, from: Pointer) -> Drag {
   deep = Span(-100, 100)
-  held = Handle { at, right: :both, up: :both }
-  Drag {
-    index: none,
-    plan: self,
-    wall: Extent { east: deep, north: deep, ana: deep },
-    held,
-    to: at,
-  }
+  Drag(self, none, Extent { east: deep, north: deep, ana: deep }, from)
 }
 
 // It takes a handle of the chosen wall, or else the smallest wall that's there, or else draws one.
-pub fn Plan.press(self, at: Mark, walls: [Extent], chosen: Size?) -> Drag {
+pub fn Plan.press(self, from: Pointer, walls: [Extent], chosen: Size?) -> Drag {
   if chosen is some(index)
-      and @handles(walls[index]).first_where(near => distance(near.at, at) <= handle_reach)
+      and @handles(walls[index]).first_where(near => distance(near.at, from.at) <= handle_reach)
         is some(held) {
-    return Drag { index, plan: self, wall: walls[index], held: Handle { ..held, at }, to: at }
+    return Drag { ..Drag(self, index, walls[index], from), right: held.right, up: held.up }
   }
 
   under = List.filled_by(walls.size, index => Size(index)).filter(index => {
-    @right.span_of(walls[index]).widened(wall_reach).has(at.right)
-      and @up.span_of(walls[index]).widened(wall_reach).has(at.up)
+    @right.span_of(walls[index]).widened(wall_reach).has(from.at.right)
+      and @up.span_of(walls[index]).widened(wall_reach).has(from.at.up)
   })
 
-  index = under.min_by(other => (@area(walls[other]), other != chosen)) else return @draw_from(at)
-  Drag {
-    index,
-    plan: self,
-    wall: walls[index],
-    held: Handle { at, right: :both, up: :both },
-    to: at,
-  }
+  index = under.min_by(other => (@area(walls[other]), other != chosen)) else return @draw_from(from)
+  Drag(self, index, walls[index], from)
 }
 
 fn distance(a: Mark, b: Mark) -> Int { max((a.right - b.right).abs(), (a.up - b.up).abs()) }
 
-pub fn Drag.move_to(edit self, at: Mark) {
-  @to = at
-  if distance(@held.at, at) >= least_drag { @has_moved = true }
+// It follows only the pointer that began it.
+pub fn Drag.follow(edit self, moved: Pointer) {
+  if moved.id != @from.id { return }
+  @to = moved.at
+  if @stage == :within_pixels and (moved.x - @from.x).hypot(moved.y - @from.y) > tap_pixels {
+    @stage = :within_centimeters
+  }
+
+  if @stage == :within_centimeters and distance(@from.at, @to) >= least_drag { @stage = :dragging }
 }
 
 // What letting go would ask for, which may break a rule. It's none for a tap.
 pub fn Drag.wanted(self) -> Edit? {
-  if not @has_moved { return none }
-  (from, to) = (@held.at, @to)
+  if @stage != :dragging { return none }
+  (from, to) = (@from.at, @to)
   index =
     @index else return :add(@with_spans(between(from.right, to.right), between(from.up, to.up)))
   if bin_right.has(to.right) and bin_up.has(to.up) { return :remove(index) }
-  right = pulled(@plan.right.span_of(@wall), @held.right, to.right - from.right)
-  up = pulled(@plan.up.span_of(@wall), @held.up, to.up - from.up)
+  right = pulled(@plan.right.span_of(@wall), @right, to.right - from.right)
+  up = pulled(@plan.up.span_of(@wall), @up, to.up - from.up)
   :change(index, @with_spans(right, up))
 }
 

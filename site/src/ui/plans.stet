@@ -3,43 +3,20 @@ import icons { Icon }
 import extra/gestures
 import widgets/tabs
 import ../park/courtyard
-import ../play/drafting { Axis, Drag, Mark, Plan, bin_right, bin_up }
+import ../play/drafting { Axis, Drag, Mark, Plan, Pointer, bin_right, bin_up }
 import ../play/words
 import ../rules/design { Edit, Extent, Wall, plot_reach, prize_room }
 
 const sheet_reach = 600
 const sheet_height = sheet_reach - bin_up.low
 
-// A finger that stays this near to where it came down is a tap. The browser's positions are a
-// little inexact, so it's a hair over 10.
-const tap_pixels = 10.01
-
-// A drag, and the one pointer that it follows. `tap` is where in the window a finger or a pen came
-// down, for as long as that may be a tap.
-data Hold { drag: Drag, pointer: Int, tap: (F64, F64)? }
-
-fn Hold.new(drag: Drag, event: PointerEvent) -> Hold {
-  tap = if event.touch or event.pen { (event.client_x, event.client_y) } else { none }
-  Hold { drag, pointer: event.id, tap }
-}
-
-fn Hold.follow(edit self, event: PointerEvent) {
-  if event.id != @pointer { return }
-  if @tap is some((x, y)) and (event.client_x - x).hypot(event.client_y - y) <= tap_pixels {
-    return
-  }
-
-  @tap = none
-  @drag.move_to(mark_under(event))
-}
-
 pub view Plans(walls: [Extent], chosen: Size?, on.choose: Size?, on.edit: Edit) {
   var plan = Plan.east_north
   var is_drawing = false
   var pointers = gestures.Pointers.new()
-  var hold: Hold? = none
+  var drag: Drag? = none
 
-  live wanted = @hold?.drag.wanted()
+  live wanted = @drag?.wanted()
   live preview = match @wanted {
     some(:add(wall) | :change(_, wall)) => some(wall)
     else => none
@@ -54,25 +31,25 @@ pub view Plans(walls: [Extent], chosen: Size?, on.choose: Size?, on.edit: Edit) 
   task let_go {
     restart on walls, @plan
 
-    @hold = none
+    @drag = none
   }
 
   // A second finger drops the drag, and no other starts until all have lifted.
   fn press(event: PointerEvent) {
     @pointers.press(event)
-    @hold = none
+    @drag = none
     if @pointers.count() > 1 { return }
 
-    at = mark_under(event)
-    pressed = if @is_drawing { @plan.draw_from(at) } else { @plan.press(at, walls, chosen) }
+    from = pointer_of(event)
+    pressed = if @is_drawing { @plan.draw_from(from) } else { @plan.press(from, walls, chosen) }
     on.choose(pressed.index)
-    @hold = Hold(pressed, event)
+    @drag = pressed
   }
 
   fn release(event: PointerEvent) {
     @pointers.lift(event)
     asked = @wanted
-    @hold = none
+    @drag = none
     if asked is some(change) {
       @is_drawing = false
       on.edit(change)
@@ -110,11 +87,11 @@ pub view Plans(walls: [Extent], chosen: Size?, on.choose: Size?, on.edit: Edit) 
       role="img"
       aria-label="{@plan.label} plan"
       on.pointerdown={if event.button == 0 { press(event) }}
-      on.pointermove={if edit @hold is some(held) { held.follow(event) }}
+      on.pointermove={if edit @drag is some(held) { held.follow(pointer_of(event)) }}
       on.pointerup={release(event)}
       on.pointercancel={
         @pointers.cancel(event)
-        @hold = none
+        @drag = none
       }
     >
       <Sheet plan={@plan} is_over_bin={@wanted is some(:remove(_))}/>
@@ -148,12 +125,15 @@ pub view Plans(walls: [Extent], chosen: Size?, on.choose: Size?, on.edit: Edit) 
   </tabs.Panel>
 }
 
-fn mark_under(event: PointerEvent) -> Mark {
+fn pointer_of(event: PointerEvent) -> Pointer {
   scale = F64(2 * sheet_reach) / event.width
-  Mark {
+  at = Mark {
     right: (event.x * scale).round().to_int_clamped() - sheet_reach,
     up: sheet_reach - (event.y * scale).round().to_int_clamped(),
   }
+
+  is_mouse = not event.touch and not event.pen
+  Pointer { id: event.id, is_mouse, x: event.client_x, y: event.client_y, at }
 }
 
 fn is_allowed(wall: Extent) -> Bool {
