@@ -1,7 +1,7 @@
 // The title and the buttons along the top.
 import icons { Icon }
 import ./building
-import ./commands
+import ./commands { CommandButton }
 import ./prizes { Prizes }
 import ./sketches
 import ./visit
@@ -16,46 +16,20 @@ pub view Banner() {
     </button>
   </header>
   <div class="tools panel">
-    <button
-      class="ghost"
-      data-tip="Open the sketchbook"
-      data-tip-keys="B"
-      on.click={commands.run(:sketchbook)}
-    >
+    <CommandButton does={:sketchbook} class="ghost" has_words={true}>
       <Icon name={icons.notebook_pen}/>
       <span class="word">"Sketchbook"</span>
       // A new key plays the badge's animation again.
       <span class="badge primary" key={sketches.book.sketches.size}>
         "{sketches.book.sketches.size}"
       </span>
-    </button>
-    <button
-      class="ghost icon"
-      aria-label="See through her eyes"
-      data-tip="See through her eyes"
-      data-tip-keys="V"
-      aria-pressed={visit.viewpoint.is_through_eyes}
-      on.click={commands.run(:switch_camera)}
-    >
+    </CommandButton>
+    <CommandButton does={:switch_camera} class="ghost icon" aria-pressed={visit.viewpoint.is_through_eyes}>
       <Icon name={icons.eye}/>
-    </button>
-    <button
-      class="ghost icon"
-      aria-label="Back to the gate"
-      data-tip="Back to the gate"
-      data-tip-keys="G"
-      on.click={commands.run(:gate)}
-    >
-      <Icon name={icons.house}/>
-    </button>
-    <button
-      class="ghost icon"
-      aria-label="How it works"
-      data-tip="How it works"
-      data-tip-keys="?"
-      on.click={commands.run(:help)}
-    >
+    </CommandButton>
+    <CommandButton does={:gate} class="ghost icon"><Icon name={icons.house}/></CommandButton>
+    <CommandButton does={:help} class="ghost icon">
       <Icon name={icons.circle_question_mark}/>
-    </button>
+    </CommandButton>
   </div>
 }

@@ -1,32 +1,25 @@
-// The things that one press of a key does.
+// The things that one press of a key or a button does.
 import widgets/shortcuts { Command }
 import ../rules/angle { quarter_turn }
 import ../rules/visitor { at_gate }
 import ./held_keys
 import ./visit
 
-pub type Action =
-  | toward_ana
-  | toward_kata
-  | unturn
-  | come_back
-  | switch_camera
-  | gate
-  | sketchbook
-  | help
+pub table Action | label: Str                 | keys: Str {
+  toward_ana     | "Quarter turn toward ana"  | "T"
+  toward_kata    | "Quarter turn toward kata" | "Shift+T"
+  unturn         | "Turn back to 0°"          | "R"
+  come_back      | "Back to 0 ana"            | "H"
+  switch_camera  | "See through her eyes"     | "V"
+  gate           | "Back to the gate"         | "G"
+  sketchbook     | "Open the sketchbook"      | "B"
+  help           | "How it works"             | "?"
+}
 
 pub type Overlay = sketchbook | help
 
-pub const all: List<Command<Action>> = [
-  Command { id: :toward_ana, label: "Quarter turn toward ana", keys: "t" },
-  Command { id: :toward_kata, label: "Quarter turn toward kata", keys: "shift+t" },
-  Command { id: :unturn, label: "Turn back to 0°", keys: "r" },
-  Command { id: :come_back, label: "Back to 0 ana", keys: "h" },
-  Command { id: :switch_camera, label: "See through her eyes", keys: "v" },
-  Command { id: :gate, label: "Back to the gate", keys: "g" },
-  Command { id: :sketchbook, label: "Open the sketchbook", keys: "b" },
-  Command { id: :help, label: "How it works", keys: "?" },
-]
+pub const all: List<Command<Action>> =
+  Action.all.map(id => Command { id, label: id.label, keys: id.keys.lower_ascii() })
 
 pub var overlay: Overlay? = none
 
@@ -47,7 +40,7 @@ fn action_of(event: KeyEvent) -> Action? {
   shortcuts.Listener().press(KeyEvent { ..event, key }, all)
 }
 
-pub fn run(chosen: Action) {
+fn run(chosen: Action) {
   match chosen {
     :toward_ana => visit.turn_by(quarter_turn)
     :toward_kata => visit.turn_by(-quarter_turn)
@@ -66,3 +59,23 @@ fn open(chosen: Overlay) {
 }
 
 pub fn close_overlay() { @overlay = none }
+
+// The action's label is its tooltip, unless `tip` says more. It's also the button's name, unless
+// the button has words that name it.
+pub view CommandButton(
+  does: Action,
+  tip: Str? = none,
+  has_words: Bool = false,
+  children: view(),
+  ...button,
+) {
+  <button
+    aria-label={if has_words { none } else { does.label }}
+    data-tip={tip else does.label}
+    data-tip-keys={does.keys}
+    on.click={run(does)}
+    ...
+  >
+    children()
+  </button>
+}

@@ -1,3 +1,6 @@
+import test_tabs
+import ../helpers { enter_park }
+
 const letters: List<Text> = "abcdefghijklmnopqrstuvwxyz".chars.map(letter => "{letter}")
 
 // Other layouts have letters in the last four places too.
@@ -44,3 +47,20 @@ test "the browser keeps its own shortcuts" {
 
 // An on-screen keyboard's keys may have no place.
 expect action_of(KeyEvent { key: "h" }) == :come_back
+
+test "each button's tooltip says what it does, and gives its key" with test_tabs {
+  tab = enter_park()
+  for (button, tip, keys) in [
+    ("Quarter turn toward ana", "Quarter turn toward ana", "T"),
+    ("Quarter turn toward kata", "Quarter turn toward kata", "Shift+T"),
+    ("Turn back to 0°", "Turn back to 0°", "R"),
+    ("Back to 0 ana", "Come back from ana or kata, keeping your east and north", "H"),
+    ("See through her eyes", "See through her eyes", "V"),
+    ("Back to the gate", "Back to the gate", "G"),
+    ("Sketchbook 1", "Open the sketchbook", "B"),
+    ("How it works", "How it works", "?"),
+  ] {
+    expect tab.attribute(button, "data-tip") == tip
+    expect tab.attribute(button, "data-tip-keys") == keys
+  }
+}

@@ -1,7 +1,8 @@
 // The one extra control, which turns the slice.
 import icons { Icon }
 import ../play/words
-import ../rules/angle { degree, quarter_turn }
+import ../rules/angle { degree }
+import ./commands { Action, CommandButton }
 import ./dial { Dial }
 import ./visit
 
@@ -31,45 +32,26 @@ pub view Turner() {
       on.pointerup={Window.focus("park")}
     />
     <div class="turns">
-      <button
-        class="kata"
-        aria-label="Quarter turn toward kata"
-        data-tip="Quarter turn toward kata"
-        data-tip-keys="Shift+T"
-        on.click={visit.turn_by(-quarter_turn)}
-      >
+      <CommandButton does={:toward_kata} class="kata">
         <Icon name={icons.rotate_cw}/>"¼ turn"
-      </button>
-      <button
-        aria-label="Turn back to 0°"
-        data-tip="Turn back to 0°"
-        data-tip-keys="R"
-        on.click={visit.turn_to(0)}
-      >
-        "0°"
-      </button>
-      <button
-        class="ana"
-        aria-label="Quarter turn toward ana"
-        data-tip="Quarter turn toward ana"
-        data-tip-keys="T"
-        on.click={visit.turn_by(quarter_turn)}
-      >
+      </CommandButton>
+      <CommandButton does={:unturn}>"0°"</CommandButton>
+      <CommandButton does={:toward_ana} class="ana">
         "¼ turn"<Icon name={icons.rotate_ccw}/>
-      </button>
+      </CommandButton>
     </div>
     <footer>
       <ul class="position" aria-label="Where you are">
         for axis, offset in words.position(visit.walker) key axis { <li>{offset}</li> }
       </ul>
-      <button
+      <CommandButton
+        does={:come_back}
         class="small"
-        data-tip="Come back from ana or kata, keeping your east and north"
-        data-tip-keys="H"
-        on.click={visit.come_back()}
+        tip="Come back from ana or kata, keeping your east and north"
+        has_words={true}
       >
-        <Icon name={icons.fold_vertical}/>"Back to 0 ana"
-      </button>
+        <Icon name={icons.fold_vertical}/>{Action.come_back.label}
+      </CommandButton>
     </footer>
   </section>
 }
