@@ -100,6 +100,16 @@
   to { box-shadow: 0 0 0 1.2rem transparent }
 }
 
+.tools .badge { animation: pop 0.4s ease-out }
+
+@keyframes pop {
+  from { scale: 1.4 }
+}
+
+@media (prefers-reduced-motion: reduce) {
+  .prizes .taken, .tools .badge { animation: none }
+}
+
 /* The plaque */
 
 .plaque {
@@ -158,12 +168,6 @@
 .spans { display: grid; grid-template-columns: auto 1fr auto 1fr auto; align-items: center; gap: 0.3rem 0.5rem }
 
 /* The sketchbook */
-
-.tools .badge { animation: pop 0.4s ease-out }
-
-@keyframes pop {
-  from { scale: 1.4 }
-}
 
 dialog { background: var(--paper) }
 dialog header { display: flex; justify-content: space-between; align-items: center; gap: 1rem }
@@ -229,6 +233,15 @@ dialog.sketchbook {
 .studies button:hover { background: #f3e9d480 }
 .drawing { width: 100%; height: auto; overflow: visible; stroke: var(--ink); stroke-width: 0.6; stroke-linejoin: round }
 
+/* In any layout, its list of pages goes above the page if the window is narrow: under 640 pixels at
+   any font, or under 34 ems, which is the wider of the two once the font is 19 pixels. */
+
+@media (width < 640px), (width < 34em) {
+  dialog.sketchbook { grid-template: auto auto minmax(0, 1fr) / minmax(0, 1fr); padding: 1rem }
+  .sketchbook [role=tablist] { flex-direction: row }
+  .sketchbook [role=tabpanel] { padding: 0.75rem }
+}
+
 /* Help */
 
 .hints {
@@ -260,9 +273,32 @@ dialog.help { width: min(42rem, 100vw - 1.5rem); max-width: none }
 strong.ana { color: var(--ana) }
 strong.kata { color: var(--kata) }
 
-/* On a small screen, the panels go beside the picture and not over it. Their rows have fixed
-   heights, so that the picture doesn't jump when the plaque's words change. The panels grow with the
-   browser's font, so the window is measured in that too: an em is usually 16 pixels. */
+/* The four layouts
+
+   A window gets the last one that it fits, and each changes only what differs from those before.
+
+   Layout       The panels are                 In a window that's
+   1. Floating  over the picture's corners     any size. These are all the rules above.
+   2. Stacked   above and below the picture    under 56.25em wide, or under 35em high
+   3. Sideways  to the right of the picture    under 35em high and at least 40em wide, or
+                                               under 560px high and wider than it's high
+   4. Column    one to a row, and it scrolls   under 22.5em wide, but at least 360px
+
+   A bound in ems asks whether the panels fit, since they grow with the browser's font. At the usual
+   16 pixels, 56.25em by 35em is 900 by 560, 40em is 640, and 22.5em is 360.
+
+   A bound in pixels asks how large the window really is. Under 560px high it's a phone on its side,
+   and 360px by 570px is the smallest window in which large fonts have to work. What's done for a
+   large font stops at those bounds, since a smaller window has no room for it. */
+
+/* The Sideways toolbar may grow with the count of sketches, except on a phone on its side. */
+@media (height >= 560px) { .park { --tools-width: minmax(11rem, min-content) } }
+
+/* With a large font, the Stacked or Column workshop still holds the whole plan below its heading. */
+@media (height >= 570px) { .park { --least-workshop-height: 19.5rem } }
+
+/* 2. Stacked. Its rows have fixed heights, so that the picture doesn't jump when the plaque's words
+   change. */
 
 @media (width < 56.25em), (height < 35em) {
   .park {
@@ -307,12 +343,15 @@ strong.kata { color: var(--kata) }
   }
 
   /* The workshop needs the turner's room as well as the plaque's. */
-  .workshop { grid-area: turner / turner / plaque / plaque; height: clamp(56dvh, 100dvh - 18.5rem, 63dvh); padding-top: 0 }
+  .workshop {
+    grid-area: turner / turner / plaque / plaque;
+    height: clamp(56dvh, 100dvh - 18.5rem, 63dvh);
+    min-height: var(--least-workshop-height, auto);
+    padding-top: 0;
+  }
+
   .workshop header { padding-block: 0.2rem }
   .park:has(.workshop) .turner { display: none }
-
-  /* With a large font, it still has to hold the whole plan below its heading. */
-  @media (height >= 570px) { .workshop { min-height: 19.5rem } }
 
   /* There's room for one row above the plan. On an empty plot, that's the copies to start from. */
   .unbuilt header { order: -2 }
@@ -321,7 +360,9 @@ strong.kata { color: var(--kata) }
   .unbuilt .actions { order: 1 }
 }
 
-@media (height < 560px) and (orientation: landscape), (height < 35em) and (width >= 40em) {
+/* 3. Sideways */
+
+@media (height < 35em) and (width >= 40em), (height < 560px) and (orientation: landscape) {
   .park {
     grid-template:
       "stage title tools" auto
@@ -329,13 +370,10 @@ strong.kata { color: var(--kata) }
       "stage plaque plaque" minmax(0, 1fr) / minmax(0, 1fr) 12rem var(--tools-width, 11rem);
   }
 
-  /* A window this tall has room for the toolbar to grow with the count of sketches. */
-  @media (height >= 560px) { .park { --tools-width: minmax(11rem, min-content) } }
-
   .workshop { height: 0; min-height: 100% }
 }
 
-/* A large font on a phone leaves no room for things side by side, so the page scrolls. */
+/* 4. Column. A large font on a phone leaves no room for things side by side. */
 
 @media (width < 22.5em) and (width >= 360px) {
   .park {
@@ -360,14 +398,4 @@ strong.kata { color: var(--kata) }
 
   .workshop [role=tablist], .sketchbook header { flex-wrap: wrap; row-gap: 0 }
   .sketchbook [role=tablist] { scrollbar-width: thin }
-}
-
-@media (width < 640px), (width < 34em) {
-  dialog.sketchbook { grid-template: auto auto minmax(0, 1fr) / minmax(0, 1fr); padding: 1rem }
-  .sketchbook [role=tablist] { flex-direction: row }
-  .sketchbook [role=tabpanel] { padding: 0.75rem }
-}
-
-@media (prefers-reduced-motion: reduce) {
-  .prizes .taken, .tools .badge { animation: none }
 }
