@@ -24,7 +24,11 @@ pub view Banner() {
         "{sketches.book.sketches.size}"
       </span>
     </CommandButton>
-    <CommandButton does={:switch_camera} class="ghost icon" aria-pressed={visit.viewpoint.is_through_eyes}>
+    <CommandButton
+      does={:switch_camera}
+      class="ghost icon"
+      aria-pressed={visit.viewpoint.is_through_eyes}
+    >
       <Icon name={icons.eye}/>
     </CommandButton>
     <CommandButton does={:gate} class="ghost icon"><Icon name={icons.house}/></CommandButton>
