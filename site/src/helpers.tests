@@ -56,7 +56,7 @@ pub fn hold(tab: BrowserTab, key: Str, time: Duration) {
 }
 
 // The distance is a multiple of 10 cm, and any last part of it is walked in shorter frames.
-fn walk(tab: BrowserTab, key: Str, centimeters: Int) {
+pub fn walk(tab: BrowserTab, key: Str, centimeters: Int) {
   hold(tab, key, 100ms * (centimeters / 40))
   if centimeters % 40 == 0 { return }
   tab.set_frame_rate(40)
