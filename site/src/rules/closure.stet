@@ -49,6 +49,9 @@ pub spec fn is_in_bounds(room: Ring) -> Bool {
 pub fn room_among(walls: [Wall]) -> Ring? {
   claim (result is none) == every room: Ring { not is_closed_by(room, walls) }
   claim if result is some(room) { is_closed_by(room, walls) and is_in_bounds(room) }
+  claim every other: Ring {
+    if result is some(room) and is_closed_by(other, walls) { holds(other, room) }
+  }
 
   prove every other: Ring {
     if is_closed_by(other, walls) { is_in_bounds(other) }
@@ -59,8 +62,6 @@ pub fn room_among(walls: [Wall]) -> Ring? {
   (least, plot) = (Span.around(0, prize_room), Span.around(0, plot_reach))
   var room = Ring { across: least, north: least }
   while plot.covers(room.across) and plot.covers(room.north) {
-    invariant is_sound(room)
-
     // The search never passes a closed room by.
     invariant every other: Ring {
       if is_closed_by(other, walls) { holds(other, room) }

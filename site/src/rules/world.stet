@@ -51,8 +51,9 @@ spec fn Prize.is_sealed_by(self, solids: [Solid]) -> Bool {
 
 // There's nowhere to stand on the room's edge, for as far toward ana and kata as the jewel reaches.
 spec fn Prize.is_walled_by(self, solids: [Solid]) -> Bool {
+  spec walls = Ring { across: @room.east, north: @room.north }
   every walker: Visitor {
-    if @is_level_with(walker) and @ring().has_on_edge(walker.home_footing()) {
+    if @is_level_with(walker) and walls.has_on_edge(walker.home_footing()) {
       walker.is_in_any(solids)
     }
   }
